@@ -1,0 +1,41 @@
+# Notes
+
+## Open questions
+The brief leaves these open. Each says what the app does today.
+
+- **Where does a card go that nobody sorted?** It needs a place, but there's no evidence for one. It goes under the largest section's heading, and is marked as a guess. The researcher is warned before closing, and can move it.
+- **Does someone who was dealt cards but never finished count?** No. Only sorts that were handed in count, so a pair that was dealt together only to such people is untested.
+- **May participants see the results?** No. Headings are other participants' words, and in a small study the table would give their piles away.
+- **May the researcher see one person's sort?** No, only the combined results, with no names. But a study can close with a single sort, and its results then show that sort. Should there be a higher minimum?
+
+## Rules that must always hold
+
+### Who may see and do what
+- A **visitor** can only join, sign in or reset a password.
+- A **participant** is anyone with an account. They see the open studies, take part in each once, and see their own sorts.
+- A **researcher** also writes, opens, closes and deletes studies of their own, and sees those studies' progress and results. They see who has an account, and can invite or disable participants.
+- An **admin** is a researcher who also gives out roles.
+
+### Privacy
+- Nobody but me sees my sort, and nobody but me can change it.
+- Only a study's researcher sees its results, and only after it has closed. Until then they see counts, and nothing about anyone's piles.
+- A researcher never takes part in their own study.
+
+### Studies
+- Only its researcher can change a study.
+- A study goes from draft to open to closed, and never back.
+- Once a study has opened, its cards and its instructions never change.
+
+### Sorts
+- I'm dealt one hand in a study, and it never changes.
+- My piles hold only cards that I was dealt, and no card is in two piles.
+- A sort that's handed in has every card in a pile, and a name on every pile.
+- No sort begins or changes unless its study is open.
+
+### Results
+- A pair's similarity counts only people who were dealt both cards.
+- A pair that was never dealt together is marked untested, and is never treated as 0%.
+- Every closed study has a menu, and every card has exactly one place in it.
+- Every heading in the menu is a name that a participant wrote on a pile that they handed in.
+
+## Other rules
