@@ -13,8 +13,8 @@ The brief leaves these open. Each says what the app does today.
 ### Who may see and do what
 - A **visitor** can only join, sign in or reset a password.
 - A **participant** is anyone with an account. They see the open studies, take part in each once, and see their own sorts.
-- A **researcher** also writes, opens, closes and deletes studies of their own, and sees those studies' progress and results. They see who has an account, and can invite or disable participants.
-- An **admin** is a researcher who also gives out roles.
+- A **researcher** also writes, opens, closes and deletes studies of their own, and sees those studies' progress and results. They never see who took part, or who has an account.
+- An **admin** is a researcher who also sees the accounts, invites and disables people, and gives out roles.
 
 ### Privacy
 - Nobody but me sees my sort, and nobody but me can change it.

@@ -1,0 +1,60 @@
+// A researcher's studies.
+import editing { Draft }
+import icons { Icon }
+import widgets/dialog
+import ../../src/studies { ListedStudy }
+import ../../src/study { Details }
+import ./layout { Shell }
+import ./study_parts { DetailsFields, StageBadge }
+
+view StudiesScreen() at "/studies" in Shell {
+  live own = await Server.studies.mine()
+  var is_creating = false
+
+  <title>"Your studies"</title>
+  <main class="flow">
+    <header>
+      <hgroup>
+        <h1>"Your studies"</h1>
+        <p>"Write the cards, let people sort them, and close the study to get a menu."</p>
+      </hgroup>
+      <button class="primary" on.click={@is_creating = true}>
+        <Icon name={icons.plus}/>"New study"
+      </button>
+    </header>
+    if @own.is_empty() { <p class="empty">"You haven't started a study yet."</p> }
+    <ul class="tiles">
+      for listed in @own { <StudyTile listed={listed}/> }
+    </ul>
+    if @is_creating { <NewStudyDialog on.close={@is_creating = false}/> }
+  </main>
+}
+
+view StudyTile(listed: ListedStudy) {
+  <li class="card tile">
+    <StageBadge stage={listed.stage}/>
+    <h2>{listed.title}</h2>
+  </li>
+}
+
+view NewStudyDialog(on.close) {
+  var draft = Draft<Details>.blank()
+
+  <dialog.Dialog aria-label="Start a study" on.close={on.close()}>
+    <form
+      edits={edit @draft}
+      key={1}
+      on.submit={
+        _ = await Server.studies.create(form)
+        on.close()
+      }
+    >
+      <h2>"Start a study"</h2>
+      <DetailsFields details={edit @draft}/>
+      <footer>
+        <button type="button" on.click={on.close()}>"Cancel"</button>
+        <button class="primary">"Create study"</button>
+      </footer>
+    </form>
+  </dialog.Dialog>
+}

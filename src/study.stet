@@ -1,0 +1,19 @@
+// A study, as its researcher writes it.
+import unicode
+import ../share/limits { max_hand_size }
+
+// A form shows the message that follows each `where`.
+pub type Title = Text
+  where not unicode.trim(it).is_empty() and it.char_count() <= 80,
+    "Enter a title of up to 80 characters."
+
+pub type Instructions = Text
+  where it.char_count() <= 600, "Keep the instructions to 600 characters."
+
+pub type HandSize = Int where 2 <= it <= max_hand_size, "Deal each person from 2 to 40 cards."
+
+pub data Details { title: Title, instructions: Instructions, hand_size: HandSize = 20 }
+
+pub type Stage = draft | open | closed
+
+pub data Study { researcher_id: Text, details: Details, stage: Stage = :draft }
