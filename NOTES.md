@@ -39,3 +39,4 @@ The brief leaves these open. Each says what the app does today.
 - Every heading in the menu is a name that a participant wrote on a pile that they handed in.
 
 ## Other rules
+- A study has up to 150 cards, and no two have the same title, whatever their case. If one line of a pasted list is refused, none is added.

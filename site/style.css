@@ -23,9 +23,21 @@
   padding: 0;
   list-style: none;
 }
-.tile { display: flex; flex-direction: column; align-items: start; gap: 0.6rem; overflow-wrap: anywhere }
+.tile { position: relative; display: flex; flex-direction: column; align-items: start; gap: 0.6rem; overflow-wrap: anywhere }
 .tile h2 { font-size: 1.35rem }
+.tile h2 a { color: inherit; text-decoration: none }
+.tile h2 a::after { content: ""; position: absolute; inset: 0 }
+.tile:has(h2 a):hover { border-color: var(--ring) }
 .tile > :last-child { margin-top: auto }
+
+.index-card {
+  padding: 0.6rem 0.75rem;
+  border: 1px solid var(--border);
+  border-top: 3px solid var(--card-edge);
+  border-radius: 6px;
+  background: var(--paper);
+  box-shadow: 0 1px 2px #0001;
+}
 
 .sign-in { width: 100%; max-width: 24rem; margin-inline: auto }
 .signed-out { visibility: hidden }

@@ -1,6 +1,6 @@
 // These tests break each rule in `State.rules` on purpose. The mutations never do, so nothing else
 // would notice if a rule were weakened or removed.
-import ./studies { sample_details }
+import ./fixtures { sample_details }
 import ./study { Stage }
 
 fn ritas_study(stage: Stage) -> Study {

@@ -1,14 +1,29 @@
 // A researcher's own studies.
+import calls { Edit }
 import server/backend { Tx, User }
 import ./access
 import ./state { State }
-import ./study { Details, Stage, Study }
+import ./study { Card, Details, Stage, Study }
 
-pub data ListedStudy { key id: Text, title: Text, stage: Stage }
+pub data ListedStudy { key id: Text, title: Text, stage: Stage, card_count: Int }
+
+pub data OwnStudy { id: Text, details: Details, cards: List<Card>, stage: Stage }
+
+fn OwnStudy.new(id: Str, study: Study) -> OwnStudy {
+  OwnStudy { id, details: study.details, cards: study.cards, stage: study.stage }
+}
 
 export query mine(user: User, db: State) -> List<ListedStudy> {
-  access.own_studies(db, user)
-    .map(((id, study)) => ListedStudy { id, title: study.details.title, stage: study.stage })
+  access.own_studies(db, user).map(((id, study)) => ListedStudy {
+    id,
+    title: study.details.title,
+    stage: study.stage,
+    card_count: study.cards.size,
+  })
+}
+
+export query one(user: User, db: State, id: Text) -> OwnStudy {
+  OwnStudy(id, access.own_study(db, user, id))
 }
 
 export mutation create(user: User, edit db: State, edit tx: Tx, details: Details) -> Text {
@@ -16,4 +31,11 @@ export mutation create(user: User, edit db: State, edit tx: Tx, details: Details
   id = tx.new_id()
   db.studies.insert(id, Study { researcher_id: user.id, details })
   id
+}
+
+export mutation describe(user: User, edit db: State, id: Text, change: Edit<Details>) -> Details {
+  var study = access.own_draft(db, user, id)
+  study.details = change.over(study.details)
+  db.studies.put(id, study)
+  study.details
 }

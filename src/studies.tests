@@ -1,14 +1,11 @@
 import test_tabs { css }
 import server/scenarios
 import ./account { joined, signed_in }
+import ./fixtures { sample_details }
 import ./main { play }
 import ./people { invited }
 
 with scenarios
-
-pub fn sample_details(hand_size: Int = 4) -> Details {
-  Details { title: "City services", instructions: "Sort them your way.", hand_size }
-}
 
 test "a researcher starts a study, and is told of a mistake in it" with test_tabs {
   play(() => {
@@ -20,7 +17,13 @@ test "a researcher starts a study, and is told of a mistake in it" with test_tab
     expect tab.is_visible("Deal each person from 2 to 40 cards.")
     tab.type("Cards for each person", "12")
     tab.click("Create study")
-    expect tab.texts(css(".tile h2")) == ["City services"]
+    tab.type("Title", "County services")
+    tab.click("Save details")
+    tab.reload()
+    expect tab.value("Cards for each person") == "12"
+    tab.click("Add common services")
+    tab.click("Your studies")
+    expect tab.texts(css(".tile > *")) == ["Draft", "County services", "28 cards"]
   })
 }
 

@@ -1,6 +1,6 @@
 // A study, as its researcher writes it.
 import unicode
-import ../share/limits { max_hand_size }
+import ../share/limits { max_cards, max_hand_size }
 
 // A form shows the message that follows each `where`.
 pub type Title = Text
@@ -14,6 +14,18 @@ pub type HandSize = Int where 2 <= it <= max_hand_size, "Deal each person from 2
 
 pub data Details { title: Title, instructions: Instructions, hand_size: HandSize = 20 }
 
+pub type Hint = Text where it.char_count() <= 160, "Keep the hint to 160 characters."
+
+// The hint explains a service whose title people may not know.
+pub data Wording { title: Title, hint: Hint }
+
+pub data Card { key id: Text, wording: Wording }
+
 pub type Stage = draft | open | closed
 
-pub data Study { researcher_id: Text, details: Details, stage: Stage = :draft }
+pub data Study {
+  researcher_id: Text,
+  details: Details,
+  cards: List<Card> = [],
+  stage: Stage = :draft,
+} where cards.size <= max_cards

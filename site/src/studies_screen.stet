@@ -1,6 +1,7 @@
 // A researcher's studies.
 import editing { Draft }
 import icons { Icon }
+import router
 import widgets/dialog
 import ../../src/studies { ListedStudy }
 import ../../src/study { Details }
@@ -33,7 +34,8 @@ view StudiesScreen() at "/studies" in Shell {
 view StudyTile(listed: ListedStudy) {
   <li class="card tile">
     <StageBadge stage={listed.stage}/>
-    <h2>{listed.title}</h2>
+    <h2><a href="/studies/{listed.id}">{listed.title}</a></h2>
+    <p class="muted">{listed.card_count.with_noun("card", "cards")}</p>
   </li>
 }
 
@@ -45,8 +47,8 @@ view NewStudyDialog(on.close) {
       edits={edit @draft}
       key={1}
       on.submit={
-        _ = await Server.studies.create(form)
-        on.close()
+        id = await Server.studies.create(form)
+        router.push("/studies/{id}")
       }
     >
       <h2>"Start a study"</h2>
