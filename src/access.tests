@@ -1,9 +1,14 @@
+import calls { Edit }
 import server/access_test { Customer }
-import server/scenarios { anonymous }
+import server/scenarios { TestClient, anonymous }
 import server/two_worlds
 import ./account { joined, signed_in }
+import ./cards
+import ./fixtures { draft_study }
 import ./main { play }
 import ./people { invited }
+import ./studies
+import ./study { Wording }
 
 // This fails if a user can see or change what's another's, or use what's only for staff. It finds
 // each export by itself. What the app is meant to share is listed here.
@@ -42,6 +47,7 @@ fn set_up_users(name: Str) -> Customer {
   expect signed_out.post("/_calls/sign_out", "").status() == 204
   (researcher, _) = invited("researcher-{name}", :researcher)
   (leaver, leaver_id) = invited("left-{name}", :admin)
+  reword_a_card(researcher, name)
   Customer {
     people: [researcher, copy user],
     staff: [copy admin],
@@ -49,4 +55,11 @@ fn set_up_users(name: Str) -> Customer {
     refused: [(signed_out, "/_calls/account/my_name"), (user, not_for_participants)],
     leavers: [(leaver, admin.new_call(Server.people.set_disabled(leaver_id, true)))],
   }
+}
+
+fn reword_a_card(owner: TestClient, name: Str) {
+  id = draft_study(owner, "Card of {name}\nAnother of {name}")
+  card = copy owner.send(Server.studies.one(id)).cards[0]
+  reworded = Wording { ..card.wording, hint: "Hint of {name}" }
+  _ = owner.send(Server.cards.reword(id, card.id, Edit.of(card.wording, reworded)))
 }

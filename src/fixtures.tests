@@ -1,8 +1,9 @@
 // The people and studies that the tests start from.
+import calls { Seen }
 import server/scenarios { TestClient }
 import ./cards
 import ./people { invited }
-import ./studies
+import ./studies { OwnStudy }
 import ./study { Details }
 
 pub fn researcher(name: Str = "rita") -> TestClient { invited(name, :researcher).0 }
@@ -18,4 +19,14 @@ pub fn draft_study(owner: TestClient, lines: Str = four_cards, hand_size: Int = 
   id = owner.send(Server.studies.create(sample_details(hand_size)))
   owner.send(Server.cards.add(id, lines))
   id
+}
+
+pub fn open_study(owner: TestClient, lines: Str = four_cards, hand_size: Int = 4) -> Text {
+  id = draft_study(owner, lines, hand_size)
+  owner.send(Server.studies.open(seen_study(owner, id)))
+  id
+}
+
+pub fn seen_study(owner: TestClient, id: Str) -> Seen<OwnStudy> {
+  Seen.of(owner.send(Server.studies.one(id)))
 }

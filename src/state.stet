@@ -4,7 +4,7 @@ import server/members
 import server/saved_state
 import server/store
 import ./roles { Role }
-import ./study { Study }
+import ./study { Stage, Study }
 
 // A form shows the message that follows each `where`.
 pub type UserName = Text
@@ -52,5 +52,21 @@ pub State is saved_state.Stored {
       and studies.all_new_values(before.studies, it => it.researcher_id, id => id == tx.user_id)
     kept_own_studies = tx.keeps_rule("only its researcher can change a study", only_own_studies)
     proved require kept_own_studies
+
+    stages_in_order = studies.all_changes(before.studies, (_, was, now) => {
+      study = now else return true
+      (was?.stage else Stage.draft).may_become(study.stage)
+    })
+
+    kept_stages = tx.keeps_rule("a study goes from draft to open to closed", stages_in_order)
+    proved require kept_stages
+
+    cards_are_fixed = studies.all_changes(before.studies, (_, was, now) => {
+      (some(earlier), some(later)) = (was, now) else return true
+      earlier.stage == :draft or (later.cards == earlier.cards and later.details == earlier.details)
+    })
+
+    kept_cards = tx.keeps_rule("a study that has opened is never rewritten", cards_are_fixed)
+    proved require kept_cards
   }
 }

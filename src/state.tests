@@ -1,10 +1,12 @@
 // These tests break each rule in `State.rules` on purpose. The mutations never do, so nothing else
 // would notice if a rule were weakened or removed.
 import ./fixtures { sample_details }
-import ./study { Stage }
+import ./study { Card, Wording }
 
 fn ritas_study(stage: Stage) -> Study {
-  Study { researcher_id: "rita", details: sample_details(), stage }
+  cards =
+    List.filled_by(2, n => Card { id: "{n}", wording: Wording { title: "Card {n}", hint: "" } })
+  Study { researcher_id: "rita", details: sample_details(), cards, stage }
 }
 
 // Rita has one study, whose id is "s".
@@ -34,4 +36,17 @@ test "only its researcher can change a study" {
   expect not allows(draft, "bo", db => db.studies.put(each("s", "new"), ritas_study(:open)))
   stolen = Study { ..ritas_study(:draft), researcher_id: "bo" }
   expect not allows(draft, "bo", :researcher, db => db.studies.put("s", stolen))
+}
+
+test "a study goes from draft to open to closed" {
+  (from, to) = (Stage.all[each(0..3)], Stage.all[each(0..3)])
+  is_allowed = allows(state_at(from), "rita", db => { db = state_at(to) })
+  expect is_allowed == (Int(to) - Int(from) is 0 | 1)
+}
+
+test "a study that has opened is never rewritten" {
+  stage = Stage.all[each(0..3)]
+  var rewritten = ritas_study(stage)
+  if each(true, false) { rewritten.cards.reverse() } else { rewritten.details.hand_size = 9 }
+  expect allows(state_at(stage), "rita", db => db.studies.put("s", rewritten)) == (stage == :draft)
 }

@@ -1,5 +1,5 @@
 // A researcher's own studies.
-import calls { Edit }
+import calls { Edit, Seen }
 import server/backend { Tx, User }
 import ./access
 import ./state { State }
@@ -38,4 +38,22 @@ export mutation describe(user: User, edit db: State, id: Text, change: Edit<Deta
   study.details = change.over(study.details)
   db.studies.put(id, study)
   study.details
+}
+
+// The cards can't be changed afterward, so this is refused if they aren't the ones that were shown.
+export mutation open(user: User, edit db: State, seen: Seen<OwnStudy>) {
+  id = seen.value.id
+  study = access.own_draft(db, user, id)
+  seen.check_unchanged(OwnStudy(id, study))
+  if study.cards.size < 2 {
+    fail calls.invalid("Write at least two cards before you open the study.")
+  }
+
+  db.studies.put(id, Study { ..study, stage: :open })
+}
+
+export mutation delete(user: User, edit db: State, seen: Seen<OwnStudy>) {
+  id = seen.value.id
+  seen.check_unchanged(OwnStudy(id, access.own_study(db, user, id)))
+  db.studies.remove(id)
 }

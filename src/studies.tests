@@ -1,7 +1,8 @@
 import test_tabs { css }
 import server/scenarios
 import ./account { joined, signed_in }
-import ./fixtures { sample_details }
+import ./fixtures { draft_study, open_study, researcher, sample_details, seen_study }
+import ./cards
 import ./main { play }
 import ./people { invited }
 
@@ -35,5 +36,45 @@ test "only researchers have studies, and each sees only their own" {
     expect signed_in("admin").send(Server.studies.mine()).is_empty()
     expect joined("ann").send(Server.studies.create(sample_details())) fails e
       and e.message == "That's only for researchers."
+  })
+}
+
+test "a researcher opens a study, and later deletes it" with test_tabs {
+  play(() => {
+    rita = researcher()
+    tab = rita.open_tab("/studies/{draft_study(rita)}")
+    tab.click("Open the study")
+    tab.click("Open it")
+    expect tab.texts(css("hgroup .badge")) == ["Open"] and not tab.is_visible("Add cards")
+    tab.click("Delete")
+    tab.click("Delete it")
+    expect tab.address() == "/studies" and tab.is_visible("You haven't started a study yet.")
+  })
+}
+
+test "a study isn't opened with one card, or with cards that its researcher hasn't seen" {
+  play(() => {
+    rita = researcher()
+    id = draft_study(rita, "License")
+    opening = Server.studies.open(seen_study(rita, id))
+    expect rita.send(opening) fails e and e.message.contains("at least two cards")
+    rita.send(Server.cards.add(id, "Parking"))
+    expect rita.send(opening) fails e and e.code == "changed_elsewhere"
+  })
+}
+
+test "an open study refuses every edit" {
+  play(() => {
+    rita = researcher()
+    id = open_study(rita)
+    card = copy rita.send(Server.studies.one(id)).cards[0]
+    replies = [
+      rita.post_call(Server.cards.add(id, "Tax")),
+      rita.post_call(Server.cards.remove(id, Seen.of(card))),
+      rita.post_call(Server.cards.reword(id, card.id, Edit.of(card.wording, card.wording))),
+      rita.post_call(Server.studies.describe(id, Edit.of(sample_details(), sample_details(3)))),
+      rita.post_call(Server.studies.open(seen_study(rita, id))),
+    ]
+    expect replies.all(reply => reply.contains("already been opened"))
   })
 }

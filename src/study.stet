@@ -23,6 +23,14 @@ pub data Card { key id: Text, wording: Wording }
 
 pub type Stage = draft | open | closed
 
+pub table Stage.may_become(self, next: Stage) -> Bool {
+  :draft  | :draft or :open  => true
+  :open   | :open or :closed => true
+  :closed | :closed          => true
+  _       | _                => false
+}
+
+// Once a study has opened its cards are fixed, so sorts and results know a card by its position.
 pub data Study {
   researcher_id: Text,
   details: Details,
