@@ -40,3 +40,4 @@ The brief leaves these open. Each says what the app does today.
 
 ## Other rules
 - A study has up to 150 cards, and no two have the same title, whatever their case. If one line of a pasted list is refused, none is added.
+- A pile goes, with its name, when its last card leaves it. A sort can't be handed in while two of its piles have the same name.

@@ -1,0 +1,107 @@
+// One person's sort, and the steps that change it. The page takes each step at once, and the server
+// takes the same step on the sort that's saved. A card is known by its position in the study.
+import unicode
+
+pub type PileId = Text where it.size <= 36
+
+// It's empty until the pile is named.
+pub type PileName = Text where it.char_count() <= 60, "Keep a pile's name to 60 characters."
+
+pub data Pile { key id: PileId, name: PileName = "", cards: List<Size> }
+
+pub data Sort { hand: Set<Size>, piles: List<Pile> = [], is_handed_in: Bool = false }
+  where is_laid_out(hand, piles) and (not is_handed_in or is_complete(hand, piles))
+
+// The piles hold only cards that were dealt, each at most once, and none is empty.
+fn is_laid_out(hand: Set<Size>, piles: [Pile]) -> Bool {
+  piled = piles.flat_map(pile => pile.cards)
+  piled.all(card => hand.has(card))
+    and Set.of(piled).size == piled.size
+    and piles.all(pile => not pile.cards.is_empty())
+}
+
+fn is_complete(hand: Set<Size>, piles: [Pile]) -> Bool {
+  hand.all(card => is_piled(piles, card)) and piles.all(pile => not pile.name.is_empty())
+}
+
+fn is_piled(piles: [Pile], card: Size) -> Bool { piles.any(pile => pile.cards.has(card)) }
+
+pub fn Sort.unsorted(self) -> List<Size> { @hand.keys().filter(card => not is_piled(@piles, card)) }
+
+// Says what has to be done before the sort can be handed in, if anything does.
+pub fn Sort.what_is_left(self) -> Text? {
+  left = @unsorted().size
+  if left > 0 {
+    return "You still have {left.with_noun("card", "cards")} to sort."
+  }
+
+  if @piles.any(pile => pile.name.is_empty()) { return "Give every pile a name." }
+
+  var names = Set<Text>()
+  for pile in @piles {
+    if not names.add(unicode.name_key(pile.name)) {
+      return "Two piles are called “{pile.name}”. Rename one, or put their cards together."
+    }
+  }
+
+  none
+}
+
+// `place` starts the pile if there's none with that id. The card goes just before the card
+// `before`, or else last.
+pub type Step =
+  | place(card: Size, pile_id: PileId, before: Size?)
+  | pick_up(card: Size)
+  | rename(pile_id: PileId, name: PileName)
+  | break_up(pile_id: PileId)
+
+// Returns none if the sort has been handed in, or doesn't have the step's card or pile.
+pub fn Sort.after(self, step: Step) -> Sort? {
+  claim if result is some(next) { next.hand == @hand and not next.is_handed_in }
+
+  if @is_handed_in { return none }
+  var piles = copy @piles
+  match step {
+    :place(card, pile_id, before) => {
+      if not @hand.has(card) { return none }
+      take_out(edit piles, card)
+      put_in(edit piles, card, pile_id, before)
+    }
+    :pick_up(card) => take_out(edit piles, card)
+    :rename(pile_id, name) => {
+      at = try piles.find_where(pile => pile.id == pile_id)
+      piles[at].name = try PileName.of(tidy(name))
+    }
+    :break_up(pile_id) => piles.retain(pile => pile.id != pile_id)
+  }
+
+  piles.retain(pile => not pile.cards.is_empty())
+  Sort { hand: @hand, piles }
+}
+
+fn take_out(edit piles: List<Pile>, card: Size) {
+  for edit pile in piles { pile.cards.retain(other => other != card) }
+}
+
+fn put_in(edit piles: List<Pile>, card: Size, pile_id: PileId, before: Size?) {
+  if edit piles.first_where(it => it.id == pile_id) is some(pile) {
+    at = pile.cards.find_where(other => other == before) else pile.cards.size
+    pile.cards.insert(at, card)
+  } else {
+    piles.push(Pile { id: pile_id, cards: [card] })
+  }
+}
+
+// Names that differ only in their spacing look the same on a page, so they're saved the same.
+fn tidy(name: Str) -> Text {
+  var spaced = ""
+  for char in unicode.trim(name).chars {
+    if not char.is_space() {
+      spaced.push_char(char)
+    } else if not spaced.ends_with(" ") {
+      spaced.push(' ')
+    }
+  }
+
+  spaced
+}
