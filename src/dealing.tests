@@ -1,0 +1,42 @@
+import ../share/card_sort { Pile }
+
+fn deal_to(people: Int, card_count: Size, hand_size: Size, seed: u32) -> List<Sort> {
+  var sorts = List<Sort>()
+  for person in 0..people {
+    hand = deal(card_count, hand_size, sorts, Int(seed) + person)
+    sorts.push(Sort { hand })
+  }
+
+  sorts
+}
+
+type Small = Int where 2 <= it <= 12
+
+test "no card is dealt twice more than another" (
+  people: Small,
+  cards: Small,
+  hand_size: Small,
+  seed: u32,
+) {
+  sorts = deal_to(people, cards, hand_size, seed)
+  times = List.filled_by(cards, card => sorts.count(sort => sort.hand.has(card))).sorted()
+  expect times[cards - 1] - times[0] <= 1
+}
+
+// Random hands would leave 24 of the 190 pairs untested, on average.
+test "eight hands of half the cards leave few pairs untested" {
+  dealt = times_dealt(20, deal_to(8, 20, 10, u32(each(0..20))))
+  expect dealt.sum(row => row.count(times => times == 0)) / 2 <= 8
+}
+
+test "cards that were dealt and never sorted are dealt again first" {
+  abandoned = Sort { hand: Set.of([0, 1]) }
+  pile = Pile { id: "a", name: "Cars", cards: [2, 3] }
+  finished = Sort { hand: Set.of([2, 3]), piles: [pile], is_handed_in: true }
+  expect deal(4, 2, [abandoned, finished], each(0..8)).keys().sorted() == [0, 1]
+}
+
+test "people who are dealt every card get them in different orders" {
+  sorts = deal_to(2, 10, 10, 1)
+  expect sorts[0].hand.keys() != sorts[1].hand.keys()
+}
