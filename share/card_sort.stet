@@ -1,5 +1,6 @@
 // One person's sort, and the steps that change it. The page takes each step at once, and the server
 // takes the same step on the sort that's saved. A card is known by its position in the study.
+import json { Json }
 import unicode
 
 pub type PileId = Text where it.size <= 36
@@ -11,6 +12,9 @@ pub data Pile { key id: PileId, name: PileName = "", cards: List<Size> }
 
 pub data Sort { hand: Set<Size>, piles: List<Pile> = [], is_handed_in: Bool = false }
   where is_laid_out(hand, piles) and (not is_handed_in or is_complete(hand, piles))
+
+// All of a sort is sent to its participant.
+pub Sort is Json
 
 // The piles hold only cards that were dealt, each at most once, and none is empty.
 fn is_laid_out(hand: Set<Size>, piles: [Pile]) -> Bool {

@@ -2,6 +2,9 @@
 // test the user themselves.
 import calls
 import server/backend { User }
+import server/private_rows
+import ../share/card_sort { Sort }
+import ./dealing { Hand }
 import ./roles { Role }
 import ./state { State }
 import ./study { Study }
@@ -39,4 +42,55 @@ pub fn own_draft(db: State, user: User, id: Str) -> Study {
   }
 
   study
+}
+
+// ## Participants
+
+// Anyone may see an open study, and those who took part still see it once it has closed.
+fn may_see(db: State, user: User, id: Str, study: Study) -> Bool {
+  study.stage == :open or db.sorts.has((id, user.id))
+}
+
+// The studies that are listed for a participant, and their ids, newest first.
+pub fn studies_for(db: State, user: User) -> List<(Text, Study)> {
+  db.studies.all()
+    .reversed()
+    .to_list()
+    .filter(((id, study)) => study.researcher_id != user.id and may_see(db, user, id, study))
+}
+
+pub fn study_to_see(db: State, user: User, id: Str) -> Study {
+  study = db.studies.get(id) else fail calls.not_found(no_such_study)
+  if study.stage == :draft { fail calls.not_found(no_such_study) }
+  if study.researcher_id == user.id {
+    fail calls.forbidden("This is your own study, so you can't take part in it.")
+  }
+
+  if not may_see(db, user, id, study) { fail calls.forbidden("This study has closed.") }
+  study
+}
+
+pub fn study_to_sort(db: State, user: User, id: Str) -> Study {
+  study = study_to_see(db, user, id)
+  if study.stage != :open {
+    fail calls.invalid("This study has closed, so your sort can't be changed.")
+  }
+
+  study
+}
+
+pub fn own_sort(db: State, user: User, study_id: Str) -> Sort? {
+  claim if result is not none { db.sorts.row((study_id, user.id))?.owner == user.id }
+
+  stored = try db.sorts.get((study_id, user.id))
+  copy try stored.read(private_rows.read_as(user.id))
+}
+
+// This is for dealing and counting. It says nothing about anyone's piles.
+pub fn hands(db: State, study_id: Str) -> List<Hand> {
+  db.sorts.all().under(study_id).map(row => {
+    stored = row.value()
+    sort = stored.read(private_rows.read_as(stored.owner)) else never
+    Hand { cards: sort.hand, is_handed_in: sort.is_handed_in }
+  })
 }

@@ -4,7 +4,7 @@ import server/scenarios { TestClient, anonymous }
 import server/two_worlds
 import ./account { joined, signed_in }
 import ./cards
-import ./fixtures { draft_study }
+import ./fixtures { cars_and_family, dealt_in, draft_study, handing_in, lay_out, open_study }
 import ./main { play }
 import ./people { invited }
 import ./studies
@@ -17,6 +17,7 @@ test "each route keeps users apart" with scenarios {
   access_test.run(play, set_up_users, [
     :shared("/_calls/account/join"),
     :shared("/_calls/reset/*"),
+    :shared("/_calls/sorting/*"),  // An open study is for everyone. The next tests cover the sorts.
   ])
 }
 
@@ -35,9 +36,30 @@ test "only staff can tell what a member's email address is" with scenarios {
   })
 }
 
+test "while a study is open, nobody else can tell how Ann sorted" with scenarios {
+  set_time_limit(5m)
+  two_worlds.run(play, worlds => {
+    rita = fixtures.researcher()
+    id = open_study(rita)
+    (ann, bo) = (dealt_in(id, "ann"), dealt_in(id, "bo"))
+    _ = worlds.secretly_either(
+      owner: ann,
+      outsiders: [bo, rita, signed_in("admin")],
+      () => finish(ann, id, cars_and_family),
+      () => finish(ann, id, [("Papers", [0, 2, 3]), ("Fines", [1])]),
+    )
+  })
+}
+
+fn finish(person: TestClient, study_id: Str, plan: fixtures.Plan) -> scenarios.Reply {
+  lay_out(person, study_id, plan)
+  person.post_call(handing_in(person, study_id))
+}
+
 // This lists what a participant may use, so a route that's added later has to refuse them.
 const not_for_participants = """
   /_calls/* except /_calls/account/* /_calls/reset/* /_calls/session /_calls/sign_out
+  /_calls/sorting/*
   """
 
 // This is called for each of two users, on one server. If the test can't make an export work, it

@@ -1,9 +1,11 @@
 // Choosing a participant's cards. Hands that are dealt at random leave many pairs untested, so each
 // hand favors the cards and the pairs that have been dealt least.
 import random
-import ../share/card_sort { Sort }
 
-pub fn deal(card_count: Size, hand_size: Size, earlier: [Sort], seed: Int) -> Set<Size> {
+// What someone was dealt, without who they are or how they sorted it.
+pub data Hand { cards: Set<Size>, is_handed_in: Bool = false }
+
+pub fn deal(card_count: Size, hand_size: Size, earlier: [Hand], seed: Int) -> Set<Size> {
   claim result.size == min(hand_size, card_count)
   claim every card in result { card < card_count }
 
@@ -32,12 +34,12 @@ fn wear(dealt: [List<Int>], card: Size, held: [Size]) -> (Int, Int, Int) {
 
 // How often each card has been dealt with each other one, and on the diagonal, at all. An
 // unfinished sort may have been abandoned, so it weighs less.
-fn times_dealt(card_count: Size, sorts: [Sort]) -> List<List<Int>> {
+fn times_dealt(card_count: Size, hands: [Hand]) -> List<List<Int>> {
   var dealt = List.filled(card_count, List.filled(card_count, 0))
-  for sort in sorts {
-    weight = if sort.is_handed_in { 3 } else { 1 }
-    for card in sort.hand {
-      for other in sort.hand { dealt[card][other] += weight }
+  for hand in hands {
+    weight = if hand.is_handed_in { 3 } else { 1 }
+    for card in hand.cards {
+      for other in hand.cards { dealt[card][other] += weight }
     }
   }
 

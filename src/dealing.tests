@@ -1,13 +1,11 @@
-import ../share/card_sort { Pile }
-
-fn deal_to(people: Int, card_count: Size, hand_size: Size, seed: u32) -> List<Sort> {
-  var sorts = List<Sort>()
+fn deal_to(people: Int, card_count: Size, hand_size: Size, seed: u32) -> List<Hand> {
+  var hands = List<Hand>()
   for person in 0..people {
-    hand = deal(card_count, hand_size, sorts, Int(seed) + person)
-    sorts.push(Sort { hand })
+    cards = deal(card_count, hand_size, hands, Int(seed) + person)
+    hands.push(Hand { cards })
   }
 
-  sorts
+  hands
 }
 
 type Small = Int where 2 <= it <= 12
@@ -18,8 +16,8 @@ test "no card is dealt twice more than another" (
   hand_size: Small,
   seed: u32,
 ) {
-  sorts = deal_to(people, cards, hand_size, seed)
-  times = List.filled_by(cards, card => sorts.count(sort => sort.hand.has(card))).sorted()
+  hands = deal_to(people, cards, hand_size, seed)
+  times = List.filled_by(cards, card => hands.count(hand => hand.cards.has(card))).sorted()
   expect times[cards - 1] - times[0] <= 1
 }
 
@@ -30,13 +28,12 @@ test "eight hands of half the cards leave few pairs untested" {
 }
 
 test "cards that were dealt and never sorted are dealt again first" {
-  abandoned = Sort { hand: Set.of([0, 1]) }
-  pile = Pile { id: "a", name: "Cars", cards: [2, 3] }
-  finished = Sort { hand: Set.of([2, 3]), piles: [pile], is_handed_in: true }
+  abandoned = Hand { cards: Set.of([0, 1]) }
+  finished = Hand { cards: Set.of([2, 3]), is_handed_in: true }
   expect deal(4, 2, [abandoned, finished], each(0..8)).keys().sorted() == [0, 1]
 }
 
 test "people who are dealt every card get them in different orders" {
-  sorts = deal_to(2, 10, 10, 1)
-  expect sorts[0].hand.keys() != sorts[1].hand.keys()
+  hands = deal_to(2, 10, 10, 1)
+  expect hands[0].cards.keys() != hands[1].cards.keys()
 }

@@ -1,8 +1,11 @@
 // The people and studies that the tests start from.
-import calls { Seen }
+import calls { ExportCall, Seen }
 import server/scenarios { TestClient }
+import ../share/card_sort { Sort }
+import ./account { joined }
 import ./cards
 import ./people { invited }
+import ./sorting
 import ./studies { OwnStudy }
 import ./study { Details }
 
@@ -29,4 +32,45 @@ pub fn open_study(owner: TestClient, lines: Str = four_cards, hand_size: Int = 4
 
 pub fn seen_study(owner: TestClient, id: Str) -> Seen<OwnStudy> {
   Seen.of(owner.send(Server.studies.one(id)))
+}
+
+// Each pile's name, and the cards that go in it if they're dealt.
+pub type Plan = List<(Text, List<Size>)>
+
+pub const cars_and_family: Plan = [("Cars", [0, 1]), ("Family", [2, 3])]
+
+pub fn dealt_in(study_id: Str, name: Str) -> TestClient {
+  person = joined(name)
+  person.send(Server.sorting.begin(study_id))
+  person
+}
+
+pub fn sort_of(person: TestClient, study_id: Str) -> Sort {
+  person.send(Server.sorting.desk(study_id)).sort else panic("they have no hand")
+}
+
+pub fn lay_out(person: TestClient, study_id: Str, plan: Plan) {
+  hand = sort_of(person, study_id).hand
+  for pile, (name, wanted) in plan {
+    held = wanted.filter(card => hand.has(card))
+    for card in held {
+      person.send(Server.sorting.arrange(study_id, :place(card, "{pile}", none)))
+    }
+
+    if not held.is_empty() {
+      person.send(Server.sorting.arrange(study_id, :rename("{pile}", name)))
+    }
+  }
+}
+
+pub fn handing_in(person: TestClient, study_id: Str) -> ExportCall<()> {
+  Server.sorting.hand_in(study_id, Seen.of(sort_of(person, study_id)))
+}
+
+// Has someone join, sort their cards and hand them in.
+pub fn take_part(study_id: Str, name: Str, plan: Plan) -> ignorable TestClient {
+  person = dealt_in(study_id, name)
+  lay_out(person, study_id, plan)
+  person.send(handing_in(person, study_id))
+  person
 }

@@ -7,6 +7,7 @@ import ./cards
 import ./studies
 import ./people
 import ./reset
+import ./sorting
 import ./state { database }
 
 // To keep one user from filling the server, add `calls_per_tenant` (`stet doc OVERLOAD`).
@@ -22,6 +23,7 @@ pub fn add(edit router: backend.Router) {
   cards.add_routes(edit router)
   people.add_routes(edit router)
   reset.add_routes(edit router)
+  sorting.add_routes(edit router)
   studies.add_routes(edit router)
   backend.add_sign_out(edit router, database)
   router.background(() => account_mail.send_codes(database))

@@ -1,8 +1,10 @@
 // What the server saves, and the rules that it follows. Rows are held in memory, and each change is
 // synced to a log on disk before the reply is sent.
 import server/members
+import server/private_rows { Private }
 import server/saved_state
 import server/store
+import ../share/card_sort { Sort }
 import ./roles { Role }
 import ./study { Stage, Study }
 
@@ -10,10 +12,13 @@ import ./study { Stage, Study }
 pub type UserName = Text
   where not it.is_blank() and it.char_count() <= 100, "Enter a name of up to 100 characters."
 
+// access.stet says who may see which rows.
 pub type State {
-  // By user id. Show these to others, and not email addresses.
-  pub names: store.Table<Text, UserName> = store.Table(),
-  pub studies: store.Table<Text, Study> = store.Table(),  // by id
+  pub names: store.Table<Text, UserName> = store.Table(),  // by user id
+  pub studies: store.Table<Text, Study> = store.Table(),   // by id
+
+  // By study and participant. Each is private to its participant.
+  pub sorts: store.Table<(Text, Text), Private<Sort>> = store.Table(),
 }
 
 pub State is store.Tables
@@ -40,7 +45,7 @@ pub State is saved_state.Stored {
   // nothing is saved. `stet prove` also shows that no mutation breaks one that has a
   // `proved require`.
   fn rules(before: State, after: State, edit tx: saved_state.Tx) {
-    State { names, studies } = after
+    State { names, studies, sorts } = after
 
     only_own_name = names.all_changes(before.names, (member_id, _, _) => member_id == tx.user_id)
     tx.guard_rule(
@@ -68,5 +73,40 @@ pub State is saved_state.Stored {
 
     kept_cards = tx.keeps_rule("a study that has opened is never rewritten", cards_are_fixed)
     proved require kept_cards
+
+    // A sort is only removed along with its study, so nobody can trade in a hand for another.
+    only_own_sorts = sorts.all_changes(before.sorts, ((study_id, person_id), _, now) => {
+      stored = now else return not studies.has(study_id)
+      person_id == tx.user_id and stored.owner == person_id
+    })
+
+    kept_own_sorts = tx.keeps_rule("only its participant can change a sort", only_own_sorts)
+    proved require kept_own_sorts
+
+    may_take_part = sorts.all_changes(before.sorts, ((study_id, person_id), _, now) => {
+      now is none
+        or (studies.get(study_id) is some(study)
+          and study.stage == :open
+          and study.researcher_id != person_id)
+    })
+
+    kept_taking_part =
+      tx.keeps_rule("people only sort in an open study that isn't theirs", may_take_part)
+    proved require kept_taking_part
+
+    hands_are_fixed = sorts.all_changes(before.sorts, (_, was, now) => {
+      (some(earlier), some(later)) = (was, now) else return true
+      reader = private_rows.read_as(earlier.owner)
+      later.read(reader)?.hand == earlier.read(reader)?.hand
+    })
+
+    kept_hands = tx.keeps_rule("a hand never changes", hands_are_fixed)
+    proved require kept_hands
+
+    none_left_behind = studies.all_changes(before.studies, (id, _, now) => {
+      now is not none or sorts.count_under(id) == 0
+    })
+
+    tx.guard_rule("a deleted study leaves nothing behind", none_left_behind)
   }
 }

@@ -1,5 +1,6 @@
 // These tests break each rule in `State.rules` on purpose. The mutations never do, so nothing else
 // would notice if a rule were weakened or removed.
+import ../share/card_sort { Pile }
 import ./fixtures { sample_details }
 import ./study { Card, Wording }
 
@@ -49,4 +50,49 @@ test "a study that has opened is never rewritten" {
   var rewritten = ritas_study(stage)
   if each(true, false) { rewritten.cards.reverse() } else { rewritten.details.hand_size = 9 }
   expect allows(state_at(stage), "rita", db => db.studies.put("s", rewritten)) == (stage == :draft)
+}
+
+fn sort_by(person_id: Str, pile_name: Str, cards: List<Size> = [0, 1]) -> Private<Sort> {
+  pile = Pile { id: "p", name: pile_name, cards }
+  Private(person_id, Sort { hand: Set.of(cards), piles: [pile], is_handed_in: true })
+}
+
+// Ann has handed in a sort of Rita's study.
+fn sorted_state(stage: Stage) -> State {
+  var db = state_at(stage)
+  db.sorts.put(("s", "ann"), sort_by("ann", "Cars"))
+  db
+}
+
+test "only its participant can change a sort" {
+  open = sorted_state(:open)
+  expect allows(open, "ann", db => db.sorts.put(("s", "ann"), sort_by("ann", "Roads")))
+  expect not allows(
+    open,
+    each("bo", "rita"),
+    :admin,
+    db => db.sorts.put(("s", "ann"), sort_by("ann", "Roads")),
+  )
+  expect not allows(open, "bo", db => db.sorts.put(("s", "bo"), sort_by("ann", "Roads")))
+  expect not allows(open, each("ann", "rita"), db => db.sorts.remove(("s", "ann")))
+}
+
+test "people only sort in an open study that isn't theirs" {
+  (stage, person) = (Stage.all[each(0..3)], each("ann", "bo", "rita"))
+  is_allowed =
+    allows(sorted_state(stage), person, db => db.sorts.put(("s", person), sort_by(person, "Roads")))
+  expect is_allowed == (stage == :open and person != "rita")
+}
+
+test "a hand never changes" {
+  expect not allows(
+    sorted_state(:open),
+    "ann",
+    db => db.sorts.put(("s", "ann"), sort_by("ann", "Cars", [0])),
+  )
+}
+
+test "a deleted study leaves nothing behind" {
+  expect allows(sorted_state(:open), "rita", db => { db = State {} })
+  expect not allows(sorted_state(:open), "rita", db => db.studies.remove("s"))
 }

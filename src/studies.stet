@@ -56,4 +56,5 @@ export mutation delete(user: User, edit db: State, seen: Seen<OwnStudy>) {
   id = seen.value.id
   seen.check_unchanged(OwnStudy(id, access.own_study(db, user, id)))
   db.studies.remove(id)
+  _ = db.sorts.remove_range(:under(id))
 }
