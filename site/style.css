@@ -9,9 +9,11 @@
 
   /* Cards look like index cards, and lie on a desk. */
   --paper: light-dark(#fffefa, #2d2b28);
-  --desk: light-dark(#f3f0e9, #1e1d1b);
+  --desk: light-dark(#f3f0e9, #211f1d);
   --card-edge: light-dark(#c9694f, #b8725d);
 }
+
+main.full-width { max-width: 100rem }
 
 .hint { display: flex; align-items: baseline; gap: 0.5rem; color: var(--muted-foreground); font-size: 0.9rem }
 .hint svg { flex: none; translate: 0 0.15em }
@@ -30,7 +32,9 @@
 .tile:has(h2 a):hover { border-color: var(--ring) }
 .tile > :last-child { margin-top: auto }
 
-.index-card {
+.onward { display: flex; align-items: center; gap: 0.4rem; color: var(--primary-text); font-weight: 600 }
+
+.index-card, .card-list > li {
   padding: 0.6rem 0.75rem;
   border: 1px solid var(--border);
   border-top: 3px solid var(--card-edge);
@@ -38,6 +42,18 @@
   background: var(--paper);
   box-shadow: 0 1px 2px #0001;
 }
+
+.piles {
+  display: grid;
+  grid-template-columns: repeat(auto-fill, minmax(min(17rem, 100%), 1fr));
+  align-items: start;
+  gap: 1rem;
+}
+.pile { display: grid; gap: 0.6rem; padding: 0.75rem; border-radius: 12px; background: var(--desk) }
+.pile-top { display: flex; align-items: center; gap: 0.25rem }
+.pile-top > :first-child { flex: 1; min-width: 0; overflow-wrap: anywhere }
+.card-list { display: grid; align-content: start; gap: 0.5rem; margin: 0; padding: 0; font-size: 0.95rem; list-style: none }
+.card-list > li:has(button) { padding: 0.4rem 0.25rem }
 
 .sign-in { width: 100%; max-width: 24rem; margin-inline: auto }
 .signed-out { visibility: hidden }

@@ -3,6 +3,7 @@ import calls { CallError }
 import site
 import ./layout { Layout }
 import ./account_screen
+import ./sort_screen
 import ./studies_screen
 import ./study_screen
 import ./home_screen

@@ -4,6 +4,7 @@ import icons { Icon }
 import router
 import widgets/dialog
 import widgets/toasts
+import widgets/tooltips
 import ../../src/account
 import ./sign_in { SignInAgain }
 
@@ -31,6 +32,9 @@ pub view Shell(children: view()) in Layout {
       <a class="brand" href="/"><Icon name={icons.door_closed}/>"Closed Door"</a>
       if @is_researcher {
         <nav>
+          <a href="/" aria-current={if @section is "" | "sort" { "page" }}>
+            <Icon name={icons.layers}/>"Take part"
+          </a>
           <a href="/studies" aria-current={if @section == "studies" { "page" }}>
             <Icon name={icons.clipboard_list}/>"Your studies"
           </a>
@@ -50,6 +54,7 @@ pub view Shell(children: view()) in Layout {
   </div>
   <dialog.ConfirmDialog/>
   <toasts.ToastList/>
+  <tooltips.Tooltips/>
 }
 
 // Goes around a form that a visitor can use.
