@@ -26,6 +26,7 @@ main.full-width { max-width: 100rem }
   list-style: none;
 }
 .tile { position: relative; display: flex; flex-direction: column; align-items: start; gap: 0.6rem; overflow-wrap: anywhere }
+.tile > * { margin: 0 }
 .tile h2 { font-size: 1.35rem }
 .tile h2 a { color: inherit; text-decoration: none }
 .tile h2 a::after { content: ""; position: absolute; inset: 0 }
@@ -49,9 +50,9 @@ main.full-width { max-width: 100rem }
   align-items: start;
   gap: 1rem;
 }
-.pile { display: grid; gap: 0.6rem; padding: 0.75rem; border-radius: 12px; background: var(--desk) }
+.pile { display: grid; grid-template-columns: minmax(0, 1fr); gap: 0.6rem; padding: 0.75rem; border-radius: 12px; background: var(--desk) }
 .pile-top { display: flex; align-items: center; gap: 0.25rem }
-.pile-top > :first-child { flex: 1; min-width: 0; overflow-wrap: anywhere }
+.pile-top > :first-child { flex: 1; min-width: 0; margin: 0; overflow-wrap: anywhere }
 .card-list { display: grid; align-content: start; gap: 0.5rem; margin: 0; padding: 0; font-size: 0.95rem; list-style: none }
 .card-list > li:has(button) { padding: 0.4rem 0.25rem }
 

@@ -18,10 +18,11 @@ test "a researcher starts a study, and is told of a mistake in it" with test_tab
     expect tab.is_visible("Deal each person from 2 to 40 cards.")
     tab.type("Cards for each person", "12")
     tab.click("Create study")
+    tab.click("Edit details")
     tab.type("Title", "County services")
     tab.click("Save details")
     tab.reload()
-    expect tab.value("Cards for each person") == "12"
+    expect tab.texts(css("dd")) == ["Up to 12", "None"]
     tab.click("Add common services")
     tab.click("Your studies")
     expect tab.texts(css(".tile > *")) == ["Draft", "County services", "28 cards"]

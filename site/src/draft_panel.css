@@ -8,3 +8,8 @@
 }
 .deck > li { display: flex; align-items: start; gap: 0.25rem; padding-inline-end: 0.25rem }
 .card-buttons { display: grid; color: var(--muted-foreground) }
+.add-cards { gap: 0.5rem; max-width: none }
+
+dl { display: grid; gap: 0.25rem }
+dt { color: var(--muted-foreground); font-size: 0.9rem }
+dd { margin: 0 0 0.75rem; white-space: pre-line; overflow-wrap: anywhere }

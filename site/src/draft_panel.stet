@@ -3,7 +3,6 @@ import calls
 import editing { Draft }
 import icons { Icon }
 import widgets/dialog
-import widgets/toasts
 import ../../src/cards
 import ../../src/studies { OwnStudy }
 import ../../src/study { Card }
@@ -31,13 +30,14 @@ pub view DraftPanel(study: OwnStudy) {
     </section>
     <section>
       <h2>"Details"</h2>
-      <DetailsForm study={study}/>
+      <DetailsSummary study={study}/>
     </section>
   </div>
 }
 
 view AddCardsForm(study_id: Text) {
   <form
+    class="add-cards"
     on.submit={
       await Server.cards.add(study_id, form)
       form.reset()
@@ -107,18 +107,39 @@ view CardEditor(study_id: Text, card: Card, on.close) {
   </dialog.Dialog>
 }
 
-view DetailsForm(study: OwnStudy) {
+view DetailsSummary(study: OwnStudy) {
+  live details = study.details
+  var is_editing = false
+
+  <dl>
+    <dt>"Cards for each person"</dt>
+    <dd>"Up to {@details.hand_size}"</dd>
+    <dt>"Instructions"</dt>
+    <dd>if @details.instructions.is_empty() { "None" } else { {@details.instructions} }</dd>
+  </dl>
+  <div><button on.click={@is_editing = true}>"Edit details"</button></div>
+  if @is_editing { <DetailsEditor study={study} on.close={@is_editing = false}/> }
+}
+
+// This is a dialog so that the study can't be opened while it has unsaved changes.
+view DetailsEditor(study: OwnStudy, on.close) {
   var draft = Draft.of(study.details)
 
-  <form
-    edits={edit @draft}
-    key={study.id}
-    on.submit={
-      await Server.studies.describe(study.id, form)
-      toasts.show("The details are saved.", kind: :success)
-    }
-  >
-    <DetailsFields details={edit @draft}/>
-    <footer><button>"Save details"</button></footer>
-  </form>
+  <dialog.Dialog aria-label="The study's details" on.close={on.close()}>
+    <form
+      edits={edit @draft}
+      key={study.id}
+      on.submit={
+        await Server.studies.describe(study.id, form)
+        on.close()
+      }
+    >
+      <h2>"The study's details"</h2>
+      <DetailsFields details={edit @draft}/>
+      <footer>
+        <button type="button" on.click={on.close()}>"Cancel"</button>
+        <button class="primary">"Save details"</button>
+      </footer>
+    </form>
+  </dialog.Dialog>
 }

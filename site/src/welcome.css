@@ -10,6 +10,7 @@
 }
 
 .pitch { display: grid; gap: 1.25rem; font-size: 1.1rem }
+.pitch > * { margin: 0 }
 .name { display: flex; align-items: center; gap: 0.5rem; color: var(--primary-text); font-weight: 600 }
 h1 { font-size: clamp(2rem, 5vw, 3.25rem); line-height: 1.1 }
 
