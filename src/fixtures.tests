@@ -1,7 +1,7 @@
 // The people and studies that the tests start from.
 import calls { ExportCall, Seen }
 import server/scenarios { TestClient }
-import ../share/card_sort { Sort }
+import ../share/card_sort { Pile, Sort }
 import ./account { joined }
 import ./cards
 import ./people { invited }
@@ -73,4 +73,10 @@ pub fn take_part(study_id: Str, name: Str, plan: Plan) -> ignorable TestClient {
   lay_out(person, study_id, plan)
   person.send(handing_in(person, study_id))
   person
+}
+
+// A sort that's handed in, by someone who was dealt just the cards in these piles.
+pub fn finished(plan: Plan) -> Sort {
+  piles = plan.map(((name, held)) => Pile { id: "{held[0]}", name, cards: held })
+  Sort { hand: Set.of(piles.flat_map(pile => pile.cards)), piles, is_handed_in: true }
 }

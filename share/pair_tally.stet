@@ -1,0 +1,23 @@
+// What's known about one pair of cards.
+
+// Of the `dealt` people who had both cards, `together` put them in one pile.
+pub data Tally { dealt: Int = 0, together: Int = 0 } where 0 <= together <= dealt
+
+// The pair's similarity, or none if it's untested. Rounding never turns "some" into "nobody" or
+// "everybody".
+pub fn Tally.percent(self) -> Int? {
+  claim (result is none) == (@dealt == 0)
+  claim if result is some(percent) {
+    (percent * @dealt - 100 * @together).abs() < @dealt
+      and (percent == 0) == (@together == 0)
+      and (percent == 100) == (@together == @dealt)
+  }
+
+  if @dealt == 0 { return none }
+  if @together == 0 { return 0 }
+  if @together == @dealt { return 100 }
+  ((200 * @together + @dealt) / (2 * @dealt)).clamp(1, 99)
+}
+
+expect Tally { dealt: 3, together: 2 }.percent() == 67
+expect Tally { dealt: 3, together: 1 }.percent() == 33

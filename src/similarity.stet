@@ -1,0 +1,48 @@
+// Counting how often each pair of cards shared a pile.
+import ../share/card_sort { Sort }
+import ../share/pair_tally { Tally }
+
+spec fn counts_for(sort: Sort, a: Int, b: Int) -> Bool {
+  sort.is_handed_in and sort.hand.has(a) and sort.hand.has(b)
+}
+
+spec fn put_together(sort: Sort, a: Int, b: Int) -> Bool {
+  counts_for(sort, a, b) and any pile in sort.piles { pile.cards.has(a) and pile.cards.has(b) }
+}
+
+spec fn is_tally_of(tally: Tally, sorts: [Sort], a: Int, b: Int) -> Bool {
+  tally.dealt == sorts.count(sort => counts_for(sort, a, b))
+    and tally.together == sorts.count(sort => put_together(sort, a, b))
+}
+
+// Has a row and a column for each card. The diagonal counts the people who sorted that card.
+pub fn tally_pairs(card_count: Size, sorts: [Sort]) -> List<List<Tally>> {
+  claim result.size == card_count
+  claim every a in 0..card_count {
+    result[a].size == card_count
+      and every b in 0..card_count { is_tally_of(result[a][b], sorts, a, b) }
+  }
+
+  List.filled_by(card_count, card => tally_row(card_count, sorts, card))
+}
+
+fn tally_row(card_count: Size, sorts: [Sort], card: Size) -> List<Tally> {
+  claim result.size == card_count
+  claim every other in 0..card_count { is_tally_of(result[other], sorts, card, other) }
+
+  var row = List.filled(card_count, Tally {})
+  for sort in sorts {
+    if sort.is_handed_in and sort.hand.has(card) { count_sort(edit row, sort, card) }
+  }
+
+  row
+}
+
+fn count_sort(edit row: List<Tally>, sort: Sort, card: Size) {
+  for other in sort.hand {
+    row[other].dealt += 1
+    if sort.piles.any(pile => pile.cards.has(card) and pile.cards.has(other)) {
+      row[other].together += 1
+    }
+  }
+}
