@@ -34,7 +34,7 @@ fn wear(dealt: [List<Int>], card: Size, held: [Size]) -> (Int, Int, Int) {
 
 // How often each card has been dealt with each other one, and on the diagonal, at all. An
 // unfinished sort may have been abandoned, so it weighs less.
-fn times_dealt(card_count: Size, hands: [Hand]) -> List<List<Int>> {
+pub fn times_dealt(card_count: Size, hands: [Hand]) -> List<List<Int>> {
   var dealt = List.filled(card_count, List.filled(card_count, 0))
   for hand in hands {
     weight = if hand.is_handed_in { 3 } else { 1 }

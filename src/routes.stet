@@ -6,6 +6,7 @@ import ./account_mail
 import ./cards
 import ./studies
 import ./people
+import ./progress
 import ./reset
 import ./sorting
 import ./state { database }
@@ -22,6 +23,7 @@ pub fn add(edit router: backend.Router) {
   account.add_routes(edit router)
   cards.add_routes(edit router)
   people.add_routes(edit router)
+  progress.add_routes(edit router)
   reset.add_routes(edit router)
   sorting.add_routes(edit router)
   studies.add_routes(edit router)

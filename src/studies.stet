@@ -5,7 +5,7 @@ import ./access
 import ./state { State }
 import ./study { Card, Details, Stage, Study }
 
-pub data ListedStudy { key id: Text, title: Text, stage: Stage, card_count: Int }
+pub data ListedStudy { key id: Text, title: Text, stage: Stage, card_count: Int, handed_in: Int }
 
 pub data OwnStudy { id: Text, details: Details, cards: List<Card>, stage: Stage }
 
@@ -19,6 +19,7 @@ export query mine(user: User, db: State) -> List<ListedStudy> {
     title: study.details.title,
     stage: study.stage,
     card_count: study.cards.size,
+      handed_in: access.hands(db, id).count(hand => hand.is_handed_in),
   })
 }
 

@@ -35,7 +35,10 @@ view StudyTile(listed: ListedStudy) {
   <li class="card tile">
     <StageBadge stage={listed.stage}/>
     <h2><a href="/studies/{listed.id}">{listed.title}</a></h2>
-    <p class="muted">{listed.card_count.with_noun("card", "cards")}</p>
+    <p class="muted">
+      {listed.card_count.with_noun("card", "cards")}
+      if listed.stage != :draft { ", {listed.handed_in.with_noun("sort", "sorts")} handed in" }
+    </p>
   </li>
 }
 

@@ -2,13 +2,16 @@
 import calls
 import router
 import widgets/dialog
+import ../../src/progress
 import ../../src/studies { OwnStudy }
 import ./draft_panel { DraftPanel }
 import ./layout { Shell }
+import ./progress_panel { ProgressPanel }
 import ./study_parts { StageBadge }
 
 view StudyScreen(id: Text) at "/studies/{id}" in Shell {
   live study = await Server.studies.one(id)
+  live so_far = await Server.progress.so_far(id)
 
   <title>{@study.details.title}</title>
   <main class="flow">
@@ -20,7 +23,7 @@ view StudyScreen(id: Text) at "/studies/{id}" in Shell {
       <DeleteButton study={@study}/>
       if @study.stage is :draft { <OpenButton study={@study}/> }
     </header>
-    if @study.stage is :draft { <DraftPanel study={@study}/> }
+    if @study.stage is :draft { <DraftPanel study={@study}/> } else { <ProgressPanel study_id={id} progress={@so_far}/> }
   </main>
 }
 

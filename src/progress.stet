@@ -1,0 +1,52 @@
+// How far a study has got. This is worked out from hands alone, so it says nothing about piles.
+import fields
+import server/backend { User }
+import ./access
+import ./dealing
+import ./state { State }
+
+pub data Progress {
+  handed_in: Int,
+  unfinished: Int,
+  tested_pairs: Int,
+  untested_pairs: Int,
+  cards: List<CardProgress>,
+}
+
+pub data CardProgress { title: Text, sorted_by: Int, untested_pairs: Int }
+
+pub CardProgress is fields.Fields
+
+export query so_far(user: User, db: State, study_id: Text) -> Progress {
+  study = access.own_study(db, user, study_id)
+  hands = access.hands(db, study_id)
+  finished = hands.filter(hand => hand.is_handed_in)
+  card_count = study.cards.size
+  dealt = dealing.times_dealt(card_count, finished)
+
+  cards = List.filled_by(card_count, card => CardProgress {
+    title: study.cards[card].wording.title,
+    sorted_by: finished.count(hand => hand.cards.has(card)),
+    untested_pairs: count_strangers(dealt[card], card),
+  })
+
+  // Each pair is counted by both of its cards.
+  untested_pairs = cards.sum(card => card.untested_pairs) / 2
+  Progress {
+    handed_in: finished.size,
+    unfinished: hands.size - finished.size,
+    tested_pairs: card_count * (card_count - 1) / 2 - untested_pairs,
+    untested_pairs,
+    cards,
+  }
+}
+
+// How many other cards this one has never been dealt with.
+fn count_strangers(meetings: [Int], card: Size) -> Int {
+  var count = 0
+  for other, times in meetings {
+    if other != card and times == 0 { count += 1 }
+  }
+
+  count
+}

@@ -1,0 +1,28 @@
+import test_tabs { css }
+import server/scenarios { becomes_true }
+import ./fixtures { cars_and_family, dealt_in, open_study, researcher, sort_of, take_part }
+import ./main { play }
+import ./sorting
+
+test "the researcher watches the counts change as people take part" with scenarios, test_tabs {
+  play(() => {
+    rita = researcher()
+    id = open_study(rita, "A\nB\nC\nD\nE", hand_size: 3)
+    tab = rita.open_tab("/studies/{id}")
+    expect tab.texts(css(".stats dd")) == ["0", "0", "0", "10"]
+    tab.click("Copy the link")
+    expect tab.copied() is some(link) and link.starts_with("http") and link.ends_with("/sort/{id}")
+
+    ann = take_part(id, "ann", [("All", [0, 1, 2, 3, 4])])
+    _ = (dealt_in(id, "bo"), dealt_in(id, "cy"))
+    expect becomes_true(5s, () => tab.texts(css(".stats dd")) == ["1", "2", "3", "7"])
+    expect tab.texts(css("td:nth-child(2)")) == ["0", "0", "1", "1", "1"]
+    expect tab.texts(css("td:nth-child(3)")) == ["4", "4", "2", "2", "2"]
+    anns_cards = sort_of(ann, id).hand.keys().sorted().map(card => Text("ABCDE"[card..card + 1]))
+    expect tab.texts(css("td:first-child"))[2..] == anns_cards
+    expect rita.open_tab("/studies").is_visible("5 cards, 1 sort handed in")
+
+    ann.send(Server.sorting.take_back(id))
+    expect becomes_true(5s, () => tab.texts(css(".stats dd")) == ["0", "3", "0", "10"])
+  })
+}
