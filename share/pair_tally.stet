@@ -19,5 +19,22 @@ pub fn Tally.percent(self) -> Int? {
   ((200 * @together + @dealt) / (2 * @dealt)).clamp(1, 99)
 }
 
+pub fn Tally.plus(self, other: Tally) -> Tally {
+  Tally { dealt: @dealt + other.dealt, together: @together + other.together }
+}
+
+// Adds up every pair that has a card from each list. An untested pair adds nothing, so it counts
+// neither for nor against.
+pub fn between(tallies: [List<Tally>], cards: [Size], others: [Size]) -> Tally {
+  var total = Tally {}
+  for card in cards {
+    for other in others {
+      if other != card { total = total.plus(tallies[card][other]) }
+    }
+  }
+
+  total
+}
+
 expect Tally { dealt: 3, together: 2 }.percent() == 67
 expect Tally { dealt: 3, together: 1 }.percent() == 33

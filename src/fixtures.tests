@@ -80,3 +80,21 @@ pub fn finished(plan: Plan) -> Sort {
   piles = plan.map(((name, held)) => Pile { id: "{held[0]}", name, cards: held })
   Sort { hand: Set.of(piles.flat_map(pile => pile.cards)), piles, is_handed_in: true }
 }
+
+type OneOfEight = Int where 0 <= it < 8
+type OneOfFour = Int where 0 <= it < 4
+
+// Generated tests make a sort of up to eight cards from a list of these.
+pub data Placing { card: OneOfEight, pile: OneOfFour }
+
+pub fn sorts_from(people: [List<Placing>]) -> List<Sort> {
+  people.filter(placings => not placings.is_empty()).map(placings => {
+    var plan: Plan = [("Cars", []), ("Family", []), ("Money", []), ("Home", [])]
+    var dealt = Set<Size>()
+    for placing in placings {
+      if dealt.add(placing.card) { plan[placing.pile].1.push(placing.card) }
+    }
+
+    finished(plan.filter(((_, held)) => not held.is_empty()))
+  })
+}
