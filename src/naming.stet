@@ -1,0 +1,57 @@
+// Finding a heading for some cards, among the names that participants gave their piles.
+import unicode
+import ../share/card_sort { Sort }
+
+pub spec fn was_written(sorts: [Sort], name: Str) -> Bool {
+  any sort in sorts { sort.is_handed_in and any pile in sort.piles { pile.name == name } }
+}
+
+// `people` is how many gave this name to a pile that had some of the cards.
+pub data Suggestion { key heading: Text, people: Int = 0, score: Int = 0 }
+
+// For each name that was written, the commonest way of writing it, as "Taxes" may be for "taxes".
+pub type Spellings = Map<Text, Text>
+
+pub fn spellings_in(sorts: [Sort]) -> Spellings {
+  claim every _, usual in result { was_written(sorts, usual) }
+
+  var uses = Map<Text, Int>()
+  for sort in sorts {
+    if not sort.is_handed_in { continue }
+    for pile in sort.piles { uses.get_or_insert(pile.name, 0) += 1 }
+  }
+
+  commonest_first = uses.keys().sorted().sorted_by(name => -(uses.get(name) else 0))
+  var by_key = Map<Text, Text>(), spellings = Spellings()
+  for name in commonest_first { spellings[name] = by_key.get_or_insert(unicode.name_key(name), name) }
+  spellings
+}
+
+// The names of the piles that had any of these cards, with the best first.
+pub fn suggest(sorts: [Sort], spellings: Spellings, cards: [Size]) -> List<Suggestion> {
+  claim every suggestion in result { any _, usual in spellings { usual == suggestion.heading } }
+
+  wanted = Set.of(cards)
+  var found = Map<Text, Suggestion>()
+  for sort in sorts {
+    dealt = cards.count(card => sort.hand.has(card))
+    if dealt == 0 or not sort.is_handed_in { continue }
+
+    for pile in sort.piles {
+      shared = pile.cards.count(card => wanted.has(card))
+      if shared == 0 { continue }
+      heading = spellings.get(pile.name) else panic("the spellings are of other sorts")
+      edit suggestion = found.get_or_insert(heading, Suggestion { heading })
+      suggestion.people += 1
+      suggestion.score += pile_score(shared, pile.cards.size, dealt)
+    }
+  }
+
+  found.values().sorted_by(suggestion => (-suggestion.score, suggestion.heading[..]))
+}
+
+// A pile scores for each of the cards that it has, scaled by how closely it matches those of them
+// that its maker was dealt. So a big pile called "Other" scores little.
+fn pile_score(shared: Int, pile_size: Int, dealt: Int) -> Int {
+  1000 * shared * shared / (pile_size + dealt - shared)
+}

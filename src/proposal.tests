@@ -1,0 +1,54 @@
+import ./fixtures { Placing, Plan, cars_and_family, finished, sorts_from }
+
+fn headings_for(card_count: Size, plans: [Plan], agreement: Agreement = 50) -> List<Text> {
+  propose(card_count, plans.map(finished), agreement)?.headings else []
+}
+
+test "names that differ in case count together, and the commonest spelling is used" {
+  names: List<Text> = ["TAXES", "Money", "taxes", "Money", "taxes"]
+  plans: List<Plan> = names.map(name => [(name, [0, 1])])
+  expect headings_for(2, plans) == ["taxes", "taxes"]
+}
+
+test "a name for just those cards beats a commoner one for a heap" {
+  heap: Plan = [("Anything", [0, 1, 2, 3, 4, 5])]
+  careful: Plan = [("Cars", [0, 1]), ("Family", [2, 3]), ("Tax", [4, 5])]
+  expect headings_for(6, [heap, heap, careful], 80)
+    == ["Cars", "Cars", "Family", "Family", "Tax", "Tax"]
+}
+
+test "a pile isn't marked down for cards that its maker wasn't dealt" {
+  sorts = [finished([("Cars", [0, 1])]), finished([("Autos", [0, 1]), ("Fines", [2])])]
+  suggestions = naming.suggest(sorts, naming.spellings_in(sorts), [0, 1, 2])
+  expect suggestions.map(suggestion => suggestion.heading) == ["Cars", "Autos", "Fines"]
+}
+
+test "a card that nobody sorted goes in the largest section" {
+  expect headings_for(5, [[("Tax", [1]), ("Cars", [2, 3]), ("Pets", [4])]])
+    == ["Cars", "Tax", "Cars", "Cars", "Pets"]
+}
+
+test "a sort that isn't handed in gives no headings" {
+  unfinished = Sort { ..finished([("CARS", [0, 1, 2, 3])]), is_handed_in: false }
+  expect propose(4, [unfinished], 50) is none
+  expect propose(4, [unfinished, unfinished, finished(cars_and_family)], 50)?.headings
+    == ["Cars", "Cars", "Family", "Family"]
+}
+
+test "any sorts give a menu, whatever order they came in" (
+  people: List<List<Placing>>,
+  agreement: Agreement,
+) {
+  sorts = sorts_from(people)
+  menu = propose(8, sorts, agreement)
+  expect (menu is none) == sorts.is_empty()
+  expect menu == propose(8, sorts.reversed(), agreement)
+}
+
+test "if everyone agrees, the menu is their sort" (placings: List<Placing>, agreement: Agreement) {
+  sorts = sorts_from([placings, placings])
+  menu = propose(8, sorts, agreement) else return
+  for pile in sorts[0].piles {
+    expect pile.cards.all(card => menu.headings[card] == pile.name)
+  }
+}
