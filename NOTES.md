@@ -46,3 +46,4 @@ The brief leaves these open. Each says what the app does today.
 - A study can be deleted at any stage, and its sorts go with it.
 - Groups of cards are joined while they shared a pile at least 40% of the time, over all their tested pairs. Groups whose best heading is the same become one section.
 - Pile names that differ only in case or spacing are one heading, written the commonest way.
+- A study can't close until someone has handed in a sort, since there would be no headings.

@@ -32,10 +32,6 @@ fn is_piled(piles: [Pile], card: Size) -> Bool { piles.any(pile => pile.cards.ha
 
 pub fn Sort.unsorted(self) -> List<Size> { @hand.keys().filter(card => not is_piled(@piles, card)) }
 
-pub fn Sort.hands_in_name(self, name: Str) -> Bool {
-  @is_handed_in and @piles.any(pile => pile.name == name)
-}
-
 // Says what has to be done before the sort can be handed in, if anything does.
 pub fn Sort.what_is_left(self) -> Text? {
   left = @unsorted().size

@@ -16,6 +16,7 @@ pub fn sections_of(headings: [Text]) -> List<Section> {
   claim every card in 0..headings.size {
     result.sum(section => section.cards.count(other => other == card)) == 1
   }
+
   claim every section in result {
     every card in section.cards { headings.get(card) == section.heading }
   }
@@ -32,4 +33,5 @@ pub fn sections_of(headings: [Text]) -> List<Section> {
   sections
 }
 
-expect sections_of(["Cars", "Tax", "Cars"]) == [Section { heading: "Cars", cards: [0, 2] }, Section { heading: "Tax", cards: [1] }]
+expect sections_of(["Cars", "Tax", "Cars"])
+  == [Section { heading: "Cars", cards: [0, 2] }, Section { heading: "Tax", cards: [1] }]

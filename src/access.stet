@@ -4,6 +4,7 @@ import calls
 import server/backend { User }
 import server/private_rows
 import ../share/card_sort { Sort }
+import ../share/site_menu { Menu }
 import ./dealing { Hand }
 import ./roles { Role }
 import ./state { State }
@@ -42,6 +43,33 @@ pub fn own_draft(db: State, user: User, id: Str) -> Study {
   }
 
   study
+}
+
+// What a closed study's results are worked out from. The sorts don't say whose they are.
+pub data Findings { study: Study, sorts: List<Sort> }
+
+pub fn findings(db: State, user: User, id: Str) -> Findings {
+  claim if succeeds {
+    db.studies.row(id) is some(saved) and saved.researcher_id == user.id and saved.stage == :closed
+  }
+
+  study = own_study(db, user, id)
+  if study.stage != :closed {
+    fail calls.forbidden("The results are hidden until the study closes.")
+  }
+
+  var sorts = List<Sort>()
+  for stored in db.sorts.all().under(id).values() {
+    sort = stored.read(private_rows.read_as(stored.owner)) else never
+    if sort.is_handed_in { sorts.push(sort) }
+  }
+
+  Findings { study, sorts }
+}
+
+pub fn own_menu(db: State, user: User, id: Str) -> Menu {
+  _ = own_study(db, user, id)
+  db.menus.get(id) else fail calls.forbidden("There's no menu until the study closes.")
 }
 
 // ## Participants

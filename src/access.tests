@@ -7,6 +7,7 @@ import ./cards
 import ./fixtures { cars_and_family, dealt_in, draft_study, handing_in, lay_out, open_study }
 import ./main { play }
 import ./people { invited }
+import ./sorting
 import ./studies
 import ./study { Wording }
 
@@ -51,6 +52,23 @@ test "while a study is open, nobody else can tell how Ann sorted" with scenarios
   })
 }
 
+test "after it has closed, nobody but the researcher can tell anything of how Ann sorted"
+    with scenarios {
+  set_time_limit(5m)
+  two_worlds.run(play, worlds => {
+    rita = fixtures.researcher()
+    id = open_study(rita)
+    (ann, bo) = (dealt_in(id, "ann"), fixtures.take_part(id, "bo", cars_and_family))
+    _ = worlds.secretly_either(
+      owner: ann,
+      outsiders: [bo, signed_in("admin")],
+      () => finish(ann, id, cars_and_family),
+      () => finish(ann, id, [("Papers", [0, 2, 3]), ("Fines", [1])]),
+    )
+    rita.send(Server.studies.close(id))
+  })
+}
+
 fn finish(person: TestClient, study_id: Str, plan: fixtures.Plan) -> scenarios.Reply {
   lay_out(person, study_id, plan)
   person.post_call(handing_in(person, study_id))
@@ -70,6 +88,7 @@ fn set_up_users(name: Str) -> Customer {
   (researcher, _) = invited("researcher-{name}", :researcher)
   (leaver, leaver_id) = invited("left-{name}", :admin)
   reword_a_card(researcher, name)
+  close_a_study(researcher, user, name)
   Customer {
     people: [researcher, copy user],
     staff: [copy admin],
@@ -84,4 +103,11 @@ fn reword_a_card(owner: TestClient, name: Str) {
   card = copy owner.send(Server.studies.one(id)).cards[0]
   reworded = Wording { ..card.wording, hint: "Hint of {name}" }
   _ = owner.send(Server.cards.reword(id, card.id, Edit.of(card.wording, reworded)))
+}
+
+fn close_a_study(owner: TestClient, participant: TestClient, name: Str) {
+  id = open_study(owner, "First of {name}\nSecond of {name}")
+  participant.send(Server.sorting.begin(id))
+  _ = finish(participant, id, [("Pile of {name}", [0, 1])])
+  owner.send(Server.studies.close(id))
 }

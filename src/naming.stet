@@ -3,7 +3,9 @@ import unicode
 import ../share/card_sort { Sort }
 
 pub spec fn was_written(sorts: [Sort], name: Str) -> Bool {
-  any sort in sorts { sort.is_handed_in and any pile in sort.piles { pile.name == name } }
+  any sort in sorts {
+    sort.is_handed_in and any pile in sort.piles { pile.name == name }
+  }
 }
 
 // `people` is how many gave this name to a pile that had some of the cards.
@@ -23,13 +25,18 @@ pub fn spellings_in(sorts: [Sort]) -> Spellings {
 
   commonest_first = uses.keys().sorted().sorted_by(name => -(uses.get(name) else 0))
   var by_key = Map<Text, Text>(), spellings = Spellings()
-  for name in commonest_first { spellings[name] = by_key.get_or_insert(unicode.name_key(name), name) }
+  for name in commonest_first {
+    spellings[name] = by_key.get_or_insert(unicode.name_key(name), name)
+  }
+
   spellings
 }
 
 // The names of the piles that had any of these cards, with the best first.
 pub fn suggest(sorts: [Sort], spellings: Spellings, cards: [Size]) -> List<Suggestion> {
-  claim every suggestion in result { any _, usual in spellings { usual == suggestion.heading } }
+  claim every suggestion in result {
+    any _, usual in spellings { usual == suggestion.heading }
+  }
 
   wanted = Set.of(cards)
   var found = Map<Text, Suggestion>()

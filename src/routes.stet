@@ -5,9 +5,11 @@ import ./account
 import ./account_mail
 import ./cards
 import ./studies
+import ./menus
 import ./people
 import ./progress
 import ./reset
+import ./results
 import ./sorting
 import ./state { database }
 
@@ -22,9 +24,11 @@ pub fn config() -> http.Config {
 pub fn add(edit router: backend.Router) {
   account.add_routes(edit router)
   cards.add_routes(edit router)
+  menus.add_routes(edit router)
   people.add_routes(edit router)
   progress.add_routes(edit router)
   reset.add_routes(edit router)
+  results.add_routes(edit router)
   sorting.add_routes(edit router)
   studies.add_routes(edit router)
   backend.add_sign_out(edit router, database)

@@ -5,6 +5,7 @@ import server/private_rows { Private }
 import server/saved_state
 import server/store
 import ../share/card_sort { Sort }
+import ../share/site_menu { Menu }
 import ./roles { Role }
 import ./study { Stage, Study }
 
@@ -19,6 +20,7 @@ pub type State {
 
   // By study and participant. Each is private to its participant.
   pub sorts: store.Table<(Text, Text), Private<Sort>> = store.Table(),
+  pub menus: store.Table<Text, Menu> = store.Table(),  // by study
 }
 
 pub State is store.Tables
@@ -45,7 +47,7 @@ pub State is saved_state.Stored {
   // nothing is saved. `stet prove` also shows that no mutation breaks one that has a
   // `proved require`.
   fn rules(before: State, after: State, edit tx: saved_state.Tx) {
-    State { names, studies, sorts } = after
+    State { names, studies, sorts, menus } = after
 
     only_own_name = names.all_changes(before.names, (member_id, _, _) => member_id == tx.user_id)
     tx.guard_rule(
@@ -104,9 +106,45 @@ pub State is saved_state.Stored {
     proved require kept_hands
 
     none_left_behind = studies.all_changes(before.studies, (id, _, now) => {
-      now is not none or sorts.count_under(id) == 0
+      now is not none or (sorts.count_under(id) == 0 and not menus.has(id))
     })
 
     tx.guard_rule("a deleted study leaves nothing behind", none_left_behind)
+
+    only_own_menus = menus.all_changes(
+      before.menus,
+      (id, _, _) => before.studies.get(id)?.researcher_id == tx.user_id,
+    )
+    kept_own_menus = tx.keeps_rule("only its researcher can change a menu", only_own_menus)
+    proved require kept_own_menus
+
+    menus_fit = menus.all_changes(before.menus, (id, _, _) => after.menu_fits(id))
+      and studies.all_changes(before.studies, (id, was, now) => {
+        was?.stage == :closed or now?.stage != :closed or after.menu_fits(id)
+      })
+
+    kept_menus_fit = tx.keeps_rule("a closed study's menu has one place for each card", menus_fit)
+    proved require kept_menus_fit
+
+    headings_were_written = menus.all_changes(before.menus, (id, _, now) => {
+      menu = now else return true
+      var written = Set<Text>()
+      for stored in sorts.all().under(id).values() {
+        if stored.read(private_rows.read_as(stored.owner)) is some(sort) and sort.is_handed_in {
+          for pile in sort.piles { written.add(pile.name) }
+        }
+      }
+
+      menu.headings.all(heading => written.has(heading))
+    })
+
+    tx.guard_rule("a participant wrote every heading", headings_were_written)
   }
+}
+
+// A study has a menu just when it's closed, and that has a heading for each of its cards.
+fn State.menu_fits(self, study_id: Str) -> Bool {
+  study = @studies.get(study_id) else return not @menus.has(study_id)
+  menu = @menus.get(study_id) else return study.stage != :closed
+  study.stage == :closed and menu.headings.size == study.cards.size
 }

@@ -10,10 +10,13 @@ fn ritas_study(stage: Stage) -> Study {
   Study { researcher_id: "rita", details: sample_details(), cards, stage }
 }
 
+fn menu_of(headings: List<Text>) -> Menu { Menu { agreement: 50, headings } }
+
 // Rita has one study, whose id is "s".
 fn state_at(stage: Stage) -> State {
   var db = State {}
   db.studies.put("s", ritas_study(stage))
+  if stage == :closed { db.menus.put("s", menu_of(["Cars", "Cars"])) }
   db
 }
 
@@ -41,7 +44,7 @@ test "only its researcher can change a study" {
 
 test "a study goes from draft to open to closed" {
   (from, to) = (Stage.all[each(0..3)], Stage.all[each(0..3)])
-  is_allowed = allows(state_at(from), "rita", db => { db = state_at(to) })
+  is_allowed = allows(sorted_state(from), "rita", db => { db = sorted_state(to) })
   expect is_allowed == (Int(to) - Int(from) is 0 | 1)
 }
 
@@ -95,4 +98,28 @@ test "a hand never changes" {
 test "a deleted study leaves nothing behind" {
   expect allows(sorted_state(:open), "rita", db => { db = State {} })
   expect not allows(sorted_state(:open), "rita", db => db.studies.remove("s"))
+}
+
+test "only its researcher can change a menu" {
+  edited = Menu { ..menu_of(["Cars", "Cars"]), is_edited: true }
+  expect allows(sorted_state(:closed), "rita", db => db.menus.put("s", edited))
+  expect not allows(sorted_state(:closed), "ann", :admin, db => db.menus.put("s", edited))
+}
+
+test "a closed study's menu has one place for each card" {
+  (open, closed) = (sorted_state(:open), sorted_state(:closed))
+  wrong_size = menu_of(List.filled(each(1, 3), Text("Cars")))
+  expect not allows(closed, "rita", db => db.menus.put("s", wrong_size))
+  expect not allows(closed, "rita", db => db.menus.remove("s"))
+  expect not allows(open, "rita", db => db.studies.put("s", ritas_study(:closed)))
+  expect not allows(open, "rita", db => db.menus.put("s", menu_of(["Cars", "Cars"])))
+}
+
+test "a participant wrote every heading, in a sort that they handed in to that study" {
+  var closed = sorted_state(:closed)
+  unfinished = Sort { ..fixtures.finished([("Roads", [0, 1])]), is_handed_in: false }
+  closed.sorts.put(("s", "bo"), Private("bo", unfinished))
+  closed.sorts.put(("s2", "bo"), sort_by("bo", "Pets"))
+  menu = menu_of(["Cars", each("Roads", "Pets", "cars", "")])
+  expect not allows(closed, "rita", db => db.menus.put("s", menu))
 }

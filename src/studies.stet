@@ -1,7 +1,9 @@
 // A researcher's own studies.
 import calls { Edit, Seen }
 import server/backend { Tx, User }
+import ../share/site_menu { usual_agreement }
 import ./access
+import ./proposal
 import ./state { State }
 import ./study { Card, Details, Stage, Study }
 
@@ -19,7 +21,7 @@ export query mine(user: User, db: State) -> List<ListedStudy> {
     title: study.details.title,
     stage: study.stage,
     card_count: study.cards.size,
-      handed_in: access.hands(db, id).count(hand => hand.is_handed_in),
+    handed_in: access.hands(db, id).count(hand => hand.is_handed_in),
   })
 }
 
@@ -53,9 +55,22 @@ export mutation open(user: User, edit db: State, seen: Seen<OwnStudy>) {
   db.studies.put(id, Study { ..study, stage: :open })
 }
 
+export mutation close(user: User, edit db: State, id: Text) {
+  study = access.own_study(db, user, id)
+  if study.stage != :open { fail calls.invalid("This study isn't open.") }
+
+  // The sorts can only be read once it's closed. If there's no menu, failing undoes that.
+  db.studies.put(id, Study { ..study, stage: :closed })
+  sorts = access.findings(db, user, id).sorts
+  menu = proposal.propose(study.cards.size, sorts, usual_agreement)
+    else fail calls.invalid("Nobody has handed in a sort yet, so there would be no menu.")
+  db.menus.put(id, menu)
+}
+
 export mutation delete(user: User, edit db: State, seen: Seen<OwnStudy>) {
   id = seen.value.id
   seen.check_unchanged(OwnStudy(id, access.own_study(db, user, id)))
   db.studies.remove(id)
+  db.menus.remove(id)
   _ = db.sorts.remove_range(:under(id))
 }

@@ -1,7 +1,7 @@
 // The cards and piles of one sort. A card is moved by dragging it, by the keys, or from its menu.
-import extra/sortable
 import icons { Icon }
 import page
+import extra/sortable
 import widgets/menus
 import ../../share/card_sort { Pile, PileId, PileName, Sort, Step }
 import ../../src/sorting { DealtCard }
@@ -11,8 +11,10 @@ pub view Board(sort: Sort, cards: List<DealtCard>, on.step: Step) {
   live unsorted = look_up(cards, sort.unsorted())
 
   // The unsorted cards come first, then each pile, and last an empty list that starts a new pile.
-  live lists: List<List<DealtCard>> = [@unsorted] + sort.piles.map(pile => look_up(cards, pile.cards)) + [[]]
-  live board = sortable.board(@lists, card => card.number, card => card.wording.title, on.move: drop(value))
+  live lists: List<List<DealtCard>> =
+    [@unsorted] + sort.piles.map(pile => look_up(cards, pile.cards)) + [[]]
+  live board =
+    sortable.board(@lists, card => card.number, card => card.wording.title, on.move: drop(value))
 
   fn drop(move: sortable.Move<Size>) {
     if move.to.list == 0 { return on.step(:pick_up(move.id)) }
@@ -26,23 +28,43 @@ pub view Board(sort: Sort, cards: List<DealtCard>, on.step: Step) {
         <h2>"Your cards"</h2>
         <small class="muted">"{cards.size - @unsorted.size} of {cards.size} sorted"</small>
       </div>
-      <progress aria-label="Cards sorted" max={cards.size} value={cards.size - @unsorted.size}></progress>
+      <progress
+        aria-label="Cards sorted"
+        max={cards.size}
+        value={cards.size - @unsorted.size}
+      ></progress>
       <sortable.Column board={@board} index={0} label="Unsorted cards" class="card-list">
-        view row(card) { <MovableCard card={card} piles={sort.piles} on.step={on.step(value)}/> }
+        view row(card) {
+          <MovableCard card={card} piles={sort.piles} on.step={on.step(value)}/>
+        }
       </sortable.Column>
     </div>
     <div class="piles">
       for at, pile in sort.piles {
         <div class="pile">
           <PileTop pile={pile} number={at + 1} on.step={on.step(value)}/>
-          <sortable.Column board={@board} index={at + 1} label="Cards in {pile_label(pile, at)}" class="card-list">
-            view row(card) { <MovableCard card={card} piles={sort.piles} on.step={on.step(value)}/> }
+          <sortable.Column
+            board={@board}
+            index={at + 1}
+            label="Cards in {pile_label(pile, at)}"
+            class="card-list"
+          >
+            view row(card) {
+              <MovableCard card={card} piles={sort.piles} on.step={on.step(value)}/>
+            }
           </sortable.Column>
         </div>
       }
       <div class="new-pile">
-        <p><Icon name={icons.plus}/>"Drag a card here to start a pile, or use the arrow on the card."</p>
-        <sortable.Column board={@board} index={sort.piles.size + 1} label="Start a pile" class="card-list">
+        <p>
+          <Icon name={icons.plus}/>"Drag a card here to start a pile, or use the arrow on the card."
+        </p>
+        <sortable.Column
+          board={@board}
+          index={sort.piles.size + 1}
+          label="Start a pile"
+          class="card-list"
+        >
           view row(card) { <CardFace wording={card.wording}/> }
         </sortable.Column>
       </div>
@@ -61,7 +83,12 @@ view PileTop(pile: Pile, number: Int, on.step: Step) {
       value={pile.name}
       on.change={on.step(:rename(pile.id, value))}
     />
-    <button class="ghost icon" aria-label="Break up pile {number}" data-tip="Put its cards back" on.click={on.step(:break_up(pile.id))}>
+    <button
+      class="ghost icon"
+      aria-label="Break up pile {number}"
+      data-tip="Put its cards back"
+      on.click={on.step(:break_up(pile.id))}
+    >
       <Icon name={icons.undo_2}/>
     </button>
   </div>
@@ -72,7 +99,9 @@ view MovableCard(card: DealtCard, piles: List<Pile>, on.step: Step) {
   <menus.Menu class="ghost icon" aria-label="Put {card.wording.title} in">
     view label() { <Icon name={icons.corner_down_right}/> }
     for at, pile in piles if not pile.cards.has(card.number) {
-      <menus.MenuItem on.click={on.step(:place(card.number, pile.id, none))}>{pile_label(pile, at)}</menus.MenuItem>
+      <menus.MenuItem on.click={on.step(:place(card.number, pile.id, none))}>
+        {pile_label(pile, at)}
+      </menus.MenuItem>
     }
     <menus.MenuItem on.click={on.step(:place(card.number, new_pile_id(), none))}>
       <Icon name={icons.plus}/>"A new pile"

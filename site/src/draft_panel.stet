@@ -115,10 +115,14 @@ view DetailsSummary(study: OwnStudy) {
     <dt>"Cards for each person"</dt>
     <dd>"Up to {@details.hand_size}"</dd>
     <dt>"Instructions"</dt>
-    <dd>if @details.instructions.is_empty() { "None" } else { {@details.instructions} }</dd>
+    <dd>
+      if @details.instructions.is_empty() { "None" } else { {@details.instructions} }
+    </dd>
   </dl>
   <div><button on.click={@is_editing = true}>"Edit details"</button></div>
-  if @is_editing { <DetailsEditor study={study} on.close={@is_editing = false}/> }
+  if @is_editing {
+    <DetailsEditor study={study} on.close={@is_editing = false}/>
+  }
 }
 
 // This is a dialog so that the study can't be opened while it has unsaved changes.

@@ -11,7 +11,9 @@ view HomeScreen() at "/" in Shell {
       <h1>"Help shape a new website"</h1>
       <p>"Show us which services you'd expect to find together. There are no wrong answers."</p>
     </hgroup>
-    if @offers.is_empty() { <p class="empty">"There's no study for you to take part in just now."</p> }
+    if @offers.is_empty() {
+      <p class="empty">"There's no study for you to take part in just now."</p>
+    }
     <ul class="tiles">
       for offer in @offers { <OfferTile offer={offer}/> }
     </ul>
@@ -20,11 +22,11 @@ view HomeScreen() at "/" in Shell {
 }
 
 table status_of(is_open: Bool, standing: Standing) -> Str {
-  true | :not_started => "Open"
-  true | :sorting => "In progress"
-  true | :handed_in => "Handed in"
-  false | :handed_in => "Closed, and your sort counted"
-  false | _ => "Closed before you finished"
+  true  | :not_started => "Open"
+  true  | :sorting     => "In progress"
+  true  | :handed_in   => "Handed in"
+  false | :handed_in   => "Closed, and your sort counted"
+  false | _            => "Closed before you finished"
 }
 
 view OfferTile(offer: Offer) {

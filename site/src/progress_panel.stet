@@ -1,7 +1,7 @@
 // What a researcher sees while a study is open.
 import browser { window }
-import extra/data_table
 import icons { Icon }
+import extra/data_table
 import widgets/toasts
 import ../../src/progress { CardProgress, Progress }
 
@@ -22,7 +22,9 @@ pub view ProgressPanel(study_id: Text, progress: Progress) {
     <section>
       <h2>"Invite people"</h2>
       <p>"Anyone who has an account can take part. The link takes them straight to this study."</p>
-      <div><button on.click={copy_link(study_id)}><Icon name={icons.link}/>"Copy the link"</button></div>
+      <div>
+        <button on.click={copy_link(study_id)}><Icon name={icons.link}/>"Copy the link"</button>
+      </div>
       <p class="hint">
         <Icon name={icons.door_closed}/>
         "Everyone's piles stay hidden, even from you. You'll see the combined results when you close the study."

@@ -12,7 +12,11 @@ view SortScreen(id: Text) at "/sort/{id}" in Shell {
   <title>{@desk.offer.title}</title>
   match @desk.sort {
     none => <Introduction offer={@desk.offer}/>
-    some(sort) if @desk.offer.is_open and not sort.is_handed_in => <Sorting offer={@desk.offer} saved={sort} cards={@desk.cards}/>
+    some(sort) if @desk.offer.is_open and not sort.is_handed_in => <Sorting
+      offer={@desk.offer}
+      saved={sort}
+      cards={@desk.cards}
+    />
     some(sort) => <Finished offer={@desk.offer} sort={sort} cards={@desk.cards}/>
   }
 }
@@ -27,7 +31,9 @@ view Introduction(offer: Offer) {
       <li><b>"Name each pile."</b>" Your words may become a heading on the website."</li>
     </ol>
     <div>
-      <button class="primary" on.click={await Server.sorting.begin(offer.id)}>"Deal my cards"</button>
+      <button class="primary" on.click={await Server.sorting.begin(offer.id)}>
+        "Deal my cards"
+      </button>
     </div>
     <p class="hint">
       <Icon name={icons.lock}/>
@@ -38,21 +44,30 @@ view Introduction(offer: Offer) {
 
 view Sorting(offer: Offer, saved: Sort, cards: List<DealtCard>) {
   // A step shows at once, and goes back if it can't be saved.
-  live unsaved = Server.sorting.arrange.pending.filter(call => call.args.study_id == offer.id).map(call => call.args.step)
+  live unsaved = Server.sorting.arrange.pending
+    .filter(call => call.args.study_id == offer.id)
+    .map(call => call.args.step)
   live sort = after_all(saved, @unsaved)
 
   <main class="flow full-width">
     <header>
       <hgroup>
         <h1>{offer.title}</h1>
-        <p role="status">{@sort.what_is_left() else "All sorted. Hand it in when you're happy with it."}</p>
+        <p role="status">
+          {@sort.what_is_left() else "All sorted. Hand it in when you're happy with it."}
+        </p>
       </hgroup>
-      <button class.primary={@sort.what_is_left() is none} on.click={await Server.sorting.hand_in(offer.id, Seen.of(@sort))}>
+      <button
+        class.primary={@sort.what_is_left() is none}
+        on.click={await Server.sorting.hand_in(offer.id, Seen.of(@sort))}
+      >
         "Hand in my sort"
       </button>
     </header>
     <Board sort={@sort} cards={cards} on.step={Server.sorting.arrange(offer.id, value)}/>
-    <p class="hint"><Icon name={icons.lock}/>"Each move is saved, so you can stop and come back later."</p>
+    <p class="hint">
+      <Icon name={icons.lock}/>"Each move is saved, so you can stop and come back later."
+    </p>
   </main>
 }
 

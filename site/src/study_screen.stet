@@ -2,7 +2,7 @@
 import calls
 import router
 import widgets/dialog
-import ../../src/progress
+import ../../src/progress { Progress }
 import ../../src/studies { OwnStudy }
 import ./draft_panel { DraftPanel }
 import ./layout { Shell }
@@ -22,8 +22,13 @@ view StudyScreen(id: Text) at "/studies/{id}" in Shell {
       </hgroup>
       <DeleteButton study={@study}/>
       if @study.stage is :draft { <OpenButton study={@study}/> }
+      if @study.stage is :open { <CloseButton study_id={id} so_far={@so_far}/> }
     </header>
-    if @study.stage is :draft { <DraftPanel study={@study}/> } else { <ProgressPanel study_id={id} progress={@so_far}/> }
+    if @study.stage is :draft {
+      <DraftPanel study={@study}/>
+    } else {
+      <ProgressPanel study_id={id} progress={@so_far}/>
+    }
   </main>
 }
 
@@ -43,6 +48,38 @@ view OpenButton(study: OwnStudy) {
   <button class="primary" disabled={study.cards.size < 2} on.click={open()}>
     "Open the study"
   </button>
+}
+
+view CloseButton(study_id: Text, so_far: Progress) {
+  action close() {
+    skip if running
+
+    if await dialog.confirm("Close this study?", closing_warning(so_far), accept: "Close it") {
+      await Server.studies.close(study_id)
+    }
+  }
+
+  <button class="primary" disabled={so_far.handed_in == 0} on.click={close()}>
+    "Close the study"
+  </button>
+}
+
+fn closing_warning(so_far: Progress) -> Text {
+  var warning = "It can't be reopened. The results will come from {so_far.handed_in.with_noun("sort", "sorts")}."
+  if so_far.unfinished > 0 {
+    warning += " {so_far.unfinished.with_noun("unfinished sort", "unfinished sorts")} won't count."
+  }
+
+  if so_far.untested_pairs > 0 {
+    warning += " {so_far.untested_pairs.with_noun("pair", "pairs")} will be untested."
+  }
+
+  unsorted = so_far.cards.count(card => card.sorted_by == 0)
+  if unsorted > 0 {
+    warning += " {unsorted.with_noun("card", "cards")} that nobody sorted will be placed by a guess."
+  }
+
+  warning
 }
 
 view DeleteButton(study: OwnStudy) {

@@ -1,0 +1,100 @@
+import tasks
+import test_tabs { css }
+import server/scenarios { wait }
+import ./account { joined, signed_in }
+import ./fixtures {
+  cars_and_family, dealt_in, handing_in, lay_out, open_study, researcher, take_part,
+}
+import ./main { play }
+import ./menus
+import ./sort_screen { put_card }
+import ./sorting
+import ./studies
+
+with scenarios
+
+test "only its researcher closes a study and sees the results, and not before" {
+  play(() => {
+    rita = researcher()
+    id = open_study(rita)
+    ann = take_part(id, "ann", cars_and_family)
+    expect rita.send(Server.results.similarities(id)) fails e and e.kind is :forbidden
+    expect rita.send(Server.menus.one(id)) fails e and e.kind is :forbidden
+
+    others = [(ann, 403), (researcher("omar"), 404), (signed_in("admin"), 404)]
+    for (other, refusal) in others {
+      expect other.post_call(Server.studies.close(id)).status() == refusal
+    }
+
+    rita.send(Server.studies.close(id))
+    expect rita.send(Server.menus.one(id)).headings == ["Cars", "Cars", "Family", "Family"]
+    for (other, refusal) in others {
+      expect other.post_call(Server.results.similarities(id)).status() == refusal
+      expect other.post_call(Server.menus.one(id)).status() == refusal
+    }
+  })
+}
+
+test "a study stays open until someone has handed in, and closes only once" {
+  play(() => {
+    rita = researcher()
+    id = open_study(rita)
+    ann = dealt_in(id, "ann")
+    lay_out(ann, id, cars_and_family)
+    expect rita.send(Server.studies.close(id)) fails e
+      and e.message.starts_with("Nobody has handed in")
+    ann.send(handing_in(ann, id))
+    rita.send(Server.studies.close(id))
+    expect rita.send(Server.studies.close(id)) fails e and e.message == "This study isn't open."
+    expect ann.send(Server.sorting.take_back(id)) fails e and e.message.contains("has closed")
+    expect joined("bo").send(Server.sorting.begin(id)) fails e and e.message.contains("has closed")
+  })
+}
+
+test "a sort that races the closing counts just if its participant was told so" {
+  play(() => {
+    rita = researcher()
+    id = open_study(rita)
+    take_part(id, "ann", cars_and_family)
+    (bo, cy) = (dealt_in(id, "bo"), dealt_in(id, "cy"))
+    lay_out(bo, id, cars_and_family)
+    lay_out(cy, id, cars_and_family)
+    racers = [(bo, handing_in(bo, id)), (rita, Server.studies.close(id)), (cy, handing_in(cy, id))]
+    replies = simulate(only: [], () => tasks.map_index(3, i => racers[i].0.post_call(racers[i].1)))
+    in_time = [0, 2].count(i => replies[i].status() == 200)
+    expect rita.send(Server.results.similarities(id)).tallies[0][1].dealt == 1 + in_time
+  })
+}
+
+test "closing happens once, with its menu, even if the server crashes or its disk fails" {
+  play(() => {
+    rita = researcher()
+    id = open_study(rita)
+    take_part(id, "ann", cars_and_family)
+    same_call = rita.with_header("idempotency-key", "closing")
+    _ = simulate(() => same_call.post_call(Server.studies.close(id)))
+    same_call.send(Server.studies.close(id))
+    expect rita.send(Server.menus.one(id)).headings == ["Cars", "Cars", "Family", "Family"]
+  })
+}
+
+test "the researcher is warned before closing, and participants are told after" with test_tabs {
+  play(() => {
+    rita = researcher()
+    id = open_study(rita, hand_size: 3)
+    (ann, bo) = (take_part(id, "ann", cars_and_family), dealt_in(id, "bo"))
+    (office, bos_tab) = (rita.open_tab("/studies/{id}"), bo.open_tab("/sort/{id}"))
+    office.click("Close the study")
+    expect office.is_visible(
+      "It can't be reopened. The results will come from 1 sort. 1 unfinished sort won't count. 3 pairs will be untested. 1 card that nobody sorted will be placed by a guess."
+    )
+    office.click("Close it")
+
+    put_card(bos_tab, bos_tab.texts(css(".card-title"))[0], "A new pile")
+    expect bos_tab.is_visible(
+      "This study closed before you handed in your sort, so it wasn't counted."
+    )
+    expect bo.open_tab("/").is_visible("Closed before you finished")
+    expect ann.open_tab("/").is_visible("Closed, and your sort counted")
+  })
+}
