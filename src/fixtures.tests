@@ -98,3 +98,30 @@ pub fn sorts_from(people: [List<Placing>]) -> List<Sort> {
     finished(plan.filter(((_, held)) => not held.is_empty()))
   })
 }
+
+// Three people sort these five cards, and a fourth doesn't hand theirs in. Returns the study's id.
+//
+//               Birth  Parking  Marriage  Tax
+//   0 License   1/3    2/3      1/3       0/3
+//   1 Birth            0/3      3/3       0/3
+//   2 Parking                   0/3       1/3
+//   3 Marriage                            0/3
+pub fn closed_study(owner: TestClient) -> Text {
+  id = open_study(owner, "License\nBirth\nParking\nMarriage\nTax", hand_size: 5)
+  take_part(id, "ann", [("Cars", [0, 2]), ("Family", [1, 3]), ("Money", [4])])
+  take_part(id, "bo", [("cars", [0, 2]), ("Family", [1, 3]), ("Bills", [4])])
+  take_part(id, "cy", [("Papers", [0, 1, 3]), ("Money", [2, 4])])
+  lay_out(dealt_in(id, "di"), id, [("Unfinished", [0, 1, 2, 3, 4])])
+  owner.send(Server.studies.close(id))
+  id
+}
+
+// One person is dealt two of three cards, and puts them together. Returns the study's id, and the
+// title of the card that nobody sorted.
+pub fn thin_study(owner: TestClient) -> (Text, Text) {
+  titles: List<Text> = ["License", "Birth", "Tax"]
+  id = open_study(owner, titles.join("\n"), hand_size: 2)
+  hand = sort_of(take_part(id, "ann", [("Papers", [0, 1, 2])]), id).hand
+  owner.send(Server.studies.close(id))
+  (id, titles[3 - hand.keys().sum()])
+}

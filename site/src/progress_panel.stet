@@ -8,12 +8,7 @@ import ../../src/progress { CardProgress, Progress }
 pub view ProgressPanel(study_id: Text, progress: Progress) {
   task live { await Server.follow_changes() }
 
-  <dl class="stats">
-    <div><dt>"Handed in"</dt><dd>{progress.handed_in.with_commas()}</dd></div>
-    <div><dt>"Still sorting"</dt><dd>{progress.unfinished.with_commas()}</dd></div>
-    <div><dt>"Pairs tested"</dt><dd>{progress.tested_pairs.with_commas()}</dd></div>
-    <div><dt>"Pairs untested"</dt><dd>{progress.untested_pairs.with_commas()}</dd></div>
-  </dl>
+  <Counts progress={progress} unfinished_label="Still sorting"/>
   <div class="columns">
     <section class="wide">
       <h2>"Cards"</h2>
@@ -35,6 +30,15 @@ pub view ProgressPanel(study_id: Text, progress: Progress) {
       </p>
     </section>
   </div>
+}
+
+pub view Counts(progress: Progress, unfinished_label: Str) {
+  <dl class="stats">
+    <div><dt>"Handed in"</dt><dd>{progress.handed_in.with_commas()}</dd></div>
+    <div><dt>{unfinished_label}</dt><dd>{progress.unfinished.with_commas()}</dd></div>
+    <div><dt>"Pairs tested"</dt><dd>{progress.tested_pairs.with_commas()}</dd></div>
+    <div><dt>"Pairs untested"</dt><dd>{progress.untested_pairs.with_commas()}</dd></div>
+  </dl>
 }
 
 view CoverageTable(cards: List<CardProgress>) {

@@ -6,10 +6,11 @@ import ../../src/progress { Progress }
 import ../../src/studies { OwnStudy }
 import ./draft_panel { DraftPanel }
 import ./layout { Shell }
-import ./progress_panel { ProgressPanel }
+import ./progress_panel { Counts, ProgressPanel }
+import ./results_panel { ResultsPanel, ResultsTab }
 import ./study_parts { StageBadge }
 
-view StudyScreen(id: Text) at "/studies/{id}" in Shell {
+view StudyScreen(id: Text, edit show: ResultsTab = :similarity) at "/studies/{id}" in Shell {
   live study = await Server.studies.one(id)
   live so_far = await Server.progress.so_far(id)
 
@@ -24,10 +25,13 @@ view StudyScreen(id: Text) at "/studies/{id}" in Shell {
       if @study.stage is :draft { <OpenButton study={@study}/> }
       if @study.stage is :open { <CloseButton study_id={id} so_far={@so_far}/> }
     </header>
-    if @study.stage is :draft {
-      <DraftPanel study={@study}/>
-    } else {
-      <ProgressPanel study_id={id} progress={@so_far}/>
+    match @study.stage {
+      :draft => <DraftPanel study={@study}/>
+      :open => <ProgressPanel study_id={id} progress={@so_far}/>
+      :closed => {
+        <Counts progress={@so_far} unfinished_label="Didn't finish"/>
+        <ResultsPanel study_id={id} shown={edit @show}/>
+      }
     }
   </main>
 }

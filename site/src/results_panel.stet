@@ -1,0 +1,33 @@
+// What a researcher sees once a study has closed.
+import widgets/tabs
+import ../../src/menus
+import ../../src/results { Similarities }
+import ./pair_list { PairList }
+import ./similarity_table { SimilarityTable }
+
+pub table ResultsTab | label: Str {
+  similarity | "Similarity table"
+  pairs | "Pairs"
+}
+
+pub view ResultsPanel(study_id: Text, edit shown: ResultsTab) {
+  live saved_menu = Server.menus.one(study_id)
+  var found: Similarities? = none
+
+  // These are large and never change, so they're fetched once.
+  task fetch { @found = await Server.results.similarities(study_id) }
+
+  <tabs.Tabs id="results" aria-label="Results" items={ResultsTab.all} selected={@shown} on.select={@shown = value}>
+    view label(it) { {it.label} }
+  </tabs.Tabs>
+  <tabs.Panel id="results" class="stack">
+    if @found is some(found) and @saved_menu is some(menu) {
+      match @shown {
+        :similarity => <SimilarityTable found={found} headings={menu.headings}/>
+        :pairs => <PairList found={found}/>
+      }
+    } else {
+      <p class="empty" aria-busy="true">"Combining the sorts…"</p>
+    }
+  </tabs.Panel>
+}

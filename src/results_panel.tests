@@ -1,0 +1,41 @@
+// These read the similarities back from the page. `closed_study` has the answers, worked by hand.
+import test_tabs { css }
+import server/scenarios
+import ./fixtures { closed_study, researcher, thin_study }
+import ./main { play }
+
+with scenarios
+
+test "the table has each pair's similarity, in the menu's order" with test_tabs {
+  play(() => {
+    rita = researcher()
+    tab = rita.open_tab("/studies/{closed_study(rita)}")
+    expect tab.texts(css(".stats dd")) == ["3", "1", "10", "0"]
+    tab.click("Similarity table")
+    expect tab.texts(css("thead th")) == ["License", "Parking", "Birth", "Marriage", "Tax"]
+    expect tab.texts(css("tbody th, td.tested, td.same")).chunks(6).map(row => row.join(",")) == [
+      "License,,67,33,33,0",
+      "Parking,67,,0,0,33",
+      "Birth,33,0,,100,0",
+      "Marriage,33,0,100,,0",
+      "Tax,0,33,0,0,",
+    ]
+    expect tab.texts(css(`[data-tip="Parking + Tax: 1 of 3"]`)) == ["33"]
+
+    tab.click("Pairs")
+    rows = tab.texts(css("tbody td")).chunks(5).map(row => row.join(","))
+    expect rows.size == 10 and rows[..2] == ["Birth,Marriage,3,3,100%", "License,Parking,2,3,67%"]
+  })
+}
+
+test "pairs that were never dealt together are marked untested" with test_tabs {
+  play(() => {
+    rita = researcher()
+    (id, left_out) = thin_study(rita)
+    tab = rita.open_tab("/studies/{id}?show=similarity")
+    expect tab.count(css("td.untested")) == 4 and tab.texts(css("td.tested")) == ["100", "100"]
+    tab.click("Pairs")
+    expect tab.texts(css("td:last-child")) == ["100%", "Untested", "Untested"]
+    expect tab.texts(css("tbody tr")).map(row => row.contains(left_out)) == [false, true, true]
+  })
+}
