@@ -47,3 +47,4 @@ The brief leaves these open. Each says what the app does today.
 - Groups of cards are joined while they shared a pile at least 40% of the time, over all their tested pairs. Groups whose best heading is the same become one section.
 - Pile names that differ only in case or spacing are one heading, written the commonest way.
 - A study can't close until someone has handed in a sort, since there would be no headings.
+- The researcher can move a card, choose another participant's name for a section, or regroup at another percentage. Regrouping throws away their other changes.

@@ -1,4 +1,4 @@
-import calls { Edit }
+import calls { Edit, Seen }
 import server/access_test { Customer }
 import server/scenarios { TestClient, anonymous }
 import server/two_worlds
@@ -6,6 +6,7 @@ import ./account { joined, signed_in }
 import ./cards
 import ./fixtures { cars_and_family, dealt_in, draft_study, handing_in, lay_out, open_study }
 import ./main { play }
+import ./menus
 import ./people { invited }
 import ./sorting
 import ./studies
@@ -108,6 +109,10 @@ fn reword_a_card(owner: TestClient, name: Str) {
 fn close_a_study(owner: TestClient, participant: TestClient, name: Str) {
   id = open_study(owner, "First of {name}\nSecond of {name}")
   participant.send(Server.sorting.begin(id))
-  _ = finish(participant, id, [("Pile of {name}", [0, 1])])
+  _ = finish(participant, id, [("Pile of {name}", [0]), ("Heap of {name}", [1])])
   owner.send(Server.studies.close(id))
+  owner.send(Server.menus.move_card(id, 1, "Pile of {name}"))
+  owner.send(Server.menus.split_off(id, 1))
+  owner.send(Server.menus.choose_heading(id, "Pile of {name}", "Pile of {name}"))
+  owner.send(Server.menus.regroup(id, Seen.of(owner.send(Server.menus.one(id)).headings), 50))
 }

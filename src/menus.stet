@@ -1,8 +1,10 @@
-// A closed study's menu.
+// A closed study's menu. Its researcher can adjust it, but never writes a heading.
+import calls { Seen }
 import server/backend { User }
-import ../share/site_menu { sections_of }
+import ../share/site_menu { Agreement, Menu, sections_of }
 import ./access
 import ./naming { Suggestion }
+import ./proposal
 import ./state { State }
 
 const suggestions_shown = 6
@@ -16,7 +18,7 @@ pub data ShownMenu {
 }
 
 export query one(user: User, db: State, study_id: Text) -> ShownMenu {
-  site_menu.Menu { agreement, headings, is_edited } = access.own_menu(db, user, study_id)
+  Menu { agreement, headings, is_edited } = access.own_menu(db, user, study_id)
   sorts = access.findings(db, user, study_id).sorts
   spellings = naming.spellings_in(sorts)
 
@@ -29,4 +31,66 @@ export query one(user: User, db: State, study_id: Text) -> ShownMenu {
   }
 
   ShownMenu { agreement, headings, is_edited, suggestions }
+}
+
+export mutation choose_heading(
+  user: User,
+  edit db: State,
+  study_id: Text,
+  current: Text,
+  chosen: Text,
+) {
+  menu = access.own_menu(db, user, study_id)
+  check_has_section(menu, current)
+  heading = naming.spellings_in(access.findings(db, user, study_id).sorts).get(chosen)
+    else fail calls.invalid("A heading has to be a name that a participant wrote.")
+  if heading == current { return }
+  if menu.headings.has(heading) {
+    fail calls.invalid("Another section already has that heading.")
+  }
+
+  headings = menu.headings.map(other => if other == current { heading } else { other })
+  db.menus.put(study_id, Menu { ..menu, headings, is_edited: true })
+}
+
+export mutation move_card(user: User, edit db: State, study_id: Text, card: Size, heading: Text) {
+  menu = access.own_menu(db, user, study_id)
+  check_has_section(menu, heading)
+  db.menus.put(study_id, with_card_under(menu, card, heading))
+}
+
+// Gives a card a section of its own, under the best of its names that isn't in use.
+export mutation split_off(user: User, edit db: State, study_id: Text, card: Size) {
+  menu = access.own_menu(db, user, study_id)
+  sorts = access.findings(db, user, study_id).sorts
+  suggestions = naming.suggest(sorts, naming.spellings_in(sorts), [card])
+  best = suggestions.first_where(it => not menu.headings.has(it.heading))
+    else fail calls.invalid("Nobody gave this card a name that isn't already in the menu.")
+  db.menus.put(study_id, with_card_under(menu, card, best.heading))
+}
+
+// This throws away the researcher's own changes, so it needs the headings that they saw.
+export mutation regroup(
+  user: User,
+  edit db: State,
+  study_id: Text,
+  seen: Seen<List<Text>>,
+  agreement: Agreement,
+) {
+  seen.check_unchanged(access.own_menu(db, user, study_id).headings)
+  access.Findings { study, sorts } = access.findings(db, user, study_id)
+  menu =
+    proposal.propose(study.cards.size, sorts, agreement) else panic("a closed study has a sort")
+  db.menus.put(study_id, menu)
+}
+
+fn check_has_section(menu: Menu, heading: Str) {
+  if not menu.headings.has(heading) { fail calls.invalid("That section is no longer in the menu.") }
+}
+
+fn with_card_under(take menu: Menu, card: Size, heading: Str) -> Menu {
+  if card >= menu.headings.size { fail calls.invalid("This study has no such card.") }
+  if menu.headings[card] != heading { menu.is_edited = true }
+  menu.headings[card] = heading
+  menu
 }
