@@ -11,7 +11,7 @@ const suggestions_shown = 6
 
 // `suggestions` has the best names for each section, by its heading.
 pub data ShownMenu {
-  agreement: Int,
+  agreement: Agreement,
   headings: List<Text>,
   is_edited: Bool,
   suggestions: Map<Text, List<Suggestion>>,

@@ -2,10 +2,12 @@
 import widgets/tabs
 import ../../src/menus
 import ../../src/results { Similarities }
+import ./menu_editor { MenuEditor }
 import ./pair_list { PairList }
 import ./similarity_table { SimilarityTable }
 
 pub table ResultsTab | label: Str {
+  menu | "Proposed menu"
   similarity | "Similarity table"
   pairs | "Pairs"
 }
@@ -23,6 +25,7 @@ pub view ResultsPanel(study_id: Text, edit shown: ResultsTab) {
   <tabs.Panel id="results" class="stack">
     if @found is some(found) and @saved_menu is some(menu) {
       match @shown {
+        :menu => <MenuEditor study_id={study_id} menu={menu} found={found}/>
         :similarity => <SimilarityTable found={found} headings={menu.headings}/>
         :pairs => <PairList found={found}/>
       }

@@ -10,7 +10,7 @@ import ./progress_panel { Counts, ProgressPanel }
 import ./results_panel { ResultsPanel, ResultsTab }
 import ./study_parts { StageBadge }
 
-view StudyScreen(id: Text, edit show: ResultsTab = :similarity) at "/studies/{id}" in Shell {
+view StudyScreen(id: Text, edit show: ResultsTab = :menu) at "/studies/{id}" in Shell {
   live study = await Server.studies.one(id)
   live so_far = await Server.progress.so_far(id)
 
