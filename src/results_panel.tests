@@ -1,5 +1,5 @@
 // These read the similarities back from the page. `closed_study` has the answers, worked by hand.
-import test_tabs { css }
+import test_tabs { BrowserTab, css }
 import server/scenarios
 import ./fixtures { closed_study, researcher, thin_study }
 import ./main { play }
@@ -37,5 +37,28 @@ test "pairs that were never dealt together are marked untested" with test_tabs {
     tab.click("Pairs")
     expect tab.texts(css("td:last-child")) == ["100%", "Untested", "Untested"]
     expect tab.texts(css("tbody tr")).map(row => row.contains(left_out)) == [false, true, true]
+    expect download(tab, "Every pair, as CSV").count(row => row.ends_with(",0,0,untested")) == 2
   })
+}
+
+test "the preview and the downloads have the same results" with test_tabs {
+  play(() => {
+    rita = researcher()
+    tab = rita.open_tab("/studies/{closed_study(rita)}?show=preview")
+    expect tab.texts(css(".site-menu h2, .site-menu li")).join(" ")
+      == "Cars License Parking Family Birth Marriage Money Tax"
+    expect download(tab, "The menu, as CSV")
+      == ["Cars,License,3", "Cars,Parking,3", "Family,Birth,3", "Family,Marriage,3", "Money,Tax,3"]
+    pairs = download(tab, "Every pair, as CSV")
+    expect pairs.size == 10 and pairs[..2] == ["License,Birth,1,3,33", "License,Parking,2,3,67"]
+  })
+}
+
+// Returns the file's rows, without its header.
+fn download(tab: BrowserTab, choice: Str) -> List<Text> {
+  tab.click("Download")
+  tab.click(choice)
+  files = tab.downloads()
+  text = files[files.size - 1].text()
+  text.lines()[1..].map(line => Text(line))
 }

@@ -1,7 +1,7 @@
 // The proposed menu, with the evidence for each section.
 import calls { Seen }
-import extra/sortable
 import icons { Icon }
+import extra/sortable
 import widgets/dialog
 import widgets/menus as popups { Menu, MenuItem }
 import ../../share/pair_tally { between }
@@ -12,10 +12,13 @@ import ../../src/results { Similarities }
 
 pub view MenuEditor(study_id: Text, menu: ShownMenu, found: Similarities) {
   // A move shows at once, and goes back if it can't be saved.
-  live moves = Server.menus.move_card.pending.filter(call => call.args.study_id == study_id).map(call => (call.args.card, call.args.heading))
+  live moves = Server.menus.move_card.pending
+    .filter(call => call.args.study_id == study_id)
+    .map(call => (call.args.card, call.args.heading))
   live sections = sections_of(after_moves(menu.headings, @moves))
   live lists = @sections.map(section => section.cards)
-  live board = sortable.board(@lists, card => card, card => found.titles[card], on.move: drop(value))
+  live board =
+    sortable.board(@lists, card => card, card => found.titles[card], on.move: drop(value))
 
   fn drop(move: sortable.Move<Size>) {
     section = @sections.get(move.to.list) else return
@@ -38,10 +41,20 @@ pub view MenuEditor(study_id: Text, menu: ShownMenu, found: Similarities) {
           suggestions={menu.suggestions.get(section.heading) else []}
           on.choose={Server.menus.choose_heading(study_id, section.heading, value)}
         />
-        <sortable.Column board={@board} index={at} label="Cards under {section.heading}" class="card-list">
+        <sortable.Column
+          board={@board}
+          index={at}
+          label="Cards under {section.heading}"
+          class="card-list"
+        >
           view row(card) {
             <PlacedCard card={card} section={section} found={found}/>
-            <MoveMenu study_id={study_id} card={card} title={found.titles[card]} sections={@sections}/>
+            <MoveMenu
+              study_id={study_id}
+              card={card}
+              title={found.titles[card]}
+              sections={@sections}
+            />
           }
         </sortable.Column>
       </div>
@@ -62,14 +75,25 @@ view RegroupForm(study_id: Text, menu: ShownMenu) {
     skip if running
 
     detail = "The cards that you moved and the headings that you chose will be reset."
-    if menu.is_edited and not (await dialog.confirm("Regroup the cards?", detail, accept: "Regroup them")) { return }
+    if menu.is_edited
+        and not (await dialog.confirm("Regroup the cards?", detail, accept: "Regroup them")) {
+      return
+    }
+
     await Server.menus.regroup(study_id, Seen.of(menu.headings), @agreement)
   }
 
   <div class="regroup">
     <label>
       <span>"Group cards at " <b>"{@agreement}%"</b> " similarity"</span>
-      <input type="range" aria-label="Similarity needed" min="5" max="100" step="5" value={edit @agreement}/>
+      <input
+        type="range"
+        aria-label="Similarity needed"
+        min="5"
+        max="100"
+        step="5"
+        value={edit @agreement}
+      />
     </label>
     <button on.click={regroup()}>"Regroup"</button>
   </div>
@@ -92,7 +116,9 @@ view SectionTop(section: Section, agreement: Int?, suggestions: List<Suggestion>
       <Menu class="ghost small" aria-label="Other headings for {section.heading}">
         view label() { "Other headings" <Icon name={icons.chevron_down}/> }
         for other in @others {
-          <MenuItem on.click={on.choose(other.heading)}>"{other.heading} ({other.people.with_noun("person", "people")})"</MenuItem>
+          <MenuItem on.click={on.choose(other.heading)}>
+            "{other.heading} ({other.people.with_noun("person", "people")})"
+          </MenuItem>
         }
       </Menu>
     }
@@ -114,7 +140,9 @@ view MoveMenu(study_id: Text, card: Size, title: Str, sections: List<Section>) {
   <Menu class="ghost icon" aria-label="Put {title} under">
     view label() { <Icon name={icons.corner_down_right}/> }
     for section in sections if not section.cards.has(card) {
-      <MenuItem on.click={Server.menus.move_card(study_id, card, section.heading)}>{section.heading}</MenuItem>
+      <MenuItem on.click={Server.menus.move_card(study_id, card, section.heading)}>
+        {section.heading}
+      </MenuItem>
     }
     if sections.any(section => section.cards.has(card) and section.cards.size > 1) {
       <MenuItem on.click={Server.menus.split_off(study_id, card)}>

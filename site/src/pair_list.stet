@@ -36,7 +36,8 @@ pub view PairList(found: Similarities) {
     data_table.column("dealt", "Dealt both", searchable: false),
     data_table.column("similarity", "Similarity", searchable: false),
   ]
-  live table = data_table.table(@pairs, pair => pair.id, @columns, default_sort: "-similarity,-dealt")
+  live table =
+    data_table.table(@pairs, pair => pair.id, @columns, default_sort: "-similarity,-dealt")
 
   <DataTable table={@table} label="Pairs of cards">
     view cell(pair, field) {

@@ -2,14 +2,17 @@
 import widgets/tabs
 import ../../src/menus
 import ../../src/results { Similarities }
+import ./downloads { DownloadMenu }
 import ./menu_editor { MenuEditor }
 import ./pair_list { PairList }
 import ./similarity_table { SimilarityTable }
+import ./site_preview { SitePreview }
 
 pub table ResultsTab | label: Str {
-  menu | "Proposed menu"
-  similarity | "Similarity table"
-  pairs | "Pairs"
+  menu               | "Proposed menu"
+  similarity         | "Similarity table"
+  pairs              | "Pairs"
+  preview            | "Preview"
 }
 
 pub view ResultsPanel(study_id: Text, edit shown: ResultsTab) {
@@ -19,15 +22,27 @@ pub view ResultsPanel(study_id: Text, edit shown: ResultsTab) {
   // These are large and never change, so they're fetched once.
   task fetch { @found = await Server.results.similarities(study_id) }
 
-  <tabs.Tabs id="results" aria-label="Results" items={ResultsTab.all} selected={@shown} on.select={@shown = value}>
-    view label(it) { {it.label} }
-  </tabs.Tabs>
+  <div class="row">
+    <tabs.Tabs
+      id="results"
+      aria-label="Results"
+      items={ResultsTab.all}
+      selected={@shown}
+      on.select={@shown = value}
+    >
+      view label(it) { {it.label} }
+    </tabs.Tabs>
+    if @found is some(found) and @saved_menu is some(menu) {
+      <DownloadMenu found={found} headings={menu.headings}/>
+    }
+  </div>
   <tabs.Panel id="results" class="stack">
     if @found is some(found) and @saved_menu is some(menu) {
       match @shown {
         :menu => <MenuEditor study_id={study_id} menu={menu} found={found}/>
         :similarity => <SimilarityTable found={found} headings={menu.headings}/>
         :pairs => <PairList found={found}/>
+        :preview => <SitePreview titles={found.titles} headings={menu.headings}/>
       }
     } else {
       <p class="empty" aria-busy="true">"Combining the sorts…"</p>

@@ -10,7 +10,9 @@ pub view SimilarityTable(found: Similarities, headings: List<Text>) {
   live starts = Set.of(@sections.filter_map(section => section.cards.first()))
 
   <div class="row">
-    <p class="muted">"Of the people who were dealt both cards, the percentage who put them in one pile."</p>
+    <p class="muted">
+      "Of the people who were dealt both cards, the percentage who put them in one pile."
+    </p>
     <div class="legend end">
       "0%" <span class="ramp"></span> "100%" <span class="swatch untested">"–"</span> "Untested"
     </div>
@@ -28,7 +30,9 @@ pub view SimilarityTable(found: Similarities, headings: List<Text>) {
       <tbody>
         for card in @order row_height 30 {
           <tr class.starts={@starts.has(card)}>
-            <th scope="row" data-tip="{found.titles[card]}, under {headings[card]}"><span>{found.titles[card]}</span></th>
+            <th scope="row" data-tip="{found.titles[card]}, under {headings[card]}">
+              <span>{found.titles[card]}</span>
+            </th>
             for other in @order {
               if other == card {
                 <td class="same" class.starts={@starts.has(other)}></td>
@@ -49,10 +53,23 @@ pub view SimilarityTable(found: Similarities, headings: List<Text>) {
 
 view PairCell(pair: Str, tally: Tally, starts_section: Bool) {
   if tally.percent() is some(percent) {
-    <td class="tested" class.strong={percent >= 60} class.starts={starts_section} style.--share="{percent}%" data-tip="{pair}: {tally.together} of {tally.dealt}">
+    <td
+      class="tested"
+      class.strong={percent >= 60}
+      class.starts={starts_section}
+      style.--share="{percent}%"
+      data-tip="{pair}: {tally.together} of {tally.dealt}"
+    >
       {percent}
     </td>
   } else {
-    <td class="untested" class.starts={starts_section} aria-label="Untested" data-tip="{pair}: untested">"–"</td>
+    <td
+      class="untested"
+      class.starts={starts_section}
+      aria-label="Untested"
+      data-tip="{pair}: untested"
+    >
+      "–"
+    </td>
   }
 }
