@@ -21,6 +21,7 @@ test "the table has each pair's similarity, in the menu's order" with test_tabs 
       "Tax,0,33,0,0,",
     ]
     expect tab.texts(css(`[data-tip="Parking + Tax: 1 of 3"]`)) == ["33"]
+    expect tab.count(css("td.thin")) == 0
 
     tab.click("Pairs")
     rows = tab.texts(css("tbody td")).chunks(5).map(row => row.join(","))
@@ -34,6 +35,7 @@ test "pairs that were never dealt together are marked untested" with test_tabs {
     (id, left_out) = thin_study(rita)
     tab = rita.open_tab("/studies/{id}?show=similarity")
     expect tab.count(css("td.untested")) == 4 and tab.texts(css("td.tested")) == ["100", "100"]
+    expect tab.count(css("td.thin")) == 2
     tab.click("Pairs")
     expect tab.texts(css("td:last-child")) == ["100%", "Untested", "Untested"]
     expect tab.texts(css("tbody tr")).map(row => row.contains(left_out)) == [false, true, true]
@@ -51,6 +53,20 @@ test "the preview and the downloads have the same results" with test_tabs {
       == ["Cars,License,3", "Cars,Parking,3", "Family,Birth,3", "Family,Marriage,3", "Money,Tax,3"]
     pairs = download(tab, "Every pair, as CSV")
     expect pairs.size == 10 and pairs[..2] == ["License,Birth,1,3,33", "License,Parking,2,3,67"]
+  })
+}
+
+test "results that didn't arrive can be asked for again" with test_tabs {
+  play(() => {
+    rita = researcher()
+    _ = closed_study(rita)
+    tab = rita.open_tab("/studies")
+    tab.set_network(:lost_request(100), only: "results/similarities")
+    tab.click("City services")
+    scenarios.wait(1m)
+    tab.set_network(:ok)
+    tab.click("Load them again")
+    expect tab.is_visible("3 sections.")
   })
 }
 

@@ -1,5 +1,5 @@
 // The proposed menu, with the evidence for each section.
-import calls { Seen }
+import calls
 import icons { Icon }
 import extra/sortable
 import widgets/dialog
@@ -69,6 +69,7 @@ fn after_moves(saved: [Text], moves: [(Size, Text)]) -> List<Text> {
 }
 
 view RegroupForm(study_id: Text, menu: ShownMenu) {
+  live decision = calls.deciding_on(menu.headings)
   var agreement: Agreement = menu.agreement
 
   action regroup() {
@@ -80,7 +81,7 @@ view RegroupForm(study_id: Text, menu: ShownMenu) {
       return
     }
 
-    await Server.menus.regroup(study_id, Seen.of(menu.headings), @agreement)
+    await Server.menus.regroup(study_id, @decision.seen, @agreement)
   }
 
   <div class="regroup">

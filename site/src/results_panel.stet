@@ -18,9 +18,17 @@ pub table ResultsTab | label: Str {
 pub view ResultsPanel(study_id: Text, edit shown: ResultsTab) {
   live saved_menu = Server.menus.one(study_id)
   var found: Similarities? = none
+  var has_failed = false
 
   // These are large and never change, so they're fetched once.
-  task fetch { @found = await Server.results.similarities(study_id) }
+  task fetch {
+    run while not @has_failed
+
+    @found = await Server.results.similarities(study_id) catch _ {
+      @has_failed = true
+      return
+    }
+  }
 
   <div class="row">
     <tabs.Tabs
@@ -44,6 +52,11 @@ pub view ResultsPanel(study_id: Text, edit shown: ResultsTab) {
         :pairs => <PairList found={found}/>
         :preview => <SitePreview titles={found.titles} headings={menu.headings}/>
       }
+    } else if @has_failed {
+      <div class="empty">
+        <p>"The results couldn't be loaded."</p>
+        <button on.click={@has_failed = false}>"Load them again"</button>
+      </div>
     } else {
       <p class="empty" aria-busy="true">"Combining the sorts…"</p>
     }

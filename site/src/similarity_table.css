@@ -7,7 +7,7 @@ th { position: sticky; background: var(--card); color: var(--foreground); font-s
 th span { display: block; max-inline-size: min(14rem, 34vw); padding-inline: 0.5rem; overflow: hidden; text-overflow: ellipsis; white-space: nowrap }
 
 thead th { top: 0; z-index: 1; vertical-align: bottom }
-thead th span { max-inline-size: 10rem; margin: 0 auto; writing-mode: vertical-rl; rotate: 180deg }
+thead th span { max-inline-size: 12rem; margin: 0 auto; writing-mode: vertical-rl; rotate: 180deg }
 thead td { position: sticky; top: 0; left: 0; z-index: 2; background: var(--card) }
 
 tbody th { left: 0; text-align: end }
@@ -19,11 +19,13 @@ tr.starts > * { border-top: 1px solid var(--input) }
 
 /* The shades skip the middle tones, on which neither dark nor light figures can be read. */
 .matrix, .legend { --heat: light-dark(#1c437c, #a9c8f7) }
-.tested { background: color-mix(in oklab, var(--heat) calc(var(--share) * 0.8), var(--card)) }
-.tested.strong { background: color-mix(in oklab, var(--heat) calc(var(--share) * 0.7 + 30%), var(--card)); color: var(--card) }
+.tested { background-color: color-mix(in oklab, var(--heat) calc(var(--share) * 0.8), var(--card)) }
+.tested.strong { background-color: color-mix(in oklab, var(--heat) calc(var(--share) * 0.7 + 30%), var(--card)); color: var(--card) }
 .untested { background: repeating-linear-gradient(135deg, var(--warning-soft) 0 4px, color-mix(in oklab, var(--warning-mark) 35%, var(--card)) 4px 6px) }
+.never { color: var(--muted-foreground) }
+.thin { background-image: linear-gradient(225deg, var(--warning-mark) 4px, transparent 0) }
 .same { background: var(--accent) }
 
-.legend { display: flex; align-items: center; gap: 0.5rem; font-size: 0.85rem }
+.legend { display: flex; flex-wrap: wrap; align-items: center; gap: 0.5rem; font-size: 0.85rem }
 .ramp { width: 6rem; height: 0.75rem; border: 1px solid var(--border); background: linear-gradient(to right, var(--card), var(--heat)) }
-.swatch { width: 1.5rem; margin-inline-start: 0.75rem; text-align: center }
+.swatch { width: 1.5rem; height: 1.4rem; border: 1px solid var(--border); margin-inline-start: 0.75rem; text-align: center }

@@ -4,6 +4,9 @@ import ../../share/pair_tally { Tally }
 import ../../share/site_menu { sections_of }
 import ../../src/results { Similarities }
 
+// A figure from fewer people than this is flagged, since one of them could swing it.
+const enough_people = 3
+
 pub view SimilarityTable(found: Similarities, headings: List<Text>) {
   live sections = sections_of(headings)
   live order = @sections.flat_map(section => section.cards)
@@ -15,6 +18,7 @@ pub view SimilarityTable(found: Similarities, headings: List<Text>) {
     </p>
     <div class="legend end">
       "0%" <span class="ramp"></span> "100%" <span class="swatch untested">"–"</span> "Untested"
+      <span class="swatch thin"></span> "Under {enough_people} people"
     </div>
   </div>
   <div class="matrix" role="region" aria-label="Similarity of each pair" tabindex="0">
@@ -56,6 +60,8 @@ view PairCell(pair: Str, tally: Tally, starts_section: Bool) {
     <td
       class="tested"
       class.strong={percent >= 60}
+      class.never={percent == 0}
+      class.thin={tally.dealt < enough_people}
       class.starts={starts_section}
       style.--share="{percent}%"
       data-tip="{pair}: {tally.together} of {tally.dealt}"

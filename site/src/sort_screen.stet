@@ -49,6 +49,13 @@ view Sorting(offer: Offer, saved: Sort, cards: List<DealtCard>) {
     .map(call => call.args.step)
   live sort = after_all(saved, @unsaved)
 
+  action hand_in() {
+    skip if running
+
+    // allow(unchecked-edit): the sort changes with each of their moves, and they can take it back.
+    await Server.sorting.hand_in(offer.id, Seen.of(@sort))
+  }
+
   <main class="flow full-width">
     <header>
       <hgroup>
@@ -57,10 +64,7 @@ view Sorting(offer: Offer, saved: Sort, cards: List<DealtCard>) {
           {@sort.what_is_left() else "All sorted. Hand it in when you're happy with it."}
         </p>
       </hgroup>
-      <button
-        class.primary={@sort.what_is_left() is none}
-        on.click={await Server.sorting.hand_in(offer.id, Seen.of(@sort))}
-      >
+      <button class.primary={@sort.what_is_left() is none} on.click={hand_in()}>
         "Hand in my sort"
       </button>
     </header>
