@@ -14,7 +14,7 @@ The brief leaves these open. Each says what the app does today.
 - A **visitor** can only join, sign in or reset a password.
 - A **participant** is anyone with an account. They see the open studies, take part in each once, and see their own sorts.
 - A **researcher** also writes, opens, closes and deletes studies of their own, and sees those studies' progress and results. They never see who took part, or who has an account.
-- An **admin** is a researcher who also sees the accounts, invites and disables people, and gives out roles.
+- An **admin** is a researcher who also sees the accounts, invites and disables people, and gives out roles. They can become the researcher of a study whose own has been disabled or demoted, unless they took part in it.
 
 ### Privacy
 - Nobody but me sees my sort, and nobody but me can change it.

@@ -1,7 +1,8 @@
 // Who may see and do what. Queries and mutations get their rows from these functions, and don't
 // test the user themselves.
 import calls
-import server/backend { User }
+import server/backend { Staff, User }
+import server/members { Members }
 import server/private_rows
 import ../share/card_sort { Sort }
 import ../share/site_menu { Menu }
@@ -70,6 +71,28 @@ pub fn findings(db: State, user: User, id: Str) -> Findings {
 pub fn own_menu(db: State, user: User, id: Str) -> Menu {
   _ = own_study(db, user, id)
   db.menus.get(id) else fail calls.forbidden("There's no menu until the study closes.")
+}
+
+// ## Admins
+
+// Nobody could close a study whose researcher has been disabled or demoted, so an admin may.
+fn is_left_behind(accounts: Members, study: Study) -> Bool {
+  researcher = accounts.get(study.researcher_id) else return true
+  researcher.disabled or researcher.role < Role.researcher.rank()
+}
+
+pub fn studies_left_behind(db: State, accounts: Members, _admin: Staff) -> List<(Text, Study)> {
+  db.studies.all().to_list().filter(((_, study)) => is_left_behind(accounts, study))
+}
+
+pub fn study_to_take_over(db: State, accounts: Members, admin: Staff, id: Str) -> Study {
+  study = db.studies.get(id) else fail calls.not_found(no_such_study)
+  if not is_left_behind(accounts, study) { fail calls.forbidden("This study has a researcher.") }
+  if db.sorts.has((id, admin.id)) {
+    fail calls.forbidden("You took part in this study, so another admin has to take it over.")
+  }
+
+  study
 }
 
 // ## Participants

@@ -93,7 +93,7 @@ fn set_up_users(name: Str) -> Customer {
   Customer {
     people: [researcher, copy user],
     staff: [copy admin],
-    staff_only: ["/_calls/people/*"],
+    staff_only: ["/_calls/people/*", "/_calls/handover/*"],
     refused: [(signed_out, "/_calls/account/my_name"), (user, not_for_participants)],
     leavers: [(leaver, admin.new_call(Server.people.set_disabled(leaver_id, true)))],
   }

@@ -5,6 +5,7 @@ import ./account
 import ./account_mail
 import ./cards
 import ./studies
+import ./handover
 import ./menus
 import ./people
 import ./progress
@@ -24,6 +25,7 @@ pub fn config() -> http.Config {
 pub fn add(edit router: backend.Router) {
   account.add_routes(edit router)
   cards.add_routes(edit router)
+  handover.add_routes(edit router)
   menus.add_routes(edit router)
   people.add_routes(edit router)
   progress.add_routes(edit router)

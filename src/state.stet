@@ -55,8 +55,17 @@ pub State is saved_state.Stored {
       only_own_name or tx.role >= Role.admin.rank(),
     )
 
-    only_own_studies = studies.all_old_rows(before.studies, it => it.researcher_id == tx.user_id)
-      and studies.all_new_values(before.studies, it => it.researcher_id, id => id == tx.user_id)
+    // All that anyone else can do is take it over, if they're an admin who didn't take part.
+    only_own_studies = studies.all_changes(before.studies, (id, was, now) => {
+      if was is some(study) and study.researcher_id != tx.user_id {
+        now == Study { ..study, researcher_id: tx.user_id }
+          and tx.role >= Role.admin.rank()
+          and not sorts.has((id, tx.user_id))
+      } else {
+        now is none or now?.researcher_id == tx.user_id
+      }
+    })
+
     kept_own_studies = tx.keeps_rule("only its researcher can change a study", only_own_studies)
     proved require kept_own_studies
 

@@ -42,6 +42,13 @@ test "only its researcher can change a study" {
   expect not allows(draft, "bo", :researcher, db => db.studies.put("s", stolen))
 }
 
+test "an admin can take over a study as it is, unless they took part" {
+  (admin, stage) = (each("ann", "bo"), Stage.all[each(0..2)])
+  taken = Study { ..ritas_study(stage), researcher_id: admin }
+  expect allows(sorted_state(:draft), admin, :admin, db => db.studies.put("s", taken))
+    == (admin == "bo" and stage == :draft)
+}
+
 test "a study goes from draft to open to closed" {
   (from, to) = (Stage.all[each(0..3)], Stage.all[each(0..3)])
   is_allowed = allows(sorted_state(from), "rita", db => { db = sorted_state(to) })

@@ -3,6 +3,8 @@ import editing { Draft }
 import icons { Icon }
 import router
 import widgets/dialog
+import ../../src/account
+import ../../src/handover
 import ../../src/studies { ListedStudy }
 import ../../src/study { Details }
 import ./layout { Shell }
@@ -10,6 +12,7 @@ import ./study_parts { DetailsFields, StageBadge }
 
 view StudiesScreen() at "/studies" in Shell {
   live own = await Server.studies.mine()
+  live is_admin = await Server.account.is_admin()
   var is_creating = false
 
   <title>"Your studies"</title>
@@ -27,6 +30,7 @@ view StudiesScreen() at "/studies" in Shell {
     <ul class="tiles">
       for listed in @own { <StudyTile listed={listed}/> }
     </ul>
+    if @is_admin { <LeftBehind/> }
     if @is_creating { <NewStudyDialog on.close={@is_creating = false}/> }
   </main>
 }
@@ -40,6 +44,30 @@ view StudyTile(listed: ListedStudy) {
       if listed.stage != :draft { ", {listed.handed_in.with_noun("sort", "sorts")} handed in" }
     </p>
   </li>
+}
+
+view LeftBehind() {
+  live left = Server.handover.left_behind()
+
+  if @left is some(left) and not left.is_empty() {
+    <section>
+      <h2>"Studies whose researcher has left"</h2>
+      <ul class="list">
+        for it in left {
+          <li>
+            <div>{it.title}</div>
+            <StageBadge stage={it.stage}/>
+            <button
+              aria-label="Take over {it.title}"
+              on.click={await Server.handover.take_over(it.id)}
+            >
+              "Take over"
+            </button>
+          </li>
+        }
+      </ul>
+    </section>
+  }
 }
 
 view NewStudyDialog(on.close) {

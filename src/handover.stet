@@ -1,0 +1,17 @@
+// Taking over the studies of a researcher who has left.
+import server/backend { Staff, Tx }
+import ./access
+import ./state { database, State }
+import ./study { Stage, Study }
+
+pub data LeftStudy { key id: Text, title: Text, stage: Stage }
+
+export query left_behind(admin: Staff) -> List<LeftStudy> {
+  access.studies_left_behind(database.state(), database.members(), admin)
+    .map(((id, study)) => LeftStudy { id, title: study.details.title, stage: study.stage })
+}
+
+export mutation take_over(admin: Staff, edit db: State, edit tx: Tx, id: Text) {
+  study = access.study_to_take_over(db, tx.members, admin, id)
+  db.studies.put(id, Study { ..study, researcher_id: admin.id })
+}
