@@ -1,7 +1,7 @@
 // Who may see and do what. Queries and mutations get their rows from these functions, and don't
 // test the user themselves.
 import calls
-import server/backend { Staff, User }
+import server/backend { Staff, Tx, User }
 import server/members { Members }
 import server/private_rows
 import ../share/card_sort { Sort }
@@ -70,6 +70,7 @@ pub fn findings(db: State, user: User, id: Str) -> Findings {
 
 pub fn own_menu(db: State, user: User, id: Str) -> Menu {
   _ = own_study(db, user, id)
+  if not db.menu_fits(id) { panic("a saved menu doesn't fit its study") }
   db.menus.get(id) else fail calls.forbidden("There's no menu until the study closes.")
 }
 
@@ -85,10 +86,10 @@ pub fn studies_left_behind(db: State, accounts: Members, _admin: Staff) -> List<
   db.studies.all().to_list().filter(((_, study)) => is_left_behind(accounts, study))
 }
 
-pub fn study_to_take_over(db: State, accounts: Members, admin: Staff, id: Str) -> Study {
+pub fn study_to_take_over(db: State, tx: Tx, _admin: Staff, id: Str) -> Study {
   study = db.studies.get(id) else fail calls.not_found(no_such_study)
-  if not is_left_behind(accounts, study) { fail calls.forbidden("This study has a researcher.") }
-  if db.sorts.has((id, admin.id)) {
+  if not is_left_behind(tx.members, study) { fail calls.forbidden("This study has a researcher.") }
+  if db.sorts.has((id, tx.user_id)) {
     fail calls.forbidden("You took part in this study, so another admin has to take it over.")
   }
 

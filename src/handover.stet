@@ -12,6 +12,6 @@ export query left_behind(admin: Staff) -> List<LeftStudy> {
 }
 
 export mutation take_over(admin: Staff, edit db: State, edit tx: Tx, id: Text) {
-  study = access.study_to_take_over(db, tx.members, admin, id)
-  db.studies.put(id, Study { ..study, researcher_id: admin.id })
+  study = access.study_to_take_over(db, tx, admin, id)
+  db.studies.put(id, Study { ..study, researcher_id: tx.user_id })
 }

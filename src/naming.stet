@@ -17,19 +17,33 @@ pub type Spellings = Map<Text, Text>
 pub fn spellings_in(sorts: [Sort]) -> Spellings {
   claim every _, usual in result { was_written(sorts, usual) }
 
-  var uses = Map<Text, Int>()
-  for sort in sorts {
-    if not sort.is_handed_in { continue }
-    for pile in sort.piles { uses.get_or_insert(pile.name, 0) += 1 }
-  }
-
-  commonest_first = uses.keys().sorted().sorted_by(name => -(uses.get(name) else 0))
   var by_key = Map<Text, Text>(), spellings = Spellings()
-  for name in commonest_first {
+  for name in commonest_first(sorts) {
+    invariant every _, usual in by_key { was_written(sorts, usual) }
+    invariant every _, usual in spellings { was_written(sorts, usual) }
+
     spellings[name] = by_key.get_or_insert(unicode.name_key(name), name)
   }
 
   spellings
+}
+
+fn commonest_first(sorts: [Sort]) -> List<Text> {
+  claim every name in result { was_written(sorts, name) }
+
+  var uses = Map<Text, Int>()
+  for sort in sorts {
+    invariant every name, _ in uses { was_written(sorts, name) }
+
+    if not sort.is_handed_in { continue }
+    for pile in sort.piles {
+      invariant every name, _ in uses { was_written(sorts, name) }
+
+      uses.get_or_insert(pile.name, 0) += 1
+    }
+  }
+
+  uses.keys().sorted().sorted_by(name => -(uses.get(name) else 0))
 }
 
 // The names of the piles that had any of these cards, with the best first.

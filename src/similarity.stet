@@ -31,15 +31,36 @@ fn tally_row(card_count: Size, sorts: [Sort], card: Size) -> List<Tally> {
   claim every other in 0..card_count { is_tally_of(result[other], sorts, card, other) }
 
   var row = List.filled(card_count, Tally {})
-  for sort in sorts {
+  for done, sort in sorts {
+    invariant row.size == card_count
+    invariant every other in 0..card_count { is_tally_of(row[other], sorts[..done], card, other) }
+
     if sort.is_handed_in and sort.hand.has(card) { count_sort(edit row, sort, card) }
   }
 
   row
 }
 
+spec fn adds_sort(after: Tally, before: Tally, sort: Sort, a: Int, b: Int) -> Bool {
+  after.dealt == before.dealt + Int(counts_for(sort, a, b))
+    and after.together == before.together + Int(put_together(sort, a, b))
+}
+
 fn count_sort(edit row: List<Tally>, sort: Sort, card: Size) {
+  proved require sort.is_handed_in and sort.hand.has(card)
+  claim row.size == (old row).size
+  claim every b in 0..row.size { adds_sort(row[b], (old row)[b], sort, card, b) }
+
   for other in sort.hand {
+    invariant row.size == (old row).size
+    invariant every b in 0..row.size {
+      if _rest.has(b) {
+        row[b] == (old row)[b]
+      } else {
+        adds_sort(row[b], (old row)[b], sort, card, b)
+      }
+    }
+
     row[other].dealt += 1
     if sort.piles.any(pile => pile.cards.has(card) and pile.cards.has(other)) {
       row[other].together += 1

@@ -152,7 +152,7 @@ pub State is saved_state.Stored {
 }
 
 // A study has a menu just when it's closed, and that has a heading for each of its cards.
-fn State.menu_fits(self, study_id: Str) -> Bool {
+pub fn State.menu_fits(self, study_id: Str) -> Bool {
   study = @studies.get(study_id) else return not @menus.has(study_id)
   menu = @menus.get(study_id) else return study.stage != :closed
   study.stage == :closed and menu.headings.size == study.cards.size
