@@ -43,10 +43,10 @@ test "only its researcher can change a study" {
 }
 
 test "an admin can take over a study as it is, unless they took part" {
-  (admin, stage) = (each("ann", "bo"), Stage.all[each(0..2)])
-  taken = Study { ..ritas_study(stage), researcher_id: admin }
-  expect allows(sorted_state(:draft), admin, :admin, db => db.studies.put("s", taken))
-    == (admin == "bo" and stage == :draft)
+  (open, admin) = (sorted_state(:open), each("ann", "bo"))
+  taken = Study { ..ritas_study(:open), researcher_id: admin }
+  expect allows(open, admin, :admin, db => db.studies.put("s", taken)) == (admin == "bo")
+  expect not allows(state_at(:draft), admin, :admin, db => db.studies.put("s", taken))
 }
 
 test "a study goes from draft to open to closed" {
