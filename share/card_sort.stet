@@ -2,6 +2,7 @@
 // takes the same step on the sort that's saved. A card is known by its position in the study.
 import json { Json }
 import unicode
+import ./limits { max_hand_size }
 
 pub type PileId = Text where it.size <= 36
 
@@ -11,7 +12,9 @@ pub type PileName = Text where it.char_count() <= 60, "Keep a pile's name to 60 
 pub data Pile { key id: PileId, name: PileName = "", cards: List<Size> }
 
 pub data Sort { hand: Set<Size>, piles: List<Pile> = [], is_handed_in: Bool = false }
-  where is_laid_out(hand, piles) and (not is_handed_in or is_complete(hand, piles))
+  where hand.size <= max_hand_size
+    and is_laid_out(hand, piles)
+    and (not is_handed_in or is_complete(hand, piles))
 
 // All of a sort is sent to its participant.
 pub Sort is Json

@@ -38,6 +38,19 @@ test "a sort is ready once every card is in a pile with a name of its own" {
     and layout(taking(steps)) == ["My car:7", "Family:2,5"]
 }
 
+test "a sort that breaks a rule can't be read from a request" {
+  expect json.try_decode<Sort>(`{"hand":[0,1],"piles":[{"id":"a","cards":[0]}]}`) is not none
+  too_many = List.filled_by(41, card => "{card}").join(",")
+  expect json.try_decode<Sort>(`{"hand":[` + too_many + "]}") is none
+  broken = each(
+    `{"hand":[0,1],"piles":[{"id":"a","cards":[2]}]}`,
+    `{"hand":[0,1],"piles":[{"id":"a","cards":[0]},{"id":"b","cards":[0]}]}`,
+    `{"hand":[0,1],"piles":[{"id":"a","name":"A","cards":[0]}],"is_handed_in":true}`,
+    `{"hand":[0,1],"piles":[{"id":"a","cards":[0,1]}],"is_handed_in":true}`,
+  )
+  expect json.try_decode<Sort>(broken) is none
+}
+
 type Few = Int where 0 <= it < 4
 
 // The model only remembers which pile each card was last put in.
