@@ -13,6 +13,7 @@
   --card-edge: light-dark(#c9694f, #b8725d);
 }
 
+h1 { overflow-wrap: anywhere }
 main.full-width { max-width: 100rem }
 
 .hint { display: flex; align-items: baseline; gap: 0.5rem; color: var(--muted-foreground); font-size: 0.9rem }

@@ -28,6 +28,11 @@ pub view MenuEditor(study_id: Text, menu: ShownMenu, found: Similarities) {
   <div class="menu-top">
     <p class="muted">
       <b>"{@sections.size.with_noun("section", "sections")}. "</b>
+      if menu.is_edited {
+        "You've adjusted the proposed menu. "
+      } else {
+        "This is the proposed menu. "
+      }
       "Participants wrote every heading. A card's figure is how often it shared a pile with the rest of its section."
     </p>
     <RegroupForm study_id={study_id} menu={menu} key={menu.agreement}/>

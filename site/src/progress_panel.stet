@@ -22,7 +22,7 @@ pub view ProgressPanel(study_id: Text, progress: Progress) {
       </div>
       <p class="hint">
         <Icon name={icons.door_closed}/>
-        "Everyone's piles stay hidden, even from you. You'll see the combined results when you close the study."
+        "Everyone's piles stay hidden, even from you. You'll see the combined results when you close the study, which needs at least one sort."
       </p>
       <p class="hint">
         <Icon name={icons.shuffle}/>
@@ -49,7 +49,7 @@ view CoverageTable(cards: List<CardProgress>) {
   ]
   live table = data_table.table(cards, card => card.title, @columns, default_sort: "sorted_by")
 
-  <data_table.Table table={@table} label="Each card's progress" cards={false}/>
+  <data_table.Table table={@table} label="Each card's progress"/>
   <data_table.Footer table={@table}/>
 }
 

@@ -9,7 +9,7 @@ import ./similarity_table { SimilarityTable }
 import ./site_preview { SitePreview }
 
 pub table ResultsTab | label: Str {
-  menu               | "Proposed menu"
+  menu               | "Menu"
   similarity         | "Similarity table"
   pairs              | "Pairs"
   preview            | "Preview"

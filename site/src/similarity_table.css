@@ -26,6 +26,7 @@ tr.starts > * { border-top: 1px solid var(--input) }
 .thin { background-image: linear-gradient(225deg, var(--warning-mark) 4px, transparent 0) }
 .same { background: var(--accent) }
 
-.legend { display: flex; flex-wrap: wrap; align-items: center; gap: 0.5rem; font-size: 0.85rem }
+.legend { display: flex; flex-wrap: wrap; gap: 0.5rem 1.25rem; font-size: 0.85rem }
+.legend > div { display: flex; align-items: center; gap: 0.5rem }
 .ramp { width: 6rem; height: 0.75rem; border: 1px solid var(--border); background: linear-gradient(to right, var(--card), var(--heat)) }
-.swatch { width: 1.5rem; height: 1.4rem; border: 1px solid var(--border); margin-inline-start: 0.75rem; text-align: center }
+.swatch { width: 1.5rem; height: 1.4rem; border: 1px solid var(--border); text-align: center }

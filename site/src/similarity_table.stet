@@ -17,8 +17,9 @@ pub view SimilarityTable(found: Similarities, headings: List<Text>) {
       "Of the people who were dealt both cards, the percentage who put them in one pile."
     </p>
     <div class="legend end">
-      "0%" <span class="ramp"></span> "100%" <span class="swatch untested">"–"</span> "Untested"
-      <span class="swatch thin"></span> "Under {enough_people} people"
+      <div>"0%" <span class="ramp"></span> "100%"</div>
+      <div><span class="swatch untested">"–"</span> "Untested"</div>
+      <div><span class="swatch thin"></span> "Under {enough_people} people"</div>
     </div>
   </div>
   <div class="matrix" role="region" aria-label="Similarity of each pair" tabindex="0">

@@ -1,4 +1,4 @@
-.instructions { font-size: 1.1rem; white-space: pre-line; overflow-wrap: anywhere }
+.instructions { white-space: pre-line; overflow-wrap: anywhere }
 
 .steps { display: grid; gap: 1.25rem; padding: 1.5rem; border-radius: 12px; background: var(--desk); list-style: none }
 .steps li { position: relative; padding-inline-start: 3rem; counter-increment: step }
