@@ -17,7 +17,7 @@ The brief leaves these open. Each says what the app does today.
 - An **admin** is a researcher who also sees the accounts, invites and disables people, and gives out roles. They can become the researcher of a study whose own has been disabled or demoted, unless they took part in it.
 
 ### Privacy
-- Nobody but me sees my sort, and nobody but me can change it.
+- No other participant ever sees my sort, and nobody but me can change it. The researcher sees it only as part of the results, without my name.
 - Only a study's researcher sees its results, and only after it has closed. Until then they see counts, and nothing about anyone's piles.
 - A researcher never takes part in their own study.
 
@@ -48,3 +48,4 @@ The brief leaves these open. Each says what the app does today.
 - Pile names that differ only in case or spacing are one heading, written the commonest way.
 - A study can't close until someone has handed in a sort, since there would be no headings.
 - The researcher can move a card, choose another participant's name for a section, or regroup at another percentage. Regrouping throws away their other changes.
+- A similarity is rounded to a whole percent, but is 0 or 100 only if it's exactly that. One that comes from fewer than three people is flagged in the table.
