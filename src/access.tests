@@ -67,6 +67,7 @@ test "after it has closed, nobody but the researcher can tell anything of how An
       () => finish(ann, id, [("Papers", [0, 2, 3]), ("Fines", [1])]),
     )
     rita.send(Server.studies.close(id))
+    expect bo.send(Server.sorting.take_back(id)) fails e and e.message.contains("has closed")
   })
 }
 
