@@ -22,6 +22,9 @@ test "the table has each pair's similarity, in the menu's order" with test_tabs 
     ]
     expect tab.texts(css(`[data-tip="Parking + Tax: 1 of 3"]`)) == ["33"]
     expect tab.count(css("td.thin")) == 0
+    expect tab.texts(css("tr.starts th")) == ["License", "Birth", "Tax"]
+    expect tab.texts(css("th.starts")) == ["License", "Birth", "Tax"]
+    expect tab.texts(css(`td[style*="67%"]`)) == ["67", "67"]
 
     tab.click("Pairs")
     rows = tab.texts(css("tbody td")).chunks(5).map(row => row.join(","))

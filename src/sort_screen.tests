@@ -18,7 +18,7 @@ fn cards_in(tab: BrowserTab, pile: Int) -> List<Text> {
 
 test "a citizen follows a link, joins, sorts the cards and hands them in" with test_tabs {
   play(() => {
-    tab = open_tab("/sort/{open_study(researcher())}")
+    tab = open_tab("/sort/{open_study(researcher(), hand_size: 20)}")
     join_by_form(tab, "ann")
     tab.click("Deal my cards")
     put_card(tab, "License", "A new pile")

@@ -43,8 +43,9 @@ test "only researchers have studies, and each sees only their own" {
 test "a researcher opens a study, and later deletes it" with test_tabs {
   play(() => {
     rita = researcher()
-    tab = rita.open_tab("/studies/{draft_study(rita)}")
+    tab = rita.open_tab("/studies/{draft_study(rita, hand_size: 20)}")
     tab.click("Open the study")
+    expect tab.has_text(css("dialog"), "is dealt 4 of the cards")
     tab.click("Open it")
     expect tab.texts(css("hgroup .badge")) == ["Open"] and not tab.is_visible("Add cards")
     tab.click("Delete")
