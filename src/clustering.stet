@@ -5,6 +5,14 @@ import ../share/pair_tally { Tally }
 
 // Two groups are joined only if their cards shared a pile at least `agreement` percent of the time.
 pub fn cluster(tallies: [List<Tally>], agreement: Int) -> List<List<Size>> {
+  // Every card is in exactly one group, once.
+  claim every card in 0..tallies.size { result.sum(group => group.count_of(card)) == 1 }
+
+  // No group is empty, or has anything but the study's cards.
+  claim every group in result {
+    not group.is_empty() and every card in group { card < tallies.size }
+  }
+
   var groups: List<List<Size>> = List.filled_by(tallies.size, card => [card])
 
   // This has a row and a column for each group.
