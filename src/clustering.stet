@@ -3,6 +3,17 @@
 // many people were dealt it.
 import ../share/pair_tally { Tally }
 
+pub spec fn has_each_once(groups: [List<Size>], card_count: Int) -> Bool {
+  (every card in 0..card_count {
+    any group in groups { group.has(card) }
+  })
+    and every at, group in groups {
+      every card in group {
+        card < card_count and every earlier in 0..at { not groups[earlier].has(card) }
+      }
+    }
+}
+
 // Two groups are joined only if their cards shared a pile at least `agreement` percent of the time.
 pub fn cluster(tallies: [List<Tally>], agreement: Int) -> List<List<Size>> {
   // Every card is in exactly one group, once.
@@ -12,6 +23,8 @@ pub fn cluster(tallies: [List<Tally>], agreement: Int) -> List<List<Size>> {
   claim every group in result {
     not group.is_empty() and every card in group { card < tallies.size }
   }
+
+  claim has_each_once(result, tallies.size)
 
   var groups: List<List<Size>> = List.filled_by(tallies.size, card => [card])
 

@@ -1,11 +1,39 @@
 // Finding a heading for some cards, among the names that participants gave their piles.
 import unicode
-import ../share/card_sort { Sort }
+import ../share/card_sort { Pile, Sort }
 
 pub spec fn was_written(sorts: [Sort], name: Str) -> Bool {
   any sort in sorts {
     sort.is_handed_in and any pile in sort.piles { pile.name == name }
   }
+}
+
+pub spec fn was_sorted(sorts: [Sort], card: Int) -> Bool {
+  any sort in sorts {
+    sort.is_handed_in and any pile in sort.piles { pile.cards.has(card) }
+  }
+}
+
+// Someone handed the card in on a pile with this name, though maybe in another case.
+pub spec fn was_given(sorts: [Sort], name: Str, card: Int) -> Bool {
+  opaque
+
+  any sort in sorts {
+    sort.is_handed_in
+      and any pile in sort.piles { pile.cards.has(card) and is_same_name(pile.name, name) }
+  }
+}
+
+spec fn is_same_name(a: Str, b: Str) -> Bool {
+  unicode.name_key(a) returns _ and has_key(b, unicode.name_key(a))
+}
+
+spec fn has_key(name: Str, key: Str) -> Bool {
+  unicode.name_key(name) returns _ and unicode.name_key(name) == key
+}
+
+pub spec fn is_name_for(sorts: [Sort], name: Str, cards: [Size]) -> Bool {
+  was_written(sorts, name) and any card in cards { was_given(sorts, name, card) }
 }
 
 // `people` is how many gave this name to a pile that had some of the cards.
@@ -15,12 +43,15 @@ pub data Suggestion { key heading: Text, people: Int = 0, score: Int = 0 }
 pub type Spellings = Map<Text, Text>
 
 pub fn spellings_in(sorts: [Sort]) -> Spellings {
-  claim every _, usual in result { was_written(sorts, usual) }
+  claim every name, usual in result { was_written(sorts, usual) and is_same_name(name, usual) }
 
   var by_key = Map<Text, Text>(), spellings = Spellings()
   for name in commonest_first(sorts) {
-    invariant every _, usual in by_key { was_written(sorts, usual) }
-    invariant every _, usual in spellings { was_written(sorts, usual) }
+    invariant every key, usual in by_key { was_written(sorts, usual) and has_key(usual, key) }
+
+    invariant every written, usual in spellings {
+      was_written(sorts, usual) and is_same_name(written, usual)
+    }
 
     spellings[name] = by_key.get_or_insert(unicode.name_key(name), name)
   }
@@ -48,18 +79,29 @@ fn commonest_first(sorts: [Sort]) -> List<Text> {
 
 // The names of the piles that had any of these cards, with the best first.
 pub fn suggest(sorts: [Sort], spellings: Spellings, cards: [Size]) -> List<Suggestion> {
-  claim every suggestion in result {
-    any _, usual in spellings { usual == suggestion.heading }
-  }
+  claim every suggestion in result { spells_a_pile(sorts, spellings, suggestion.heading, cards) }
+  claim result.is_empty() == every card in cards { not was_sorted(sorts, card) }
 
   wanted = Set.of(cards)
   var found = Map<Text, Suggestion>()
-  for sort in sorts {
+  for done, sort in sorts {
+    invariant every _, it in found { spells_a_pile(sorts, spellings, it.heading, cards) }
+    invariant (found.size > 0)
+      == any earlier in sorts[..done] { earlier.is_handed_in and have_any(earlier.piles, cards) }
+
+    proof piles_were_dealt(sort)
     dealt = cards.count(card => sort.hand.has(card))
     if dealt == 0 or not sort.is_handed_in { continue }
 
-    for pile in sort.piles {
+    for at, pile in sort.piles {
+      invariant every _, it in found { spells_a_pile(sorts, spellings, it.heading, cards) }
+      invariant (found.size > 0)
+        == (have_any(sort.piles[..at], cards) or any earlier in sorts[..done] {
+          earlier.is_handed_in and have_any(earlier.piles, cards)
+        })
+
       shared = pile.cards.count(card => wanted.has(card))
+      prove (shared > 0) == any card in cards { pile.cards.has(card) }
       if shared == 0 { continue }
       heading = spellings.get(pile.name) else panic("the spellings are of other sorts")
       edit suggestion = found.get_or_insert(heading, Suggestion { heading })
@@ -69,6 +111,50 @@ pub fn suggest(sorts: [Sort], spellings: Spellings, cards: [Size]) -> List<Sugge
   }
 
   found.values().sorted_by(suggestion => (-suggestion.score, suggestion.heading[..]))
+}
+
+spec fn spells_a_pile(sorts: [Sort], spellings: Spellings, name: Str, cards: [Size]) -> Bool {
+  any sort in sorts {
+    sort.is_handed_in and any pile in sort.piles {
+      spellings.get(pile.name) == name and any card in cards { pile.cards.has(card) }
+    }
+  }
+}
+
+pub proof fn spelling_keeps_the_name(
+  sorts: [Sort],
+  spellings: Spellings,
+  name: Str,
+  cards: [Size],
+) {
+  require every written, usual in spellings {
+    was_written(sorts, usual) and is_same_name(written, usual)
+  }
+
+  require spells_a_pile(sorts, spellings, name, cards)
+  claim is_name_for(sorts, name, cards)
+
+  prove every sort in sorts {
+    every pile in sort.piles {
+      every card in cards {
+        if sort.is_handed_in and spellings.get(pile.name) == name and pile.cards.has(card) {
+          is_same_name(pile.name, name) and was_given(sorts, name, card)
+        }
+      }
+    }
+  }
+}
+
+spec fn have_any(piles: [Pile], cards: [Size]) -> Bool {
+  any pile in piles {
+    any card in cards { pile.cards.has(card) }
+  }
+}
+
+proof fn piles_were_dealt(sort: Sort) {
+  claim every pile in sort.piles {
+    every card in pile.cards { sort.hand.has(card) }
+  }
 }
 
 // A pile scores for each of the cards that it has, scaled by how closely it matches those of them

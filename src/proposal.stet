@@ -2,26 +2,130 @@
 import ../share/card_sort { Sort }
 import ../share/site_menu { Agreement, Menu }
 import ./clustering
-import ./naming
+import ./naming { is_name_for, was_given, was_sorted, was_written }
 import ./similarity
 
-// Groups that get the same heading are one section. Returns none if no card has been sorted.
+// Groups that get the same heading are one section.
 pub fn propose(card_count: Size, sorts: [Sort], agreement: Agreement) -> Menu? {
+  // There's a menu as soon as one card has been sorted.
+  claim (result is none) == every card in 0..card_count { not was_sorted(sorts, card) }
+
   claim if result is some(menu) {
     menu.headings.size == card_count
-      and every heading in menu.headings { naming.was_written(sorts, heading) }
+      and every heading in menu.headings { was_written(sorts, heading) }
   }
+
+  // Someone gave each heading to a card that's under it.
+  claim if result is some(menu) {
+    every heading in menu.headings {
+      any card in 0..card_count {
+        menu.headings[card] == heading and was_given(sorts, heading, card)
+      }
+    }
+  }
+
+  // A card that was sorted is never placed by a guess. It stays with all of its group, under a name
+  // that someone gave to one of them.
+  claim if result is some(menu) {
+    follows_groups(
+      menu.headings,
+      sorts,
+      clustering.cluster(similarity.tally_pairs(card_count, sorts), agreement),
+    )
+  }
+
+  groups = clustering.cluster(similarity.tally_pairs(card_count, sorts), agreement)
+  named = name_groups(card_count, sorts, groups)
+  prove every card in 0..card_count {
+    if named[card] is some(name) {
+      was_written(sorts, name)
+        and any other in 0..card_count { named[other] == name and was_given(sorts, name, other) }
+    }
+  }
+
+  headings = try with_guesses(named)
+  prove every group in groups {
+    every card in group {
+      if was_sorted(sorts, card) { is_under_own_name(headings, sorts, group) }
+    }
+  }
+
+  prove follows_groups(headings, sorts, groups)
+  Menu { agreement, headings }
+}
+
+spec fn follows_groups(headings: [Text], sorts: [Sort], groups: [List<Size>]) -> Bool {
+  every card in 0..headings.size {
+    if was_sorted(sorts, card) {
+      any group in groups {
+        group.has(card) and is_under_own_name(headings, sorts, group)
+      }
+    }
+  }
+}
+
+spec fn is_under_own_name(headings: [Text], sorts: [Sort], group: [Size]) -> Bool {
+  every card in group {
+    card < headings.size
+      and is_name_for(sorts, headings[card], group)
+      and every other in group { headings.get(other) == headings[card] }
+  }
+}
+
+// A card that nobody sorted still needs a place, and the largest section is the likeliest.
+fn with_guesses(headings: [Text?]) -> List<Text>? {
+  claim (result is none) == every heading in headings { heading is none }
+  claim if result is some(filled) {
+    filled.size == headings.size and every card, heading in filled {
+      (headings[card] is none or headings[card] == heading) and headings.has(some(heading))
+    }
+  }
+
+  known = headings.filter_map(heading => heading)
+  guess = try known.max_by(heading => known.count(other => other == heading))
+  headings.map(heading => heading else guess)
+}
+
+// Gives each card the best name for its group, or none if nobody sorted any card of that group.
+fn name_groups(card_count: Size, sorts: [Sort], groups: [List<Size>]) -> List<Text?> {
+  proved require clustering.has_each_once(groups, card_count)
+  claim result.size == card_count
+  claim every group in groups { is_named(result, sorts, group) }
 
   spellings = naming.spellings_in(sorts)
   var headings: List<Text?> = List.filled(card_count, none)
-  for group in clustering.cluster(similarity.tally_pairs(card_count, sorts), agreement) {
+  for done, group in groups {
+    invariant headings.size == card_count
+    invariant every at in 0..done { is_named(headings, sorts, groups[at]) }
+    invariant every at in done..groups.size {
+      every card in groups[at] { headings[card] is none }
+    }
+
     suggestions = naming.suggest(sorts, spellings, group)
     best = suggestions.first() else continue
-    for card in group { headings[card] = best.heading }
+    proof naming.spelling_keeps_the_name(sorts, spellings, best.heading, group)
+    spec before = headings
+    for at, card in group {
+      invariant headings.size == card_count
+      invariant every other in 0..card_count {
+        headings[other] == if group[..at].has(other) { some(best.heading) } else { before[other] }
+      }
+
+      headings[card] = best.heading
+    }
   }
 
-  // A card that nobody sorted still needs a place, and the largest section is the likeliest.
-  known = headings.filter_map(heading => heading)
-  guess = try known.max_by(heading => known.count(other => other == heading))
-  Menu { agreement, headings: headings.map(heading => heading else guess) }
+  headings
+}
+
+spec fn is_named(headings: [Text?], sorts: [Sort], group: [Size]) -> Bool {
+  every card in group {
+    card < headings.size
+      and (every other in group { headings.get(other) == headings.get(card) })
+      and (if headings[card] is some(name) {
+        is_name_for(sorts, name, group)
+      } else {
+        not was_sorted(sorts, card)
+      })
+  }
 }
