@@ -46,25 +46,33 @@ pub fn own_draft(db: State, user: User, id: Str) -> Study {
   study
 }
 
+pub spec fn may_see_results(db: State, user: User, id: Str) -> Bool {
+  user.role >= Role.researcher.rank()
+    and db.studies.row(id) is some(study)
+    and study.researcher_id == user.id
+    and study.stage == :closed
+}
+
 // What a closed study's results are worked out from. The sorts don't say whose they are.
 pub data Findings { study: Study, sorts: List<Sort> }
 
 pub fn findings(db: State, user: User, id: Str) -> Findings {
-  claim if succeeds {
-    db.studies.row(id) is some(saved) and saved.researcher_id == user.id and saved.stage == :closed
-  }
+  claim succeeds == may_see_results(db, user, id)
+  claim if succeeds { db.studies.row(id) == result.study }
+
+  // It has each sort that was handed in to this study, once, and no others.
+  claim if succeeds { identical(result.sorts, db.handed_in(id)) }
 
   study = own_study(db, user, id)
   if study.stage != :closed {
     fail calls.forbidden("The results are hidden until the study closes.")
   }
 
-  var sorts = List<Sort>()
-  for stored in db.sorts.all().under(id).values() {
-    sort = stored.read(private_rows.read_as(stored.owner)) else never
-    if sort.is_handed_in { sorts.push(sort) }
-  }
-
+  rows = db.stored_sorts(id)
+  var sorts = rows.map(stored => copy (stored.read(private_rows.read_as(stored.owner)) else never))
+  prove every at in 0..rows.size { identical(sorts[at], state.opened(rows[at])) }
+  prove identical(sorts, rows.map(state.opened))
+  sorts.retain(sort => sort.is_handed_in)
   Findings { study, sorts }
 }
 

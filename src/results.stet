@@ -9,6 +9,20 @@ import ./state { State }
 pub data Similarities { titles: List<Text>, tallies: List<List<Tally>> }
 
 export query similarities(user: User, db: State, study_id: Text) -> Similarities {
+  claim succeeds == access.may_see_results(db, user, study_id)
+  claim if succeeds {
+    db.studies.row(study_id)?.cards.map(card => card.wording.title) == result.titles
+      and result.tallies.size == result.titles.size
+  }
+
+  // Each pair's counts are exact, over the sorts that were handed in to this study.
+  claim if succeeds {
+    every a, row in result.tallies {
+      row.size == result.titles.size
+        and every b, tally in row { similarity.is_tally_of(tally, db.handed_in(study_id), a, b) }
+    }
+  }
+
   access.Findings { study, sorts } = access.findings(db, user, study_id)
   Similarities {
     titles: study.cards.map(card => card.wording.title),

@@ -35,6 +35,26 @@ test "only its researcher closes a study and sees the results, and not before" {
   })
 }
 
+test "the results count each of a study's sorts once, and nobody's sort of another study" {
+  play(() => {
+    rita = researcher()
+    (earlier, id, later) = (open_study(rita), open_study(rita), open_study(rita))
+    take_part(earlier, "ed", [("Earlier", [0, 1, 2, 3])])
+    take_part(later, "lu", [("Later", [0, 1, 2, 3])])
+
+    // Ann's sort is the same as Bo's, and she hands it in twice. Cy takes his back.
+    (ann, cy) = (take_part(id, "ann", cars_and_family), take_part(id, "cy", cars_and_family))
+    take_part(id, "bo", cars_and_family)
+    ann.send(Server.sorting.take_back(id))
+    ann.send(handing_in(ann, id))
+    cy.send(Server.sorting.take_back(id))
+
+    rita.send(Server.studies.close(id))
+    found = rita.send(Server.results.similarities(id))
+    expect found.tallies[0].map(it => (it.together, it.dealt)) == [(2, 2), (2, 2), (0, 2), (0, 2)]
+  })
+}
+
 test "a study stays open until someone has handed in, and closes only once" {
   play(() => {
     rita = researcher()

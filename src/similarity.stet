@@ -10,7 +10,7 @@ spec fn put_together(sort: Sort, a: Int, b: Int) -> Bool {
   counts_for(sort, a, b) and any pile in sort.piles { pile.cards.has(a) and pile.cards.has(b) }
 }
 
-spec fn is_tally_of(tally: Tally, sorts: [Sort], a: Int, b: Int) -> Bool {
+pub spec fn is_tally_of(tally: Tally, sorts: [Sort], a: Int, b: Int) -> Bool {
   tally.dealt == sorts.count(sort => counts_for(sort, a, b))
     and tally.together == sorts.count(sort => put_together(sort, a, b))
 }
