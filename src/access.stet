@@ -27,7 +27,12 @@ pub fn own_studies(db: State, user: User) -> List<(Text, Study)> {
 
 const no_such_study = "There's no such study. It may have been deleted."
 
+pub spec fn is_researcher_of(db: State, user: User, id: Str) -> Bool {
+  user.role >= Role.researcher.rank() and db.studies.row(id)?.researcher_id == user.id
+}
+
 pub fn own_study(db: State, user: User, id: Str) -> Study {
+  claim succeeds == is_researcher_of(db, user, id)
   claim if succeeds {
     result.researcher_id == user.id and db.studies.row(id) == result
   }
@@ -47,10 +52,7 @@ pub fn own_draft(db: State, user: User, id: Str) -> Study {
 }
 
 pub spec fn may_see_results(db: State, user: User, id: Str) -> Bool {
-  user.role >= Role.researcher.rank()
-    and db.studies.row(id) is some(study)
-    and study.researcher_id == user.id
-    and study.stage == :closed
+  is_researcher_of(db, user, id) and db.studies.row(id)?.stage == :closed
 }
 
 // What a closed study's results are worked out from. The sorts don't say whose they are.
@@ -76,10 +78,18 @@ pub fn findings(db: State, user: User, id: Str) -> Findings {
   Findings { study, sorts }
 }
 
+// Headings are participants' own words, so they're as private as the rest of the results.
 pub fn own_menu(db: State, user: User, id: Str) -> Menu {
-  _ = own_study(db, user, id)
+  claim succeeds == may_see_results(db, user, id)
+  claim if succeeds { db.menus.row(id) == result }
+
+  study = own_study(db, user, id)
+  if study.stage != :closed {
+    fail calls.forbidden("There's no menu until the study closes.")
+  }
+
   if not db.menu_fits(id) { panic("a saved menu doesn't fit its study") }
-  db.menus.get(id) else fail calls.forbidden("There's no menu until the study closes.")
+  db.menus.get(id) else never
 }
 
 // ## Admins

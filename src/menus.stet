@@ -18,6 +18,9 @@ pub data ShownMenu {
 }
 
 export query one(user: User, db: State, study_id: Text) -> ShownMenu {
+  claim succeeds == access.may_see_results(db, user, study_id)
+  claim if succeeds { db.menus.row(study_id)?.headings == result.headings }
+
   Menu { agreement, headings, is_edited } = access.own_menu(db, user, study_id)
   sorts = access.findings(db, user, study_id).sorts
   spellings = naming.spellings_in(sorts)
