@@ -7,6 +7,7 @@ import server/private_rows
 import ../share/card_sort { Sort }
 import ../share/site_menu { Menu }
 import ./dealing { Hand }
+import ./naming
 import ./roles { Role }
 import ./state { State }
 import ./study { Study }
@@ -64,6 +65,11 @@ pub fn findings(db: State, user: User, id: Str) -> Findings {
 
   // It has each sort that was handed in to this study, once, and no others.
   claim if succeeds { identical(result.sorts, db.handed_in(id)) }
+  claim if succeeds {
+    every name: Text {
+      if naming.was_written(result.sorts, name) { db.was_written(id, name) }
+    }
+  }
 
   study = own_study(db, user, id)
   if study.stage != :closed {

@@ -2,6 +2,7 @@
 // synced to a log on disk before the reply is sent.
 part change_rules
 part saved_sorts
+part valid_state
 
 import server/members
 import server/private_rows { Private }
@@ -85,5 +86,10 @@ pub State is saved_state.Stored {
     })
 
     tx.guard_rule("a participant wrote every heading", headings_were_written)
+
+    // This proof doesn't rest on the guards above. Only the tests that break a rule skip it.
+    if not tx.skips_proof {
+      proved require if before.is_valid() { after.is_valid() }
+    }
   }
 }

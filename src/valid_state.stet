@@ -1,0 +1,25 @@
+// What's true of all the saved rows. A new server starts out so, and `State.rules` proves that
+// every change keeps it so.
+part of state
+
+spec fn State.is_valid(self) -> Bool {
+  every id: Text { @menu_fits(id) and @has_written_headings(id) }
+}
+
+spec fn State.has_written_headings(self, study_id: Text) -> Bool {
+  menu = @menus.row(study_id) else return true
+  every heading in menu.headings { @was_written(study_id, heading) }
+}
+
+// Someone has handed in a sort of this study that has a pile with just this name.
+pub spec fn State.was_written(self, study_id: Text, name: Str) -> Bool {
+  any person_id: Text {
+    @sorts.row((study_id, person_id)) is some(stored) and has_pile_called(opened(stored), name)
+  }
+}
+
+spec fn has_pile_called(sort: Sort, name: Str) -> Bool {
+  sort.is_handed_in and any pile in sort.piles { pile.name == name }
+}
+
+pub proof fn new_state_is_valid() { claim State {}.is_valid() }
