@@ -63,7 +63,8 @@ fn sort_rules(before: State, after: State, edit tx: saved_state.Tx) {
     now is not none or (sorts.count_under(id) == 0 and not menus.has(id))
   })
 
-  tx.guard_rule("a deleted study leaves nothing behind", none_left_behind)
+  kept_none_left_behind = tx.keeps_rule("a deleted study leaves nothing behind", none_left_behind)
+  proved require kept_none_left_behind
 }
 
 fn menu_rules(before: State, after: State, edit tx: saved_state.Tx) {

@@ -89,7 +89,8 @@ pub State is saved_state.Stored {
 
     // This proof doesn't rest on the guards above. Only the tests that break a rule skip it.
     if not tx.skips_proof {
-      proved require if before.is_valid() { after.is_valid() }
+      proved require if before.has_valid_menus() { after.has_valid_menus() }
+      proved require if before.has_valid_sorts() { after.has_valid_sorts() }
     }
   }
 }

@@ -2,8 +2,24 @@
 // every change keeps it so.
 part of state
 
-spec fn State.is_valid(self) -> Bool {
+spec fn State.has_valid_menus(self) -> Bool {
   every id: Text { @menu_fits(id) and @has_written_headings(id) }
+}
+
+spec fn State.has_valid_sorts(self) -> Bool {
+  every key: (Text, Text) { @sort_fits(key) }
+}
+
+// A sort is its participant's, and has cards of a study that has opened and isn't theirs.
+spec fn State.sort_fits(self, key: (Text, Text)) -> Bool {
+  (study_id, person_id) = key
+  stored = @sorts.row(key) else return true
+  study = @studies.row(study_id) else return false
+  stored.owner == person_id
+    and study.stage != :draft
+    and study.researcher_id != person_id
+    and opened(stored).hand.size == min(study.details.hand_size, study.cards.size)
+    and every card in opened(stored).hand { card < study.cards.size }
 }
 
 spec fn State.has_written_headings(self, study_id: Text) -> Bool {
@@ -22,4 +38,6 @@ spec fn has_pile_called(sort: Sort, name: Str) -> Bool {
   sort.is_handed_in and any pile in sort.piles { pile.name == name }
 }
 
-pub proof fn new_state_is_valid() { claim State {}.is_valid() }
+pub proof fn new_state_is_valid() {
+  claim State {}.has_valid_menus() and State {}.has_valid_sorts()
+}
