@@ -127,11 +127,22 @@ fn may_see(db: State, user: User, id: Str, study: Study) -> Bool {
   study.stage == :open or db.sorts.has((id, user.id))
 }
 
+pub spec fn is_listed(db: State, user: User, entry: (Text, Study)) -> Bool {
+  (id, study) = entry
+  study.researcher_id != user.id
+    and (study.stage == :open or db.sorts.row((id, user.id)) is not none)
+}
+
 // The studies that are listed for a participant, and their ids, newest first.
 pub fn studies_for(db: State, user: User) -> List<(Text, Study)> {
+  claim identical(
+    result,
+    db.studies.entries().reversed().filter(entry => is_listed(db, user, entry)),
+  )
+
   db.studies.all()
-    .reversed()
     .to_list()
+    .reversed()
     .filter(((id, study)) => study.researcher_id != user.id and may_see(db, user, id, study))
 }
 
@@ -164,9 +175,19 @@ pub fn own_sort(db: State, user: User, study_id: Str) -> Sort? {
 
 // This is for dealing and counting. It says nothing about anyone's piles.
 pub fn hands(db: State, study_id: Str) -> List<Hand> {
-  db.sorts.all().under(study_id).map(row => {
-    stored = row.value()
+  claim identical(result, db.all_sorts_in(study_id).map(hand_of))
+
+  rows = db.stored_sorts(study_id)
+  dealt = rows.map(stored => {
     sort = stored.read(private_rows.read_as(stored.owner)) else never
     Hand { cards: sort.hand, is_handed_in: sort.is_handed_in }
   })
+
+  prove every at in 0..rows.size { identical(dealt[at], hand_of(state.opened(rows[at]))) }
+  prove identical(dealt, rows.map(state.opened).map(hand_of))
+  dealt
+}
+
+pub spec fn hand_of(sort: Sort) -> Hand {
+  Hand { cards: sort.hand, is_handed_in: sort.is_handed_in }
 }

@@ -14,8 +14,12 @@ import server/private_rows
 import server/saved_state
 import ./access
 import ./people
+import ./privacy  // so that it's proved
+import ./progress
 import ./routes
+import ./sorting
 import ./state { database }
+import ./studies
 
 // Nothing else can look inside a saved sort.
 claim never uses private_rows.read_as except [
@@ -24,6 +28,9 @@ claim never uses private_rows.read_as except [
   access.findings,
   state.State.rules,
 ]
+
+// Only these get everyone's hands, and privacy.stet has a proof about each.
+claim never uses access.hands except [sorting.Dealing.save, progress.so_far, studies.mine]
 
 fn main() {
   system.private_file_modes()  // so that this machine's other users can't read what it saves

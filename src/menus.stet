@@ -1,6 +1,7 @@
 // A closed study's menu. Its researcher can adjust it, but never writes a heading.
 import calls { Seen }
 import server/backend { User }
+import ../share/card_sort { Sort }
 import ../share/site_menu { Agreement, Menu, sections_of }
 import ./access
 import ./naming { Suggestion }
@@ -21,8 +22,12 @@ export query one(user: User, db: State, study_id: Text) -> ShownMenu {
   claim succeeds == access.may_see_results(db, user, study_id)
   claim if succeeds { db.menus.row(study_id)?.headings == result.headings }
 
-  Menu { agreement, headings, is_edited } = access.own_menu(db, user, study_id)
-  sorts = access.findings(db, user, study_id).sorts
+  menu = access.own_menu(db, user, study_id)
+  ShownMenu(menu, access.findings(db, user, study_id).sorts)
+}
+
+fn ShownMenu.new(menu: Menu, sorts: [Sort]) -> ShownMenu {
+  Menu { agreement, headings, is_edited } = menu
   spellings = naming.spellings_in(sorts)
 
   var suggestions = Map<Text, List<Suggestion>>()

@@ -58,9 +58,9 @@ export mutation begin(_user: User, study_id: Text) -> After<Dealing, ()> {
   After(Dealing { study_id, seed: Random.below(1 << 48) })
 }
 
-data Dealing { study_id: Text, seed: Int }
+pub data Dealing { study_id: Text, seed: Int }
 
-Dealing is backend.Change {
+pub Dealing is backend.Change {
   // Someone who asks again keeps the hand that they have.
   fn save(self, user: User, edit db: State, edit _tx: Tx) {
     study = access.study_to_sort(db, user, @study_id)
@@ -104,28 +104,4 @@ fn sort_to_change(db: State, user: User, study_id: Str) -> Sort {
 
 fn save_sort(edit db: State, user: User, study_id: Str, take sort: Sort) {
   db.sorts.put((study_id, user.id), Private(user.id, sort))
-}
-
-// Nothing calls this. It's proved, and says that whatever someone else's sort is replaced with, a
-// participant is sent the same desk, or the same refusal.
-pub fn desk_keeps_secrets(
-  edit db: State,
-  user: User,
-  asked_id: Text,
-  other: (Text, Text),
-  take replacement: Private<Sort>,
-) -> ProofOnly<Bool> fails nothing {
-  claim result
-
-  if other.1 == user.id { return proof_only(true) }
-  before = outcome(() => desk(user, db, asked_id))
-  db.sorts.put(other, replacement)
-  after = outcome(() => desk(user, db, asked_id))
-  proof_only(identical(before, after))
-}
-
-type Outcome<T, E> = sent(T) | refused(E)
-
-fn outcome<T, E>(call: fn() -> T fails E) -> Outcome<T, E> {
-  :sent(call() catch refusal { return :refused(refusal) })
 }

@@ -1,0 +1,234 @@
+// Proves that replies don't give away other people's sorts. Nothing calls this code. Each public
+// function makes a call on two states that differ only in a secret, and compares the replies or the
+// refusals. An export that reads sorts or menus needs a place here.
+import calls { Seen }
+import server/backend { Tx, User }
+import server/private_rows { Private }
+import ../share/card_sort { Sort, Step }
+import ../share/site_menu { Agreement, Menu }
+import ./access
+import ./menus
+import ./progress
+import ./results
+import ./sorting
+import ./state { State, opened }
+import ./studies
+
+// ## Nobody learns anything about someone else's sort
+
+// A sort to add, replace or remove, and a menu too, since its headings are participants' words.
+pub data Secret { study_id: Text, person_id: Text, sort: Private<Sort>?, menu: Menu? }
+
+fn with_secret(db: State, secret: Secret) -> State {
+  Secret { study_id, person_id, sort, menu } = secret
+  var other = copy db
+  match sort {
+    some(stored) => other.sorts.put((study_id, person_id), stored)
+    none => other.sorts.remove((study_id, person_id))
+  }
+
+  match menu {
+    some(saved) => other.menus.put(study_id, saved)
+    none => other.menus.remove(study_id)
+  }
+
+  other
+}
+
+pub fn desk_hides_sorts(db: State, user: User, secret: Secret, id: Text) -> ProofOnly<Bool>
+    fails nothing {
+  claim result
+
+  if secret.person_id == user.id { return proof_only(true) }
+  before = outcome(() => sorting.desk(user, db, id))
+  after = outcome(() => sorting.desk(user, with_secret(db, secret), id))
+  proof_only(identical(before, after))
+}
+
+pub fn offers_hide_sorts(db: State, user: User, secret: Secret) -> ProofOnly<Bool> fails nothing {
+  claim result
+
+  if secret.person_id == user.id { return proof_only(true) }
+  other = with_secret(db, secret)
+  before = outcome(() => sorting.offers(user, db))
+  after = outcome(() => sorting.offers(user, other))
+  prove every id: Text {
+    identical(db.sorts.row((id, user.id)), other.sorts.row((id, user.id)))
+  }
+
+  proof filter_same(
+    db.studies.entries().reversed(),
+    entry => access.is_listed(db, user, entry),
+    entry => access.is_listed(other, user, entry),
+  )
+  proof_only(identical(before, after))
+}
+
+pub type SortChange = arrange(Step) | hand_in(Seen<Sort>) | take_back
+
+// Returns the user's sort as the call saved it.
+fn change_sort(user: User, edit db: State, id: Text, change: SortChange) -> Private<Sort>? {
+  match change {
+    :arrange(step) => sorting.arrange(user, edit db, id, step)
+    :hand_in(seen) => sorting.hand_in(user, edit db, id, seen)
+    :take_back => sorting.take_back(user, edit db, id)
+  }
+
+  db.sorts.get((id, user.id))
+}
+
+pub fn sorting_hides_sorts(
+  edit db: State,
+  user: User,
+  secret: Secret,
+  id: Text,
+  change: SortChange,
+) -> ProofOnly<Bool> fails nothing {
+  claim result
+
+  if secret.person_id == user.id { return proof_only(true) }
+  var other = with_secret(db, secret)
+  before = outcome(() => change_sort(user, edit db, id, change))
+
+  // allow(lost-edit): it's only made to be compared.
+  after = outcome(() => change_sort(user, edit other, id, change))
+  proof_only(identical(before, after))
+}
+
+// This is about whether someone is dealt in. Which cards they get does depend on the other hands.
+pub fn beginning_hides_sorts(
+  edit db: State,
+  edit tx: Tx,
+  user: User,
+  secret: Secret,
+  dealing: sorting.Dealing,
+) -> ProofOnly<Bool> fails nothing {
+  claim result
+
+  if secret.person_id == user.id { return proof_only(true) }
+  var other = with_secret(db, secret)
+  before = outcome(() => dealing.save(user, edit db, edit tx))
+
+  // allow(lost-edit): it's only made to be compared.
+  after = outcome(() => dealing.save(user, edit other, edit tx))
+  proof_only(identical(before, after))
+}
+
+// ## Nor through the results, unless it's their own study and has closed
+
+pub fn table_hides_sorts(db: State, user: User, secret: Secret, id: Text) -> ProofOnly<Bool>
+    fails nothing {
+  claim result
+
+  before = outcome(() => results.similarities(user, db, id))
+  after = outcome(() => results.similarities(user, with_secret(db, secret), id))
+  proof_only(access.may_see_results(db, user, secret.study_id) or identical(before, after))
+}
+
+pub fn menu_hides_sorts(db: State, user: User, secret: Secret, id: Text) -> ProofOnly<Bool>
+    fails nothing {
+  claim result
+
+  other = with_secret(db, secret)
+  prove if id != secret.study_id { identical(db.handed_in(id), other.handed_in(id)) }
+  before = outcome(() => menus.one(user, db, id))
+  after = outcome(() => menus.one(user, other, id))
+  proof_only(access.may_see_results(db, user, secret.study_id) or identical(before, after))
+}
+
+pub type MenuChange =
+  | choose_heading(current: Text, chosen: Text)
+  | move_card(card: Size, heading: Text)
+  | split_off(card: Size)
+  | regroup(seen: Seen<List<Text>>, agreement: Agreement)
+
+// Returns the menu as the call saved it.
+fn change_menu(user: User, edit db: State, id: Text, change: MenuChange) -> Menu? {
+  match change {
+    :choose_heading(current, chosen) => menus.choose_heading(user, edit db, id, current, chosen)
+    :move_card(card, heading) => menus.move_card(user, edit db, id, card, heading)
+    :split_off(card) => menus.split_off(user, edit db, id, card)
+    :regroup(seen, agreement) => menus.regroup(user, edit db, id, seen, agreement)
+  }
+
+  db.menus.get(id)
+}
+
+// So nobody can test a guess at a heading.
+pub fn adjusting_hides_sorts(
+  edit db: State,
+  user: User,
+  secret: Secret,
+  id: Text,
+  change: MenuChange,
+) -> ProofOnly<Bool> fails nothing {
+  claim result
+
+  spec may_see = access.may_see_results(db, user, secret.study_id)
+  var other = with_secret(db, secret)
+  before = outcome(() => change_menu(user, edit db, id, change))
+
+  // allow(lost-edit): it's only made to be compared.
+  after = outcome(() => change_menu(user, edit other, id, change))
+  proof_only(may_see or identical(before, after))
+}
+
+// ## Dealing and counting use everyone's hands, but nobody's piles
+
+spec fn only_changes_piles(db: State, secret: Secret) -> Bool {
+  db.sorts.row((secret.study_id, secret.person_id)) is some(was)
+    and secret.sort is some(now)
+    and identical(opened(was).hand, opened(now).hand)
+    and opened(was).is_handed_in == opened(now).is_handed_in
+}
+
+pub fn dealing_hides_piles(
+  edit db: State,
+  edit tx: Tx,
+  user: User,
+  secret: Secret,
+  dealing: sorting.Dealing,
+) -> ProofOnly<Bool> fails nothing {
+  claim result
+
+  if secret.person_id == user.id { return proof_only(true) }
+  spec is_about_piles = only_changes_piles(db, secret)
+  var other = with_secret(db, secret)
+  _ = outcome(() => dealing.save(user, edit db, edit tx))
+
+  // allow(lost-edit): it's only made to be compared.
+  _ = outcome(() => dealing.save(user, edit other, edit tx))
+  own = (dealing.study_id, user.id)
+  proof_only(if is_about_piles { identical(db.sorts.row(own), other.sorts.row(own)) })
+}
+
+pub fn progress_hides_piles(db: State, user: User, secret: Secret, id: Text) -> ProofOnly<Bool>
+    fails nothing {
+  claim result
+
+  before = outcome(() => progress.so_far(user, db, id))
+  after = outcome(() => progress.so_far(user, with_secret(db, secret), id))
+  proof_only(if only_changes_piles(db, secret) { identical(before, after) })
+}
+
+pub fn list_of_studies_hides_piles(db: State, user: User, secret: Secret) -> ProofOnly<Bool>
+    fails nothing {
+  claim result
+
+  other = with_secret(db, secret)
+  before = outcome(() => studies.mine(user, db))
+  after = outcome(() => studies.mine(user, other))
+  prove if only_changes_piles(db, secret) {
+    every id: Text {
+      identical(db.all_sorts_in(id).map(access.hand_of), other.all_sorts_in(id).map(access.hand_of))
+    }
+  }
+
+  proof_only(if only_changes_piles(db, secret) { identical(before, after) })
+}
+
+type Outcome<T, E> = sent(T) | refused(E)
+
+fn outcome<T, E>(call: fn() -> T fails E) -> Outcome<T, E> {
+  :sent(call() catch refusal { return :refused(refusal) })
+}
