@@ -43,13 +43,15 @@ test "while a study is open, nobody else can tell how Ann sorted" with scenarios
   two_worlds.run(play, worlds => {
     rita = fixtures.researcher()
     id = open_study(rita)
-    (ann, bo) = (dealt_in(id, "ann"), dealt_in(id, "bo"))
+    (ann, bo, admin) = (dealt_in(id, "ann"), dealt_in(id, "bo"), signed_in("admin"))
     _ = worlds.secretly_either(
       owner: ann,
-      outsiders: [bo, rita, signed_in("admin")],
+      outsiders: [bo, rita, admin],
       () => finish(ann, id, cars_and_family),
       () => finish(ann, id, [("Papers", [0, 2, 3]), ("Fines", [1])]),
     )
+    guess_by_rewording(rita, "Cars")
+    guess_by_rewording(admin, "Cars")
   })
 }
 
@@ -60,15 +62,33 @@ test "after it has closed, nobody but the researcher can tell anything of how An
     rita = fixtures.researcher()
     id = open_study(rita)
     (ann, bo) = (dealt_in(id, "ann"), fixtures.take_part(id, "bo", cars_and_family))
+    outsiders = [copy bo, signed_in("admin")]
     _ = worlds.secretly_either(
       owner: ann,
-      outsiders: [bo, signed_in("admin")],
+      outsiders: outsiders,
       () => finish(ann, id, cars_and_family),
       () => finish(ann, id, [("Papers", [0, 2, 3]), ("Fines", [1])]),
     )
     rita.send(Server.studies.close(id))
-    expect bo.send(Server.sorting.take_back(id)) fails e and e.message.contains("has closed")
+
+    // A sort can only be taken back in a study that's still open.
+    next_id = open_study(rita)
+    for outsider in outsiders {
+      expect outsider.send(Server.sorting.take_back(id)) fails e
+        and e.message.contains("has closed")
+      outsider.send(Server.sorting.begin(next_id))
+      _ = finish(outsider, next_id, cars_and_family)
+      outsider.send(Server.sorting.take_back(next_id))
+    }
   })
+}
+
+// Gives a card of a new draft the name that one of Ann's piles may have.
+fn guess_by_rewording(owner: TestClient, guess: Str) {
+  id = draft_study(owner)
+  card = copy owner.send(Server.studies.one(id)).cards[0]
+  reworded = Wording { title: guess, hint: "" }
+  _ = owner.send(Server.cards.reword(id, card.id, Edit.of(card.wording, reworded)))
 }
 
 fn finish(person: TestClient, study_id: Str, plan: fixtures.Plan) -> scenarios.Reply {
@@ -90,7 +110,10 @@ fn set_up_users(name: Str) -> Customer {
   (researcher, _) = invited("researcher-{name}", :researcher)
   (leaver, leaver_id) = invited("left-{name}", :admin)
   reword_a_card(researcher, name)
-  close_a_study(researcher, user, name)
+  close_and_adjust(researcher, sorted_study(researcher, user, name), name)
+
+  // A study only closes once, so this one is left for the test to close.
+  _ = sorted_study(researcher, user, name)
   Customer {
     people: [researcher, copy user],
     staff: [copy admin],
@@ -107,10 +130,14 @@ fn reword_a_card(owner: TestClient, name: Str) {
   _ = owner.send(Server.cards.reword(id, card.id, Edit.of(card.wording, reworded)))
 }
 
-fn close_a_study(owner: TestClient, participant: TestClient, name: Str) {
+fn sorted_study(owner: TestClient, participant: TestClient, name: Str) -> Text {
   id = open_study(owner, "First of {name}\nSecond of {name}")
   participant.send(Server.sorting.begin(id))
   _ = finish(participant, id, [("Pile of {name}", [0]), ("Heap of {name}", [1])])
+  id
+}
+
+fn close_and_adjust(owner: TestClient, id: Str, name: Str) {
   owner.send(Server.studies.close(id))
   owner.send(Server.menus.move_card(id, 1, "Pile of {name}"))
   owner.send(Server.menus.split_off(id, 1))
