@@ -48,6 +48,19 @@ export mutation choose_heading(
   current: Text,
   chosen: Text,
 ) {
+  // Just that section is renamed, and it isn't merged with another.
+  spec was = headings_in(old db, study_id)
+  claim if succeeds {
+    every card, earlier in was {
+      headings_in(db, study_id).get(card) is some(now)
+        and (if earlier == current {
+          naming.is_same_name(chosen, now) and (now == current or not was.has(now))
+        } else {
+          now == earlier
+        })
+    }
+  }
+
   menu = access.own_menu(db, user, study_id)
   check_has_section(menu, current)
   heading = naming.spellings_in(access.findings(db, user, study_id).sorts).get(chosen)
@@ -62,6 +75,13 @@ export mutation choose_heading(
 }
 
 export mutation move_card(user: User, edit db: State, study_id: Text, card: Size, heading: Text) {
+  spec was = headings_in(old db, study_id)
+  claim succeeds
+    == (access.may_see_results(old db, user, study_id) and card < was.size and was.has(heading))
+  claim if succeeds {
+    card < was.size and headings_in(db, study_id) == was.with_item_at(card, heading)
+  }
+
   menu = access.own_menu(db, user, study_id)
   check_has_section(menu, heading)
   db.menus.put(study_id, with_card_under(menu, card, heading))
@@ -69,11 +89,22 @@ export mutation move_card(user: User, edit db: State, study_id: Text, card: Size
 
 // Gives a card a section of its own, under the best of its names that isn't in use.
 export mutation split_off(user: User, edit db: State, study_id: Text, card: Size) {
+  spec was = headings_in(old db, study_id)
+  claim if succeeds {
+    card < was.size
+      and headings_in(db, study_id).get(card) is some(heading)
+      and headings_in(db, study_id) == was.with_item_at(card, heading)
+      and not was.has(heading)
+      and naming.was_given(db.handed_in(study_id), heading, card)
+  }
+
   menu = access.own_menu(db, user, study_id)
   sorts = access.findings(db, user, study_id).sorts
-  suggestions = naming.suggest(sorts, naming.spellings_in(sorts), [card])
+  spellings = naming.spellings_in(sorts)
+  suggestions = naming.suggest(sorts, spellings, [card])
   best = suggestions.first_where(it => not menu.headings.has(it.heading))
     else fail calls.invalid("Nobody gave this card a name that isn't already in the menu.")
+  proof naming.spelling_keeps_the_name(sorts, spellings, best.heading, [card])
   db.menus.put(study_id, with_card_under(menu, card, best.heading))
 }
 
@@ -85,12 +116,20 @@ export mutation regroup(
   seen: Seen<List<Text>>,
   agreement: Agreement,
 ) {
+  claim if succeeds {
+    db.studies.row(study_id) is some(closed)
+      and db.menus.row(study_id)
+        == proposal.propose(closed.cards.size, db.handed_in(study_id), agreement)
+  }
+
   seen.check_unchanged(access.own_menu(db, user, study_id).headings)
   access.Findings { study, sorts } = access.findings(db, user, study_id)
   menu =
     proposal.propose(study.cards.size, sorts, agreement) else panic("a closed study has a sort")
   db.menus.put(study_id, menu)
 }
+
+spec fn headings_in(db: State, study_id: Str) -> [Text] { db.menus.row(study_id)?.headings else [] }
 
 fn check_has_section(menu: Menu, heading: Str) {
   if not menu.headings.has(heading) { fail calls.invalid("That section is no longer in the menu.") }

@@ -24,7 +24,7 @@ pub spec fn was_given(sorts: [Sort], name: Str, card: Int) -> Bool {
   }
 }
 
-spec fn is_same_name(a: Str, b: Str) -> Bool {
+pub spec fn is_same_name(a: Str, b: Str) -> Bool {
   unicode.name_key(a) returns _ and has_key(b, unicode.name_key(a))
 }
 

@@ -3,6 +3,7 @@ import calls { Edit, Seen }
 import server/backend { Tx, User }
 import ../share/site_menu { usual_agreement }
 import ./access
+import ./naming
 import ./proposal
 import ./state { State }
 import ./study { Card, Details, Stage, Study }
@@ -56,6 +57,19 @@ export mutation open(user: User, edit db: State, seen: Seen<OwnStudy>) {
 }
 
 export mutation close(user: User, edit db: State, id: Text) {
+  spec card_count = (old db).studies.row(id)?.cards.size else 0
+  spec handed_in = (old db).handed_in(id)
+  claim succeeds
+    == (access.is_researcher_of(old db, user, id)
+      and (old db).studies.row(id)?.stage == :open
+      and any card in 0..card_count { naming.was_sorted(handed_in, card) })
+
+  // The menu is proposed from all of this study's sorts.
+  claim if succeeds {
+    db.studies.row(id)?.stage == :closed
+      and db.menus.row(id) == proposal.propose(card_count, handed_in, usual_agreement)
+  }
+
   study = access.own_study(db, user, id)
   if study.stage != :open { fail calls.invalid("This study isn't open.") }
 
