@@ -157,6 +157,10 @@ pub fn study_to_see(db: State, user: User, id: Str) -> Study {
   study
 }
 
+pub spec fn may_sort(db: State, user: User, id: Str) -> Bool {
+  db.studies.row(id) is some(study) and study.stage == :open and study.researcher_id != user.id
+}
+
 pub fn study_to_sort(db: State, user: User, id: Str) -> Study {
   study = study_to_see(db, user, id)
   if study.stage != :open {

@@ -18,6 +18,13 @@ pub data CardProgress { title: Text, sorted_by: Int, untested_pairs: Int }
 pub CardProgress is fields.Fields
 
 export query so_far(user: User, db: State, study_id: Text) -> Progress {
+  spec sorts = db.all_sorts_in(study_id)
+  claim succeeds == access.is_researcher_of(db, user, study_id)
+  claim if succeeds {
+    result.handed_in == sorts.count(sort => sort.is_handed_in)
+      and result.unfinished == sorts.size - result.handed_in
+  }
+
   study = access.own_study(db, user, study_id)
   hands = access.hands(db, study_id)
   finished = hands.filter(hand => hand.is_handed_in)

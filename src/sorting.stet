@@ -63,6 +63,10 @@ pub data Dealing { study_id: Text, seed: Int }
 pub Dealing is backend.Change {
   // Someone who asks again keeps the hand that they have.
   fn save(self, user: User, edit db: State, edit _tx: Tx) {
+    claim succeeds == access.may_sort(old db, user, @study_id)
+    claim if succeeds { db.sorts.has((@study_id, user.id)) }
+    claim if saved_sort(old db, user, @study_id) is not none { identical(db, old db) }
+
     study = access.study_to_sort(db, user, @study_id)
     if db.sorts.has((@study_id, user.id)) { return }
     earlier = access.hands(db, @study_id)
@@ -73,6 +77,10 @@ pub Dealing is backend.Change {
 
 // Each step is saved by itself, so two tabs don't undo each other's work.
 export mutation arrange(user: User, edit db: State, study_id: Text, step: Step) {
+  spec wanted = saved_sort(old db, user, study_id)?.after(step)
+  claim succeeds == (access.may_sort(old db, user, study_id) and wanted is not none)
+  claim if succeeds { identical(saved_sort(db, user, study_id), wanted) }
+
   sort = sort_to_change(db, user, study_id)
   if sort.is_handed_in {
     fail calls.invalid("You've handed this sort in. Take it back to change it.")
@@ -84,6 +92,8 @@ export mutation arrange(user: User, edit db: State, study_id: Text, step: Step) 
 
 // allow(mass-assignment): the sort that's sent is only compared with the saved one.
 export mutation hand_in(user: User, edit db: State, study_id: Text, seen: Seen<Sort>) {
+  claim if succeeds { only_sets_handed_in(old db, db, user, study_id, true) }
+
   sort = sort_to_change(db, user, study_id)
   seen.check_unchanged(sort, "Your sort has changed since you saw it. Look it over, and try again.")
   if sort.what_is_left() is some(reason) { fail calls.invalid(reason) }
@@ -92,8 +102,30 @@ export mutation hand_in(user: User, edit db: State, study_id: Text, seen: Seen<S
 
 // The sort doesn't count until it's handed in again.
 export mutation take_back(user: User, edit db: State, study_id: Text) {
+  claim succeeds
+    == (access.may_sort(old db, user, study_id) and saved_sort(old db, user, study_id) is not none)
+  claim if succeeds { only_sets_handed_in(old db, db, user, study_id, false) }
+
   sort = sort_to_change(db, user, study_id)
   save_sort(edit db, user, study_id, Sort { ..sort, is_handed_in: false })
+}
+
+spec fn saved_sort(db: State, user: User, study_id: Text) -> Sort? {
+  stored = try db.sorts.row((study_id, user.id))
+  if stored.owner == user.id { state.opened(stored) } else { none }
+}
+
+spec fn only_sets_handed_in(
+  before: State,
+  after: State,
+  user: User,
+  study_id: Text,
+  is_handed_in: Bool,
+) -> Bool {
+  saved_sort(before, user, study_id) is some(was)
+    and saved_sort(after, user, study_id) is some(now)
+    and now.piles == was.piles
+    and now.is_handed_in == is_handed_in
 }
 
 fn sort_to_change(db: State, user: User, study_id: Str) -> Sort {
