@@ -19,6 +19,23 @@ pub data Sort { hand: Set<Size>, piles: List<Pile> = [], is_handed_in: Bool = fa
 // All of a sort is sent to its participant.
 pub Sort is Json
 
+// The `where` above is checked whenever a Sort is made or read. This shows that it asks enough.
+pub proof fn keeps_its_rules(sort: Sort) {
+  claim every pile in sort.piles {
+    not pile.cards.is_empty() and every card in pile.cards { sort.hand.has(card) }
+  }
+
+  claim every card in sort.hand { sort.piles.flat_map(pile => pile.cards).count_of(card) <= 1 }
+  claim if sort.is_handed_in {
+    (every card in sort.hand {
+      any pile in sort.piles { pile.cards.has(card) }
+    }) and every pile in sort.piles { pile.name != "" }
+  }
+
+  piled = sort.piles.flat_map(pile => pile.cards)
+  pigeonhole(Set.of(piled).keys(), card => card, piled)
+}
+
 // The piles hold only cards that were dealt, each at most once, and none is empty.
 fn is_laid_out(hand: Set<Size>, piles: [Pile]) -> Bool {
   piled = piles.flat_map(pile => pile.cards)

@@ -89,7 +89,7 @@ pub fn suggest(sorts: [Sort], spellings: Spellings, cards: [Size]) -> List<Sugge
     invariant (found.size > 0)
       == any earlier in sorts[..done] { earlier.is_handed_in and have_any(earlier.piles, cards) }
 
-    proof piles_were_dealt(sort)
+    proof card_sort.keeps_its_rules(sort)
     dealt = cards.count(card => sort.hand.has(card))
     if dealt == 0 or not sort.is_handed_in { continue }
 
@@ -148,12 +148,6 @@ pub proof fn spelling_keeps_the_name(
 spec fn have_any(piles: [Pile], cards: [Size]) -> Bool {
   any pile in piles {
     any card in cards { pile.cards.has(card) }
-  }
-}
-
-proof fn piles_were_dealt(sort: Sort) {
-  claim every pile in sort.piles {
-    every card in pile.cards { sort.hand.has(card) }
   }
 }
 
