@@ -76,14 +76,39 @@ test "after it has closed, nobody but the researcher can tell anything of how An
     for outsider in outsiders {
       expect outsider.send(Server.sorting.take_back(id)) fails e
         and e.message.contains("has closed")
-      outsider.send(Server.sorting.begin(next_id))
-      _ = finish(outsider, next_id, cars_and_family)
+      _ = begin_and_finish(outsider, next_id)
       outsider.send(Server.sorting.take_back(next_id))
     }
   })
 }
 
-// Gives a card of a new draft the name that one of Ann's piles may have.
+// Bo's account is made between the other two, and his sort ties with theirs, so the order of the
+// saved sorts would show.
+test "the researcher can't tell who took part, even from the results" with scenarios {
+  set_time_limit(5m)
+  two_worlds.run(play, worlds => {
+    rita = fixtures.researcher()
+    id = open_study(rita)
+    ann = joined("ann")
+    fixtures.take_part(id, "bo", [("CARS", [0, 1]), ("Home", [2, 3])])
+    cy = joined("cy")
+    _ = worlds.secretly_either(
+      owner: ann,
+      outsiders: [rita],
+      () => begin_and_finish(ann, id),
+      () => begin_and_finish(cy, id),
+    )
+    rita.send(Server.studies.close(id))
+    guess_by_rewording(rita, "ann")
+  })
+}
+
+fn begin_and_finish(person: TestClient, study_id: Str) -> scenarios.Reply {
+  person.send(Server.sorting.begin(study_id))
+  finish(person, study_id, cars_and_family)
+}
+
+// Gives a card of a new draft a title that may be part of the secret.
 fn guess_by_rewording(owner: TestClient, guess: Str) {
   id = draft_study(owner)
   card = copy owner.send(Server.studies.one(id)).cards[0]
