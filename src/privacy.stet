@@ -182,6 +182,18 @@ spec fn only_changes_piles(db: State, secret: Secret) -> Bool {
     and opened(was).is_handed_in == opened(now).is_handed_in
 }
 
+spec fn have_same_hands(db: State, other: State, id: Text) -> Bool {
+  identical(db.all_sorts_in(id).map(access.hand_of), other.all_sorts_in(id).map(access.hand_of))
+}
+
+fn with_other_piles(db: State, secret: Secret) -> State {
+  claim if only_changes_piles(db, secret) {
+    every id: Text { have_same_hands(db, result, id) }
+  }
+
+  with_secret(db, secret)
+}
+
 pub fn dealing_hides_piles(
   edit db: State,
   edit tx: Tx,
@@ -193,7 +205,7 @@ pub fn dealing_hides_piles(
 
   if secret.person_id == user.id { return proof_only(true) }
   spec is_about_piles = only_changes_piles(db, secret)
-  var other = with_secret(db, secret)
+  var other = with_other_piles(db, secret)
   _ = outcome(() => dealing.save(user, edit db, edit tx))
 
   // allow(lost-edit): it's only made to be compared.
@@ -206,8 +218,9 @@ pub fn progress_hides_piles(db: State, user: User, secret: Secret, id: Text) -> 
     fails nothing {
   claim result
 
+  other = with_other_piles(db, secret)
   before = outcome(() => progress.so_far(user, db, id))
-  after = outcome(() => progress.so_far(user, with_secret(db, secret), id))
+  after = outcome(() => progress.so_far(user, other, id))
   proof_only(if only_changes_piles(db, secret) { identical(before, after) })
 }
 
@@ -215,15 +228,9 @@ pub fn list_of_studies_hides_piles(db: State, user: User, secret: Secret) -> Pro
     fails nothing {
   claim result
 
-  other = with_secret(db, secret)
+  other = with_other_piles(db, secret)
   before = outcome(() => studies.mine(user, db))
   after = outcome(() => studies.mine(user, other))
-  prove if only_changes_piles(db, secret) {
-    every id: Text {
-      identical(db.all_sorts_in(id).map(access.hand_of), other.all_sorts_in(id).map(access.hand_of))
-    }
-  }
-
   proof_only(if only_changes_piles(db, secret) { identical(before, after) })
 }
 

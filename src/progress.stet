@@ -2,8 +2,9 @@
 import fields
 import server/backend { User }
 import ./access
-import ./dealing
+import ./dealing { Hand }
 import ./state { State }
+import ./study { Study }
 
 pub data Progress {
   handed_in: Int,
@@ -26,7 +27,10 @@ export query so_far(user: User, db: State, study_id: Text) -> Progress {
   }
 
   study = access.own_study(db, user, study_id)
-  hands = access.hands(db, study_id)
+  Progress(study, access.hands(db, study_id))
+}
+
+fn Progress.new(study: Study, hands: [Hand]) -> Progress {
   finished = hands.filter(hand => hand.is_handed_in)
   card_count = study.cards.size
   dealt = dealing.times_dealt(card_count, finished)

@@ -92,6 +92,11 @@ export mutation arrange(user: User, edit db: State, study_id: Text, step: Step) 
 
 // allow(mass-assignment): the sort that's sent is only compared with the saved one.
 export mutation hand_in(user: User, edit db: State, study_id: Text, seen: Seen<Sort>) {
+  claim succeeds
+    == (access.may_sort(old db, user, study_id)
+      and saved_sort(old db, user, study_id) is some(was)
+      and was == seen.value
+      and was.what_is_left() is none)
   claim if succeeds { only_sets_handed_in(old db, db, user, study_id, true) }
 
   sort = sort_to_change(db, user, study_id)
@@ -124,6 +129,8 @@ spec fn only_sets_handed_in(
 ) -> Bool {
   saved_sort(before, user, study_id) is some(was)
     and saved_sort(after, user, study_id) is some(now)
+    and after.sorts.differs_only_at(before.sorts, (study_id, user.id))
+    and identical(now.hand, was.hand)
     and now.piles == was.piles
     and now.is_handed_in == is_handed_in
 }
