@@ -31,9 +31,6 @@ pub proof fn keeps_its_rules(sort: Sort) {
       any pile in sort.piles { pile.cards.has(card) }
     }) and every pile in sort.piles { pile.name != "" }
   }
-
-  piled = sort.piles.flat_map(pile => pile.cards)
-  pigeonhole(Set.of(piled).keys(), card => card, piled)
 }
 
 // The piles hold only cards that were dealt, each at most once, and none is empty.

@@ -65,6 +65,8 @@ pub fn findings(db: State, user: User, id: Str) -> Findings {
 
   // It has each sort that was handed in to this study, once, and no others.
   claim if succeeds { identical(result.sorts, db.handed_in(id)) }
+
+  // `State.rules` needs this for its proof about headings.
   claim if succeeds {
     every name: Text {
       if naming.was_written(result.sorts, name) { db.was_written(id, name) }
@@ -181,15 +183,10 @@ pub fn own_sort(db: State, user: User, study_id: Str) -> Sort? {
 pub fn hands(db: State, study_id: Str) -> List<Hand> {
   claim identical(result, db.all_sorts_in(study_id).map(hand_of))
 
-  rows = db.stored_sorts(study_id)
-  dealt = rows.map(stored => {
+  db.stored_sorts(study_id).map(stored => {
     sort = stored.read(private_rows.read_as(stored.owner)) else never
     Hand { cards: sort.hand, is_handed_in: sort.is_handed_in }
   })
-
-  prove every at in 0..rows.size { identical(dealt[at], hand_of(state.opened(rows[at]))) }
-  prove identical(dealt, rows.map(state.opened).map(hand_of))
-  dealt
 }
 
 pub spec fn hand_of(sort: Sort) -> Hand {

@@ -3,6 +3,7 @@
 // many people were dealt it.
 import ../share/pair_tally { Tally }
 
+// Every card is in a group, and in no other.
 pub spec fn has_each_once(groups: [List<Size>], card_count: Int) -> Bool {
   (every card in 0..card_count {
     any group in groups { group.has(card) }

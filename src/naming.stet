@@ -1,40 +1,8 @@
 // Finding a heading for some cards, among the names that participants gave their piles.
+part naming_specs
+
 import unicode
 import ../share/card_sort { Pile, Sort }
-
-pub spec fn was_written(sorts: [Sort], name: Str) -> Bool {
-  any sort in sorts {
-    sort.is_handed_in and any pile in sort.piles { pile.name == name }
-  }
-}
-
-pub spec fn was_sorted(sorts: [Sort], card: Int) -> Bool {
-  any sort in sorts {
-    sort.is_handed_in and any pile in sort.piles { pile.cards.has(card) }
-  }
-}
-
-// Someone handed the card in on a pile with this name, though maybe in another case.
-pub spec fn was_given(sorts: [Sort], name: Str, card: Int) -> Bool {
-  opaque
-
-  any sort in sorts {
-    sort.is_handed_in
-      and any pile in sort.piles { pile.cards.has(card) and is_same_name(pile.name, name) }
-  }
-}
-
-pub spec fn is_same_name(a: Str, b: Str) -> Bool {
-  unicode.name_key(a) returns _ and has_key(b, unicode.name_key(a))
-}
-
-spec fn has_key(name: Str, key: Str) -> Bool {
-  unicode.name_key(name) returns _ and unicode.name_key(name) == key
-}
-
-pub spec fn is_name_for(sorts: [Sort], name: Str, cards: [Size]) -> Bool {
-  was_written(sorts, name) and any card in cards { was_given(sorts, name, card) }
-}
 
 // `people` is how many gave this name to a pile that had some of the cards.
 pub data Suggestion { key heading: Text, people: Int = 0, score: Int = 0 }
@@ -48,10 +16,6 @@ pub fn spellings_in(sorts: [Sort]) -> Spellings {
   var by_key = Map<Text, Text>(), spellings = Spellings()
   for name in commonest_first(sorts) {
     invariant every key, usual in by_key { was_written(sorts, usual) and has_key(usual, key) }
-
-    invariant every written, usual in spellings {
-      was_written(sorts, usual) and is_same_name(written, usual)
-    }
 
     spellings[name] = by_key.get_or_insert(unicode.name_key(name), name)
   }
@@ -67,11 +31,7 @@ fn commonest_first(sorts: [Sort]) -> List<Text> {
     invariant every name, _ in uses { was_written(sorts, name) }
 
     if not sort.is_handed_in { continue }
-    for pile in sort.piles {
-      invariant every name, _ in uses { was_written(sorts, name) }
-
-      uses.get_or_insert(pile.name, 0) += 1
-    }
+    for pile in sort.piles { uses.get_or_insert(pile.name, 0) += 1 }
   }
 
   uses.keys().sorted().sorted_by(name => -(uses.get(name) else 0))
@@ -111,44 +71,6 @@ pub fn suggest(sorts: [Sort], spellings: Spellings, cards: [Size]) -> List<Sugge
   }
 
   found.values().sorted_by(suggestion => (-suggestion.score, suggestion.heading[..]))
-}
-
-spec fn spells_a_pile(sorts: [Sort], spellings: Spellings, name: Str, cards: [Size]) -> Bool {
-  any sort in sorts {
-    sort.is_handed_in and any pile in sort.piles {
-      spellings.get(pile.name) == name and any card in cards { pile.cards.has(card) }
-    }
-  }
-}
-
-pub proof fn spelling_keeps_the_name(
-  sorts: [Sort],
-  spellings: Spellings,
-  name: Str,
-  cards: [Size],
-) {
-  require every written, usual in spellings {
-    was_written(sorts, usual) and is_same_name(written, usual)
-  }
-
-  require spells_a_pile(sorts, spellings, name, cards)
-  claim is_name_for(sorts, name, cards)
-
-  prove every sort in sorts {
-    every pile in sort.piles {
-      every card in cards {
-        if sort.is_handed_in and spellings.get(pile.name) == name and pile.cards.has(card) {
-          is_same_name(pile.name, name) and was_given(sorts, name, card)
-        }
-      }
-    }
-  }
-}
-
-spec fn have_any(piles: [Pile], cards: [Size]) -> Bool {
-  any pile in piles {
-    any card in cards { pile.cards.has(card) }
-  }
 }
 
 // A pile scores for each of the cards that it has, scaled by how closely it matches those of them

@@ -52,9 +52,6 @@ pub fn offers_hide_sorts(db: State, user: User, secret: Secret) -> ProofOnly<Boo
   other = with_secret(db, secret)
   before = outcome(() => sorting.offers(user, db))
   after = outcome(() => sorting.offers(user, other))
-  prove every id: Text {
-    identical(db.sorts.row((id, user.id)), other.sorts.row((id, user.id)))
-  }
 
   proof filter_same(
     db.studies.entries().reversed(),

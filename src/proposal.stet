@@ -36,6 +36,8 @@ pub fn propose(card_count: Size, sorts: [Sort], agreement: Agreement) -> Menu? {
 
   groups = clustering.cluster(similarity.tally_pairs(card_count, sorts), agreement)
   named = name_groups(card_count, sorts, groups)
+
+  // The card that a name was given to is in the same group, so it has that name too.
   prove every card in 0..card_count {
     if named[card] is some(name) {
       was_written(sorts, name)
@@ -44,13 +46,14 @@ pub fn propose(card_count: Size, sorts: [Sort], agreement: Agreement) -> Menu? {
   }
 
   headings = try with_guesses(named)
+
+  // A group with a sorted card already had a name, so no guess has touched it.
   prove every group in groups {
     every card in group {
       if was_sorted(sorts, card) { is_under_own_name(headings, sorts, group) }
     }
   }
 
-  prove follows_groups(headings, sorts, groups)
   Menu { agreement, headings }
 }
 
@@ -95,7 +98,6 @@ fn name_groups(card_count: Size, sorts: [Sort], groups: [List<Size>]) -> List<Te
   spellings = naming.spellings_in(sorts)
   var headings: List<Text?> = List.filled(card_count, none)
   for done, group in groups {
-    invariant headings.size == card_count
     invariant every at in 0..done { is_named(headings, sorts, groups[at]) }
     invariant every at in done..groups.size {
       every card in groups[at] { headings[card] is none }
@@ -106,7 +108,6 @@ fn name_groups(card_count: Size, sorts: [Sort], groups: [List<Size>]) -> List<Te
     proof naming.spelling_keeps_the_name(sorts, spellings, best.heading, group)
     spec before = headings
     for at, card in group {
-      invariant headings.size == card_count
       invariant every other in 0..card_count {
         headings[other] == if group[..at].has(other) { some(best.heading) } else { before[other] }
       }
@@ -118,6 +119,7 @@ fn name_groups(card_count: Size, sorts: [Sort], groups: [List<Size>]) -> List<Te
   headings
 }
 
+// The whole group has one of its own names, or else none of it was sorted.
 spec fn is_named(headings: [Text?], sorts: [Sort], group: [Size]) -> Bool {
   every card in group {
     card < headings.size

@@ -21,6 +21,8 @@ pub fn State.stored_sorts(self, study_id: Str) -> List<Private<Sort>> {
   claim identical(result.map(opened), @all_sorts_in(study_id))
 
   rows = @sorts.all().under(study_id).to_list()
+
+  // The two lists have the same rows, and both are in the order of their keys.
   spec wanted = @sorts.entries().filter(entry => entry.0.0 == study_id)
   prove every row in rows { row.0.0 == study_id and @sorts.entries().has(row) }
   prove every row in wanted { rows.has(row) }

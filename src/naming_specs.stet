@@ -1,0 +1,66 @@
+// The words that claims use for what participants wrote. Only sorts that were handed in count.
+part of naming
+
+pub spec fn was_written(sorts: [Sort], name: Str) -> Bool {
+  any sort in sorts {
+    sort.is_handed_in and any pile in sort.piles { pile.name == name }
+  }
+}
+
+pub spec fn was_sorted(sorts: [Sort], card: Int) -> Bool {
+  any sort in sorts {
+    sort.is_handed_in and any pile in sort.piles { pile.cards.has(card) }
+  }
+}
+
+// Someone handed the card in on a pile with this name, though maybe in another case.
+pub spec fn was_given(sorts: [Sort], name: Str, card: Int) -> Bool {
+  opaque
+
+  any sort in sorts {
+    sort.is_handed_in
+      and any pile in sort.piles { pile.cards.has(card) and is_same_name(pile.name, name) }
+  }
+}
+
+// A proof can't suppose that `name_key` returns, since it builds a text, so these two say so.
+pub spec fn is_same_name(a: Str, b: Str) -> Bool {
+  unicode.name_key(a) returns _ and has_key(b, unicode.name_key(a))
+}
+
+spec fn has_key(name: Str, key: Str) -> Bool {
+  unicode.name_key(name) returns _ and unicode.name_key(name) == key
+}
+
+pub spec fn is_name_for(sorts: [Sort], name: Str, cards: [Size]) -> Bool {
+  was_written(sorts, name) and any card in cards { was_given(sorts, name, card) }
+}
+
+// This is the usual spelling of the name on a pile that had some of the cards.
+spec fn spells_a_pile(sorts: [Sort], spellings: Spellings, name: Str, cards: [Size]) -> Bool {
+  any sort in sorts {
+    sort.is_handed_in and any pile in sort.piles {
+      spellings.get(pile.name) == name and any card in cards { pile.cards.has(card) }
+    }
+  }
+}
+
+pub proof fn spelling_keeps_the_name(
+  sorts: [Sort],
+  spellings: Spellings,
+  name: Str,
+  cards: [Size],
+) {
+  require every written, usual in spellings {
+    was_written(sorts, usual) and is_same_name(written, usual)
+  }
+
+  require spells_a_pile(sorts, spellings, name, cards)
+  claim is_name_for(sorts, name, cards)
+}
+
+spec fn have_any(piles: [Pile], cards: [Size]) -> Bool {
+  any pile in piles {
+    any card in cards { pile.cards.has(card) }
+  }
+}
