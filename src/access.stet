@@ -78,10 +78,12 @@ pub fn findings(db: State, user: User, id: Str) -> Findings {
     fail calls.forbidden("The results are hidden until the study closes.")
   }
 
-  rows = db.stored_sorts(id)
-  var sorts = rows.map(stored => copy (stored.read(private_rows.read_as(stored.owner)) else never))
-  prove every at in 0..rows.size { identical(sorts[at], state.opened(rows[at])) }
-  prove identical(sorts, rows.map(state.opened))
+  var sorts = db.sort_keys(id).map(key => {
+    stored = db.sorts.get(key) else never
+    copy (stored.read(private_rows.read_as(stored.owner)) else never)
+  })
+
+  prove identical(sorts, db.all_sorts_in(id))
   sorts.retain(sort => sort.is_handed_in)
   Findings { study, sorts }
 }
@@ -183,9 +185,11 @@ pub fn own_sort(db: State, user: User, study_id: Str) -> Sort? {
 pub fn hands(db: State, study_id: Str) -> List<Hand> {
   claim identical(result, db.all_sorts_in(study_id).map(hand_of))
 
-  db.stored_sorts(study_id).map(stored => {
-    sort = stored.read(private_rows.read_as(stored.owner)) else never
-    Hand { cards: sort.hand, is_handed_in: sort.is_handed_in }
+  db.sort_keys(study_id).map(key => {
+    db.sorts.read(key, stored => {
+      sort = stored.read(private_rows.read_as(stored.owner)) else never
+      Hand { cards: sort.hand, is_handed_in: sort.is_handed_in }
+    }) else never
   })
 }
 

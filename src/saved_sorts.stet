@@ -16,16 +16,20 @@ pub spec fn State.handed_in(self, study_id: Str) -> [Sort] {
   @all_sorts_in(study_id).filter(sort => sort.is_handed_in)
 }
 
-// They're still private, so this shows nothing of what's in them.
-pub fn State.stored_sorts(self, study_id: Str) -> List<Private<Sort>> {
-  claim identical(result.map(opened), @all_sorts_in(study_id))
-
-  rows = @sorts.all().under(study_id).to_list()
-
-  // The two lists have the same rows, and both are in the order of their keys.
+// Fetching each row by its key saves holding copies of them all at once.
+pub fn State.sort_keys(self, study_id: Str) -> List<(Text, Text)> {
   spec wanted = @sorts.entries().filter(entry => entry.0.0 == study_id)
-  prove every row in rows { row.0.0 == study_id and @sorts.entries().has(row) }
-  prove every row in wanted { rows.has(row) }
-  proof same_members_sorted(rows, wanted, (a, b) => a.0 < b.0)
-  rows.map(row => row.1)
+  claim result.size == wanted.size
+  claim every at, key in result { identical(@sorts.row(key), some(wanted[at].1)) }
+
+  keys = @sorts.all().under(study_id).keys()
+
+  // The two lists have the same keys, and both are in order.
+  prove every key in keys {
+    key.0 == study_id and any entry in wanted { entry.0 == key }
+  }
+
+  prove every entry in wanted { keys.has(entry.0) }
+  proof same_members_sorted(keys, wanted.map(entry => entry.0), (a, b) => a < b)
+  keys
 }
