@@ -34,9 +34,11 @@ The brief leaves these open. Each says what the app does today.
 
 ### Results
 - A pair's similarity counts only people who were dealt both cards.
+- Each sort that was handed in counts once, and only in its own study.
 - A pair that was never dealt together is marked untested, and is never treated as 0%.
 - Every closed study has a menu, and every card has exactly one place in it.
 - Every heading in the menu is a name that a participant wrote on a pile that they handed in.
+- As a menu is proposed, someone gave each heading to a card under it, and a card that was sorted is never placed by a guess.
 
 ## Other rules
 - A study has up to 150 cards, and no two have the same title, whatever their case. If one line of a pasted list is refused, none is added.
