@@ -23,6 +23,12 @@ test "a pile isn't marked down for cards that its maker wasn't dealt" {
   expect suggestions.map(suggestion => suggestion.heading) == ["Cars", "Autos", "Fines"]
 }
 
+test "piles that everyone kept apart stay apart, though one name was given to both" {
+  ann: Plan = [("Services", [0, 1]), ("Tax", [2, 3])]
+  bo: Plan = [("Vehicles", [0, 1]), ("Services", [2, 3])]
+  expect headings_for(4, [ann, bo]) == ["Services", "Services", "Tax", "Tax"]
+}
+
 test "a card that nobody sorted goes in the largest section" {
   expect headings_for(5, [[("Tax", [1]), ("Cars", [2, 3]), ("Pets", [4])]])
     == ["Cars", "Tax", "Cars", "Cars", "Pets"]
