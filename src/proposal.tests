@@ -1,3 +1,4 @@
+import ../share/pair_tally
 import ./fixtures { Placing, Plan, cars_and_family, finished, sorts_from }
 
 fn headings_for(card_count: Size, plans: [Plan], agreement: Agreement = 50) -> List<Text> {
@@ -56,5 +57,25 @@ test "if everyone agrees, the menu is their sort" (placings: List<Placing>, agre
   menu = propose(8, sorts, agreement) else return
   for pile in sorts[0].piles {
     expect pile.cards.all(card => menu.headings[card] == pile.name)
+  }
+}
+
+test "groups that people always kept apart share a heading only if neither has another" (
+  people: List<List<Placing>>,
+  agreement: Agreement,
+) {
+  sorts = sorts_from(people)
+  headings = propose(8, sorts, agreement)?.headings else return
+  tallies = similarity.tally_pairs(8, sorts)
+  groups = clustering.cluster(tallies, agreement)
+  piles = sorts.flat_map(sort => sort.piles)
+
+  for group in groups {
+    for other in groups {
+      if other == group or headings[other[0]] != headings[group[0]] { continue }
+      if pair_tally.between(tallies, group, other).percent() != 0 { continue }
+      its_piles = piles.filter(pile => pile.cards.any(card => group.has(card)))
+      expect its_piles.all(pile => headings.has(pile.name))
+    }
   }
 }
