@@ -46,7 +46,7 @@ The brief leaves these open. Each says what the app does today.
 - A hand has 2 to 40 cards. It favors the cards and pairs that have been dealt least, and an unfinished sort weighs a third as much as one that's handed in.
 - A participant can take their sort back while the study is open. It then doesn't count until they hand it in again.
 - A study can be deleted at any stage, and its sorts go with it.
-- Groups of cards are joined while they shared a pile at least 40% of the time, over all their tested pairs. Groups whose best heading is the same become one section.
+- Groups of cards are joined while they shared a pile at least 40% of the time, over all their tested pairs. Groups whose best heading is the same become one section, unless they were dealt together and never shared a pile. Then the one that the heading fits less takes its best unused name, or else the other does. If neither has one, they do share the section.
 - Pile names that differ only in case or spacing are one heading, written the commonest way.
 - A study can't close until someone has handed in a sort, since there would be no headings.
 - The researcher can move a card, choose another participant's name for a section, or regroup at another percentage. Regrouping throws away their other changes.

@@ -1,8 +1,9 @@
 // Turning everyone's sorts into a menu.
 import ../share/card_sort { Sort }
+import ../share/pair_tally { Tally, between }
 import ../share/site_menu { Agreement, Menu }
 import ./clustering
-import ./naming { is_name_for, was_given, was_sorted, was_written }
+import ./naming { Suggestion, is_name_for, was_given, was_sorted, was_written }
 import ./similarity
 
 // Groups that get the same heading are one section.
@@ -34,8 +35,9 @@ pub fn propose(card_count: Size, sorts: [Sort], agreement: Agreement) -> Menu? {
     )
   }
 
-  groups = clustering.cluster(similarity.tally_pairs(card_count, sorts), agreement)
-  named = name_groups(card_count, sorts, groups)
+  tallies = similarity.tally_pairs(card_count, sorts)
+  groups = clustering.cluster(tallies, agreement)
+  named = name_groups(card_count, sorts, tallies, groups)
 
   // The card that a name was given to is in the same group, so it has that name too.
   prove every card in 0..card_count {
@@ -89,13 +91,20 @@ fn with_guesses(headings: [Text?]) -> List<Text>? {
   headings.map(heading => heading else guess)
 }
 
-// Gives each card the best name for its group, or none if nobody sorted any card of that group.
-fn name_groups(card_count: Size, sorts: [Sort], groups: [List<Size>]) -> List<Text?> {
+// Gives each card its group's name, or none if nobody sorted any card of that group.
+fn name_groups(
+  card_count: Size,
+  sorts: [Sort],
+  tallies: [List<Tally>],
+  groups: [List<Size>],
+) -> List<Text?> {
   proved require clustering.has_each_once(groups, card_count)
   claim result.size == card_count
   claim every group in groups { is_named(result, sorts, group) }
 
   spellings = naming.spellings_in(sorts)
+  names =
+    choose_names(tallies, groups, groups.map(group => naming.suggest(sorts, spellings, group)))
   var headings: List<Text?> = List.filled(card_count, none)
   for done, group in groups {
     invariant every at in 0..done { is_named(headings, sorts, groups[at]) }
@@ -103,20 +112,55 @@ fn name_groups(card_count: Size, sorts: [Sort], groups: [List<Size>]) -> List<Te
       every card in groups[at] { headings[card] is none }
     }
 
-    suggestions = naming.suggest(sorts, spellings, group)
-    best = suggestions.first() else continue
-    proof naming.spelling_keeps_the_name(sorts, spellings, best.heading, group)
+    name = names[done] else continue
+    proof naming.spelling_keeps_the_name(sorts, spellings, name, group)
     spec before = headings
     for at, card in group {
       invariant every other in 0..card_count {
-        headings[other] == if group[..at].has(other) { some(best.heading) } else { before[other] }
+        headings[other] == if group[..at].has(other) { some(name) } else { before[other] }
       }
 
-      headings[card] = best.heading
+      headings[card] = name
     }
   }
 
   headings
+}
+
+// Each group gets its best name, unless that would put it in one section with a group that people
+// always kept it apart from. Then the one that the name fits less takes its best name that's free.
+fn choose_names(
+  tallies: [List<Tally>],
+  groups: [List<Size>],
+  suggestions: [List<Suggestion>],
+) -> List<Text?> {
+  claim result.size == suggestions.size
+  claim every at, name in result { is_one_of(name, suggestions[at]) }
+
+  var names: List<Text?> = suggestions.map(choices => choices.first()?.heading)
+  positions: List<Size> = List.filled_by(names.size, at => at)
+  for at in positions.sorted_by(at => (suggestions[at].first()?.score else 0, -at)) {
+    clashes = positions.any(other => {
+      other != at
+        and names[other] == names[at]
+        and between(tallies, groups[at], groups[other]).percent() == 0
+    })
+
+    if clashes
+        and suggestions[at].first_where(it => not names.has(some(it.heading))) is some(free) {
+      names[at] = free.heading
+    }
+  }
+
+  names
+}
+
+spec fn is_one_of(name: Text?, choices: [Suggestion]) -> Bool {
+  if name is none {
+    choices.is_empty()
+  } else {
+    any choice in choices { choice.heading == name }
+  }
 }
 
 // The whole group has one of its own names, or else none of it was sorted.

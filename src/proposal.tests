@@ -30,6 +30,24 @@ test "piles that everyone kept apart stay apart, though one name was given to bo
   expect headings_for(4, [ann, bo]) == ["Services", "Services", "Tax", "Tax"]
 }
 
+test "of two groups that were kept apart, the one that a name fits better keeps it" {
+  ann: Plan = [("Autos", [0, 1]), ("Permits", [2, 3, 4])]
+  bo: Plan = [("Permits", [0, 1]), ("Sheds", [2, 3, 4])]
+  cy: Plan = [("Permits", [0, 1])]
+  expect headings_for(5, [ann, bo, cy]) == ["Permits", "Permits", "Sheds", "Sheds", "Sheds"]
+}
+
+test "groups with the same best name are one section, if they weren't always kept apart" {
+  never_met: List<Plan> = [[("Cars", [0, 1])], [("Cars", [2, 3])], [("Roads", [2, 3])]]
+  expect headings_for(4, never_met) == List.filled(4, Text("Cars"))
+  met_once: List<Plan> = [
+    [("Cars", [0, 1, 2])],
+    [("Cars", [0, 1]), ("Roads", [2])],
+    [("Cars", [2])],
+  ]
+  expect headings_for(3, met_once, 80) == List.filled(3, Text("Cars"))
+}
+
 test "a card that nobody sorted goes in the largest section" {
   expect headings_for(5, [[("Tax", [1]), ("Cars", [2, 3]), ("Pets", [4])]])
     == ["Cars", "Tax", "Cars", "Cars", "Pets"]
