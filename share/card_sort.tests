@@ -38,6 +38,11 @@ test "a sort is ready once every card is in a pile with a name of its own" {
     and layout(taking(steps)) == ["My car:7", "Family:2,5"]
 }
 
+test "a pile isn't named by a character that can't be seen" {
+  steps: List<Step> = [:place(7, "a", none), :place(2, "a", none), :place(5, "a", none)]
+  expect taking(steps + [:rename("a", "\u{200b}")]).what_is_left() == "Give every pile a name."
+}
+
 test "a sort that breaks a rule can't be read from a request" {
   expect json.try_decode<Sort>(`{"hand":[0,1],"piles":[{"id":"a","cards":[0]}]}`) is not none
   too_many = List.filled_by(41, card => "{card}").join(",")

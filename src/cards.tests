@@ -35,6 +35,7 @@ test "if one line is refused, no card is added" {
     id = draft_study(rita)
     (lines, reason) = each(
       (Text("Tax\nTAX"), "Two cards can't both"),
+      (Text("Pay tax\nPay  tax"), "Two cards can't both"),
       (Text("Tax\n" + "x".repeat(81)), "Line 2 needs a title"),
       (Text(" \n "), "Write at least one card."),
       (List.filled_by(147, n => "Card {n}").join("\n"), "A study can have up to 150 cards."),

@@ -11,6 +11,11 @@ test "names that differ in case count together, and the commonest spelling is us
   expect headings_for(2, plans) == ["taxes", "taxes"]
 }
 
+test "a name that was pasted with a soft hyphen isn't a second heading" {
+  plans: List<Plan> = [[("Taxes", [0])], [("Taxes", [0])], [("Tax\u{ad}es", [1])]]
+  expect headings_for(2, plans) == ["Taxes", "Taxes"]
+}
+
 test "a name for just those cards beats a commoner one for a heap" {
   heap: Plan = [("Anything", [0, 1, 2, 3, 4, 5])]
   careful: Plan = [("Cars", [0, 1]), ("Family", [2, 3]), ("Tax", [4, 5])]
