@@ -41,13 +41,13 @@ The brief leaves these open. Each says what the app does today.
 - As a menu is proposed, someone gave each heading to a card under it, and a card that was sorted is never placed by a guess.
 
 ## Other rules
-- A study has up to 150 cards, and no two have the same title, whatever their case. If one line of a pasted list is refused, none is added.
+- A study has up to 150 cards, and no two have the same title. If one line of a pasted list is refused, none is added.
 - A pile goes, with its name, when its last card leaves it. A sort can't be handed in while two of its piles have the same name.
 - A hand has 2 to 40 cards. It favors the cards and pairs that have been dealt least, and an unfinished sort weighs a third as much as one that's handed in.
 - A participant can take their sort back while the study is open. It then doesn't count until they hand it in again.
 - A study can be deleted at any stage, and its sorts go with it.
 - Groups of cards are joined while they shared a pile at least 40% of the time, over all their tested pairs. Groups whose best heading is the same become one section, unless they were dealt together and never shared a pile. Then the one that the heading fits less takes its best unused name, or else the other does. If neither has one, they do share the section.
-- Pile names that differ only in case or spacing are one heading, written the commonest way.
+- Names and titles that differ only in case, spacing or characters that don't show are the same, and one that has nothing else is blank. Pile names that are the same are one heading, written the commonest way.
 - A study can't close until someone has handed in a sort, since there would be no headings.
 - The researcher can move a card, choose another participant's name for a section, or regroup at another percentage. Regrouping throws away their other changes.
 - A similarity is rounded to a whole percent, but is 0 or 100 only if it's exactly that. One that comes from fewer than three people is flagged in the table.

@@ -3,6 +3,7 @@
 import json { Json }
 import unicode
 import ./limits { max_hand_size }
+import ./lookalikes { looks_blank }
 
 pub type PileId = Text where it.size <= 36
 
@@ -56,11 +57,11 @@ pub fn Sort.what_is_left(self) -> Text? {
     return "You still have {left.with_noun("card", "cards")} to sort."
   }
 
-  if @piles.any(pile => pile.name.is_empty()) { return "Give every pile a name." }
+  if @piles.any(pile => looks_blank(pile.name)) { return "Give every pile a name." }
 
   var names = Set<Text>()
   for pile in @piles {
-    if not names.add(unicode.name_key(pile.name)) {
+    if not names.add(lookalikes.key_of(pile.name)) {
       return "Two piles are called “{pile.name}”. Rename one, or put their cards together."
     }
   }

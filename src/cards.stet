@@ -3,6 +3,7 @@ import calls { Edit, Seen }
 import unicode
 import server/backend { Tx, User }
 import ../share/limits { max_cards }
+import ../share/lookalikes { looks_blank }
 import ./access
 import ./state { State }
 import ./study { Card, Hint, Title, Wording }
@@ -10,14 +11,14 @@ import ./study { Card, Hint, Title, Wording }
 // Adds a card for each line. If any line is refused, none is added.
 export mutation add(user: User, edit db: State, edit tx: Tx, study_id: Text, lines: Text) {
   var study = access.own_draft(db, user, study_id)
-  if unicode.trim(lines).is_empty() { fail calls.invalid("Write at least one card.") }
+  if looks_blank(lines) { fail calls.invalid("Write at least one card.") }
 
   for index, line in lines.lines() {
-    if unicode.trim(line).is_empty() { continue }
+    if looks_blank(line) { continue }
     wording = read_line(line) else fail calls.invalid(
       "Line {index + 1} needs a title of up to 80 characters, and a hint of no more than 160."
     )
-    check_is_new(study.cards, wording.title)
+    check_title(study.cards, wording.title)
     if study.cards.size >= max_cards {
       fail calls.invalid("A study can have up to {max_cards} cards.")
     }
@@ -39,7 +40,7 @@ export mutation reword(
   at = study.cards.find_where(card => card.id == card_id)
     else fail calls.not_found("That card has been removed.")
   wording = change.over(study.cards[at].wording)
-  check_is_new(study.cards.filter(card => card.id != card_id), wording.title)
+  check_title(study.cards.filter(card => card.id != card_id), wording.title)
   study.cards[at].wording = wording
   db.studies.put(study_id, study)
   wording
@@ -62,10 +63,11 @@ fn read_line(line: Str) -> Wording? {
   }
 }
 
-// Nobody could tell two cards with one title apart in the results.
-fn check_is_new(others: [Card], title: Str) {
-  title_key = unicode.name_key(title)
-  if others.any(card => unicode.name_key(card.wording.title) == title_key) {
+// People have to be able to read a card, and to tell it from the others.
+fn check_title(others: [Card], title: Str) {
+  if looks_blank(title) { fail calls.invalid("Give every card a title.") }
+  title_key = lookalikes.key_of(title)
+  if others.any(card => lookalikes.key_of(card.wording.title) == title_key) {
     fail calls.invalid("Two cards can't both be called “{title}”.")
   }
 }

@@ -1,5 +1,6 @@
 // Wherever people name something, what counts is how the name looks on a page.
 import calls { Edit }
+import json
 import server/scenarios { anonymous }
 import ./account { signed_in }
 import ./cards
@@ -8,7 +9,6 @@ import ./fixtures {
 }
 import ./main { play }
 import ./menus
-import ./people
 import ./studies
 import ./study { Details, Wording }
 
@@ -33,24 +33,30 @@ fn blank(gaps: Gaps) -> Text {
 test "nothing can be given a name that looks blank" (gaps: Gaps) {
   set_time_limit(2m)
   play(() => {
-    (name, rita) = (blank(gaps), researcher())
+    (name, rita, admin) = (blank(gaps), researcher(), signed_in("admin"))
     (draft, open) = (draft_study(rita), open_study(rita))
     card = copy rita.send(Server.studies.one(draft)).cards[0]
     details = Details { ..sample_details(), title: name }
-    reworded = Wording { title: name, hint: "" }
+    retitled = Edit.of(sample_details(), details)
+    reworded = Edit.of(card.wording, Wording { title: name, hint: "" })
     ann = dealt_in(open, "ann")
     lay_out(ann, open, [(name, [0, 1, 2, 3])])
 
-    replies = [
-      ann.post_call(handing_in(ann, open)),
-      rita.post_call(Server.cards.add(draft, "{name}| A hint")),
-      rita.post_call(Server.cards.reword(draft, card.id, Edit.of(card.wording, reworded))),
-      rita.post_call(Server.studies.create(details)),
-      rita.post_call(Server.studies.describe(draft, Edit.of(sample_details(), details))),
-      signed_in("admin").post_call(Server.people.invite(name, "bo@example.com", :participant)),
-      anonymous().post_call(Server.account.join(name, "cy@example.com", "a-password", none)),
+    // A page couldn't make the last two calls, since their type refuses the name.
+    person = `{"name":` + json.encode(name) + `,"email":"bo@example.com",`
+    refusals = [
+      (ann.post_call(handing_in(ann, open)), "Give every pile a name."),
+      (rita.post_call(Server.cards.add(draft, "{name}| A hint")), "Give every card a title."),
+      (rita.post_call(Server.cards.reword(draft, card.id, reworded)), "Give every card a title."),
+      (rita.post_call(Server.studies.create(details)), "Give the study a title."),
+      (rita.post_call(Server.studies.describe(draft, retitled)), "Give the study a title."),
+      (admin.post("/_calls/people/invite", person + `"role":"participant"}`), "Enter a name."),
+      (
+        anonymous().post("/_calls/account/join", person + `"password":"a-password"}`),
+        "Enter a name.",
+      ),
     ]
-    expect replies.map(reply => reply.status()) == List.filled(7, 400)
+    for (reply, reason) in refusals { expect reply.status() == 400 and reply.contains(reason) }
   })
 }
 

@@ -1,8 +1,8 @@
 // Finding a heading for some cards, among the names that participants gave their piles.
 part naming_specs
 
-import unicode
 import ../share/card_sort { Pile, Sort }
+import ../share/lookalikes
 
 // `people` is how many gave this name to a pile that had some of the cards.
 pub data Suggestion { key heading: Text, people: Int = 0, score: Int = 0 }
@@ -17,7 +17,7 @@ pub fn spellings_in(sorts: [Sort]) -> Spellings {
   for name in commonest_first(sorts) {
     invariant every key, usual in by_key { was_written(sorts, usual) and has_key(usual, key) }
 
-    spellings[name] = by_key.get_or_insert(unicode.name_key(name), name)
+    spellings[name] = by_key.get_or_insert(lookalikes.key_of(name), name)
   }
 
   spellings

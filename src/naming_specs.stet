@@ -13,7 +13,7 @@ pub spec fn was_sorted(sorts: [Sort], card: Int) -> Bool {
   }
 }
 
-// Someone handed the card in on a pile with this name, though maybe in another case.
+// Someone handed the card in on a pile with this name, or with a lookalike.
 pub spec fn was_given(sorts: [Sort], name: Str, card: Int) -> Bool {
   opaque
 
@@ -23,13 +23,13 @@ pub spec fn was_given(sorts: [Sort], name: Str, card: Int) -> Bool {
   }
 }
 
-// A proof can't suppose that `name_key` returns, since it builds a text, so these two say so.
+// A proof can't suppose that `key_of` returns, since it builds a text, so these two say so.
 pub spec fn is_same_name(a: Str, b: Str) -> Bool {
-  unicode.name_key(a) returns _ and has_key(b, unicode.name_key(a))
+  lookalikes.key_of(a) returns _ and has_key(b, lookalikes.key_of(a))
 }
 
 spec fn has_key(name: Str, key: Str) -> Bool {
-  unicode.name_key(name) returns _ and unicode.name_key(name) == key
+  lookalikes.key_of(name) returns _ and lookalikes.key_of(name) == key
 }
 
 pub spec fn is_name_for(sorts: [Sort], name: Str, cards: [Size]) -> Bool {

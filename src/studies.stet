@@ -1,6 +1,7 @@
 // A researcher's own studies.
 import calls { Edit, Seen }
 import server/backend { Tx, User }
+import ../share/lookalikes { looks_blank }
 import ../share/site_menu { usual_agreement }
 import ./access
 import ./naming
@@ -32,6 +33,7 @@ export query one(user: User, db: State, id: Text) -> OwnStudy {
 
 export mutation create(user: User, edit db: State, edit tx: Tx, details: Details) -> Text {
   access.check_researcher(user)
+  check_title(details)
   id = tx.new_id()
   db.studies.insert(id, Study { researcher_id: user.id, details })
   id
@@ -40,8 +42,14 @@ export mutation create(user: User, edit db: State, edit tx: Tx, details: Details
 export mutation describe(user: User, edit db: State, id: Text, change: Edit<Details>) -> Details {
   var study = access.own_draft(db, user, id)
   study.details = change.over(study.details)
+  check_title(study.details)
   db.studies.put(id, study)
   study.details
+}
+
+// This isn't part of the type Title, so that titles which are already saved can still be read.
+fn check_title(details: Details) {
+  if looks_blank(details.title) { fail calls.invalid("Give the study a title.") }
 }
 
 // The cards can't be changed afterward, so this is refused if they aren't the ones that were shown.

@@ -4,6 +4,7 @@ import page
 import extra/sortable
 import widgets/menus
 import ../../share/card_sort { Pile, PileId, PileName, Sort, Step }
+import ../../share/lookalikes { looks_blank }
 import ../../src/sorting { DealtCard }
 import ./card_face { CardFace }
 
@@ -133,7 +134,7 @@ fn look_up(cards: [DealtCard], numbers: [Size]) -> List<DealtCard> {
 }
 
 fn pile_label(pile: Pile, position: Size) -> Text {
-  if pile.name.is_empty() { "Pile {position + 1}" } else { pile.name }
+  if looks_blank(pile.name) { "Pile {position + 1}" } else { pile.name }
 }
 
 fn new_pile_id() -> PileId { PileId.of(page.uuid()) else panic("a UUID has 36 bytes") }

@@ -1,0 +1,30 @@
+// Judging a name by how it looks on a page, where runs of spaces collapse and some characters
+// don't show. Those are kept in the name itself, since Persian and emoji, for example, need them.
+import unicode
+
+// Two names have the same key if they differ only in case, spacing or characters that don't show.
+pub fn key_of(name: Str) -> Text {
+  var shown = ""
+  for char in name.chars {
+    if not is_unseen(char) { shown.push_char(char) }
+  }
+
+  unicode.name_key(unicode.words(shown).join(" "))
+}
+
+pub fn looks_blank(name: Str) -> Bool {
+  for char in name.chars {
+    if not char.is_space() and not is_unseen(char) { return false }
+  }
+
+  true
+}
+
+fn is_unseen(char: Char) -> Bool {
+  is_control = char is '\u{0}'..='\u{1f}' | '\u{7f}'..='\u{9f}'
+  (is_control and not char.is_space()) or unicode.is_default_ignorable(char)
+}
+
+expect key_of("Pay\ttax") == key_of("pay tax") and key_of("Pay tax") != key_of("Paytax")
+expect key_of("Résumé") != key_of("Resume")
+expect looks_blank("") and not looks_blank("\u{200b}税")
