@@ -97,3 +97,15 @@ test "moves on two devices are both kept" with test_tabs {
     expect cards_in(phone, 1) == ["License"] and cards_in(phone, 2) == ["Birth"]
   })
 }
+
+test "a pile's name is kept through a reload, though its field was never left" with test_tabs {
+  play(() => {
+    id = open_study(researcher())
+    tab = dealt_in(id, "ann").open_tab("/sort/{id}")
+    put_card(tab, "License", "A new pile")
+    tab.type("Name of pile 1", "Motoring")
+    wait(5s)
+    tab.reload()
+    expect tab.value("Name of pile 1") == "Motoring"
+  })
+}
