@@ -109,3 +109,56 @@ test "a pile's name is kept through a reload, though its field was never left" w
     expect tab.value("Name of pile 1") == "Motoring"
   })
 }
+
+type OneOfTwo = Int where 0 <= it < 2
+type Typed = cars | half_typed | family
+type Doing = type_name(pile: OneOfTwo, name: Typed) | pause | press_enter | press_tab
+type Doings = List<Doing> where it.size <= 5
+type Ending = close_the_tab | follow_a_link | hand_in
+
+table text_of(name: Typed) -> Str {
+  :cars       => "Cars"
+  :half_typed => "Cars and "
+  :family     => "Family"
+}
+
+test "however they stop, the names that were typed last are saved" (earlier: Doings, last: Typed)
+    with test_tabs {
+  set_time_limit(3m)
+  ending = each(Ending.close_the_tab, Ending.follow_a_link, Ending.hand_in)
+  play(() => {
+    id = open_study(researcher())
+    ann = dealt_in(id, "ann")
+    lay_out(ann, id, cars_and_family)
+    tab = ann.open_tab("/sort/{id}")
+    var names: List<Text> = ["Cars", "Family"], in_field: Int? = none
+    for doing in earlier + [:type_name(0, last)] {
+      match doing {
+        :type_name(pile, name) => {
+          tab.type("Name of pile {pile + 1}", text_of(name))
+          (names[pile], in_field) = (text_of(name), pile)
+        }
+        :pause => wait(5s)
+        :press_enter => if in_field.take() is not none { tab.press("enter") }
+        :press_tab => if in_field.take() is not none { tab.press("tab") }
+      }
+
+      // Saving mustn't change a name that's still being typed, even by its last space.
+      if in_field is some(pile) { expect tab.value("Name of pile {pile + 1}") == names[pile] }
+    }
+
+    match ending {
+      :close_the_tab => {
+        wait(5s)
+        tab.close()
+      }
+      :follow_a_link => tab.click("Closed Door")
+      :hand_in => tab.click("Hand in my sort")
+    }
+
+    wait(5s)
+    saved = sort_of(ann, id)
+    expect saved.piles.map(pile => pile.name) == names.map(name => Text(name.trim()))
+    expect saved.is_handed_in == (ending == :hand_in and names[0] != names[1])
+  })
+}
