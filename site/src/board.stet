@@ -74,6 +74,21 @@ pub view Board(sort: Sort, cards: List<DealtCard>, on.step: Step) {
 }
 
 view PileTop(pile: Pile, number: Int, on.step: Step) {
+  // The field shows this until it's left, since saving trims a name that may be half typed.
+  var typed: PileName? = none
+
+  action save_at_a_pause(name: PileName) {
+    restart if running
+
+    await sleep(1s)
+    await on.step(:rename(pile.id, name))
+  }
+
+  fn finish_naming() {
+    save_at_a_pause.stop()
+    if @typed.take() is some(name) { on.step(:rename(pile.id, name)) }
+  }
+
   <div class="pile-top">
     <input
       aria-label="Name of pile {number}"
@@ -81,8 +96,13 @@ view PileTop(pile: Pile, number: Int, on.step: Step) {
       maxlength="60"
       autocomplete="off"
       data-never-store=""
-      value={pile.name}
-      on.change={on.step(:rename(pile.id, value))}
+      value={@typed else pile.name}
+      on.input={
+        @typed = value
+        save_at_a_pause(value)
+      }
+      on.change={finish_naming()}
+      on.blur={finish_naming()}
     />
     <button
       class="ghost icon"
