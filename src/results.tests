@@ -118,3 +118,19 @@ test "the researcher is warned before closing, and participants are told after" 
     expect ann.open_tab("/").is_visible("Closed, and your sort counted")
   })
 }
+
+test "a study isn't closed on fewer sorts than its researcher was promised" with test_tabs {
+  play(() => {
+    rita = researcher()
+    id = open_study(rita, hand_size: 2)
+    take_part(id, "ann", cars_and_family)
+    bo = take_part(id, "bo", cars_and_family)
+    office = rita.open_tab("/studies/{id}")
+    office.click("Close the study")
+    expect office.has_text(css("dialog"), "The results will come from 2 sorts.")
+    bo.send(Server.sorting.take_back(id))
+    wait(5s)
+    office.click("Close it")
+    expect rita.send(Server.studies.one(id)).stage == :open
+  })
+}
