@@ -1,12 +1,13 @@
 import tasks
 import test_tabs { css }
-import server/scenarios { wait }
+import server/scenarios { TestClient, wait }
 import ./account { joined, signed_in }
 import ./fixtures {
   cars_and_family, dealt_in, handing_in, lay_out, open_study, researcher, take_part,
 }
 import ./main { play }
 import ./menus
+import ./progress
 import ./sort_screen { put_card }
 import ./sorting
 import ./studies
@@ -133,4 +134,34 @@ test "a study isn't closed on fewer sorts than its researcher was promised" with
     office.click("Close it")
     expect rita.send(Server.studies.one(id)).stage == :open
   })
+}
+
+// Each number has a bit for each of three people, which is set if their sort is handed in.
+test "a study closes just if its results are as good as the warning said" with test_tabs {
+  set_time_limit(3m)
+  (when_warned, when_closed) = (each(1..8), each(0..8))
+  play(() => {
+    rita = researcher()
+    id = open_study(rita, hand_size: 2)
+    people = ["ann", "bo", "cy"].map(name => take_part(id, name, cars_and_family))
+    warned = hand_in_only(rita, id, people, when_warned)
+    office = rita.open_tab("/studies/{id}")
+    office.click("Close the study")
+    found = hand_in_only(rita, id, people, when_closed)
+    wait(5s)
+    office.click("Close it")
+    is_as_good = [0, 1, 2].all(at => found[at] >= warned[at])
+    expect (rita.send(Server.studies.one(id)).stage == :closed) == is_as_good
+  })
+}
+
+// Returns how many sorts then count, how many pairs are tested, and how many cards are sorted.
+fn hand_in_only(owner: TestClient, id: Str, people: [TestClient], bits: Int) -> [Int; 3] {
+  for at, person in people {
+    is_wanted = (bits >> at) & 1 == 1
+    person.send(if is_wanted { handing_in(person, id) } else { Server.sorting.take_back(id) })
+  }
+
+  shown = owner.send(Server.progress.so_far(id))
+  [shown.handed_in, shown.tested_pairs, shown.cards.count(card => card.sorted_by > 0)]
 }
