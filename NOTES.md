@@ -49,6 +49,6 @@ The brief leaves these open. Each says what the app does today.
 - A study can be deleted at any stage, and its sorts go with it.
 - Groups of cards are joined while they shared a pile at least 40% of the time, over all their tested pairs. Groups whose best heading is the same become one section, unless they were dealt together and never shared a pile. Then the one that the heading fits less takes its best unused name, or else the other does. If neither has one, they do share the section.
 - Names and titles that differ only in case, spacing or characters that don't show are the same, and one that has nothing else is blank. Pile names that are the same are one heading, written the commonest way.
-- A study can't close until someone has handed in a sort, since there would be no headings.
+- A study can't close until someone has handed in a sort, since there would be no headings. Nor does it close if it has fewer sorts, tested pairs or sorted cards than the researcher's warning gave.
 - The researcher can move a card, choose another participant's name for a section, or regroup at another percentage. Regrouping throws away their other changes.
 - A similarity is rounded to a whole percent, but is 0 or 100 only if it's exactly that. One that comes from fewer than three people is flagged in the table.

@@ -4,7 +4,9 @@ import server/scenarios { TestClient, anonymous }
 import server/two_worlds
 import ./account { joined, signed_in }
 import ./cards
-import ./fixtures { cars_and_family, dealt_in, draft_study, handing_in, lay_out, open_study }
+import ./fixtures {
+  cars_and_family, closing, dealt_in, draft_study, handing_in, lay_out, open_study,
+}
 import ./main { play }
 import ./menus
 import ./people { invited }
@@ -52,6 +54,9 @@ test "while a study is open, nobody else can tell how Ann sorted" with scenarios
     )
     guess_by_rewording(rita, "Cars")
     guess_by_rewording(admin, "Cars")
+
+    // Closing Ann's study would rightly show Rita the results, so they each close another.
+    for owner in [rita, admin] { close_and_adjust(owner, sorted_study(owner, bo, "bo"), "bo") }
   })
 }
 
@@ -69,7 +74,7 @@ test "after it has closed, nobody but the researcher can tell anything of how An
       () => finish(ann, id, cars_and_family),
       () => finish(ann, id, [("Papers", [0, 2, 3]), ("Fines", [1])]),
     )
-    rita.send(Server.studies.close(id))
+    rita.send(closing(rita, id))
 
     // A sort can only be taken back in a study that's still open.
     next_id = open_study(rita)
@@ -98,7 +103,7 @@ test "the researcher can't tell who took part, even from the results" with scena
       () => begin_and_finish(ann, id),
       () => begin_and_finish(cy, id),
     )
-    rita.send(Server.studies.close(id))
+    rita.send(closing(rita, id))
     guess_by_rewording(rita, "ann")
   })
 }
@@ -163,7 +168,7 @@ fn sorted_study(owner: TestClient, participant: TestClient, name: Str) -> Text {
 }
 
 fn close_and_adjust(owner: TestClient, id: Str, name: Str) {
-  owner.send(Server.studies.close(id))
+  owner.send(closing(owner, id))
   owner.send(Server.menus.move_card(id, 1, "Pile of {name}"))
   owner.send(Server.menus.split_off(id, 1))
   owner.send(Server.menus.choose_heading(id, "Pile of {name}", "Pile of {name}"))

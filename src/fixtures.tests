@@ -5,6 +5,7 @@ import ../share/card_sort { Pile, Sort }
 import ./account { joined }
 import ./cards
 import ./people { invited }
+import ./progress
 import ./sorting
 import ./studies { OwnStudy }
 import ./study { Details }
@@ -32,6 +33,10 @@ pub fn open_study(owner: TestClient, lines: Str = four_cards, hand_size: Int = 4
 
 pub fn seen_study(owner: TestClient, id: Str) -> Seen<OwnStudy> {
   Seen.of(owner.send(Server.studies.one(id)))
+}
+
+pub fn closing(owner: TestClient, id: Str) -> ExportCall<()> {
+  Server.studies.close(id, owner.send(Server.progress.so_far(id)))
 }
 
 // Each pile's name, and the cards that go in it if they're dealt.
@@ -112,7 +117,7 @@ pub fn closed_study(owner: TestClient) -> Text {
   take_part(id, "bo", [("cars", [0, 2]), ("Family", [1, 3]), ("Bills", [4])])
   take_part(id, "cy", [("Papers", [0, 1, 3]), ("Money", [2, 4])])
   lay_out(dealt_in(id, "di"), id, [("Unfinished", [0, 1, 2, 3, 4])])
-  owner.send(Server.studies.close(id))
+  owner.send(closing(owner, id))
   id
 }
 
@@ -122,6 +127,6 @@ pub fn thin_study(owner: TestClient) -> (Text, Text) {
   titles: List<Text> = ["License", "Birth", "Tax"]
   id = open_study(owner, titles.join("\n"), hand_size: 2)
   hand = sort_of(take_part(id, "ann", [("Papers", [0, 1, 2])]), id).hand
-  owner.send(Server.studies.close(id))
+  owner.send(closing(owner, id))
   (id, titles[3 - hand.keys().sum()])
 }

@@ -5,7 +5,8 @@ import server/scenarios { anonymous }
 import ./account { signed_in }
 import ./cards
 import ./fixtures {
-  dealt_in, draft_study, handing_in, lay_out, open_study, researcher, sample_details, take_part,
+  closing, dealt_in, draft_study, handing_in, lay_out, open_study, researcher, sample_details,
+  take_part,
 }
 import ./main { play }
 import ./menus
@@ -81,7 +82,7 @@ test "names that look the same are one name" (gaps: Gaps, inside: OneUnseen) {
     take_part(id, "bo", [(name, [0, 1, 2, 3])])
     take_part(id, "cy", [(lookalike, [0, 1, 2, 3])])
     take_part(id, "di", [("Money", [0, 1, 2, 3])])
-    rita.send(Server.studies.close(id))
+    rita.send(closing(rita, id))
     menu = rita.send(Server.menus.one(id))
     expect menu.suggestions.values().map(best => best.map(it => it.people)) == [[2, 1]]
   })

@@ -1,10 +1,11 @@
 // These read the menu back from the page. The figures are worked out from `closed_study`'s table.
 import test_tabs { BrowserTab, css }
 import server/scenarios { wait }
-import ./fixtures { Plan, closed_study, open_study, researcher, sort_of, take_part, thin_study }
+import ./fixtures {
+  Plan, closed_study, closing, open_study, researcher, sort_of, take_part, thin_study,
+}
 import ./main { play }
 import ./menus
-import ./studies
 
 with scenarios
 
@@ -85,7 +86,7 @@ test "cards that share a section but were never dealt together are marked untest
     apart: Plan = [("0", [0]), ("1", [1]), ("2", [2]), ("3", [3])]
     anns_card = sort_of(take_part(id, "ann", apart), id).hand.keys()[0]
     bos_card = sort_of(take_part(id, "bo", apart), id).hand.keys()[0]
-    rita.send(Server.studies.close(id))
+    rita.send(closing(rita, id))
     rita.send(Server.menus.move_card(id, anns_card, "{bos_card}"))
     expect rita.open_tab("/studies/{id}").texts(css(".pile .badge")) == ["Untested", "Untested"]
   })

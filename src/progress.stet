@@ -30,7 +30,7 @@ export query so_far(user: User, db: State, study_id: Text) -> Progress {
   Progress(study, access.hands(db, study_id))
 }
 
-fn Progress.new(study: Study, hands: [Hand]) -> Progress {
+pub fn Progress.new(study: Study, hands: [Hand]) -> Progress {
   finished = hands.filter(hand => hand.is_handed_in)
   card_count = study.cards.size
   dealt = dealing.times_dealt(card_count, finished)
@@ -51,6 +51,15 @@ fn Progress.new(study: Study, hands: [Hand]) -> Progress {
     cards,
   }
 }
+
+// Whether results would have fewer sorts behind them, fewer pairs tested or more cards unsorted.
+pub fn Progress.is_behind(self, other: Progress) -> Bool {
+  @handed_in < other.handed_in
+    or @tested_pairs < other.tested_pairs
+    or @unsorted_cards() > other.unsorted_cards()
+}
+
+fn Progress.unsorted_cards(self) -> Int { @cards.count(card => card.sorted_by == 0) }
 
 // How many other cards this one has never been dealt with.
 fn count_strangers(meetings: [Int], card: Size) -> Int {

@@ -26,3 +26,12 @@ test "the researcher watches the counts change as people take part" with scenari
     expect becomes_true(5s, () => tab.texts(css(".stats dd")) == ["0", "3", "0", "10"])
   })
 }
+
+test "a study has fallen behind if it has fewer sorts, tested pairs or sorted cards" {
+  unsorted = CardProgress { title: "Tax", sorted_by: 0, untested_pairs: 2 }
+  shown = Progress { handed_in: 3, unfinished: 0, tested_pairs: 5, untested_pairs: 1, cards: [] }
+  expect Progress { ..shown, handed_in: 2 }.is_behind(shown)
+  expect Progress { ..shown, tested_pairs: 4, untested_pairs: 2 }.is_behind(shown)
+  expect Progress { ..shown, cards: [unsorted] }.is_behind(shown)
+  expect not Progress { ..shown, handed_in: 4, unfinished: 9 }.is_behind(shown)
+}

@@ -3,7 +3,7 @@ import test_tabs { css }
 import server/scenarios { TestClient, wait }
 import ./account { joined, signed_in }
 import ./fixtures {
-  cars_and_family, dealt_in, handing_in, lay_out, open_study, researcher, take_part,
+  cars_and_family, closing, dealt_in, handing_in, lay_out, open_study, researcher, take_part,
 }
 import ./main { play }
 import ./menus
@@ -24,10 +24,10 @@ test "only its researcher closes a study and sees the results, and not before" {
 
     others = [(ann, 403), (researcher("omar"), 404), (signed_in("admin"), 404)]
     for (other, refusal) in others {
-      expect other.post_call(Server.studies.close(id)).status() == refusal
+      expect other.post_call(closing(rita, id)).status() == refusal
     }
 
-    rita.send(Server.studies.close(id))
+    rita.send(closing(rita, id))
     expect rita.send(Server.menus.one(id)).headings == ["Cars", "Cars", "Family", "Family"]
     for (other, refusal) in others {
       expect other.post_call(Server.results.similarities(id)).status() == refusal
@@ -50,7 +50,7 @@ test "the results count each of a study's sorts once, and nobody's sort of anoth
     ann.send(handing_in(ann, id))
     cy.send(Server.sorting.take_back(id))
 
-    rita.send(Server.studies.close(id))
+    rita.send(closing(rita, id))
     found = rita.send(Server.results.similarities(id))
     expect found.tallies[0].map(it => (it.together, it.dealt)) == [(2, 2), (2, 2), (0, 2), (0, 2)]
   })
@@ -62,11 +62,10 @@ test "a study stays open until someone has handed in, and closes only once" {
     id = open_study(rita)
     ann = dealt_in(id, "ann")
     lay_out(ann, id, cars_and_family)
-    expect rita.send(Server.studies.close(id)) fails e
-      and e.message.starts_with("Nobody has handed in")
+    expect rita.send(closing(rita, id)) fails e and e.message.starts_with("Nobody has handed in")
     ann.send(handing_in(ann, id))
-    rita.send(Server.studies.close(id))
-    expect rita.send(Server.studies.close(id)) fails e and e.message == "This study isn't open."
+    rita.send(closing(rita, id))
+    expect rita.send(closing(rita, id)) fails e and e.message == "This study isn't open."
     expect ann.send(Server.sorting.take_back(id)) fails e and e.message.contains("has closed")
     expect joined("bo").send(Server.sorting.begin(id)) fails e and e.message.contains("has closed")
   })
@@ -80,7 +79,7 @@ test "a sort that races the closing counts just if its participant was told so" 
     (bo, cy) = (dealt_in(id, "bo"), dealt_in(id, "cy"))
     lay_out(bo, id, cars_and_family)
     lay_out(cy, id, cars_and_family)
-    racers = [(bo, handing_in(bo, id)), (rita, Server.studies.close(id)), (cy, handing_in(cy, id))]
+    racers = [(bo, handing_in(bo, id)), (rita, closing(rita, id)), (cy, handing_in(cy, id))]
     replies = simulate(only: [], () => tasks.map_index(3, i => racers[i].0.post_call(racers[i].1)))
     in_time = [0, 2].count(i => replies[i].status() == 200)
     expect rita.send(Server.results.similarities(id)).tallies[0][1].dealt == 1 + in_time
@@ -92,9 +91,9 @@ test "closing happens once, with its menu, even if the server crashes or its dis
     rita = researcher()
     id = open_study(rita)
     take_part(id, "ann", cars_and_family)
-    same_call = rita.with_header("idempotency-key", "closing")
-    _ = simulate(() => same_call.post_call(Server.studies.close(id)))
-    same_call.send(Server.studies.close(id))
+    (same_call, call) = (rita.with_header("idempotency-key", "closing"), closing(rita, id))
+    _ = simulate(() => same_call.post_call(call))
+    same_call.send(call)
     expect rita.send(Server.menus.one(id)).headings == ["Cars", "Cars", "Family", "Family"]
   })
 }
@@ -133,6 +132,7 @@ test "a study isn't closed on fewer sorts than its researcher was promised" with
     wait(5s)
     office.click("Close it")
     expect rita.send(Server.studies.one(id)).stage == :open
+    expect office.screen().contains("Someone has taken their sort back.")
   })
 }
 

@@ -1,10 +1,13 @@
 // A researcher's own studies.
 import calls { Edit, Seen }
 import server/backend { Tx, User }
+import ../share/card_sort { Sort }
 import ../share/lookalikes { looks_blank }
 import ../share/site_menu { usual_agreement }
 import ./access
+import ./dealing { Hand }
 import ./naming
+import ./progress { Progress }
 import ./proposal
 import ./state { State }
 import ./study { Card, Details, Stage, Study }
@@ -64,13 +67,19 @@ export mutation open(user: User, edit db: State, seen: Seen<OwnStudy>) {
   db.studies.put(id, Study { ..study, stage: :open })
 }
 
-export mutation close(user: User, edit db: State, id: Text) {
+// `shown` is what the researcher was warned of. Sorts can be taken back, so this is refused if the
+// study has fallen behind that. It needn't match, or a busy study could never be closed.
+export mutation close(user: User, edit db: State, id: Text, shown: Progress) {
   spec card_count = (old db).studies.row(id)?.cards.size else 0
   spec handed_in = (old db).handed_in(id)
   claim succeeds
     == (access.is_researcher_of(old db, user, id)
-      and (old db).studies.row(id)?.stage == :open
+      and (old db).studies.row(id) is some(was)
+      and was.stage == :open
+      and not progress_of(was, handed_in).is_behind(shown)
       and any card in 0..card_count { naming.was_sorted(handed_in, card) })
+
+  claim if succeeds { handed_in.size >= shown.handed_in }
 
   // The menu is proposed from all of this study's sorts.
   claim if succeeds {
@@ -81,12 +90,22 @@ export mutation close(user: User, edit db: State, id: Text) {
   study = access.own_study(db, user, id)
   if study.stage != :open { fail calls.invalid("This study isn't open.") }
 
-  // The sorts can only be read once it's closed. If there's no menu, failing undoes that.
+  // The sorts can only be read once it's closed. Failing undoes that.
   db.studies.put(id, Study { ..study, stage: :closed })
   sorts = access.findings(db, user, id).sorts
+  if progress_of(study, sorts).is_behind(shown) {
+    fail calls.invalid(
+      "Someone has taken their sort back. Check the counts before you close the study."
+    )
+  }
+
   menu = proposal.propose(study.cards.size, sorts, usual_agreement)
     else fail calls.invalid("Nobody has handed in a sort yet, so there would be no menu.")
   db.menus.put(id, menu)
+}
+
+fn progress_of(study: Study, handed_in: [Sort]) -> Progress {
+  Progress(study, handed_in.map(sort => Hand { cards: sort.hand, is_handed_in: true }))
 }
 
 export mutation delete(user: User, edit db: State, seen: Seen<OwnStudy>) {

@@ -2,13 +2,12 @@
 import server/scenarios { TestClient, kill, start }
 import ../share/pair_tally { Tally }
 import ./account { joined }
-import ./fixtures { handing_in, lay_out, open_study, researcher, sort_of }
+import ./fixtures { closing, handing_in, lay_out, open_study, researcher, sort_of }
 import ./main { play }
 import ./menus
 import ./progress
 import ./results
 import ./sorting
-import ./studies
 
 with scenarios
 
@@ -74,11 +73,11 @@ fn close_and_compare(owner: TestClient, id: Str, model: Map<Int, ModelSort>) {
   shown = owner.send(Server.progress.so_far(id))
   expect (shown.handed_in, shown.unfinished) == (counted.size, model.size - counted.size)
   if counted.is_empty() {
-    expect owner.send(Server.studies.close(id)) fails e and e.message.starts_with("Nobody has")
+    expect owner.send(closing(owner, id)) fails e and e.message.starts_with("Nobody has")
     return
   }
 
-  owner.send(Server.studies.close(id))
+  owner.send(closing(owner, id))
   tallies = owner.send(Server.results.similarities(id)).tallies
   var untested = 0
   for a in 0..4 {

@@ -67,7 +67,7 @@ def run_study():
     admin.call("cards/add", study_id=study_id, lines="\n".join(lines))
     admin.call("studies/open", seen=admin.call("studies/one", id=study_id))
     hands = [take_part(join(number), study_id) for number in range(PEOPLE)]
-    admin.call("studies/close", id=study_id)
+    admin.call("studies/close", id=study_id, shown=admin.call("progress/so_far", study_id=study_id))
 
     tallies = admin.call("results/similarities", study_id=study_id)["tallies"]
     for a, b in itertools.product(range(CARDS), repeat=2):

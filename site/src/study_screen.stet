@@ -58,8 +58,9 @@ view CloseButton(study_id: Text, so_far: Progress) {
   action close() {
     skip if running
 
-    if await dialog.confirm("Close this study?", closing_warning(so_far), accept: "Close it") {
-      await Server.studies.close(study_id)
+    shown = copy so_far  // The counts go on changing while the warning is read.
+    if await dialog.confirm("Close this study?", closing_warning(shown), accept: "Close it") {
+      await Server.studies.close(study_id, shown)
     }
   }
 
