@@ -65,6 +65,24 @@ test "a study isn't opened with one card, or with cards that its researcher hasn
   })
 }
 
+test "a study isn't opened while cards are typed but not yet added" with test_tabs {
+  play(() => {
+    rita = researcher()
+    id = draft_study(rita)
+    tab = rita.open_tab("/studies/{id}")
+    tab.type("New cards", "Tax\nVoting")
+    if each(false, true) { tab.reload() }
+    tab.click("Open the study")
+    expect not tab.is_visible("Open it") and tab.value("New cards") == "Tax\nVoting"
+
+    tab.click("Add cards")
+    tab.click("Open the study")
+    tab.click("Open it")
+    opened = rita.send(Server.studies.one(id))
+    expect opened.stage == :open and opened.cards.size == 6
+  })
+}
+
 test "an open study refuses every edit" {
   play(() => {
     rita = researcher()
