@@ -41,7 +41,7 @@ The brief leaves these open. Each says what the app does today.
 - As a menu is proposed, someone gave each heading to a card under it, and a card that was sorted is never placed by a guess.
 
 ## Other rules
-- A study has up to 150 cards, and no two have the same title. If one line of a pasted list is refused, none is added.
+- A study has up to 150 cards, and no two have the same title. If one line of a pasted list is refused, none is added. The page won't open a study while cards are typed but not added.
 - A pile's name is saved when its field is left, or after a second's pause in the typing.
 - A pile goes, with its name, when its last card leaves it. A sort can't be handed in while two of its piles have the same name.
 - A hand has 2 to 40 cards. It favors the cards and pairs that have been dealt least, and an unfinished sort weighs a third as much as one that's handed in.

@@ -74,6 +74,7 @@ test "a study isn't opened while cards are typed but not yet added" with test_ta
     if each(false, true) { tab.reload() }
     tab.click("Open the study")
     expect not tab.is_visible("Open it") and tab.value("New cards") == "Tax\nVoting"
+    expect tab.screen().contains("Add the cards that you've typed")
 
     tab.click("Add cards")
     tab.click("Open the study")

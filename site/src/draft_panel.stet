@@ -1,6 +1,7 @@
 // Where a researcher writes a study before opening it.
 import calls
 import editing { Draft }
+import form_state
 import icons { Icon }
 import widgets/dialog
 import ../../src/cards
@@ -35,8 +36,11 @@ pub view DraftPanel(study: OwnStudy) {
   </div>
 }
 
+pub fn has_cards_to_add() -> Bool { form_state.is_dirty("new-cards") }
+
 view AddCardsForm(study_id: Text) {
   <form
+    id="new-cards"
     class="add-cards"
     on.submit={
       await Server.cards.add(study_id, form)

@@ -4,7 +4,7 @@ import router
 import widgets/dialog
 import ../../src/progress { Progress }
 import ../../src/studies { OwnStudy }
-import ./draft_panel { DraftPanel }
+import ./draft_panel { DraftPanel, has_cards_to_add }
 import ./layout { Shell }
 import ./progress_panel { Counts, ProgressPanel }
 import ./results_panel { ResultsPanel, ResultsTab }
@@ -42,6 +42,10 @@ view OpenButton(study: OwnStudy) {
 
   action open() {
     skip if running
+
+    if has_cards_to_add() {
+      fail calls.invalid("Add the cards that you've typed, or clear them, before you open the study.")
+    }
 
     detail = "Anyone with an account can then take part, and is dealt {@hand_size} of the cards. You won't be able to change the cards or the details."
     if await dialog.confirm("Open this study?", detail, accept: "Open it") {
