@@ -1,0 +1,109 @@
+#!/usr/bin/env python3
+"""Has 5,000 people hand in the largest sorts there can be, and then uses all of the results.
+
+It takes a few minutes, so the gate doesn't run it:  stet build && slow/crowded_study.py tmp/main
+"""
+import http.client, json, multiprocessing, os, re, socket, subprocess, sys, tempfile, time
+
+CARDS, HAND, PEOPLE = 150, 40, 5000
+PASSWORD = "a long test password"
+
+
+class Client:
+    def __init__(self, port, number=0):
+        # One address may only sign up so many people in an hour.
+        source = (f"127.0.1.{number % 200 + 1}", 0)
+        self.connection = http.client.HTTPConnection("127.0.0.1", port, 90, source)
+        self.headers = {"content-type": "application/json", "origin": f"http://127.0.0.1:{port}"}
+
+    def call(self, export, **arguments):
+        self.connection.request("POST", f"/_calls/{export}", json.dumps(arguments), self.headers)
+        reply = self.connection.getresponse()
+        body = reply.read().decode()
+        assert reply.status == 200, f"{export} got {reply.status}: {body}"
+        if cookie := reply.getheader("set-cookie"):
+            self.headers["cookie"] = cookie.split(";")[0]
+        return json.loads(body)
+
+
+def join(port, number, code=None):
+    person = Client(port, number)
+    person.call("account/join", name="P", email=f"p{number}@example.com", password=PASSWORD, code=code)
+    return person
+
+
+def ask_for_code(port, number):
+    join(port, number)
+
+
+def take_part(port, study_id, number, code):
+    """Puts each card in a pile of its own, with a name of the most bytes that nobody else uses."""
+    person = join(port, number, code)
+    person.call("sorting/begin", study_id=study_id)
+    for card in person.call("sorting/desk", study_id=study_id)["sort"]["hand"]:
+        pile, name = str(card).zfill(36), f"{number} {card} ".ljust(60, "\U00010400")
+        for step in {"place": [card, pile, None]}, {"rename": [pile, name]}:
+            person.call("sorting/arrange", study_id=study_id, step=step)
+    seen = person.call("sorting/desk", study_id=study_id)["sort"]
+    person.call("sorting/hand_in", study_id=study_id, seen=seen)
+
+
+def wait_for(attempt):
+    for _ in range(120):
+        if found := attempt():
+            return found
+        time.sleep(1)
+    raise SystemExit("gave up waiting for the server")
+
+
+def all_codes(log):
+    log.seek(0)
+    mail = "".join(line for line in log if " mail: " in line)
+    codes = re.findall(r'to "p(\d+)@.*\n.*mail: +(\S+)\n', mail)
+    return codes if len(codes) == PEOPLE else None
+
+
+def signed_in_admin(port):
+    admin = Client(port)
+    admin.call("account/sign_in", email="admin@example.com", password=PASSWORD)
+    return admin
+
+
+def fill_study(port, log):
+    admin = signed_in_admin(port)
+    study_id = admin.call("studies/create", details=dict(title="Crowded", instructions="", hand_size=HAND))
+    admin.call("cards/add", study_id=study_id, lines="\n".join(f"Card {card}" for card in range(CARDS)))
+    admin.call("studies/open", seen=admin.call("studies/one", id=study_id))
+    with multiprocessing.Pool(8) as pool:
+        pool.starmap(ask_for_code, [(port, number) for number in range(PEOPLE)])
+        codes = wait_for(lambda: all_codes(log))
+        pool.starmap(take_part, [(port, study_id, int(number), code) for number, code in codes])
+    return study_id
+
+
+def use_results(admin, study_id):
+    shown = admin.call("progress/so_far", study_id=study_id)
+    assert shown["handed_in"] == PEOPLE
+    admin.call("studies/close", id=study_id, shown=shown)
+
+
+def main(program, folder):
+    with socket.create_server(("127.0.0.1", 0)) as spare:
+        port = spare.getsockname()[1]
+    settings = dict(PORT=str(port), DATA=f"{folder}/data", SMTP="log")
+    settings |= dict(ADMIN_EMAIL="admin@example.com", ADMIN_PASSWORD=PASSWORD)
+    with open(f"{folder}/log", "w") as errors, open(f"{folder}/log") as log:
+        server = subprocess.Popen([program], env=os.environ | settings, stdout=subprocess.PIPE, stderr=errors)
+        try:
+            assert server.stdout.readline().startswith(b"ready")
+            study_id = fill_study(port, log)
+            use_results(signed_in_admin(port), study_id)
+        finally:
+            server.terminate()
+            server.wait()
+
+
+if __name__ == "__main__":
+    with tempfile.TemporaryDirectory() as folder:
+        main(sys.argv[1], folder)
+    print("passed")
