@@ -82,9 +82,29 @@ def fill_study(port, log):
 
 
 def use_results(admin, study_id):
+    """Makes each call by which a researcher reads all of a study's sorts."""
+    assert admin.call("studies/mine")[0]["handed_in"] == PEOPLE
     shown = admin.call("progress/so_far", study_id=study_id)
     assert shown["handed_in"] == PEOPLE
     admin.call("studies/close", id=study_id, shown=shown)
+
+    tallies = admin.call("results/similarities", study_id=study_id)["tallies"]
+    assert sum(tally["dealt"] for row in tallies for tally in row) == PEOPLE * HAND * HAND
+    assert sum(tally["together"] for row in tallies for tally in row) == PEOPLE * HAND
+
+    def menu():
+        return admin.call("menus/one", study_id=study_id)
+
+    proposed = menu()
+    first = proposed["headings"][0]
+    assert len(set(proposed["headings"])) == CARDS
+    admin.call("menus/move_card", study_id=study_id, card=1, heading=first)
+    admin.call("menus/split_off", study_id=study_id, card=1)
+    other = proposed["suggestions"][first][1]["heading"]
+    admin.call("menus/choose_heading", study_id=study_id, current=first, chosen=other)
+    admin.call("menus/regroup", study_id=study_id, seen=[other] + proposed["headings"][1:], agreement=40)
+    assert menu() == proposed
+    admin.call("studies/delete", seen=admin.call("studies/one", id=study_id))
 
 
 def main(program, folder):
