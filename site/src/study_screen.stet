@@ -44,7 +44,9 @@ view OpenButton(study: OwnStudy) {
     skip if running
 
     if has_cards_to_add() {
-      fail calls.invalid("Add the cards that you've typed, or clear them, before you open the study.")
+      fail calls.invalid(
+        "Add the cards that you've typed, or clear them, before you open the study."
+      )
     }
 
     detail = "Anyone with an account can then take part, and is dealt {@hand_size} of the cards. You won't be able to change the cards or the details."
