@@ -16,6 +16,7 @@ Open http://127.0.0.1:8081, sign in, and start a study under "Your studies". You
 
     stet prove --thorough
     stet test --thorough --scripts    # needs Node 22.15 or later, Chromium and Python 3
+    stet build && slow/crowded_study.py tmp/main    # 5,000 participants, in about 3 minutes
 
 ## What's proved, and what's tested
 
@@ -44,6 +45,9 @@ Sorts are private, but not anonymous on the disk, so whoever runs the server cou
 - site/ is the page, which starts in site/src/app.stet. Its tests are in src/, since they run the server too.
 
 The page uses Stet's look, sortable lists, data tables and widgets, with two exceptions. The heat map isn't an extra/data_table, since its rows and columns have to stay in one shared order, in cells narrower than that allows. The menu isn't an extra/tree_view, since it has just two levels, and its sections are compared side by side.
+
+## How large a study can be
+The results are worked out from all of a study's sorts at once, in up to 2 GiB and 60 seconds (src/routes.stet). Measured with 150 cards and hands of 40, that's enough for 100,000 ordinary sorts, or 20,000 in which every card has a pile and a name of the most bytes. Give the server about 10 KB of memory for each ordinary sort. Nothing stops a study from growing past those limits, and it can't be closed until they're raised. Closing and regrouping hold up everyone's saves, for 2 to 3 seconds for each 10,000 ordinary sorts.
 
 ## Putting it online
 Stet's pages are experimental, and `stet doc KNOWN.pages` lists their known bugs.

@@ -21,18 +21,24 @@ pub fn config() -> http.Config {
   }
 }
 
+// A researcher's calls hold all of a study's sorts at once. README.md says how many these allow.
+const reading_every_sort = http.Options { memory: 2 << 30, cpu: 60s }
+
 // A file's add_routes serves its queries and mutations.
 pub fn add(edit router: backend.Router) {
   account.add_routes(edit router)
   cards.add_routes(edit router)
   handover.add_routes(edit router)
-  menus.add_routes(edit router)
   people.add_routes(edit router)
-  progress.add_routes(edit router)
   reset.add_routes(edit router)
-  results.add_routes(edit router)
   sorting.add_routes(edit router)
-  studies.add_routes(edit router)
+  router.with(reading_every_sort, group => {
+    menus.add_routes(edit group)
+    progress.add_routes(edit group)
+    results.add_routes(edit group)
+    studies.add_routes(edit group)
+  })
+
   backend.add_sign_out(edit router, database)
   router.background(() => account_mail.send_codes(database))
   router.background(() => account_mail.send_links(database))
