@@ -13,9 +13,11 @@ import server/http
 import server/private_rows
 import server/saved_state
 import ./access
+import ./menus
 import ./people
 import ./privacy  // so that it's proved
 import ./progress
+import ./results
 import ./routes
 import ./sorting
 import ./state { database }
@@ -31,6 +33,16 @@ claim never uses private_rows.read_as except [
 
 // Only these get everyone's hands, and privacy.stet has a proof about each.
 claim never uses access.hands except [sorting.Dealing.save, progress.so_far, studies.mine]
+
+// Only these get everyone's whole sorts. A researcher is sent them combined, and never one by one.
+claim never uses access.findings except [
+  studies.close,
+  results.similarities,
+  menus.one,
+  menus.choose_heading,
+  menus.split_off,
+  menus.regroup,
+]
 
 fn main() {
   system.private_file_modes()  // so that this machine's other users can't read what it saves
