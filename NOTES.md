@@ -1,12 +1,16 @@
 # Notes
 
 ## Open questions
-The brief leaves these open. Each says what the app does today.
+The brief leaves these open. Each says what the app does today. Please settle the first three before a release.
 
+- **May the researcher work out one person's sort?** They're sent only combined results, with no names, but they can work out much of it. A study can close with a single sort, which its results then show. In a larger one, the live progress shows each hand as it comes in, and the names that are suggested for a card show which cards were in a pile whose name nobody else used. A researcher who knows when someone took part can tie that to them. The alternative is a minimum number of sorts, progress that moves in batches, and no suggestion that only one person wrote, which would leave small studies without headings.
+- **May an admin get any study's results?** Today they can, by demoting its researcher, taking it over and promoting them again. It can't be given back, and its former researcher may then take part if it's open. An admin who took part can do the same from a second account, and so see the results of other participants' sorts. The alternative is to need a second admin or a waiting period, or to let an admin close a study without seeing it.
+- **How much may one person count?** Each account counts once, but one mailbox can make many, as ann+1@… and ann+2@…. Disabling an account doesn't remove its sorts from the results. The alternatives are to invite every participant (share/joining.stet), or to leave out disabled accounts' sorts at closing.
+- **Should a study stop taking people at some size?** It doesn't, though a large enough one can't be closed (README.md has the sizes). A limit would guarantee results, but would turn people away.
+- **Should groups that were seldom together share a section, if one name fits both best?** They do, unless they never shared a pile. That keeps a doubtful card with its likeliest group, but can join groups that are far below the chosen similarity. The alternative is a section for each, under its next best name.
 - **Where does a card go that nobody sorted?** It needs a place, but there's no evidence for one. It goes under the largest section's heading, and is marked as a guess. The researcher is warned before closing, and can move it.
 - **Does someone who was dealt cards but never finished count?** No. Only sorts that were handed in count, so a pair that was dealt together only to such people is untested.
 - **May participants see the results?** No. Headings are other participants' words, and in a small study the table would give their piles away.
-- **May the researcher see one person's sort?** No, only the combined results, with no names. But a study can close with a single sort, and its results then show that sort. Should there be a higher minimum?
 
 ## Rules that must always hold
 

@@ -35,7 +35,7 @@ The proofs are about calls that don't panic or run out of memory, and take Stet'
 
 How evenly hands are dealt, and everything on the page, are only tested. The tests include generated studies that are compared with a plain model, races, lost replies, crashes and a study of 150 cards.
 
-Sorts are private, but not anonymous on the disk, so whoever runs the server could tie one to its account. Someone who has two email addresses can take part twice.
+Sorts are private, but not anonymous on the disk, so whoever runs the server could tie one to its account. Someone can take part once for each email address, or alias of one, that they have.
 
 ## Reading the code
 - src/state.stet and src/change_rules.stet have the saved data and its rules, and src/access.stet says who may do what.
