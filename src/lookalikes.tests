@@ -27,6 +27,8 @@ type OneSpace = Int where 0 <= it < 3
 data Gap { unseen: OneUnseen, space: OneSpace }
 type Gaps = List<Gap> where 1 <= it.size <= 4
 
+const no_name = "Enter a name of up to 100 characters."
+
 fn blank(gaps: Gaps) -> Text {
   gaps.map(gap => unseen[gap.unseen] + spaces[gap.space]).join("")
 }
@@ -51,11 +53,8 @@ test "nothing can be given a name that looks blank" (gaps: Gaps) {
       (rita.post_call(Server.cards.reword(draft, card.id, reworded)), "Give every card a title."),
       (rita.post_call(Server.studies.create(details)), "Give the study a title."),
       (rita.post_call(Server.studies.describe(draft, retitled)), "Give the study a title."),
-      (admin.post("/_calls/people/invite", person + `"role":"participant"}`), "Enter a name."),
-      (
-        anonymous().post("/_calls/account/join", person + `"password":"a-password"}`),
-        "Enter a name.",
-      ),
+      (admin.post("/_calls/people/invite", person + `"role":"participant"}`), no_name),
+      (anonymous().post("/_calls/account/join", person + `"password":"a-password"}`), no_name),
     ]
     for (reply, reason) in refusals { expect reply.status() == 400 and reply.contains(reason) }
   })
