@@ -34,7 +34,7 @@ claim never uses private_rows.read_as except [
 // Only these get everyone's hands, and privacy.stet has a proof about each.
 claim never uses access.hands except [sorting.Dealing.save, progress.so_far, studies.mine]
 
-// Only these get everyone's whole sorts. A researcher is sent them combined, and never one by one.
+// Only these get everyone's whole sorts, which they have to combine before they reply.
 claim never uses access.findings except [
   studies.close,
   results.similarities,
