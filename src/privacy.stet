@@ -163,6 +163,7 @@ pub fn adjusting_hides_sorts(
 
   spec may_see = access.may_see_results(db, user, secret.study_id)
   var other = with_secret(db, secret)
+  prove if id != secret.study_id { identical(db.handed_in(id), other.handed_in(id)) }
   before = outcome(() => change_menu(user, edit db, id, change))
 
   // allow(lost-edit): it's only made to be compared.
