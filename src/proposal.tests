@@ -42,6 +42,20 @@ test "of two groups that were kept apart, the one that a name fits better keeps 
   expect headings_for(5, [ann, bo, cy]) == ["Permits", "Permits", "Sheds", "Sheds", "Sheds"]
 }
 
+test "if a name fits two groups equally well, the one with the first card keeps it" {
+  heap: Plan = [("Money", [0, 1, 2, 3])]
+  careful: Plan = [("Tax", [0, 3]), ("Benefits", [1, 2])]
+  expect headings_for(4, [heap, heap, heap, careful], 80)
+    == ["Money", "Benefits", "Benefits", "Money"]
+}
+
+test "the group that a name fits better gives way, if the other has no name left" {
+  heap: Plan = [("Money", [0, 1, 2, 3, 4])]
+  careful: Plan = [("Tax", [0, 1, 2]), ("Money", [3, 4])]
+  expect headings_for(5, List.filled(5, heap) + [careful], 90)
+    == ["Tax", "Tax", "Tax", "Money", "Money"]
+}
+
 test "groups with the same best name are one section, if they weren't always kept apart" {
   never_met: List<Plan> = [[("Cars", [0, 1])], [("Cars", [2, 3])], [("Roads", [2, 3])]]
   expect headings_for(4, never_met) == List.filled(4, Text("Cars"))

@@ -1,0 +1,111 @@
+// Studies in which one broad name fits several groups best. Everyone is dealt every card.
+import calls { Seen }
+import server/scenarios { TestClient }
+import ../share/site_menu { Agreement }
+import ./fixtures { Plan, closing, open_study, researcher, take_part }
+import ./main { play }
+import ./menus
+
+with scenarios
+
+const tax_and_benefits = """
+  Pay income tax
+  Pay property tax
+  Get a tax refund
+  Claim child benefit
+  Get help with rent
+  """
+
+const all_money: Plan = [("Money", [0, 1, 2, 3, 4])]
+const one_section: List<Text> = List.filled(5, Text("Money"))
+const two_sections: List<Text> = ["Money", "Money", "Money", "Benefits", "Benefits"]
+
+fn two_piles(tax: Str, benefits: Str) -> Plan { [(tax, [0, 1, 2]), (benefits, [3, 4])] }
+
+// Returns the study's id.
+fn closed_after(owner: TestClient, lines: Str, plans: [Plan]) -> Text {
+  id = open_study(owner, lines, hand_size: 7)
+  for person, plan in plans { take_part(id, "person{person}", plan) }
+  owner.send(closing(owner, id))
+  id
+}
+
+fn saved_headings(owner: TestClient, id: Str) -> List<Text> {
+  owner.send(Server.menus.one(id)).headings
+}
+
+fn regrouped(owner: TestClient, id: Str, agreement: Agreement) -> List<Text> {
+  owner.send(Server.menus.regroup(id, Seen.of(saved_headings(owner, id)), agreement))
+  saved_headings(owner, id)
+}
+
+test "topics that are 38% alike close as two sections, though one name fits both best" {
+  play(() => {
+    rita = researcher()
+    id = closed_after(
+      rita,
+      tax_and_benefits,
+      List.filled(3, all_money) + [
+        two_piles("Tax", "Benefits"),
+        two_piles("Taxes", "Support"),
+        two_piles("My taxes", "Welfare"),
+        two_piles("Taxation", "Help"),
+        two_piles("Revenue", "Relief"),
+      ],
+    )
+    expect saved_headings(rita, id) == two_sections
+    expect regrouped(rita, id, 35) == one_section
+  })
+}
+
+test "topics that are 60% alike are parted by regrouping above that" {
+  play(() => {
+    rita = researcher()
+    id = closed_after(
+      rita,
+      tax_and_benefits,
+      List.filled(6, all_money) + [
+        two_piles("Tax", "Benefits"),
+        two_piles("Tax", "Benefits"),
+        two_piles("Taxes", "Support"),
+        two_piles("Revenue", "Welfare"),
+      ],
+    )
+    expect saved_headings(rita, id) == one_section
+    expect regrouped(rita, id, 60) == one_section
+    expect regrouped(rita, id, 65) == two_sections
+    expect regrouped(rita, id, 100) == two_sections
+  })
+}
+
+test "of three topics, only the one that a broad name fits best keeps it" {
+  heap: Plan = [("Services", [0, 1, 2, 3, 4, 5, 6])]
+  careful: Plan = [("Tax", [0, 1, 2]), ("Benefits", [3, 4]), ("Cars", [5, 6])]
+  play(() => {
+    rita = researcher()
+    lines = "{tax_and_benefits}\nRenew a license\nPay for parking"
+    id = closed_after(rita, lines, List.filled(8, heap) + [careful])
+    expect regrouped(rita, id, 90)
+      == ["Services", "Services", "Services", "Benefits", "Benefits", "Cars", "Cars"]
+  })
+}
+
+test "a card that's left alone stays in the section that has its best name" {
+  heap: Plan = [("Cars", [0, 1, 2, 3])]
+  careful: Plan = [("Cars", [0, 1, 2]), ("Fines", [3])]
+  play(() => {
+    rita = researcher()
+    id = closed_after(rita, "A\nB\nC\nD", List.filled(5, heap) + [careful])
+    expect regrouped(rita, id, 90) == List.filled(4, Text("Cars"))
+  })
+}
+
+test "two groups share a section if no name is left to tell them apart" {
+  most: Plan = [("Money", [0, 1, 2, 3]), ("Home", [4, 5])]
+  one: Plan = [("Money", [0, 1]), ("Home", [2, 3, 4, 5])]
+  play(() => {
+    rita = researcher()
+    id = closed_after(rita, "A\nB\nC\nD\nE\nF", List.filled(6, most) + [one])
+    expect regrouped(rita, id, 90) == ["Money", "Money", "Money", "Money", "Home", "Home"]
+  })
+}
