@@ -36,6 +36,17 @@ pub spec fn is_name_for(sorts: [Sort], name: Str, cards: [Size]) -> Bool {
   was_written(sorts, name) and any card in cards { was_given(sorts, name, card) }
 }
 
+// Whatever name anyone gave to one of the cards, it or a lookalike is among the headings.
+pub spec fn has_every_name_for(headings: [Text], sorts: [Sort], cards: [Size]) -> Bool {
+  every sort in sorts {
+    every pile in sort.piles {
+      if sort.is_handed_in and any card in cards { pile.cards.has(card) } {
+        any heading in headings { is_same_name(pile.name, heading) }
+      }
+    }
+  }
+}
+
 // This is the usual spelling of the name on a pile that had some of the cards.
 spec fn spells_a_pile(sorts: [Sort], spellings: Spellings, name: Str, cards: [Size]) -> Bool {
   any sort in sorts {

@@ -35,6 +35,15 @@ pub fn propose(card_count: Size, sorts: [Sort], agreement: Agreement) -> Menu? {
     )
   }
 
+  // A name never undoes the grouping while there's another to tell two groups apart.
+  claim if result is some(menu) {
+    keeps_groups_apart(
+      menu.headings,
+      sorts,
+      clustering.cluster(similarity.tally_pairs(card_count, sorts), agreement),
+    )
+  }
+
   tallies = similarity.tally_pairs(card_count, sorts)
   groups = clustering.cluster(tallies, agreement)
   named = name_groups(card_count, sorts, tallies, groups)
@@ -74,6 +83,22 @@ spec fn is_under_own_name(headings: [Text], sorts: [Sort], group: [Size]) -> Boo
     card < headings.size
       and is_name_for(sorts, headings[card], group)
       and every other in group { headings.get(other) == headings[card] }
+  }
+}
+
+// Two groups of several cards that were tested against each other share a heading only if every
+// name that either was given is in the menu.
+spec fn keeps_groups_apart(headings: [Text], sorts: [Sort], groups: [List<Size>]) -> Bool {
+  every at, group in groups {
+    every other_at, other in groups {
+      if at != other_at
+          and group.size >= 2
+          and other.size >= 2
+          and similarity.were_tested(sorts, group, other)
+          and headings.get(group[0]) == headings.get(other[0]) {
+        naming.has_every_name_for(headings, sorts, group)
+      }
+    }
   }
 }
 

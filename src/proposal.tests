@@ -116,3 +116,76 @@ test "groups that people always kept apart share a heading only if neither has a
     }
   }
 }
+
+const four_topics: Plan = [
+  ("Tax", [0, 1, 2]),
+  ("Benefits", [3, 4]),
+  ("Cars", [5, 6]),
+  ("Pets", [7]),
+]
+
+// What one person does with a topic's cards.
+type Treatment = own_pile | in_money | in_services | not_dealt
+type Sorter = [Treatment; 4]
+
+fn plan_of(sorter: Sorter) -> Plan {
+  var plan: Plan = [("Money", []), ("Services", [])]
+  for at, topic in four_topics {
+    match sorter[at] {
+      :own_pile => plan.push(topic)
+      :in_money => plan[0].1.extend(topic.1)
+      :in_services => plan[1].1.extend(topic.1)
+      :not_dealt => {}
+    }
+  }
+
+  plan.filter(((_, held)) => not held.is_empty())
+}
+
+// This goes by the piles themselves, and not by the table.
+fn need_two_headings(sorts: [Sort], group: [Size], other: [Size]) -> Bool {
+  were_tested = sorts.any(sort => {
+    group.any(card => sort.hand.has(card)) and other.any(card => sort.hand.has(card))
+  })
+
+  shared_a_pile = sorts.flat_map(sort => sort.piles).any(pile => {
+    group.any(card => pile.cards.has(card)) and other.any(card => pile.cards.has(card))
+  })
+
+  if group.size == 1 or other.size == 1 { were_tested and not shared_a_pile } else { were_tested }
+}
+
+test "a group gives up its best name only to be told apart, and then takes the best that's free" (
+  sorters: List<Sorter>,
+) {
+  sorts = sorters.map(plan_of).filter(plan => not plan.is_empty()).map(finished)
+  agreement = each(40, 70, 100)
+  headings = propose(8, sorts, agreement)?.headings else return
+  groups = clustering.cluster(similarity.tally_pairs(8, sorts), agreement)
+  choices = groups.map(group => naming.suggest(sorts, naming.spellings_in(sorts), group))
+  sorted_cards = sorts.flat_map(sort => sort.hand.keys())
+
+  for at, group in groups {
+    best = choices[at].first() else continue
+    heading = headings[group[0]]
+    var has_rival = false
+    for other_at, other in groups {
+      if other_at == at or not need_two_headings(sorts, group, other) { continue }
+      rival = choices[other_at][0]
+      if rival.heading != best.heading { continue }
+      has_rival = true
+
+      // If it fits less, or its rival didn't give way, it keeps the name only for want of another.
+      fits_less = best.score < rival.score or (best.score == rival.score and at > other_at)
+      if heading == best.heading and (fits_less or headings[other[0]] == heading) {
+        expect choices[at].all(choice => headings.has(choice.heading))
+      }
+    }
+
+    if heading == best.heading { continue }
+    expect has_rival
+    expect sorted_cards.all(card => headings[card] != heading or group.has(card))
+    rank = choices[at].find_where(choice => choice.heading == heading) else panic("not its name")
+    expect choices[at][..rank].all(choice => headings.has(choice.heading))
+  }
+}

@@ -10,6 +10,15 @@ spec fn put_together(sort: Sort, a: Int, b: Int) -> Bool {
   counts_for(sort, a, b) and any pile in sort.piles { pile.cards.has(a) and pile.cards.has(b) }
 }
 
+// Someone handed in a card from each list.
+pub spec fn were_tested(sorts: [Sort], cards: [Size], others: [Size]) -> Bool {
+  any a in cards {
+    any b in others {
+      a != b and any sort in sorts { counts_for(sort, a, b) }
+    }
+  }
+}
+
 pub spec fn is_tally_of(tally: Tally, sorts: [Sort], a: Int, b: Int) -> Bool {
   tally.dealt == sorts.count(sort => counts_for(sort, a, b))
     and tally.together == sorts.count(sort => put_together(sort, a, b))
