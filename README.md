@@ -26,7 +26,7 @@ Open http://127.0.0.1:8081, sign in, and start a study under "Your studies". You
 | Dealing and counting say nothing about piles | My hand, a study's progress and a researcher's list of studies are the same however someone else has piled and named their cards. Only these and the results can get everyone's hands. The progress has the right numbers of finished and unfinished sorts. | They do depend on which cards others were dealt, and on whether they've handed in. The progress of each card and pair is only tested, and so is that a researcher can't tell who took part. |
 | Results are for the researcher, after closing | The queries for the table and the menu answer just a closed study's researcher, while they still have that role. Anyone else who asks for them, or tries to change the menu, gets a refusal that doesn't depend on the sorts or the headings. Only closing, those two queries and three changes to the menu can get everyone's whole sorts. | That no other call sends a saved menu is only tested, as are signing in and the order of the roles. No proof limits what the researcher can work out from the results, or stops an admin from demoting them and taking over. NOTES.md asks about both. |
 | A pair counts only people who were dealt both cards | Each count in the table that's sent is exact. It comes from each sort that was handed in to that study, once, and from no other. The percentage is within a point, and is missing just when nobody handed in both cards. | Drawing the table, and showing "untested", are only tested. |
-| Every card has exactly one place in the menu | Clustering puts each card in exactly one group. A researcher can close their open study just when some card has been sorted and the study hasn't fallen behind the warning that they saw. It then has at least as many sorts as they were told. Closing saves the menu that's proposed from all of its handed-in sorts. There a sorted card stays with its group, and is never placed by a guess. Every closed study's menu has one heading for each card. Gathering it into sections lists each card once, under its heading. | Which groups are joined, that groups which were kept apart get different headings, where an unsorted card goes, that the page sends the warning's counts, comparing pairs and cards with those, and drawing the menu are only tested. |
+| Every card has exactly one place in the menu | Clustering puts each card in exactly one group. A researcher can close their open study just when some card has been sorted and the study hasn't fallen behind the warning that they saw. It then has at least as many sorts as they were told. Closing saves the menu that's proposed from all of its handed-in sorts. There a sorted card stays with its group, and is never placed by a guess. Two groups of two or more cards that were tested against each other share a heading only if every name that either was given is in the menu. Regrouping saves a proposed menu too. Every closed study's menu has one heading for each card. Gathering it into sections lists each card once, under its heading. | Which groups are joined, which of two gives up a name, when a group of one card or an untested one shares a section, where an unsorted card goes, that the page sends the warning's counts, comparing pairs and cards with those, and drawing the menu are only tested. |
 | A participant wrote every heading | No mutation can break that. As a menu is proposed, each heading is also a name that someone gave to a card under it, apart from case, spacing and characters that don't show. Moving a card, splitting one off or renaming a section leaves all other cards' headings alone. | Which name is best, which names count as the same, the names that are suggested, and that a fair renaming, splitting or regrouping is accepted, are only tested. |
 | Only I change my sort | That holds for every mutation. So do these: my hand has the right number of the study's cards and never changes, I only sort in an open study that isn't mine, and my sort goes when its study does. In such a study, I'm dealt in, and my valid steps, handing in a finished sort and taking it back are accepted. | That my piles hold only my cards, each once, and that a sort that's handed in is complete, is checked whenever a sort is made. Which steps are valid, what each does to the piles, and what counts as finished, are only tested. |
 | Only its researcher changes a study or its menu | That holds for every mutation, except that an admin who didn't take part can take a study over. The call for that refuses unless its researcher has left. A study never goes back a stage, and isn't rewritten once it has opened. | Writing the cards and managing accounts are only tested. That only an admin sets someone else's name is checked on every save. |

@@ -26,14 +26,32 @@ pub fn Tally.plus(self, other: Tally) -> Tally {
 // Adds up every pair that has a card from each list. An untested pair adds nothing, so it counts
 // neither for nor against.
 pub fn between(tallies: [List<Tally>], cards: [Size], others: [Size]) -> Tally {
+  claim (result.dealt > 0) == has_tested_pair(tallies, cards, others)
+
   var total = Tally {}
-  for card in cards {
-    for other in others {
+  for done, card in cards {
+    invariant (total.dealt > 0) == has_tested_pair(tallies, cards[..done], others)
+
+    for at, other in others {
+      invariant (total.dealt > 0)
+        == (has_tested_pair(tallies, cards[..done], others)
+          or any earlier in others[..at] { is_tested(tallies, card, earlier) })
+
       if other != card { total = total.plus(tallies[card][other]) }
     }
   }
 
   total
+}
+
+pub spec fn has_tested_pair(tallies: [List<Tally>], cards: [Size], others: [Size]) -> Bool {
+  any card in cards {
+    any other in others { is_tested(tallies, card, other) }
+  }
+}
+
+spec fn is_tested(tallies: [List<Tally>], a: Size, b: Size) -> Bool {
+  a != b and a < tallies.size and b < tallies[a].size and tallies[a][b].dealt > 0
 }
 
 expect Tally { dealt: 3, together: 2 }.percent() == 67

@@ -41,6 +41,7 @@ fn commonest_first(sorts: [Sort]) -> List<Text> {
 pub fn suggest(sorts: [Sort], spellings: Spellings, cards: [Size]) -> List<Suggestion> {
   claim every suggestion in result { spells_a_pile(sorts, spellings, suggestion.heading, cards) }
   claim result.is_empty() == every card in cards { not was_sorted(sorts, card) }
+  claim leaves_no_name_out(result, sorts, spellings, cards)
 
   wanted = Set.of(cards)
   var found = Map<Text, Suggestion>()
@@ -48,6 +49,10 @@ pub fn suggest(sorts: [Sort], spellings: Spellings, cards: [Size]) -> List<Sugge
     invariant every _, it in found { spells_a_pile(sorts, spellings, it.heading, cards) }
     invariant (found.size > 0)
       == any earlier in sorts[..done] { earlier.is_handed_in and have_any(earlier.piles, cards) }
+    invariant every heading, it in found { it.heading == heading }
+    invariant every earlier in sorts[..done] {
+      if earlier.is_handed_in { has_names_of(found, spellings, earlier.piles, cards) }
+    }
 
     proof card_sort.keeps_its_rules(sort)
     dealt = cards.count(card => sort.hand.has(card))
@@ -60,6 +65,12 @@ pub fn suggest(sorts: [Sort], spellings: Spellings, cards: [Size]) -> List<Sugge
           earlier.is_handed_in and have_any(earlier.piles, cards)
         })
 
+      invariant every heading, it in found { it.heading == heading }
+      invariant has_names_of(found, spellings, sort.piles[..at], cards)
+      invariant every earlier in sorts[..done] {
+        if earlier.is_handed_in { has_names_of(found, spellings, earlier.piles, cards) }
+      }
+
       shared = pile.cards.count(card => wanted.has(card))
       prove (shared > 0) == any card in cards { pile.cards.has(card) }
       if shared == 0 { continue }
@@ -70,7 +81,9 @@ pub fn suggest(sorts: [Sort], spellings: Spellings, cards: [Size]) -> List<Sugge
     }
   }
 
-  found.values().sorted_by(suggestion => (-suggestion.score, suggestion.heading[..]))
+  ranked = found.values().sorted_by(suggestion => (-suggestion.score, suggestion.heading[..]))
+  prove every heading, _ in found { ranked.map(it => it.heading).has(heading) }
+  ranked
 }
 
 // A pile scores for each of the cards that it has, scaled by how closely it matches those of them

@@ -38,6 +38,8 @@ pub spec fn is_name_for(sorts: [Sort], name: Str, cards: [Size]) -> Bool {
 
 // Whatever name anyone gave to one of the cards, it or a lookalike is among the headings.
 pub spec fn has_every_name_for(headings: [Text], sorts: [Sort], cards: [Size]) -> Bool {
+  opaque
+
   every sort in sorts {
     every pile in sort.piles {
       if sort.is_handed_in and any card in cards { pile.cards.has(card) } {
@@ -70,8 +72,49 @@ pub proof fn spelling_keeps_the_name(
   claim is_name_for(sorts, name, cards)
 }
 
+pub proof fn suggestions_have_every_name(
+  headings: [Text],
+  suggestions: [Suggestion],
+  sorts: [Sort],
+  spellings: Spellings,
+  cards: [Size],
+) {
+  require every written, usual in spellings { is_same_name(written, usual) }
+  require leaves_no_name_out(suggestions, sorts, spellings, cards)
+  require every suggestion in suggestions { headings.has(suggestion.heading) }
+  claim has_every_name_for(headings, sorts, cards)
+}
+
+pub spec fn leaves_no_name_out(
+  suggestions: [Suggestion],
+  sorts: [Sort],
+  spellings: Spellings,
+  cards: [Size],
+) -> Bool {
+  every sort in sorts {
+    every pile in sort.piles {
+      if sort.is_handed_in and any card in cards { pile.cards.has(card) } {
+        spellings.get(pile.name) is some(heading) and suggestions.map(it => it.heading).has(heading)
+      }
+    }
+  }
+}
+
 spec fn have_any(piles: [Pile], cards: [Size]) -> Bool {
   any pile in piles {
     any card in cards { pile.cards.has(card) }
+  }
+}
+
+spec fn has_names_of(
+  found: Map<Text, Suggestion>,
+  spellings: Spellings,
+  piles: [Pile],
+  cards: [Size],
+) -> Bool {
+  every pile in piles {
+    if any card in cards { pile.cards.has(card) } {
+      spellings.get(pile.name) is some(heading) and found.has(heading)
+    }
   }
 }

@@ -1,6 +1,6 @@
 // Turning everyone's sorts into a menu.
 import ../share/card_sort { Sort }
-import ../share/pair_tally { Tally, between }
+import ../share/pair_tally { Tally, between, has_tested_pair }
 import ../share/site_menu { Agreement, Menu }
 import ./clustering
 import ./naming { Suggestion, is_name_for, was_given, was_sorted, was_written }
@@ -65,6 +65,27 @@ pub fn propose(card_count: Size, sorts: [Sort], agreement: Agreement) -> Menu? {
     }
   }
 
+  // Nor has one touched two groups that were tested against each other.
+  prove every group in groups {
+    every other in groups {
+      if similarity.were_tested(sorts, group, other) {
+        has_tested_pair(tallies, group, other)
+          and named[group[0]] is not none
+          and named[other[0]] is not none
+      }
+    }
+  } by {
+    tested_cards_were_sorted(tallies, sorts, group, other)
+  }
+
+  spec in_use = named.filter_map(name => name)
+  prove every name in in_use { headings.has(name) }
+  prove every group in groups {
+    if naming.has_every_name_for(in_use, sorts, group) {
+      naming.has_every_name_for(headings, sorts, group)
+    }
+  }
+
   Menu { agreement, headings }
 }
 
@@ -102,6 +123,26 @@ spec fn keeps_groups_apart(headings: [Text], sorts: [Sort], groups: [List<Size>]
   }
 }
 
+proof fn tested_cards_were_sorted(
+  tallies: [List<Tally>],
+  sorts: [Sort],
+  group: [Size],
+  other: [Size],
+) {
+  require similarity.were_tested(sorts, group, other)
+  require every a in group {
+    every b in other {
+      a < tallies.size
+        and b < tallies[a].size
+        and similarity.is_tally_of(tallies[a][b], sorts, a, b)
+    }
+  }
+
+  claim has_tested_pair(tallies, group, other)
+  claim any card in group { was_sorted(sorts, card) }
+  claim any card in other { was_sorted(sorts, card) }
+}
+
 // A card that nobody sorted still needs a place, and the largest section is the likeliest.
 fn with_guesses(headings: [Text?]) -> List<Text>? {
   claim (result is none) == every heading in headings { heading is none }
@@ -124,15 +165,26 @@ fn name_groups(
   groups: [List<Size>],
 ) -> List<Text?> {
   proved require clustering.has_each_once(groups, card_count)
+  proved require every group in groups { not group.is_empty() }
   claim result.size == card_count
   claim every group in groups { is_named(result, sorts, group) }
+  claim every at, group in groups {
+    every other_at, other in groups {
+      if at != other_at
+          and are_two_topics(tallies, group, other)
+          and result[group[0]] == result[other[0]] {
+        naming.has_every_name_for(result.filter_map(name => name), sorts, group)
+      }
+    }
+  }
 
   spellings = naming.spellings_in(sorts)
-  names =
-    choose_names(tallies, groups, groups.map(group => naming.suggest(sorts, spellings, group)))
+  suggestions = groups.map(group => naming.suggest(sorts, spellings, group))
+  names = choose_names(tallies, groups, suggestions)
   var headings: List<Text?> = List.filled(card_count, none)
   for done, group in groups {
     invariant every at in 0..done { is_named(headings, sorts, groups[at]) }
+    invariant every at in 0..done { headings[groups[at][0]] == names[at] }
     invariant every at in done..groups.size {
       every card in groups[at] { headings[card] is none }
     }
@@ -149,26 +201,45 @@ fn name_groups(
     }
   }
 
+  spec in_use = headings.filter_map(name => name)
+  prove every name in names {
+    if name is some(heading) { in_use.has(heading) }
+  }
+
+  prove every at, group in groups {
+    if (every choice in suggestions[at] { names.has(some(choice.heading)) }) {
+      naming.has_every_name_for(in_use, sorts, group)
+    }
+  } by {
+    naming.suggestions_have_every_name(in_use, suggestions[at], sorts, spellings, group)
+  }
+
   headings
 }
 
-// Each group gets its best name, unless that would put it in one section with a group that people
-// always kept it apart from. Then the one that the name fits less takes its best name that's free.
+// Each group gets its best name, unless that would put it in one section with a group that it
+// should be told apart from. Then the one that the name fits less takes its best name that's free.
 fn choose_names(
   tallies: [List<Tally>],
   groups: [List<Size>],
   suggestions: [List<Suggestion>],
 ) -> List<Text?> {
+  proved require groups.size == suggestions.size
   claim result.size == suggestions.size
   claim every at, name in result { is_one_of(name, suggestions[at]) }
+  claim every at in 0..result.size { is_settled(result, tallies, groups, suggestions, at) }
 
   var names: List<Text?> = suggestions.map(choices => choices.first()?.heading)
   positions: List<Size> = List.filled_by(names.size, at => at)
-  for at in positions.sorted_by(at => (suggestions[at].first()?.score else 0, -at)) {
+  order = positions.sorted_by(at => (suggestions[at].first()?.score else 0, -at))
+  for done, at in order {
+    // A group only leaves a name that another still has, so a name that's in use stays in use.
+    invariant every earlier in order[..done] {
+      is_settled(names, tallies, groups, suggestions, earlier)
+    }
+
     clashes = positions.any(other => {
-      other != at
-        and names[other] == names[at]
-        and between(tallies, groups[at], groups[other]).percent() == 0
+      other != at and names[other] == names[at] and are_apart(tallies, groups[at], groups[other])
     })
 
     if clashes
@@ -178,6 +249,33 @@ fn choose_names(
   }
 
   names
+}
+
+// Whether two groups that weren't joined need different headings. A lone card is more likely a
+// doubtful member of the other group than a topic of its own, unless they never shared a pile.
+fn are_apart(tallies: [List<Tally>], group: [Size], other: [Size]) -> Bool {
+  link = between(tallies, group, other)
+  link.dealt > 0 and (link.together == 0 or (group.size >= 2 and other.size >= 2))
+}
+
+spec fn are_two_topics(tallies: [List<Tally>], group: [Size], other: [Size]) -> Bool {
+  group.size >= 2 and other.size >= 2 and has_tested_pair(tallies, group, other)
+}
+
+spec fn is_settled(
+  names: [Text?],
+  tallies: [List<Tally>],
+  groups: [List<Size>],
+  suggestions: [List<Suggestion>],
+  at: Int,
+) -> Bool {
+  every other in 0..groups.size {
+    if other != at
+        and names[other] == names[at]
+        and are_two_topics(tallies, groups[at], groups[other]) {
+      every choice in suggestions[at] { names.has(some(choice.heading)) }
+    }
+  }
 }
 
 spec fn is_one_of(name: Text?, choices: [Suggestion]) -> Bool {

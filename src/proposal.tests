@@ -56,7 +56,19 @@ test "the group that a name fits better gives way, if the other has no name left
     == ["Tax", "Tax", "Tax", "Money", "Money"]
 }
 
-test "groups with the same best name are one section, if they weren't always kept apart" {
+// The last card never shared a pile with the benefits, which still have "Money" at its turn.
+test "groups take turns from the worst fit, so one may give way to another that then gives way" {
+  heap: Plan = [("Money", [0, 1, 2, 3, 4])]
+  others: List<Plan> = [
+    [("Money", [0, 1, 2, 5]), ("Benefits", [3, 4])],
+    [("Tax", [0, 1, 2]), ("Fines", [5])],
+    [("Money", [5])],
+  ]
+  expect headings_for(6, List.filled(3, heap) + others, 90)
+    == ["Money", "Money", "Money", "Benefits", "Benefits", "Fines"]
+}
+
+test "groups with the same best name are one section, if they never met or one is a lone card" {
   never_met: List<Plan> = [[("Cars", [0, 1])], [("Cars", [2, 3])], [("Roads", [2, 3])]]
   expect headings_for(4, never_met) == List.filled(4, Text("Cars"))
   met_once: List<Plan> = [
