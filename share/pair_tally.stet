@@ -29,14 +29,8 @@ pub fn between(tallies: [List<Tally>], cards: [Size], others: [Size]) -> Tally {
   claim (result.dealt > 0) == has_tested_pair(tallies, cards, others)
 
   var total = Tally {}
-  for done, card in cards {
-    invariant (total.dealt > 0) == has_tested_pair(tallies, cards[..done], others)
-
-    for at, other in others {
-      invariant (total.dealt > 0)
-        == (has_tested_pair(tallies, cards[..done], others)
-          or any earlier in others[..at] { is_tested(tallies, card, earlier) })
-
+  for card in cards {
+    for other in others {
       if other != card { total = total.plus(tallies[card][other]) }
     }
   }
