@@ -41,6 +41,23 @@ test "a citizen follows a link, joins, sorts the cards and hands them in" with t
   })
 }
 
+const who_sees_it: List<Text> = [
+  "No other participant sees your sort.",
+  "Once the study closes, the researcher may see your piles and what you called them, but isn't given your name or email address.",
+  "The researcher might still guess whose sort it is, so keep personal details out of your pile names.",
+]
+
+test "a citizen is told who may see their sort, on a phone and on a wide screen" with test_tabs {
+  (width, height) = each((390, 800), (1600, 900))
+  play(() => {
+    tab = open_tab("/sort/{open_study(researcher())}")
+    tab.resize(width, height)
+    join_by_form(tab, "ann")
+    expect tab.is_visible("Deal my cards") and not tab.screen().contains("combined")
+    for sentence in who_sees_it { expect tab.is_visible(sentence) }
+  })
+}
+
 test "a participant takes a sort back, and breaks up a pile" with test_tabs {
   play(() => {
     id = open_study(researcher())
