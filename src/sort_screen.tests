@@ -1,9 +1,16 @@
 // A participant's screens.
 import test_tabs { BrowserTab, css, open_tab }
 import server/scenarios { wait }
-import ./account { join_by_form }
-import ./fixtures { cars_and_family, dealt_in, lay_out, open_study, researcher, sort_of, take_part }
+import ./account { join_by_form, joined }
+import ./fixtures {
+  cars_and_family, dealt_in, four_cards, lay_out, open_study, researcher, sample_details,
+  seen_study, sort_of, take_part,
+}
 import ./main { play }
+import ./study { Details }
+import ./studies
+import ./cards
+import ./sorting
 
 with scenarios
 
@@ -55,6 +62,32 @@ test "a citizen is told who may see their sort, on a phone and on a wide screen"
     join_by_form(tab, "ann")
     expect tab.is_visible("Deal my cards") and not tab.screen().contains("combined")
     for sentence in who_sees_it { expect tab.is_visible(sentence) }
+  })
+}
+
+test "nobody can reach the deal without passing all of the warning" with test_tabs {
+  (width, height) = each((320, 568), (390, 800), (1600, 900))
+  instructions = each("", "Take your time.\n".repeat(37))
+  play(() => {
+    rita = researcher()
+    id = rita.send(Server.studies.create(Details { ..sample_details(), instructions }))
+    rita.send(Server.cards.add(id, four_cards))
+    rita.send(Server.studies.open(seen_study(rita, id)))
+    ann = joined("ann")
+    tab = ann.open_tab("/")
+    tab.resize(width, height)
+    tab.click("City services")
+
+    // It ends above the button, and the two fit on the screen together.
+    button = tab.bounding_box("Deal my cards")
+    for sentence in who_sees_it {
+      words = tab.bounding_box(css("p, li", text: sentence))
+      expect words.y + words.height <= button.y
+      expect button.y + button.height - words.y <= F64(height)
+    }
+
+    expect not tab.overflows_horizontally(css("main"))
+    expect ann.send(Server.sorting.desk(id)).sort is none
   })
 }
 
