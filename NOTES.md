@@ -20,7 +20,9 @@ The brief leaves these open. Each says what the app does today. Please settle th
 - An **admin** is a researcher who also sees the accounts, invites and disables people, and gives out roles. They can become the researcher of a study whose own has been disabled or demoted, unless they took part in it.
 
 ### Privacy
-- No other participant ever sees my sort, and nobody but me can change it. The researcher sees it only as part of the results, without my name.
+- No other participant ever sees my sort, and nobody but me can change it.
+- Once a study closes, its researcher may learn what my sort holds, but isn't given my name or email address. They might still guess whose it is.
+- Before I'm dealt my cards, the page tells me who may see my sort, as above, and to keep personal details out of pile names. It never promises that the researcher sees only combined results.
 - Only a study's researcher sees its results, and only after it has closed. Until then they see counts, and nothing about anyone's piles.
 - A researcher never takes part in their own study.
 

@@ -14,3 +14,6 @@
   line-height: 2rem;
   text-align: center;
 }
+
+.who-sees { display: grid; gap: 0.5rem }
+.who-sees > * { margin: 0 }

@@ -30,15 +30,21 @@ view Introduction(offer: Offer) {
       <li><b>"Sort them into piles."</b>" Put together what you'd look for in the same place."</li>
       <li><b>"Name each pile."</b>" Your words may become a heading on the website."</li>
     </ol>
+    <div class="who-sees">
+      <h2>"Who sees your sort"</h2>
+      <p>"No other participant sees your sort."</p>
+      <p>
+        "Once the study closes, the researcher may see your piles and what you called them, but isn't given your name or email address."
+      </p>
+      <p>
+        "The researcher might still guess whose sort it is, so keep personal details out of your pile names."
+      </p>
+    </div>
     <div>
       <button class="primary" on.click={await Server.sorting.begin(offer.id)}>
         "Deal my cards"
       </button>
     </div>
-    <p class="hint">
-      <Icon name={icons.lock}/>
-      "No other participant sees your sort. Once the study closes, the researcher sees everyone's sorts combined, and what the piles were called, but not who made them."
-    </p>
   </main>
 }
 
