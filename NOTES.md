@@ -1,15 +1,9 @@
 # Notes
 
-## Open questions
-The brief leaves these open. Each says what the app does today. Please settle the first three before a release.
+## Open question
+This doesn't hold up a release.
 
-- **May the researcher work out one person's sort?** They're sent only combined results, with no names, but they can work out much of it. A study can close with a single sort, which its results then show. In a larger one, the live progress shows each hand as it comes in, and the names that are suggested for a card show which cards were in a pile whose name nobody else used. A researcher who knows when someone took part can tie that to them. The alternative is a minimum number of sorts, progress that moves in batches, and no suggestion that only one person wrote, which would leave small studies without headings.
-- **May an admin get any study's results?** Today they can, by demoting its researcher, taking it over and promoting them again. It can't be given back, and its former researcher may then take part if it's open. An admin who took part can do the same from a second account, and so see the results of other participants' sorts. The alternative is to need a second admin or a waiting period, or to let an admin close a study without seeing it.
-- **How much may one person count?** Each account counts once, but one mailbox can make many, as ann+1@… and ann+2@…. Disabling an account doesn't remove its sorts from the results. The alternatives are to invite every participant (share/joining.stet), or to leave out disabled accounts' sorts at closing.
-- **Should a study stop taking people at some size?** It doesn't, though a large enough one can't be closed (README.md has the sizes). A limit would guarantee results, but would turn people away.
-- **Where does a card go that nobody sorted?** It needs a place, but there's no evidence for one. It goes under the largest section's heading, and is marked as a guess. The researcher is warned before closing, and can move it.
-- **Does someone who was dealt cards but never finished count?** No. Only sorts that were handed in count, so a pair that was dealt together only to such people is untested.
-- **May participants see the results?** No. Headings are other participants' words, and in a small study the table would give their piles away.
+- **When three groups have the same best name, should one get it back if the group that it gave way to gives way too?** It doesn't, since groups take one turn each, from the worst fit to the best. So a lone card that never shared a pile with the benefit cards can leave "Money" just before they do, though it could have stayed there with the tax cards. The alternative is to settle the best fits first, which would change who gives way and who gets the first pick of the unused names.
 
 ## Rules that must always hold
 
@@ -18,12 +12,13 @@ The brief leaves these open. Each says what the app does today. Please settle th
 - A **participant** is anyone with an account. They see the open studies, take part in each once, and see their own sorts.
 - A **researcher** also writes, opens, closes and deletes studies of their own, and sees those studies' progress and results. They never see who took part, or who has an account.
 - An **admin** is a researcher who also sees the accounts, invites and disables people, and gives out roles. They can become the researcher of a study whose own has been disabled or demoted, unless they took part in it.
+- Admins are trusted. One can get any study's results, by demoting its researcher and taking it over, from a second account if they took part.
 
 ### Privacy
 - No other participant ever sees my sort, and nobody but me can change it.
 - Once a study closes, its researcher may learn what my sort holds, but isn't given my name or email address. They might still guess whose it is.
 - Before I'm dealt my cards, the page tells me who may see my sort, as above, and to keep personal details out of pile names. It never promises that the researcher sees only combined results.
-- Only a study's researcher sees its results, and only after it has closed. Until then they see counts, and nothing about anyone's piles.
+- Only a study's researcher sees its results, and only after it has closed. Until then they see live counts, and nothing about anyone's piles. Participants see no results.
 - A researcher never takes part in their own study.
 
 ### Studies
@@ -39,7 +34,8 @@ The brief leaves these open. Each says what the app does today. Please settle th
 
 ### Results
 - A pair's similarity counts only people who were dealt both cards.
-- Each sort that was handed in counts once, and only in its own study.
+- Each sort that was handed in counts once, and only in its own study. No other sort counts, so a pair that was dealt only to people who didn't hand in is untested.
+- Each account counts once, even if one person has several. Disabling an account doesn't remove its sorts.
 - A pair that was never dealt together is marked untested, and is never treated as 0%.
 - Every closed study has a menu, and every card has exactly one place in it.
 - Every heading in the menu is a name that a participant wrote on a pile that they handed in.
@@ -52,12 +48,14 @@ The brief leaves these open. Each says what the app does today. Please settle th
 - A pile goes, with its name, when its last card leaves it. A sort can't be handed in while two of its piles have the same name.
 - A hand has 2 to 40 cards. It favors the cards and pairs that have been dealt least, and an unfinished sort weighs a third as much as one that's handed in.
 - A participant can take their sort back while the study is open. It then doesn't count until they hand it in again.
+- A study has no limit on participants.
 - A study can be deleted at any stage, and its sorts go with it.
 - Groups of cards are joined while they shared a pile at least 40% of the time, over all their tested pairs.
 - Groups that weren't joined but have the same best name get different headings, if they have a tested pair between them and each has two or more cards. A group of one card shares the section, unless they were dealt together and never shared a pile. Groups with no tested pair between them share it too.
 - Where two groups need different headings, the one that the name fits less takes its best unused name, or else the other does. If neither has one, they share the section. In a tie, the one whose first card comes later gives way.
-- A menu is proposed on closing and on regrouping, and a saved one is never worked out again otherwise.
+- A card that nobody sorted goes in the largest section, and is marked as a guess. The researcher is warned of that before closing.
+- A menu is proposed on closing, and a saved one is only worked out again when it's regrouped.
 - Names and titles that differ only in case, spacing or characters that don't show are the same, and one that has nothing else is blank. Pile names that are the same are one heading, written the commonest way.
-- A study can't close until someone has handed in a sort, since there would be no headings. Nor does it close if it has fewer sorts, tested pairs or sorted cards than the researcher's warning gave.
+- A study can't close until someone has handed in a sort, since there would be no headings, and one sort is enough. It doesn't close if it has fewer sorts, tested pairs or sorted cards than the researcher's warning gave.
 - The researcher can move a card, choose another participant's name for a section, or regroup at another percentage. Regrouping throws away their other changes.
 - A similarity is rounded to a whole percent, but is 0 or 100 only if it's exactly that. One that comes from fewer than three people is flagged in the table.

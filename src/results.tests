@@ -7,6 +7,7 @@ import ./fixtures {
 }
 import ./main { play }
 import ./menus
+import ./people { invited }
 import ./progress
 import ./sort_screen { put_card }
 import ./sorting
@@ -53,6 +54,21 @@ test "the results count each of a study's sorts once, and nobody's sort of anoth
     rita.send(closing(rita, id))
     found = rita.send(Server.results.similarities(id))
     expect found.tallies[0].map(it => (it.together, it.dealt)) == [(2, 2), (2, 2), (0, 2), (0, 2)]
+  })
+}
+
+test "a sort still counts after its participant is disabled" {
+  play(() => {
+    rita = researcher()
+    id = open_study(rita)
+    (ann, ann_id) = invited("ann")
+    ann.send(Server.sorting.begin(id))
+    lay_out(ann, id, cars_and_family)
+    ann.send(handing_in(ann, id))
+    signed_in("admin").send(Server.people.set_disabled(ann_id, true))
+
+    rita.send(closing(rita, id))
+    expect rita.send(Server.menus.one(id)).headings == ["Cars", "Cars", "Family", "Family"]
   })
 }
 
