@@ -1,16 +1,11 @@
 # Notes
 
-## Open question
-This doesn't hold up a release.
-
-- **When three groups have the same best name, should one get it back if the group that it gave way to gives way too?** It doesn't, since groups take one turn each, from the worst fit to the best. So a lone card that never shared a pile with the benefit cards can leave "Money" just before they do, though it could have stayed there with the tax cards. The alternative is to settle the best fits first, which would change who gives way and who gets the first pick of the unused names.
-
 ## Rules that must always hold
 
 ### Who may see and do what
 - A **visitor** can only join, sign in or reset a password.
 - A **participant** is anyone with an account. They see the open studies, take part in each once, and see their own sorts.
-- A **researcher** also writes, opens, closes and deletes studies of their own, and sees those studies' progress and results. They never see who took part, or who has an account.
+- A **researcher** also writes, opens, closes and deletes studies of their own, sees those studies' progress and results, and cleans the results. They never see who took part, or who has an account.
 - An **admin** is a researcher who also sees the accounts, invites and disables people, and gives out roles. They can become the researcher of a study whose own has been disabled or demoted, unless they took part in it.
 - Admins are trusted. One can get any study's results, by demoting its researcher and taking it over, from a second account if they took part.
 
@@ -19,6 +14,8 @@ This doesn't hold up a release.
 - Once a study closes, its researcher may learn what my sort holds, but isn't given my name or email address. They might still guess whose it is.
 - Before I'm dealt my cards, the page tells me who may see my sort, as above, and to keep personal details out of pile names. It never promises that the researcher sees only combined results.
 - Only a study's researcher sees its results, and only after it has closed. Until then they see live counts, and nothing about anyone's piles. Participants see no results.
+- Only a closed study's researcher sees its sorts or its cleaning, and nothing that they're sent says who made a sort or when.
+- I can't tell whether my sort was left out. After closing I'm told that it was handed in, and never that it counted.
 - A researcher never takes part in their own study.
 
 ### Studies
@@ -34,13 +31,22 @@ This doesn't hold up a release.
 
 ### Results
 - A pair's similarity counts only people who were dealt both cards.
-- Each sort that was handed in counts once, and only in its own study. No other sort counts, so a pair that was dealt only to people who didn't hand in is untested.
+- Each sort that was handed in and isn't left out counts once, and only in its own study. No other sort adds to a similarity or a name's score, so a pair that was dealt only to people whose sorts don't count is untested.
 - Each account counts once, even if one person has several. Disabling an account doesn't remove its sorts.
 - A pair that was never dealt together is marked untested, and is never treated as 0%.
 - Every closed study has a menu, and every card has exactly one place in it.
-- Every heading in the menu is a name that a participant wrote on a pile that they handed in.
-- As a menu is proposed, someone gave each heading to a card under it, and a card that was sorted is never placed by a guess.
-- In a proposed menu, two groups of two or more cards that were tested against each other and weren't joined share a heading only if every name that either was given is already in the menu.
+- Every heading in the menu is a name that a participant wrote on a pile that they handed in, even if that sort is now left out.
+- As a menu is proposed, someone whose sort counts gave each heading, or a name that's merged with it, to a card under it. A card in a sort that counts is never placed by a guess.
+- In a proposed menu, two groups of two or more cards that were tested against each other and weren't joined share a heading only if every name that either could use is already in the menu. A merged name is one name.
+
+### Cleaning
+- Only a closed study's researcher can clean it, and the cleaning goes when the study does.
+- Cleaning changes nobody's sort, and never moves a card or changes a heading by itself.
+- At least one sort counts. A step that would leave none is refused whole.
+- Merging and striking change no similarity.
+- A struck name is never offered, chosen or used to split a card off. A group is proposed under one only if it has no other names.
+- All cleaning can be undone, and regrouping then gives exactly what a study that was never cleaned gives.
+- A sort's number never changes, and doesn't follow the order of accounts, dealing or handing in.
 
 ## Other rules
 - A study has up to 150 cards, and no two have the same title. If one line of a pasted list is refused, none is added. The page won't open a study while cards are typed but not added.
@@ -53,9 +59,23 @@ This doesn't hold up a release.
 - Groups of cards are joined while they shared a pile at least 40% of the time, over all their tested pairs.
 - Groups that weren't joined but have the same best name get different headings, if they have a tested pair between them and each has two or more cards. A group of one card shares the section, unless they were dealt together and never shared a pile. Groups with no tested pair between them share it too.
 - Where two groups need different headings, the one that the name fits less takes its best unused name, or else the other does. If neither has one, they share the section. In a tie, the one whose first card comes later gives way.
-- A card that nobody sorted goes in the largest section, and is marked as a guess. The researcher is warned of that before closing.
+- Groups take one turn each at giving way, from the worst fit to the best. One doesn't get a name back if the group that it gave way to then gives way too.
+- A card that's in no sort that counts goes in the largest section, and is marked as a guess. The researcher is warned before closing of cards that nobody sorted.
 - A menu is proposed on closing, and a saved one is only worked out again when it's regrouped.
-- Names and titles that differ only in case, spacing or characters that don't show are the same, and one that has nothing else is blank. Pile names that are the same are one heading, written the commonest way.
+- Names and titles that differ only in case, spacing or characters that don't show are the same, and one that has nothing else is blank. Pile names that are the same are one heading, written the way that's commonest in the sorts that count.
 - A study can't close until someone has handed in a sort, since there would be no headings, and one sort is enough. It doesn't close if it has fewer sorts, tested pairs or sorted cards than the researcher's warning gave.
 - The researcher can move a card, choose another participant's name for a section, or regroup at another percentage. Regrouping throws away their other changes.
 - A similarity is rounded to a whole percent, but is 0 or 100 only if it's exactly that. One that comes from fewer than three people is flagged in the table.
+
+### Cleaning
+- Sorts lists every sort that was handed in, numbered from 1, with its names as they were written. Its piles and cards are in the order of the study's cards, and not in the order that they were placed.
+- The researcher can leave out one sort, or all with fewer piles than they say, which adds to those already left out. They can put back one or all. Left-out sorts stay listed and marked, and if there are any, their count is beside "Handed in", which still includes them.
+- Every other figure, the offered headings and the downloads follow the cleaning at once.
+- Names lists the names in the sorts that count, with the most writers first and then alphabetically. A search also finds a merged name by any of its members.
+- Two or more listed names can be merged under one of them, which keeps the spelling that it had then. Merging a merged name brings all its members, and separating one frees them all.
+- Each member's pile scores for the chosen name. Someone who wrote several members counts once as a writer.
+- A name, merged or not, can be struck and restored. It can't be merged or separated while it's struck.
+- Proposing ignores struck names, even where a group has to give way, unless a group has no others. The Menu tab marks a heading that's struck, or is a member of a struck name.
+- Merges, chosen names and strikes stand when their writers are left out. A name that no counting sort has isn't listed, and can't be chosen, until one of its sorts is put back.
+- A section keeps its heading when that name is merged into another. The chosen name is then offered to that section, and counts as in use for the rest.
+- Menu and Preview say so while the cleaning differs from what the menu was proposed with. Regrouping, even at the same percentage, proposes from the cleaned results.
