@@ -131,7 +131,9 @@ test "the researcher is warned before closing, and participants are told after" 
       "This study closed before you handed in your sort, so it wasn't counted."
     )
     expect bo.open_tab("/").is_visible("Closed before you finished")
-    expect ann.open_tab("/").is_visible("Closed, and your sort counted")
+    expect ann.open_tab("/").is_visible("Closed, and your sort was handed in")
+    expect ann.open_tab("/sort/{id}")
+      .is_visible("This study has closed, and your sort was handed in. Thank you!")
   })
 }
 

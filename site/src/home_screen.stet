@@ -25,7 +25,7 @@ table status_of(is_open: Bool, standing: Standing) -> Str {
   true  | :not_started => "Open"
   true  | :sorting     => "In progress"
   true  | :handed_in   => "Handed in"
-  false | :handed_in   => "Closed, and your sort counted"
+  false | :handed_in   => "Closed, and your sort was handed in"
   false | _            => "Closed before you finished"
 }
 

@@ -103,7 +103,7 @@ view Finished(offer: Offer, sort: Sort, cards: List<DealtCard>) {
       if offer.is_open {
         "Thank you! Your sort is handed in. If you take it back, it won't count until you hand it in again."
       } else if sort.is_handed_in {
-        "This study has closed, and your sort counted. Thank you!"
+        "This study has closed, and your sort was handed in. Thank you!"
       } else {
         "This study closed before you handed in your sort, so it wasn't counted."
       }
