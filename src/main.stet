@@ -19,6 +19,7 @@ import ./privacy  // so that it's proved
 import ./progress
 import ./results
 import ./routes
+import ./sort_list
 import ./sorting
 import ./state { database }
 import ./studies
@@ -34,7 +35,7 @@ claim never uses private_rows.read_as except [
 // Only these get everyone's hands, and privacy.stet has a proof about each.
 claim never uses access.hands except [sorting.Dealing.save, progress.so_far, studies.mine]
 
-// Only these get everyone's whole sorts, which they have to combine before they reply.
+// Only these get everyone's whole sorts.
 claim never uses access.findings except [
   studies.close,
   results.similarities,
@@ -42,6 +43,7 @@ claim never uses access.findings except [
   menus.choose_heading,
   menus.split_off,
   menus.regroup,
+  sort_list.page,
 ]
 
 fn main() {

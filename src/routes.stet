@@ -11,6 +11,7 @@ import ./people
 import ./progress
 import ./reset
 import ./results
+import ./sort_list
 import ./sorting
 import ./state { database }
 
@@ -36,6 +37,7 @@ pub fn add(edit router: backend.Router) {
     menus.add_routes(edit group)
     progress.add_routes(edit group)
     results.add_routes(edit group)
+    sort_list.add_routes(edit group)
     studies.add_routes(edit group)
   })
 

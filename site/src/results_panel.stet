@@ -7,12 +7,14 @@ import ./menu_editor { MenuEditor }
 import ./pair_list { PairList }
 import ./similarity_table { SimilarityTable }
 import ./site_preview { SitePreview }
+import ./sorts_tab { SortsTab }
 
 pub table ResultsTab | label: Str {
   menu               | "Menu"
   similarity         | "Similarity table"
   pairs              | "Pairs"
   preview            | "Preview"
+  sorts              | "Sorts"
 }
 
 pub view ResultsPanel(study_id: Text, edit shown: ResultsTab) {
@@ -51,6 +53,7 @@ pub view ResultsPanel(study_id: Text, edit shown: ResultsTab) {
         :similarity => <SimilarityTable found={found} headings={menu.headings}/>
         :pairs => <PairList found={found}/>
         :preview => <SitePreview titles={found.titles} headings={menu.headings}/>
+        :sorts => <SortsTab study_id={study_id} titles={found.titles}/>
       }
     } else if @has_failed {
       <div class="empty">
