@@ -6,6 +6,7 @@ import server/members { Members }
 import server/private_rows
 import ../share/card_sort { Sort }
 import ../share/site_menu { Menu }
+import ./cleaning { Cleaning, SavedCleaning }
 import ./dealing { Hand }
 import ./naming
 import ./roles { Role }
@@ -56,8 +57,17 @@ pub spec fn may_see_results(db: State, user: User, id: Str) -> Bool {
   is_researcher_of(db, user, id) and db.studies.row(id)?.stage == :closed
 }
 
+fn own_closed_study(db: State, user: User, id: Str) -> Study {
+  study = own_study(db, user, id)
+  if study.stage != :closed {
+    fail calls.forbidden("The results are hidden until the study closes.")
+  }
+
+  study
+}
+
 // What a closed study's results are worked out from. The sorts don't say whose they are.
-pub data Findings { study: Study, sorts: List<Sort> }
+pub data Findings { study: Study, sorts: List<Sort>, cleaning: Cleaning }
 
 pub fn findings(db: State, user: User, id: Str) -> Findings {
   claim succeeds == may_see_results(db, user, id)
@@ -65,6 +75,7 @@ pub fn findings(db: State, user: User, id: Str) -> Findings {
 
   // It has each sort that was handed in to this study, once, and no others.
   claim if succeeds { identical(result.sorts, db.handed_in(id)) }
+  claim if succeeds { identical(result.cleaning, db.cleaning_of(id).current) }
 
   // `State.rules` needs this for its proof about headings.
   claim if succeeds {
@@ -73,11 +84,7 @@ pub fn findings(db: State, user: User, id: Str) -> Findings {
     }
   }
 
-  study = own_study(db, user, id)
-  if study.stage != :closed {
-    fail calls.forbidden("The results are hidden until the study closes.")
-  }
-
+  study = own_closed_study(db, user, id)
   var sorts = db.sort_keys(id).map(key => {
     stored = db.sorts.get(key) else never
     copy (stored.read(private_rows.read_as(stored.owner)) else never)
@@ -85,7 +92,15 @@ pub fn findings(db: State, user: User, id: Str) -> Findings {
 
   prove identical(sorts, db.all_sorts_in(id))
   sorts.retain(sort => sort.is_handed_in)
-  Findings { study, sorts }
+  Findings { study, sorts, cleaning: own_cleaning(db, user, id).current }
+}
+
+pub fn own_cleaning(db: State, user: User, id: Str) -> SavedCleaning {
+  claim succeeds == may_see_results(db, user, id)
+  claim if succeeds { identical(result, db.cleaning_of(id)) }
+
+  _ = own_closed_study(db, user, id)
+  db.cleanings.get(id) else SavedCleaning {}
 }
 
 // Headings are participants' own words, so they're as private as the rest of the results.

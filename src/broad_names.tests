@@ -1,10 +1,7 @@
 // Studies in which one broad name fits several groups best. Everyone is dealt every card.
-import calls { Seen }
-import server/scenarios { TestClient }
-import ../share/site_menu { Agreement }
-import ./fixtures { Plan, closing, open_study, researcher, take_part }
+import server/scenarios
+import ./fixtures { Plan, closed_after, regrouped, researcher, saved_headings }
 import ./main { play }
-import ./menus
 
 with scenarios
 
@@ -21,23 +18,6 @@ const one_section: List<Text> = List.filled(5, Text("Money"))
 const two_sections: List<Text> = ["Money", "Money", "Money", "Benefits", "Benefits"]
 
 fn two_piles(tax: Str, benefits: Str) -> Plan { [(tax, [0, 1, 2]), (benefits, [3, 4])] }
-
-// Returns the study's id.
-fn closed_after(owner: TestClient, lines: Str, plans: [Plan]) -> Text {
-  id = open_study(owner, lines, hand_size: 7)
-  for person, plan in plans { take_part(id, "person{person}", plan) }
-  owner.send(closing(owner, id))
-  id
-}
-
-fn saved_headings(owner: TestClient, id: Str) -> List<Text> {
-  owner.send(Server.menus.one(id)).headings
-}
-
-fn regrouped(owner: TestClient, id: Str, agreement: Agreement) -> List<Text> {
-  owner.send(Server.menus.regroup(id, Seen.of(saved_headings(owner, id)), agreement))
-  saved_headings(owner, id)
-}
 
 test "topics that are 38% alike close as two sections, though one name fits both best" {
   play(() => {

@@ -37,7 +37,7 @@ fn study_rules(before: State, after: State, edit tx: saved_state.Tx) {
 }
 
 fn sort_rules(before: State, after: State, edit tx: saved_state.Tx) {
-  State { studies, sorts, menus, .. } = after
+  State { studies, sorts, menus, cleanings, .. } = after
 
   // A sort is only removed along with its study, so nobody can trade in a hand for another.
   only_own_sorts = sorts.all_changes(before.sorts, ((study_id, person_id), _, now) => {
@@ -60,7 +60,7 @@ fn sort_rules(before: State, after: State, edit tx: saved_state.Tx) {
   proved require kept_taking_part
 
   none_left_behind = studies.all_changes(before.studies, (id, _, now) => {
-    now is not none or (sorts.count_under(id) == 0 and not menus.has(id))
+    now is not none or (sorts.count_under(id) == 0 and not menus.has(id) and not cleanings.has(id))
   })
 
   kept_none_left_behind = tx.keeps_rule("a deleted study leaves nothing behind", none_left_behind)
@@ -84,6 +84,28 @@ fn menu_rules(before: State, after: State, edit tx: saved_state.Tx) {
 
   kept_menus_fit = tx.keeps_rule("a closed study's menu has one place for each card", menus_fit)
   proved require kept_menus_fit
+}
+
+fn cleaning_rules(before: State, after: State, edit tx: saved_state.Tx) {
+  State { menus, cleanings, .. } = after
+
+  only_own_results = cleanings.all_changes(before.cleanings, (id, _, now) => {
+    before.studies.get(id) is some(study)
+      and study.researcher_id == tx.user_id
+      and (now is none or study.stage == :closed)
+  })
+
+  kept_own_results =
+    tx.keeps_rule("only a closed study's researcher can clean it", only_own_results)
+  proved require kept_own_results
+
+  menus_stay = cleanings.all_changes(before.cleanings, (id, was, now) => {
+    saved = now else return true
+    saved.current == (was else SavedCleaning {}).current or menus.get(id) == before.menus.get(id)
+  })
+
+  kept_menus = tx.keeps_rule("cleaning never changes the menu", menus_stay)
+  proved require kept_menus
 }
 
 // A study has a menu just when it's closed, and that has a heading for each of its cards.

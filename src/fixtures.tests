@@ -2,8 +2,10 @@
 import calls { ExportCall, Seen }
 import server/scenarios { TestClient }
 import ../share/card_sort { Pile, Sort }
+import ../share/site_menu { Agreement }
 import ./account { joined }
 import ./cards
+import ./menus
 import ./people { invited }
 import ./progress
 import ./sorting
@@ -17,6 +19,13 @@ pub fn sample_details(hand_size: Int = 4) -> Details {
 }
 
 pub const four_cards = "License\nParking\nBirth\nMarriage"
+
+// The first two are the tax cards, and the last two the benefit cards.
+pub const money_cards = "Pay income tax\nPay property tax\nClaim child benefit\nGet help with rent"
+
+pub fn two_piles(tax: Str, benefits: Str) -> Plan { [(tax, [0, 1]), (benefits, [2, 3])] }
+
+pub fn two_sections(tax: Str, benefits: Str) -> List<Text> { [tax, tax, benefits, benefits] }
 
 // Returns the new study's id.
 pub fn draft_study(owner: TestClient, lines: Str = four_cards, hand_size: Int = 4) -> Text {
@@ -78,6 +87,23 @@ pub fn take_part(study_id: Str, name: Str, plan: Plan) -> ignorable TestClient {
   lay_out(person, study_id, plan)
   person.send(handing_in(person, study_id))
   person
+}
+
+// Has one person hand in each plan, with up to seven cards. Returns the study's id.
+pub fn closed_after(owner: TestClient, lines: Str, plans: [Plan]) -> Text {
+  id = open_study(owner, lines, hand_size: 7)
+  for person, plan in plans { take_part(id, "person{person}", plan) }
+  owner.send(closing(owner, id))
+  id
+}
+
+pub fn saved_headings(owner: TestClient, id: Str) -> List<Text> {
+  owner.send(Server.menus.one(id)).headings
+}
+
+pub fn regrouped(owner: TestClient, id: Str, agreement: Agreement = 40) -> List<Text> {
+  owner.send(Server.menus.regroup(id, Seen.of(saved_headings(owner, id)), agreement))
+  saved_headings(owner, id)
 }
 
 // A sort that's handed in, by someone who was dealt just the cards in these piles.

@@ -44,6 +44,9 @@ claim never uses access.findings except [
   menus.split_off,
   menus.regroup,
   sort_list.page,
+  sort_list.leave_out,
+  sort_list.leave_out_below,
+  sort_list.put_back,
 ]
 
 fn main() {

@@ -2,8 +2,10 @@
 import calls { Seen }
 import server/backend { User }
 import ../share/card_sort { Sort }
+import ../share/lookalikes { key_of }
 import ../share/site_menu { Agreement, Menu, sections_of }
 import ./access
+import ./cleaning { SavedCleaning }
 import ./naming { Suggestion }
 import ./proposal
 import ./state { State }
@@ -15,6 +17,7 @@ pub data ShownMenu {
   agreement: Agreement,
   headings: List<Text>,
   is_edited: Bool,
+  has_cleaning_changed: Bool,
   suggestions: Map<Text, List<Suggestion>>,
 }
 
@@ -23,22 +26,32 @@ export query one(user: User, db: State, study_id: Text) -> ShownMenu {
   claim if succeeds { db.menus.row(study_id)?.headings == result.headings }
 
   menu = access.own_menu(db, user, study_id)
-  ShownMenu(menu, access.findings(db, user, study_id).sorts)
+  ShownMenu(menu, cleaned_sorts(db, user, study_id), access.own_cleaning(db, user, study_id))
 }
 
-fn ShownMenu.new(menu: Menu, sorts: [Sort]) -> ShownMenu {
+fn ShownMenu.new(menu: Menu, sorts: [Sort], saved: SavedCleaning) -> ShownMenu {
   Menu { agreement, headings, is_edited } = menu
   spellings = naming.spellings_in(sorts)
 
   var suggestions = Map<Text, List<Suggestion>>()
   for section in sections_of(headings) {
-    var best = naming.suggest(sorts, spellings, section.cards)
-    best.retain(it => it.heading == section.heading or not headings.has(it.heading))
-    best.truncate(suggestions_shown)
+    taken = names_in(headings.filter(other => other != section.heading))
+    var best = List<Suggestion>()
+    for suggestion in naming.suggest(sorts, spellings, section.cards) {
+      if best.size == suggestions_shown { break }
+      name = key_of(suggestion.heading)
+      if name == key_of(section.heading) {
+        best.push(Suggestion { ..suggestion, heading: section.heading })
+      } else if not taken.has(name) {
+        best.push(suggestion)
+      }
+    }
+
     suggestions[section.heading] = best
   }
 
-  ShownMenu { agreement, headings, is_edited, suggestions }
+  has_cleaning_changed = saved.current != saved.proposed_with
+  ShownMenu { agreement, headings, is_edited, has_cleaning_changed, suggestions }
 }
 
 export mutation choose_heading(
@@ -63,10 +76,12 @@ export mutation choose_heading(
 
   menu = access.own_menu(db, user, study_id)
   check_has_section(menu, current)
-  heading = naming.spellings_in(access.findings(db, user, study_id).sorts).get(chosen)
-    else fail calls.invalid("A heading has to be a name that a participant wrote.")
-  if heading == current { return }
-  if menu.headings.has(heading) {
+  heading = naming.spellings_in(cleaned_sorts(db, user, study_id)).get(chosen)
+    else fail calls.invalid(
+      "A heading has to be a name that a participant wrote, in a sort that counts."
+    )
+  if key_of(heading) == key_of(current) { return }
+  if names_in(menu.headings.filter(other => other != current)).has(key_of(heading)) {
     fail calls.invalid("Another section already has that heading.")
   }
 
@@ -95,14 +110,15 @@ export mutation split_off(user: User, edit db: State, study_id: Text, card: Size
       and headings_in(db, study_id).get(card) is some(heading)
       and headings_in(db, study_id) == was.with_item_at(card, heading)
       and not was.has(heading)
-      and naming.was_given(db.handed_in(study_id), heading, card)
+      and naming.was_given(db.counted(study_id), heading, card)
   }
 
   menu = access.own_menu(db, user, study_id)
-  sorts = access.findings(db, user, study_id).sorts
+  sorts = cleaned_sorts(db, user, study_id)
   spellings = naming.spellings_in(sorts)
   suggestions = naming.suggest(sorts, spellings, [card])
-  best = suggestions.first_where(it => not menu.headings.has(it.heading))
+  taken = names_in(menu.headings)
+  best = suggestions.first_where(it => not taken.has(key_of(it.heading)))
     else fail calls.invalid("Nobody gave this card a name that isn't already in the menu.")
   proof naming.spelling_keeps_the_name(sorts, spellings, best.heading, [card])
   db.menus.put(study_id, with_card_under(menu, card, best.heading))
@@ -119,14 +135,26 @@ export mutation regroup(
   claim if succeeds {
     db.studies.row(study_id) is some(closed)
       and db.menus.row(study_id)
-        == proposal.propose(closed.cards.size, db.handed_in(study_id), agreement)
+        == proposal.propose(closed.cards.size, db.counted(study_id), agreement)
   }
 
   seen.check_unchanged(access.own_menu(db, user, study_id).headings)
-  access.Findings { study, sorts } = access.findings(db, user, study_id)
-  menu =
-    proposal.propose(study.cards.size, sorts, agreement) else panic("a closed study has a sort")
+  access.Findings { study, sorts, cleaning } = access.findings(db, user, study_id)
+  menu = proposal.propose(study.cards.size, cleaning.counted(sorts), agreement)
+    else panic("a closed study has a sort that counts")
   db.menus.put(study_id, menu)
+  _ = db.cleanings.update(study_id, saved => { saved.proposed_with = cleaning })
+}
+
+fn cleaned_sorts(db: State, user: User, study_id: Str) -> List<Sort> {
+  access.Findings { sorts, cleaning, .. } = take access.findings(db, user, study_id)
+  cleaning.counted(sorts)
+}
+
+// A heading stays as it was written, though cleaning may since have changed the commonest spelling.
+// So this gives each one's key, to compare by.
+fn names_in(headings: [Text]) -> Set<Text> {
+  Set.of(Set.of(headings).map(heading => key_of(heading)))
 }
 
 spec fn headings_in(db: State, study_id: Str) -> [Text] { db.menus.row(study_id)?.headings else [] }

@@ -2,12 +2,15 @@
 import fields
 import server/backend { User }
 import ./access
+import ./cleaning { Cleaning }
 import ./dealing { Hand }
 import ./state { State }
 import ./study { Study }
 
+// `handed_in` includes the sorts that are left out, and the pairs and the cards don't.
 pub data Progress {
   handed_in: Int,
+  left_out: Int = 0,
   unfinished: Int,
   tested_pairs: Int,
   untested_pairs: Int,
@@ -27,25 +30,34 @@ export query so_far(user: User, db: State, study_id: Text) -> Progress {
   }
 
   study = access.own_study(db, user, study_id)
-  Progress(study, access.hands(db, study_id))
+  cleaning = if study.stage == :closed {
+    access.own_cleaning(db, user, study_id).current
+  } else {
+    Cleaning {}
+  }
+
+  Progress(study, access.hands(db, study_id), cleaning)
 }
 
-pub fn Progress.new(study: Study, hands: [Hand]) -> Progress {
+pub fn Progress.new(study: Study, hands: [Hand], cleaning: Cleaning = Cleaning {}) -> Progress {
   finished = hands.filter(hand => hand.is_handed_in)
+  handed_in = finished.size
+  counted = cleaning.counted(finished)
   card_count = study.cards.size
-  dealt = dealing.times_dealt(card_count, finished)
+  dealt = dealing.times_dealt(card_count, counted)
 
   cards = List.filled_by(card_count, card => CardProgress {
     title: study.cards[card].wording.title,
-    sorted_by: finished.count(hand => hand.cards.has(card)),
+    sorted_by: counted.count(hand => hand.cards.has(card)),
     untested_pairs: count_strangers(dealt[card], card),
   })
 
   // Each pair is counted by both of its cards.
   untested_pairs = cards.sum(card => card.untested_pairs) / 2
   Progress {
-    handed_in: finished.size,
-    unfinished: hands.size - finished.size,
+    handed_in,
+    left_out: handed_in - counted.size,
+    unfinished: hands.size - handed_in,
     tested_pairs: card_count * (card_count - 1) / 2 - untested_pairs,
     untested_pairs,
     cards,

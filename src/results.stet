@@ -15,17 +15,17 @@ export query similarities(user: User, db: State, study_id: Text) -> Similarities
       and result.tallies.size == result.titles.size
   }
 
-  // Each pair's counts are exact, over the sorts that were handed in to this study.
+  // Each pair's counts are exact, over this study's handed-in sorts that aren't left out.
   claim if succeeds {
     every a, row in result.tallies {
       row.size == result.titles.size
-        and every b, tally in row { similarity.is_tally_of(tally, db.handed_in(study_id), a, b) }
+        and every b, tally in row { similarity.is_tally_of(tally, db.counted(study_id), a, b) }
     }
   }
 
-  access.Findings { study, sorts } = access.findings(db, user, study_id)
+  access.Findings { study, sorts, cleaning } = access.findings(db, user, study_id)
   Similarities {
     titles: study.cards.map(card => card.wording.title),
-    tallies: similarity.tally_pairs(study.cards.size, sorts),
+    tallies: similarity.tally_pairs(study.cards.size, cleaning.counted(sorts)),
   }
 }

@@ -11,7 +11,6 @@ pub spec fn State.all_sorts_in(self, study_id: Str) -> [Sort] {
   @sorts.entries().filter(entry => entry.0.0 == study_id).map(entry => opened(entry.1))
 }
 
-// The sorts that count.
 pub spec fn State.handed_in(self, study_id: Str) -> [Sort] {
   @all_sorts_in(study_id).filter(sort => sort.is_handed_in)
 }
@@ -32,4 +31,13 @@ pub fn State.sort_keys(self, study_id: Str) -> List<(Text, Text)> {
   prove every entry in wanted { keys.has(entry.0) }
   proof same_members_sorted(keys, wanted.map(entry => entry.0), (a, b) => a < b)
   keys
+}
+
+pub spec fn State.cleaning_of(self, study_id: Str) -> SavedCleaning {
+  @cleanings.row(study_id) else SavedCleaning {}
+}
+
+// The sorts that count.
+pub spec fn State.counted(self, study_id: Str) -> [Sort] {
+  cleaning.all_but(@handed_in(study_id), @cleaning_of(study_id).current.left_out)
 }

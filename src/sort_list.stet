@@ -1,19 +1,21 @@
-// The sorts that were handed in to a closed study, as its researcher sees them.
+// The sorts that were handed in to a closed study, which its researcher can leave out or put back.
+import calls
 import fields
 import extra/data_table { Query, ServerPage }
 import server/backend { User }
+import ../share/card_sort { Sort }
 import ./access
 import ./numbering { ShownPile }
 import ./state { State }
 
-pub data ListedSort { number: Int, pile_count: Int, piles: List<ShownPile> }
+pub data ListedSort { number: Int, pile_count: Int, piles: List<ShownPile>, is_left_out: Bool }
 
 pub ListedSort is fields.Fields
 
 export query page(user: User, db: State, study_id: Text, query: Query) -> ServerPage<ListedSort> {
   claim succeeds == access.may_see_results(db, user, study_id)
 
-  sorts = access.findings(db, user, study_id).sorts
+  access.Findings { sorts, cleaning, .. } = access.findings(db, user, study_id)
   positions = numbering.in_order(sorts)
   var numbers: List<Size> = List.filled_by(positions.size, at => at + 1)
   order = query.order("number")
@@ -25,9 +27,57 @@ export query page(user: User, db: State, study_id: Text, query: Query) -> Server
 
   shown = query.page_of(numbers)
   rows = shown.rows.map(number => {
-    sort = sorts[positions[number - 1]]
-    ListedSort { number, pile_count: sort.piles.size, piles: numbering.piles_of(sort) }
+    at = positions[number - 1]
+    piles = numbering.piles_of(sorts[at])
+    ListedSort { number, pile_count: piles.size, piles, is_left_out: cleaning.left_out.has(at) }
   })
 
   ServerPage { rows, total: shown.total, query: shown.query }
+}
+
+export mutation leave_out(user: User, edit db: State, study_id: Text, number: Int) {
+  access.Findings { sorts, cleaning, .. } = access.findings(db, user, study_id)
+  var left_out = cleaning.left_out
+  left_out.add(position_of(sorts, number))
+  check_some_count(sorts, left_out)
+  save_left_out(edit db, user, study_id, left_out)
+}
+
+export mutation leave_out_below(user: User, edit db: State, study_id: Text, fewest_piles: Int) {
+  access.Findings { sorts, cleaning, .. } = access.findings(db, user, study_id)
+  var left_out = cleaning.left_out
+  for at, sort in sorts {
+    if sort.piles.size < fewest_piles { left_out.add(at) }
+  }
+
+  check_some_count(sorts, left_out)
+  save_left_out(edit db, user, study_id, left_out)
+}
+
+export mutation put_back(user: User, edit db: State, study_id: Text, number: Int) {
+  access.Findings { sorts, cleaning, .. } = access.findings(db, user, study_id)
+  var left_out = cleaning.left_out
+  left_out.swap_remove(position_of(sorts, number))
+  save_left_out(edit db, user, study_id, left_out)
+}
+
+export mutation put_back_all(user: User, edit db: State, study_id: Text) {
+  save_left_out(edit db, user, study_id, Set())
+}
+
+fn position_of(sorts: [Sort], number: Int) -> Size {
+  if not 1 <= number <= sorts.size { fail calls.invalid("This study has no such sort.") }
+  numbering.in_order(sorts)[number - 1]
+}
+
+fn check_some_count(sorts: [Sort], left_out: Set<Size>) {
+  if left_out.count(at => at < sorts.size) == sorts.size {
+    fail calls.invalid("At least one sort has to count, so nothing more was left out.")
+  }
+}
+
+fn save_left_out(edit db: State, user: User, study_id: Str, take left_out: Set<Size>) {
+  var saved = access.own_cleaning(db, user, study_id)
+  saved.current.left_out = left_out
+  db.cleanings.put(study_id, saved)
 }

@@ -10,6 +10,7 @@ import server/saved_state
 import server/store
 import ../share/card_sort { Sort }
 import ../share/site_menu { Menu }
+import ./cleaning { SavedCleaning }
 import ./roles { Role }
 import ./study { Stage, Study }
 
@@ -25,6 +26,9 @@ pub type State {
   // By study and participant. Each is private to its participant.
   pub sorts: store.Table<(Text, Text), Private<Sort>> = store.Table(),
   pub menus: store.Table<Text, Menu> = store.Table(),  // by study
+
+  // By study. One that has no row has nothing cleaned.
+  pub cleanings: store.Table<Text, SavedCleaning> = store.Table(),
 }
 
 pub State is store.Tables
@@ -51,7 +55,7 @@ pub State is saved_state.Stored {
   // nothing is saved. `stet prove` also shows that no mutation breaks one that has a
   // `proved require`.
   fn rules(before: State, after: State, edit tx: saved_state.Tx) {
-    State { names, studies: _, sorts, menus } = after
+    State { names, studies: _, sorts, menus, cleanings } = after
 
     only_own_name = names.all_changes(before.names, (member_id, _, _) => member_id == tx.user_id)
     tx.guard_rule(
@@ -62,8 +66,9 @@ pub State is saved_state.Stored {
     study_rules(before, after, edit tx)
     sort_rules(before, after, edit tx)
     menu_rules(before, after, edit tx)
+    cleaning_rules(before, after, edit tx)
 
-    // The last two rules look inside sorts, which main.stet allows here and not in a helper.
+    // The last rules look inside sorts, which main.stet allows here and not in a helper.
     hands_are_fixed = sorts.all_changes(before.sorts, (_, was, now) => {
       (some(earlier), some(later)) = (was, now) else return true
       reader = private_rows.read_as(earlier.owner)
@@ -86,6 +91,19 @@ pub State is saved_state.Stored {
     })
 
     tx.guard_rule("a participant wrote every heading", headings_were_written)
+
+    some_sort_counts = cleanings.all_changes(before.cleanings, (id, _, now) => {
+      saved = now else return true
+      var handed_in = sorts.all().under(id).map(row => {
+        stored = row.value()
+        stored.read(private_rows.read_as(stored.owner))?.is_handed_in == true
+      })
+
+      handed_in.retain(it => it)
+      not saved.current.counted(handed_in).is_empty()
+    })
+
+    tx.guard_rule("at least one sort counts", some_sort_counts)
 
     // This proof doesn't rest on the guards above. Only the tests that break a rule skip it.
     if not tx.skips_proof {

@@ -130,3 +130,41 @@ test "a participant wrote every heading, in a sort that they handed in to that s
   menu = menu_of(["Cars", each("Roads", "Pets", "cars", "")])
   expect not allows(closed, "rita", db => db.menus.put("s", menu))
 }
+
+fn leaving_out(positions: [Size]) -> SavedCleaning {
+  SavedCleaning { current: cleaning.Cleaning { left_out: Set.of(positions) } }
+}
+
+// Ann and Cy have handed in their sorts, and Bo hasn't.
+fn state_to_clean(stage: Stage = :closed) -> State {
+  var db = sorted_state(stage)
+  db.sorts.put(("s", "bo"), Private("bo", Sort { hand: Set.of([0, 1]) }))
+  db.sorts.put(("s", "cy"), sort_by("cy", "Roads"))
+  db
+}
+
+test "only a closed study's researcher can clean it" {
+  (stage, person) = (each(Stage.open, Stage.closed), each("rita", "ann"))
+  is_allowed =
+    allows(state_to_clean(stage), person, :admin, db => db.cleanings.put("s", leaving_out([0])))
+  expect is_allowed == (stage == :closed and person == "rita")
+}
+
+test "a deleted study leaves no cleaning behind" {
+  var cleaned = state_to_clean()
+  cleaned.cleanings.put("s", leaving_out([0]))
+  expect allows(cleaned, "rita", db => { db = State {} })
+  expect not allows(cleaned, "rita", db => { db = State { cleanings: copy cleaned.cleanings } })
+}
+
+test "cleaning never changes the menu" {
+  expect not allows(state_to_clean(), "rita", db => {
+    db.cleanings.put("s", leaving_out([0]))
+    db.menus.put("s", menu_of(["Roads", "Roads"]))
+  })
+}
+
+test "at least one sort counts" {
+  expect allows(state_to_clean(), "rita", db => db.cleanings.put("s", leaving_out([1])))
+  expect not allows(state_to_clean(), "rita", db => db.cleanings.put("s", leaving_out([0, 1])))
+}

@@ -113,5 +113,6 @@ export mutation delete(user: User, edit db: State, seen: Seen<OwnStudy>) {
   seen.check_unchanged(OwnStudy(id, access.own_study(db, user, id)))
   db.studies.remove(id)
   db.menus.remove(id)
+  db.cleanings.remove(id)
   _ = db.sorts.remove_range(:under(id))
 }
