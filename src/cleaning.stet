@@ -9,6 +9,7 @@ pub data Cleaning {
 pub data SavedCleaning {
   current: Cleaning = Cleaning {},
   proposed_with: Cleaning = Cleaning {},  // as it was when the menu was last proposed
+  recounts: Int = 0,                      // how often `left_out` has changed
 }
 
 pub spec fn all_but<T: Copy + Owned>(items: [T], left_out: Set<Size>) -> [T] {

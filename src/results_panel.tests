@@ -74,7 +74,7 @@ test "results that didn't arrive can be asked for again" with test_tabs {
 }
 
 // Returns the file's rows, without its header.
-fn download(tab: BrowserTab, choice: Str) -> List<Text> {
+pub fn download(tab: BrowserTab, choice: Str) -> List<Text> {
   tab.click("Download")
   tab.click(choice)
   files = tab.downloads()

@@ -78,6 +78,8 @@ fn check_some_count(sorts: [Sort], left_out: Set<Size>) {
 
 fn save_left_out(edit db: State, user: User, study_id: Str, take left_out: Set<Size>) {
   var saved = access.own_cleaning(db, user, study_id)
+  if left_out == saved.current.left_out { return }
   saved.current.left_out = left_out
+  saved.recounts += 1
   db.cleanings.put(study_id, saved)
 }

@@ -134,7 +134,7 @@ view SectionTop(section: Section, agreement: Int?, suggestions: List<Suggestion>
 view PlacedCard(card: Size, section: Section, found: Similarities) {
   <span class="card-title">{found.titles[card]}</span>
   if found.tallies[card][card].dealt == 0 {
-    <span class="fit badge warning" data-tip="Nobody sorted this card">"A guess"</span>
+    <span class="fit badge warning" data-tip="No sort that counts has this card">"A guess"</span>
   } else if between(found.tallies, [card], section.cards).percent() is some(percent) {
     <small class="fit muted">"{percent}%"</small>
   } else if section.cards.size > 1 {

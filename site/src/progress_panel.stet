@@ -35,6 +35,9 @@ pub view ProgressPanel(study_id: Text, progress: Progress) {
 pub view Counts(progress: Progress, unfinished_label: Str) {
   <dl class="stats">
     <div><dt>"Handed in"</dt><dd>{progress.handed_in.with_commas()}</dd></div>
+    if progress.left_out > 0 {
+      <div><dt>"Left out"</dt><dd>{progress.left_out.with_commas()}</dd></div>
+    }
     <div><dt>{unfinished_label}</dt><dd>{progress.unfinished.with_commas()}</dd></div>
     <div><dt>"Pairs tested"</dt><dd>{progress.tested_pairs.with_commas()}</dd></div>
     <div><dt>"Pairs untested"</dt><dd>{progress.untested_pairs.with_commas()}</dd></div>

@@ -17,15 +17,18 @@ pub table ResultsTab | label: Str {
   sorts              | "Sorts"
 }
 
-pub view ResultsPanel(study_id: Text, edit shown: ResultsTab) {
+pub view ResultsPanel(study_id: Text, titles: List<Text>, left_out: Int, edit shown: ResultsTab) {
   live saved_menu = Server.menus.one(study_id)
+  live edition = Server.results.edition(study_id)
   var found: Similarities? = none
   var has_failed = false
 
-  // These are large and never change, so they're fetched once.
+  // These are large, so they're only fetched again when other sorts count.
   task fetch {
-    run while not @has_failed
+    run while not @has_failed and (@edition is not none or @edition.failure is not none)
+    restart on @edition
 
+    @found = none
     @found = await Server.results.similarities(study_id) catch _ {
       @has_failed = true
       return
@@ -47,13 +50,20 @@ pub view ResultsPanel(study_id: Text, edit shown: ResultsTab) {
     }
   </div>
   <tabs.Panel id="results" class="stack">
-    if @found is some(found) and @saved_menu is some(menu) {
+    if @shown is :sorts {
+      <SortsTab study_id={study_id} titles={titles} left_out={left_out}/>
+    } else if @found is some(found) and @saved_menu is some(menu) {
+      if menu.has_cleaning_changed and @shown is :menu | :preview {
+        <p class="alert warning" role="status">
+          "The cleaning has changed since this menu was proposed. Regroup to propose one from the results as they are now."
+        </p>
+      }
       match @shown {
         :menu => <MenuEditor study_id={study_id} menu={menu} found={found}/>
         :similarity => <SimilarityTable found={found} headings={menu.headings}/>
         :pairs => <PairList found={found}/>
         :preview => <SitePreview titles={found.titles} headings={menu.headings}/>
-        :sorts => <SortsTab study_id={study_id} titles={found.titles}/>
+        :sorts => {}
       }
     } else if @has_failed {
       <div class="empty">

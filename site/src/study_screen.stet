@@ -30,7 +30,12 @@ view StudyScreen(id: Text, edit show: ResultsTab = :menu) at "/studies/{id}" in 
       :open => <ProgressPanel study_id={id} progress={@so_far}/>
       :closed => {
         <Counts progress={@so_far} unfinished_label="Didn't finish"/>
-        <ResultsPanel study_id={id} shown={edit @show}/>
+        <ResultsPanel
+          study_id={id}
+          titles={@study.cards.map(card => Text(card.wording.title))}
+          left_out={@so_far.left_out}
+          shown={edit @show}
+        />
       }
     }
   </main>

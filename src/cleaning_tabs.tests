@@ -1,0 +1,96 @@
+// These clean a study on the page, and read back what it then shows.
+import test_tabs { BrowserTab, css }
+import server/scenarios { wait }
+import ./fixtures { Plan, closing, dealt_in, handing_in, lay_out, open_study, researcher, sort_of }
+import ./main { play }
+import ./results_panel { download }
+import ./sort_list { number_of, study_with_stuff }
+
+with scenarios
+
+const notice = "The cleaning has changed since this menu was proposed."
+
+fn outline(tab: BrowserTab) -> Text { tab.texts(css(".pile h2, .card-title")).join(" ") }
+
+fn stats(tab: BrowserTab) -> Text { tab.texts(css(".stats dt, .stats dd")).join(" ") }
+
+test "the researcher leaves out the one-pile sorts, regroups, and puts them back" with test_tabs {
+  play(() => {
+    rita = researcher()
+    tab = rita.open_tab("/studies/{study_with_stuff(rita)}?show=similarity")
+    expect tab.is_visible(
+      css(`[data-tip="Pay income tax + Get help with rent: 2 of 5"]`, text: "40")
+    )
+    tab.click("Sorts")
+    expect tab.is_disabled("Put all back")
+    tab.click("Leave them out")
+    expect stats(tab) == "Handed in 5 Left out 2 Didn't finish 0 Pairs tested 6 Pairs untested 0"
+    expect tab.count(css("tbody tr")) == 5
+    expect tab.texts(css("tr:has(.badge) dt")) == ["stuff", "stuff"]
+    tab.click("Similarity table")
+    expect tab.is_visible(
+      css(`[data-tip="Pay income tax + Get help with rent: 0 of 3"]`, text: "0")
+    )
+
+    tab.click("Preview")
+    expect tab.screen().contains(notice) and tab.texts(css(".site-menu h2")) == ["stuff"]
+    tab.click("Menu")
+    expect tab.screen().contains(notice) and tab.texts(css(".pile h2")) == ["stuff"]
+    tab.click("Regroup")
+    expect not tab.screen().contains(notice) and tab.texts(css(".pile h2")) == ["Tax", "Benefits"]
+
+    tab.click("Sorts")
+    tab.type("Sorts with fewer piles than", "3")
+    tab.click("Leave them out")
+    expect tab.screen().contains("At least one sort has to count")
+      and tab.count(css("td .badge")) == 2
+    tab.click("Put all back")
+    expect stats(tab) == "Handed in 5 Didn't finish 0 Pairs tested 6 Pairs untested 0"
+    tab.click("Menu")
+    tab.click("Regroup")
+    expect tab.texts(css(".pile h2")) == ["stuff"]
+  })
+}
+
+test "leaving out a sort can make a pair untested, and a card a guess" with test_tabs {
+  names: List<Text> = ["Cars", "Work", "Home"]  // for A and B, A and C, and B and C
+  play(() => {
+    rita = researcher()
+    id = open_study(rita, "A\nB\nC", hand_size: 2)
+    for person in ["ann", "bo", "cy"].map(name => dealt_in(id, name)) {
+      lay_out(person, id, [(names[sort_of(person, id).hand.keys().sum() - 1], [0, 1, 2])])
+      person.send(handing_in(person, id))
+    }
+
+    rita.send(closing(rita, id))
+    [cars, work, home] = names.map(name => number_of(rita, id, name)) else { panic("three names") }
+    tab = rita.open_tab("/studies/{id}?show=sorts")
+    tab.click("Leave out sort {cars}")
+    expect stats(tab) == "Handed in 3 Left out 1 Didn't finish 0 Pairs tested 2 Pairs untested 1"
+    expect download(tab, "Every pair, as CSV") == ["A,B,0,0,untested", "A,C,1,1,100", "B,C,1,1,100"]
+    tab.click("Similarity table")
+    expect tab.is_visible(css(`[data-tip="A + B: untested"]`))
+      and tab.count(css("td.untested")) == 2
+    tab.click("Pairs")
+    expect tab.texts(css("tbody tr:last-child td")) == ["A", "B", "0", "0", "Untested"]
+
+    tab.click("Sorts")
+    tab.click("Leave out sort {work}")
+    tab.click("Menu")
+    tab.click("Regroup")
+    expect outline(tab) == "Home A B C" and tab.texts(css(".fit")) == ["A guess", "100%", "100%"]
+    expect download(tab, "The menu, as CSV") == ["Home,A,0", "Home,B,1", "Home,C,1"]
+
+    tab.click("Sorts")
+    tab.click("Leave out sort {home}")
+    expect tab.screen().contains("At least one sort has to count")
+
+    // Another tab swaps one sort for another, so the same number are left out.
+    rita.send(Server.sort_list.put_back(id, work))
+    tab.click("Leave out sort {home}")
+    expect download(tab, "Every pair, as CSV")
+      == ["A,B,0,0,untested", "A,C,1,1,100", "B,C,0,0,untested"]
+    tab.click("Put back sort {cars}")
+    expect download(tab, "The menu, as CSV") == ["Home,A,2", "Home,B,1", "Home,C,1"]
+  })
+}
