@@ -32,6 +32,12 @@ test "the researcher leaves out the one-pile sorts, regroups, and puts them back
       css(`[data-tip="Pay income tax + Get help with rent: 0 of 3"]`, text: "0")
     )
 
+    tab.click("Names")
+    expect tab.texts(css("tbody td")) == ["Benefits", "3", "Tax", "3"]
+    tab.type("Search the names", "ta")
+    wait(1s)
+    expect tab.texts(css("tbody td")) == ["Tax", "3"]
+
     tab.click("Preview")
     expect tab.screen().contains(notice) and tab.texts(css(".site-menu h2")) == ["stuff"]
     tab.click("Menu")

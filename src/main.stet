@@ -14,6 +14,7 @@ import server/private_rows
 import server/saved_state
 import ./access
 import ./menus
+import ./name_list
 import ./people
 import ./privacy  // so that it's proved
 import ./progress
@@ -47,6 +48,7 @@ claim never uses access.findings except [
   sort_list.leave_out,
   sort_list.leave_out_below,
   sort_list.put_back,
+  name_list.page,
 ]
 
 fn main() {

@@ -37,6 +37,19 @@ fn commonest_first(sorts: [Sort]) -> List<Text> {
   uses.keys().sorted().sorted_by(name => -(uses.get(name) else 0))
 }
 
+// How many people wrote each name, by its commonest spelling.
+pub fn count_writers(sorts: [Sort]) -> Map<Text, Int> {
+  spellings = spellings_in(sorts)
+  var writers = Map<Text, Int>()
+  for sort in sorts {
+    if not sort.is_handed_in { continue }
+    names = sort.piles.map(pile => spellings.get(pile.name) else panic("every name has a spelling"))
+    for name in Set.of(names) { writers.get_or_insert(name, 0) += 1 }
+  }
+
+  writers
+}
+
 // The names of the piles that had any of these cards, with the best first.
 pub fn suggest(sorts: [Sort], spellings: Spellings, cards: [Size]) -> List<Suggestion> {
   claim every suggestion in result { spells_a_pile(sorts, spellings, suggestion.heading, cards) }

@@ -7,6 +7,7 @@ import ./cards
 import ./studies
 import ./handover
 import ./menus
+import ./name_list
 import ./people
 import ./progress
 import ./reset
@@ -35,6 +36,7 @@ pub fn add(edit router: backend.Router) {
   sorting.add_routes(edit router)
   router.with(reading_every_sort, group => {
     menus.add_routes(edit group)
+    name_list.add_routes(edit group)
     progress.add_routes(edit group)
     results.add_routes(edit group)
     sort_list.add_routes(edit group)

@@ -4,6 +4,7 @@ import ../../src/menus
 import ../../src/results { Similarities }
 import ./downloads { DownloadMenu }
 import ./menu_editor { MenuEditor }
+import ./names_tab { NamesTab }
 import ./pair_list { PairList }
 import ./similarity_table { SimilarityTable }
 import ./site_preview { SitePreview }
@@ -15,6 +16,7 @@ pub table ResultsTab | label: Str {
   pairs              | "Pairs"
   preview            | "Preview"
   sorts              | "Sorts"
+  names              | "Names"
 }
 
 pub view ResultsPanel(study_id: Text, titles: List<Text>, left_out: Int, edit shown: ResultsTab) {
@@ -52,6 +54,8 @@ pub view ResultsPanel(study_id: Text, titles: List<Text>, left_out: Int, edit sh
   <tabs.Panel id="results" class="stack">
     if @shown is :sorts {
       <SortsTab study_id={study_id} titles={titles} left_out={left_out}/>
+    } else if @shown is :names {
+      <NamesTab study_id={study_id}/>
     } else if @found is some(found) and @saved_menu is some(menu) {
       if menu.has_cleaning_changed and @shown is :menu | :preview {
         <p class="alert warning" role="status">
@@ -63,7 +67,7 @@ pub view ResultsPanel(study_id: Text, titles: List<Text>, left_out: Int, edit sh
         :similarity => <SimilarityTable found={found} headings={menu.headings}/>
         :pairs => <PairList found={found}/>
         :preview => <SitePreview titles={found.titles} headings={menu.headings}/>
-        :sorts => {}
+        :sorts | :names => {}
       }
     } else if @has_failed {
       <div class="empty">
