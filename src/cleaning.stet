@@ -1,9 +1,17 @@
 // What a researcher has done to clean a closed study's results. The sorts themselves never change,
 // so the cleaning is applied to copies of them whenever results are worked out.
+import ../share/card_sort { Pile, PileName, Sort }
+import ../share/lookalikes { key_of }
+import ./naming
 
+// A name is recorded by every spelling that it has in a handed-in sort, even one that's left out.
+// So what's done to it stands, whichever sorts count.
 pub data Cleaning {
   // Positions among the study's handed-in sorts. They follow the accounts, so they're never sent.
   left_out: Set<Size> = Set(),
+
+  // The heading that was chosen for each member of a merged name, including the chosen one.
+  merged: Map<Text, PileName> = Map(),
 }
 
 pub data SavedCleaning {
@@ -26,4 +34,41 @@ pub fn Cleaning.counted<T: Copy + Owned>(self, take handed_in: List<T>) -> List<
   }
 
   kept
+}
+
+// The sorts that count, as if everyone who wrote a merged name had written its heading.
+pub fn Cleaning.applied_to(self, take handed_in: List<Sort>) -> List<Sort> {
+  var sorts = @counted(handed_in)
+  for edit sort in sorts {
+    if sort.piles.any(pile => @merged.has(pile.name)) {
+      piles = sort.piles.map(pile => Pile { ..pile, name: @merged.get(pile.name) else pile.name })
+      sort = Sort { ..sort, piles }
+    }
+  }
+
+  sorts
+}
+
+// Two spellings have the same key if they look alike, or are members of one merged name.
+pub fn Cleaning.name_key(self, spelling: Str) -> Text {
+  if @merged.get(spelling) is some(heading) { key_of(heading) } else { key_of(spelling) }
+}
+
+// Every way that anyone wrote these names or their members, with the commonest first.
+pub fn Cleaning.spellings_of(self, handed_in: [Sort], names: [Text]) -> List<Text> {
+  wanted = Set.of(names.map(name => @name_key(name)))
+  naming.commonest_first(handed_in).filter(spelling => wanted.has(@name_key(spelling)))
+}
+
+// For each merged name's heading, one spelling of each of its other members.
+pub fn Cleaning.other_members(self) -> Map<Text, List<Text>> {
+  var members = Map<Text, List<Text>>(), listed = Set<Text>()
+  for spelling, heading in @merged {
+    key = key_of(spelling)
+    if key != key_of(heading) and listed.add(key) {
+      members.get_or_insert(heading, []).push(spelling)
+    }
+  }
+
+  members
 }

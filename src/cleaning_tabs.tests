@@ -3,6 +3,7 @@ import test_tabs { BrowserTab, css }
 import server/scenarios { wait }
 import ./fixtures { Plan, closing, dealt_in, handing_in, lay_out, open_study, researcher, sort_of }
 import ./main { play }
+import ./name_list { study_with_split_vote }
 import ./results_panel { download }
 import ./sort_list { number_of, study_with_stuff }
 
@@ -11,6 +12,8 @@ with scenarios
 const notice = "The cleaning has changed since this menu was proposed."
 
 fn outline(tab: BrowserTab) -> Text { tab.texts(css(".pile h2, .card-title")).join(" ") }
+
+fn names_shown(tab: BrowserTab) -> List<Text> { tab.texts(css("tbody td:not(:last-child)")) }
 
 fn stats(tab: BrowserTab) -> Text { tab.texts(css(".stats dt, .stats dd")).join(" ") }
 
@@ -33,10 +36,10 @@ test "the researcher leaves out the one-pile sorts, regroups, and puts them back
     )
 
     tab.click("Names")
-    expect tab.texts(css("tbody td")) == ["Benefits", "3", "Tax", "3"]
+    expect names_shown(tab) == ["Benefits", "3", "Tax", "3"]
     tab.type("Search the names", "ta")
     wait(1s)
-    expect tab.texts(css("tbody td")) == ["Tax", "3"]
+    expect names_shown(tab) == ["Tax", "3"]
 
     tab.click("Preview")
     expect tab.screen().contains(notice) and tab.texts(css(".site-menu h2")) == ["stuff"]
@@ -98,5 +101,37 @@ test "leaving out a sort can make a pair untested, and a card a guess" with test
       == ["A,B,0,0,untested", "A,C,1,1,100", "B,C,0,0,untested"]
     tab.click("Put back sort {cars}")
     expect download(tab, "The menu, as CSV") == ["Home,A,2", "Home,B,1", "Home,C,1"]
+  })
+}
+
+test "the researcher merges names from two searches, and separates them" with test_tabs {
+  play(() => {
+    rita = researcher()
+    tab = rita.open_tab("/studies/{study_with_split_vote(rita)}?show=names")
+    tab.click("Pick Tax")
+    expect tab.is_disabled("Merge")
+    tab.type("Search the names", "taxes")
+    wait(1s)
+    tab.click("Pick Taxes")
+    tab.type("Heading", "Taxes")
+    tab.click("Merge")
+    tab.type("Search the names", "")
+    wait(1s)
+    expect names_shown(tab) == ["Benefits", "7", "Taxes merged with Tax", "4", "Money", "3"]
+    expect not tab.is_visible("Merge") and not tab.is_checked("Pick Taxes")
+
+    tab.click("Menu")
+    tab.click("Regroup")
+    expect tab.texts(css(".pile h2, .suggestions small"))
+      == ["Taxes", "Written by 4 people", "Benefits", "Written by 7 people"]
+    tab.click("Other headings for Taxes")
+    expect tab.texts(css("[role=menuitem]")) == ["Money (3 people)"]
+    tab.press("escape")
+
+    tab.click("Names")
+    tab.click("Separate Taxes")
+    expect names_shown(tab) == ["Benefits", "7", "Money", "3", "Tax", "2", "Taxes", "2"]
+    tab.click("Menu")
+    expect tab.screen().contains(notice)
   })
 }

@@ -49,6 +49,7 @@ claim never uses access.findings except [
   sort_list.leave_out_below,
   sort_list.put_back,
   name_list.page,
+  name_list.merge,
 ]
 
 fn main() {

@@ -5,7 +5,7 @@ import ../share/card_sort { Sort }
 import ../share/lookalikes { key_of }
 import ../share/site_menu { Agreement, Menu, sections_of }
 import ./access
-import ./cleaning { SavedCleaning }
+import ./cleaning { Cleaning, SavedCleaning }
 import ./naming { Suggestion }
 import ./proposal
 import ./state { State }
@@ -35,7 +35,7 @@ fn ShownMenu.new(menu: Menu, sorts: [Sort], saved: SavedCleaning) -> ShownMenu {
 
   var suggestions = Map<Text, List<Suggestion>>()
   for section in sections_of(headings) {
-    taken = names_in(headings.filter(other => other != section.heading))
+    taken = names_in(headings.filter(other => other != section.heading), saved.current)
     var best = List<Suggestion>()
     for suggestion in naming.suggest(sorts, spellings, section.cards) {
       if best.size == suggestions_shown { break }
@@ -76,12 +76,13 @@ export mutation choose_heading(
 
   menu = access.own_menu(db, user, study_id)
   check_has_section(menu, current)
+  cleaning = access.own_cleaning(db, user, study_id).current
   heading = naming.spellings_in(cleaned_sorts(db, user, study_id)).get(chosen)
     else fail calls.invalid(
-      "A heading has to be a name that a participant wrote, in a sort that counts."
+      "A heading has to be a name that a participant wrote, and that's listed under Names."
     )
   if key_of(heading) == key_of(current) { return }
-  if names_in(menu.headings.filter(other => other != current)).has(key_of(heading)) {
+  if names_in(menu.headings.filter(other => other != current), cleaning).has(key_of(heading)) {
     fail calls.invalid("Another section already has that heading.")
   }
 
@@ -110,14 +111,14 @@ export mutation split_off(user: User, edit db: State, study_id: Text, card: Size
       and headings_in(db, study_id).get(card) is some(heading)
       and headings_in(db, study_id) == was.with_item_at(card, heading)
       and not was.has(heading)
-      and naming.was_given(db.counted(study_id), heading, card)
+      and naming.was_given(db.cleaned(study_id), heading, card)
   }
 
   menu = access.own_menu(db, user, study_id)
   sorts = cleaned_sorts(db, user, study_id)
   spellings = naming.spellings_in(sorts)
   suggestions = naming.suggest(sorts, spellings, [card])
-  taken = names_in(menu.headings)
+  taken = names_in(menu.headings, access.own_cleaning(db, user, study_id).current)
   best = suggestions.first_where(it => not taken.has(key_of(it.heading)))
     else fail calls.invalid("Nobody gave this card a name that isn't already in the menu.")
   proof naming.spelling_keeps_the_name(sorts, spellings, best.heading, [card])
@@ -135,12 +136,12 @@ export mutation regroup(
   claim if succeeds {
     db.studies.row(study_id) is some(closed)
       and db.menus.row(study_id)
-        == proposal.propose(closed.cards.size, db.counted(study_id), agreement)
+        == proposal.propose(closed.cards.size, db.cleaned(study_id), agreement)
   }
 
   seen.check_unchanged(access.own_menu(db, user, study_id).headings)
   access.Findings { study, sorts, cleaning } = access.findings(db, user, study_id)
-  menu = proposal.propose(study.cards.size, cleaning.counted(sorts), agreement)
+  menu = proposal.propose(study.cards.size, cleaning.applied_to(sorts), agreement)
     else panic("a closed study has a sort that counts")
   db.menus.put(study_id, menu)
   _ = db.cleanings.update(study_id, saved => { saved.proposed_with = cleaning })
@@ -148,13 +149,13 @@ export mutation regroup(
 
 fn cleaned_sorts(db: State, user: User, study_id: Str) -> List<Sort> {
   access.Findings { sorts, cleaning, .. } = take access.findings(db, user, study_id)
-  cleaning.counted(sorts)
+  cleaning.applied_to(sorts)
 }
 
-// A heading stays as it was written, though cleaning may since have changed the commonest spelling.
-// So this gives each one's key, to compare by.
-fn names_in(headings: [Text]) -> Set<Text> {
-  Set.of(Set.of(headings).map(heading => key_of(heading)))
+// A heading stays as it was written, though its name may since have been merged, or have another
+// commonest spelling. So this gives each one's key, to compare by.
+fn names_in(headings: [Text], cleaning: Cleaning) -> Set<Text> {
+  Set.of(Set.of(headings).map(heading => cleaning.name_key(heading)))
 }
 
 spec fn headings_in(db: State, study_id: Str) -> [Text] { db.menus.row(study_id)?.headings else [] }

@@ -1,7 +1,12 @@
-import server/scenarios { TestClient }
-import ./fixtures { Plan, closed_after, closed_study, money_cards, researcher, two_piles }
+import server/scenarios { TestClient, kill, start }
+import ./fixtures {
+  Plan, closed_after, closed_study, money_cards, regrouped, researcher, saved_headings, two_piles,
+  two_sections,
+}
 import ./main { play }
-import ./sort_list { number_of, study_with_stuff }
+import ./menus
+import ./results
+import ./sort_list { listed, number_of, study_with_stuff }
 
 with scenarios
 
@@ -40,5 +45,114 @@ test "only the sorts that count give names" {
     expect writers(rita, id) == "Benefits 2, stuff 2, Tax 2"
     rita.send(Server.sort_list.leave_out_below(id, 2))
     expect writers(rita, id) == "Benefits 2, Tax 2"
+  })
+}
+
+// Each name that's offered for a section, and how many people wrote it.
+fn offered(owner: TestClient, id: Str, section: Str) -> Text {
+  suggestions =
+    owner.send(Server.menus.one(id)).suggestions.get(section) else panic("no such section")
+  suggestions.map(it => "{it.heading} {it.people}").join(", ")
+}
+
+pub fn study_with_split_vote(owner: TestClient) -> Text {
+  names: List<Text> = ["Money", "Money", "Money", "Tax", "Tax", "Taxes", "Taxes"]
+  closed_after(owner, money_cards, names.map(name => two_piles(name, "Benefits")))
+}
+
+test "merged names win the vote that they split, until they're separated" {
+  play(() => {
+    rita = researcher()
+    id = study_with_split_vote(rita)
+    (never_cleaned, found) =
+      (rita.send(Server.menus.one(id)), rita.send(Server.results.similarities(id)))
+    expect never_cleaned.headings == two_sections("Money", "Benefits")
+
+    rita.send(Server.name_list.merge(id, ["Tax", "Taxes"], "Taxes"))
+    kill()
+    start([])
+    expect saved_headings(rita, id) == never_cleaned.headings
+    expect regrouped(rita, id) == two_sections("Taxes", "Benefits")
+    expect offered(rita, id, "Taxes") == "Taxes 4, Money 3"
+    expect rita.send(Server.menus.choose_heading(id, "Benefits", "Tax")) fails e
+      and e.message.contains("listed under Names")
+    expect rita.send(Server.results.similarities(id)) == found
+
+    rita.send(Server.name_list.separate(id, "Taxes"))
+    expect rita.send(Server.menus.one(id)).has_cleaning_changed
+    _ = regrouped(rita, id)
+    expect rita.send(Server.menus.one(id)) == never_cleaned
+  })
+}
+
+test "someone who wrote two members counts once, and the heading outlasts its only writer" {
+  torn: Plan = [("Tax", [0]), ("Taxes", [1]), ("Benefits", [2, 3])]
+  play(() => {
+    rita = researcher()
+    id = closed_after(rita, money_cards, [two_piles("Tax", "Benefits"), torn])
+    as_written = listed(rita, id)
+    rita.send(Server.name_list.merge(id, ["Tax", "Taxes"], "Taxes"))
+    expect writers(rita, id) == "Benefits 2, Taxes 2" and offered(rita, id, "Tax") == "Taxes 2"
+    expect rita.send(Server.results.similarities(id)).tallies[0][1].percent() == 50
+    expect listed(rita, id) == as_written
+
+    rita.send(Server.sort_list.leave_out(id, number_of(rita, id, "Taxes")))
+    expect regrouped(rita, id) == two_sections("Taxes", "Benefits")
+  })
+}
+
+test "two groups don't share a merged name" {
+  plans = ["Cash", "Cash", "Benefits"].map(name => two_piles("Money", name))
+  play(() => {
+    rita = researcher()
+    id = closed_after(rita, money_cards, plans)
+    rita.send(Server.name_list.merge(id, ["Money", "Cash"], "Money"))
+
+    // The menu still has "Cash", so the merged name is in use twice.
+    expect offered(rita, id, "Cash") == "Benefits 1"
+    expect regrouped(rita, id) == two_sections("Money", "Benefits")
+  })
+}
+
+test "a merged name is in use while any member is a heading, and only that section can take it" {
+  play(() => {
+    rita = researcher()
+    id = study_with_split_vote(rita)
+    rita.send(Server.name_list.merge(id, ["Money", "Tax", "Taxes"], "Tax"))
+    expect rita.send(Server.menus.choose_heading(id, "Benefits", "Tax")) fails e
+      and e.message.contains("already has that heading")
+    expect rita.send(Server.menus.split_off(id, 0)) fails e and e.message.starts_with("Nobody gave")
+    rita.send(Server.menus.choose_heading(id, "Money", "Tax"))
+    expect saved_headings(rita, id) == two_sections("Tax", "Benefits")
+  })
+}
+
+test "a merge brings every member and spelling, even of sorts that are left out" {
+  plans = ["Tax", "Tax", "TAX", "Taxes", "Revenue", "Duty"].map(name => two_piles(name, "Help"))
+  play(() => {
+    rita = researcher()
+    id = closed_after(rita, money_cards, plans)
+    rita.send(Server.sort_list.leave_out(id, number_of(rita, id, "TAX")))
+    rita.send(Server.name_list.merge(id, ["Tax", "Taxes"], "Taxes"))
+    rita.send(Server.name_list.merge(id, ["Taxes", "Revenue"], "Revenue"))
+    rita.send(Server.sort_list.put_back_all(id))
+    expect rita.send(Server.name_list.page(id, Query { search: "taxes" })).rows
+      == [ListedName { heading: "Revenue", people: 5, members: ["Tax", "Taxes"] }]
+
+    refusals = [
+      (Server.name_list.merge(id, ["Duty", "Tax"], "Duty"), "no longer in the list"),
+      (Server.name_list.merge(id, ["Duty", "Levy"], "Levy"), "no longer in the list"),
+      (Server.name_list.merge(id, ["Duty", "Revenue"], "Help"), "one of these names"),
+      (Server.name_list.merge(id, [], "Duty"), "one of these names"),
+      (Server.name_list.merge(id, ["Duty", "Duty"], "Duty"), "two or more"),
+      (Server.name_list.separate(id, "Taxes"), "no longer a merged name"),
+    ]
+    for (call, reason) in refusals {
+      expect rita.send(call) fails e and e.message.contains(reason)
+    }
+
+    rita.send(Server.name_list.separate(id, "Revenue"))
+    expect writers(rita, id) == "Help 6, Tax 3, Duty 1, Revenue 1, Taxes 1"
+    expect not rita.send(Server.menus.one(id)).has_cleaning_changed
   })
 }

@@ -23,7 +23,7 @@ pub fn spellings_in(sorts: [Sort]) -> Spellings {
   spellings
 }
 
-fn commonest_first(sorts: [Sort]) -> List<Text> {
+pub fn commonest_first(sorts: [Sort]) -> List<Text> {
   claim every name in result { was_written(sorts, name) }
 
   var uses = Map<Text, Int>()
@@ -89,7 +89,7 @@ pub fn suggest(sorts: [Sort], spellings: Spellings, cards: [Size]) -> List<Sugge
       if shared == 0 { continue }
       heading = spellings.get(pile.name) else panic("the spellings are of other sorts")
       edit suggestion = found.get_or_insert(heading, Suggestion { heading })
-      suggestion.people += 1
+      if not has_pile_for(sort.piles[..at], pile.name, wanted) { suggestion.people += 1 }
       suggestion.score += pile_score(shared, pile.cards.size, dealt)
     }
   }
@@ -97,6 +97,11 @@ pub fn suggest(sorts: [Sort], spellings: Spellings, cards: [Size]) -> List<Sugge
   ranked = found.values().sorted_by(suggestion => (-suggestion.score, suggestion.heading[..]))
   prove every heading, _ in found { ranked.map(it => it.heading).has(heading) }
   ranked
+}
+
+// Once names are merged, one person can have several piles with the same name.
+fn has_pile_for(piles: [Pile], name: Str, cards: Set<Size>) -> Bool {
+  piles.any(pile => pile.name == name and pile.cards.any(card => cards.has(card)))
 }
 
 // A pile scores for each of the cards that it has, scaled by how closely it matches those of them

@@ -41,3 +41,8 @@ pub spec fn State.cleaning_of(self, study_id: Str) -> SavedCleaning {
 pub spec fn State.counted(self, study_id: Str) -> [Sort] {
   cleaning.all_but(@handed_in(study_id), @cleaning_of(study_id).current.left_out)
 }
+
+// The same, with each merged name written as its heading.
+pub spec fn State.cleaned(self, study_id: Str) -> [Sort] {
+  @cleaning_of(study_id).current.applied_to(@handed_in(study_id))
+}

@@ -124,7 +124,7 @@ test "careless sorts stop counting at once, and the menu follows when it's regro
 
     expect regrouped(rita, id) == two_sections("Tax", "Benefits")
     expect rita.send(Server.menus.choose_heading(id, "Tax", "stuff")) fails e
-      and e.message.contains("in a sort that counts")
+      and e.message.contains("listed under Names")
     expect rita.send(Server.sort_list.leave_out_below(id, 3)) fails e
       and e.message.starts_with("At least one sort")
     expect rita.send(Server.progress.so_far(id)) == counts
