@@ -12,6 +12,9 @@ pub data Cleaning {
 
   // The heading that was chosen for each member of a merged name, including the chosen one.
   merged: Map<Text, PileName> = Map(),
+
+  // Striking a merged name strikes all its members.
+  struck: Set<Text> = Set(),
 }
 
 pub data SavedCleaning {

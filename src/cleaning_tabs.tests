@@ -3,7 +3,7 @@ import test_tabs { BrowserTab, css }
 import server/scenarios { wait }
 import ./fixtures { Plan, closing, dealt_in, handing_in, lay_out, open_study, researcher, sort_of }
 import ./main { play }
-import ./name_list { study_with_split_vote }
+import ./name_list { study_with_other, study_with_split_vote }
 import ./results_panel { download }
 import ./sort_list { number_of, study_with_stuff }
 
@@ -133,5 +133,27 @@ test "the researcher merges names from two searches, and separates them" with te
     expect names_shown(tab) == ["Benefits", "7", "Money", "3", "Tax", "2", "Taxes", "2"]
     tab.click("Menu")
     expect tab.screen().contains(notice)
+  })
+}
+
+test "the researcher strikes a name, which the menu marks, and restores it" with test_tabs {
+  play(() => {
+    rita = researcher()
+    tab = rita.open_tab("/studies/{study_with_other(rita)}?show=names")
+    tab.click("Pick Other")
+    tab.click("Strike Other")
+    expect names_shown(tab) == ["Tax", "5", "Other Struck", "3", "Benefits", "2"]
+    expect tab.is_disabled("Pick Other") and not tab.is_visible("Merge")
+
+    tab.click("Menu")
+    expect tab.texts(css(".pile h2, .pile .warning")) == ["Tax", "Other", "Struck"]
+    tab.click("Regroup")
+    expect tab.texts(css(".pile h2, .pile .warning")) == ["Tax", "Benefits"]
+    expect not tab.is_visible("Other headings for Benefits")
+
+    tab.click("Names")
+    tab.click("Restore Other")
+    tab.click("Menu")
+    expect tab.screen().contains(notice) and tab.is_visible("Other headings for Benefits")
   })
 }

@@ -50,6 +50,7 @@ claim never uses access.findings except [
   sort_list.put_back,
   name_list.page,
   name_list.merge,
+  name_list.set_struck,
 ]
 
 fn main() {

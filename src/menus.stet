@@ -18,6 +18,7 @@ pub data ShownMenu {
   headings: List<Text>,
   is_edited: Bool,
   has_cleaning_changed: Bool,
+  struck_headings: List<Text>,
   suggestions: Map<Text, List<Suggestion>>,
 }
 
@@ -31,6 +32,7 @@ export query one(user: User, db: State, study_id: Text) -> ShownMenu {
 
 fn ShownMenu.new(menu: Menu, sorts: [Sort], saved: SavedCleaning) -> ShownMenu {
   Menu { agreement, headings, is_edited } = menu
+  struck = saved.current.struck
   spellings = naming.spellings_in(sorts)
 
   var suggestions = Map<Text, List<Suggestion>>()
@@ -42,7 +44,7 @@ fn ShownMenu.new(menu: Menu, sorts: [Sort], saved: SavedCleaning) -> ShownMenu {
       name = key_of(suggestion.heading)
       if name == key_of(section.heading) {
         best.push(Suggestion { ..suggestion, heading: section.heading })
-      } else if not taken.has(name) {
+      } else if not taken.has(name) and not struck.has(suggestion.heading) {
         best.push(suggestion)
       }
     }
@@ -51,7 +53,8 @@ fn ShownMenu.new(menu: Menu, sorts: [Sort], saved: SavedCleaning) -> ShownMenu {
   }
 
   has_cleaning_changed = saved.current != saved.proposed_with
-  ShownMenu { agreement, headings, is_edited, has_cleaning_changed, suggestions }
+  struck_headings = suggestions.keys().filter(heading => struck.has(heading))
+  ShownMenu { agreement, headings, is_edited, has_cleaning_changed, struck_headings, suggestions }
 }
 
 export mutation choose_heading(
@@ -74,6 +77,11 @@ export mutation choose_heading(
     }
   }
 
+  // A struck name never comes into the menu.
+  claim if succeeds {
+    every now in headings_in(db, study_id) { was.has(now) or not is_struck(db, study_id, now) }
+  }
+
   menu = access.own_menu(db, user, study_id)
   check_has_section(menu, current)
   cleaning = access.own_cleaning(db, user, study_id).current
@@ -81,6 +89,10 @@ export mutation choose_heading(
     else fail calls.invalid(
       "A heading has to be a name that a participant wrote, and that's listed under Names."
     )
+  if cleaning.struck.has(heading) {
+    fail calls.invalid("That name is struck, so it can't be chosen.")
+  }
+
   if key_of(heading) == key_of(current) { return }
   if names_in(menu.headings.filter(other => other != current), cleaning).has(key_of(heading)) {
     fail calls.invalid("Another section already has that heading.")
@@ -103,7 +115,7 @@ export mutation move_card(user: User, edit db: State, study_id: Text, card: Size
   db.menus.put(study_id, with_card_under(menu, card, heading))
 }
 
-// Gives a card a section of its own, under the best of its names that isn't in use.
+// Gives a card a section of its own, under the best of its names that isn't in use or struck.
 export mutation split_off(user: User, edit db: State, study_id: Text, card: Size) {
   spec was = headings_in(old db, study_id)
   claim if succeeds {
@@ -111,6 +123,7 @@ export mutation split_off(user: User, edit db: State, study_id: Text, card: Size
       and headings_in(db, study_id).get(card) is some(heading)
       and headings_in(db, study_id) == was.with_item_at(card, heading)
       and not was.has(heading)
+      and not is_struck(db, study_id, heading)
       and naming.was_given(db.cleaned(study_id), heading, card)
   }
 
@@ -118,9 +131,11 @@ export mutation split_off(user: User, edit db: State, study_id: Text, card: Size
   sorts = cleaned_sorts(db, user, study_id)
   spellings = naming.spellings_in(sorts)
   suggestions = naming.suggest(sorts, spellings, [card])
-  taken = names_in(menu.headings, access.own_cleaning(db, user, study_id).current)
-  best = suggestions.first_where(it => not taken.has(key_of(it.heading)))
-    else fail calls.invalid("Nobody gave this card a name that isn't already in the menu.")
+  cleaning = access.own_cleaning(db, user, study_id).current
+  taken = names_in(menu.headings, cleaning)
+  best = suggestions.first_where(
+    it => not cleaning.struck.has(it.heading) and not taken.has(key_of(it.heading))
+  ) else fail calls.invalid("Nobody gave this card a name that's left to use.")
   proof naming.spelling_keeps_the_name(sorts, spellings, best.heading, [card])
   db.menus.put(study_id, with_card_under(menu, card, best.heading))
 }
@@ -135,13 +150,17 @@ export mutation regroup(
 ) {
   claim if succeeds {
     db.studies.row(study_id) is some(closed)
-      and db.menus.row(study_id)
-        == proposal.propose(closed.cards.size, db.cleaned(study_id), agreement)
+      and db.menus.row(study_id) == proposal.propose(
+        closed.cards.size,
+        db.cleaned(study_id),
+        agreement,
+        db.cleaning_of(study_id).current.struck,
+      )
   }
 
   seen.check_unchanged(access.own_menu(db, user, study_id).headings)
   access.Findings { study, sorts, cleaning } = access.findings(db, user, study_id)
-  menu = proposal.propose(study.cards.size, cleaning.applied_to(sorts), agreement)
+  menu = proposal.propose(study.cards.size, cleaning.applied_to(sorts), agreement, cleaning.struck)
     else panic("a closed study has a sort that counts")
   db.menus.put(study_id, menu)
   _ = db.cleanings.update(study_id, saved => { saved.proposed_with = cleaning })
@@ -159,6 +178,10 @@ fn names_in(headings: [Text], cleaning: Cleaning) -> Set<Text> {
 }
 
 spec fn headings_in(db: State, study_id: Str) -> [Text] { db.menus.row(study_id)?.headings else [] }
+
+spec fn is_struck(db: State, study_id: Str, name: Str) -> Bool {
+  db.cleaning_of(study_id).current.struck.has(name)
+}
 
 fn check_has_section(menu: Menu, heading: Str) {
   if not menu.headings.has(heading) { fail calls.invalid("That section is no longer in the menu.") }

@@ -1,4 +1,4 @@
-// The names that people gave their piles, which a closed study's researcher can merge.
+// The names that people gave their piles, which a closed study's researcher can merge or strike.
 import calls
 import fields
 import text_search
@@ -12,7 +12,7 @@ import ./naming
 import ./state { State }
 
 // `members` has the other names that are merged with this one.
-pub data ListedName { heading: Text, people: Int, members: List<Text> }
+pub data ListedName { heading: Text, people: Int, members: List<Text>, is_struck: Bool }
 
 pub ListedName is fields.Fields
 
@@ -21,8 +21,12 @@ export query page(user: User, db: State, study_id: Text, query: Query) -> Server
 
   access.Findings { sorts, cleaning, .. } = take access.findings(db, user, study_id)
   members = cleaning.other_members()
-  var names = naming.count_writers(cleaning.applied_to(sorts))
-    .map((heading, people) => ListedName { heading, people, members: members.get(heading) else [] })
+  var names = naming.count_writers(cleaning.applied_to(sorts)).map((heading, people) => ListedName {
+    heading,
+    people,
+    members: members.get(heading) else [],
+    is_struck: cleaning.struck.has(heading),
+  })
 
   words = query.search_words()
   names.retain(
@@ -50,6 +54,7 @@ export mutation merge(
   access.Findings { sorts, cleaning, .. } = take access.findings(db, user, study_id)
   spellings = cleaning.spellings_of(sorts, names)
   check_listed(sorts, cleaning, names)
+  for name in names { check_not_struck(cleaning, name) }
   if not names.has(heading) {
     fail calls.invalid("Choose one of these names as the heading.")
   }
@@ -66,8 +71,29 @@ export mutation merge(
 export mutation separate(user: User, edit db: State, study_id: Text, name: Text) {
   var cleaning = access.own_cleaning(db, user, study_id).current
   if cleaning.merged.get(name) != name { fail calls.invalid("That's no longer a merged name.") }
+  check_not_struck(cleaning, name)
   cleaning.merged.retain((_, heading) => heading != name)
   save(edit db, user, study_id, cleaning)
+}
+
+export mutation set_struck(
+  user: User,
+  edit db: State,
+  study_id: Text,
+  name: Text,
+  is_struck: Bool,
+) {
+  access.Findings { sorts, cleaning, .. } = take access.findings(db, user, study_id)
+  spellings = Set.of(cleaning.spellings_of(sorts, [name]))
+  check_listed(sorts, cleaning, [name])
+
+  var next = cleaning
+  if is_struck { next.struck.add_all(spellings) } else { next.struck.remove_all(spellings) }
+  save(edit db, user, study_id, next)
+}
+
+fn check_not_struck(cleaning: Cleaning, name: Str) {
+  if cleaning.struck.has(name) { fail calls.invalid("“{name}” is struck. Restore it first.") }
 }
 
 fn check_listed(take handed_in: List<Sort>, cleaning: Cleaning, names: [Text]) {

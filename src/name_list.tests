@@ -137,7 +137,7 @@ test "a merge brings every member and spelling, even of sorts that are left out"
     rita.send(Server.name_list.merge(id, ["Taxes", "Revenue"], "Revenue"))
     rita.send(Server.sort_list.put_back_all(id))
     expect rita.send(Server.name_list.page(id, Query { search: "taxes" })).rows
-      == [ListedName { heading: "Revenue", people: 5, members: ["Tax", "Taxes"] }]
+      == [ListedName { heading: "Revenue", people: 5, members: ["Tax", "Taxes"], is_struck: false }]
 
     refusals = [
       (Server.name_list.merge(id, ["Duty", "Tax"], "Duty"), "no longer in the list"),
@@ -154,5 +154,69 @@ test "a merge brings every member and spelling, even of sorts that are left out"
     rita.send(Server.name_list.separate(id, "Revenue"))
     expect writers(rita, id) == "Help 6, Tax 3, Duty 1, Revenue 1, Taxes 1"
     expect not rita.send(Server.menus.one(id)).has_cleaning_changed
+  })
+}
+
+pub fn study_with_other(owner: TestClient) -> Text {
+  names: List<Text> = ["Other", "Other", "Other", "Benefits", "Benefits"]
+  closed_after(owner, money_cards, names.map(name => two_piles("Tax", name)))
+}
+
+test "a struck name isn't used, unless a group has no other" {
+  play(() => {
+    rita = researcher()
+    id = study_with_other(rita)
+    (never_cleaned, found) =
+      (rita.send(Server.menus.one(id)), rita.send(Server.results.similarities(id)))
+    rita.send(Server.name_list.set_struck(id, "Other", true))
+    kill()
+    start([])
+    menu = rita.send(Server.menus.one(id))
+    expect menu.headings == two_sections("Tax", "Other") and menu.struck_headings == ["Other"]
+    expect menu.has_cleaning_changed
+
+    expect regrouped(rita, id) == two_sections("Tax", "Benefits")
+    expect rita.send(Server.results.similarities(id)) == found
+    expect offered(rita, id, "Benefits") == "Benefits 2"
+    refusals = [
+      (Server.menus.choose_heading(id, "Benefits", "Other"), "is struck"),
+      (Server.name_list.merge(id, ["Other", "Benefits"], "Benefits"), "is struck"),
+      (Server.menus.split_off(id, 2), "Nobody gave this card a name"),
+      (Server.name_list.set_struck(id, "Misc", true), "no longer in the list"),
+    ]
+    for (call, reason) in refusals {
+      expect rita.send(call) fails e and e.message.contains(reason)
+    }
+
+    rita.send(Server.name_list.set_struck(id, "Benefits", true))
+    expect regrouped(rita, id) == two_sections("Tax", "Other")
+    expect rita.send(Server.menus.one(id)).struck_headings == ["Other"]
+    expect offered(rita, id, "Other") == "Other 3"
+
+    for name in ["Other", "Benefits"] { rita.send(Server.name_list.set_struck(id, name, false)) }
+    _ = regrouped(rita, id)
+    expect rita.send(Server.menus.one(id)) == never_cleaned
+  })
+}
+
+test "a strike covers every member and spelling, and stands while their writers are left out" {
+  plans = ["Misc", "Misc", "OTHER", "Other", "Benefits"].map(name => two_piles("Tax", name))
+  play(() => {
+    rita = researcher()
+    id = closed_after(rita, money_cards, plans)
+    rita.send(Server.sort_list.leave_out(id, number_of(rita, id, "OTHER")))
+    rita.send(Server.name_list.set_struck(id, "Other", true))
+    rita.send(Server.sort_list.put_back_all(id))
+    rita.send(Server.sort_list.leave_out(id, number_of(rita, id, "Other")))
+    expect offered(rita, id, "Misc") == "Misc 2, Benefits 1"
+
+    rita.send(Server.name_list.set_struck(id, "OTHER", false))
+    rita.send(Server.name_list.merge(id, ["Misc", "OTHER"], "OTHER"))
+    rita.send(Server.name_list.set_struck(id, "OTHER", true))
+    expect rita.send(Server.menus.one(id)).struck_headings == ["Misc"]
+    expect rita.send(Server.name_list.separate(id, "OTHER")) fails e
+      and e.message.contains("is struck")
+    rita.send(Server.sort_list.leave_out(id, number_of(rita, id, "OTHER")))
+    expect regrouped(rita, id) == two_sections("Tax", "Benefits")
   })
 }

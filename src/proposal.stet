@@ -9,7 +9,12 @@ import ./naming { Suggestion, is_name_for, was_given, was_sorted, was_written }
 import ./similarity
 
 // Groups that get the same heading are one section.
-pub fn propose(card_count: Size, sorts: [Sort], agreement: Agreement) -> Menu? {
+pub fn propose(
+  card_count: Size,
+  sorts: [Sort],
+  agreement: Agreement,
+  struck: Set<Text> = Set(),
+) -> Menu? {
   // There's a menu as soon as one card has been sorted.
   claim (result is none) == every card in 0..card_count { not was_sorted(sorts, card) }
 
@@ -43,12 +48,23 @@ pub fn propose(card_count: Size, sorts: [Sort], agreement: Agreement) -> Menu? {
       menu.headings,
       sorts,
       clustering.cluster(similarity.tally_pairs(card_count, sorts), agreement),
+      struck,
+    )
+  }
+
+  // A sorted card is under a struck name only if its group was given no other.
+  claim if result is some(menu) {
+    avoids_struck_names(
+      menu.headings,
+      sorts,
+      clustering.cluster(similarity.tally_pairs(card_count, sorts), agreement),
+      struck,
     )
   }
 
   tallies = similarity.tally_pairs(card_count, sorts)
   groups = clustering.cluster(tallies, agreement)
-  named = name_groups(card_count, sorts, tallies, groups)
+  named = name_groups(card_count, sorts, tallies, groups, struck)
 
   // The card that a name was given to is in the same group, so it has that name too.
   prove every card in 0..card_count {
@@ -83,8 +99,8 @@ pub fn propose(card_count: Size, sorts: [Sort], agreement: Agreement) -> Menu? {
   // Guesses take no name out of the menu.
   spec in_use = named.filter_map(name => name)
   prove every group in groups {
-    if naming.has_every_name_for(in_use, sorts, group) {
-      naming.has_every_name_for(headings, sorts, group)
+    if has_no_name_left(in_use, sorts, group, struck) {
+      has_no_name_left(headings, sorts, group, struck)
     }
   }
 
@@ -111,6 +127,7 @@ fn name_groups(
   sorts: [Sort],
   tallies: [List<Tally>],
   groups: [List<Size>],
+  struck: Set<Text>,
 ) -> List<Text?> {
   proved require clustering.has_each_once(groups, card_count)
   proved require every group in groups { not group.is_empty() }
@@ -121,13 +138,19 @@ fn name_groups(
       if at != other_at
           and are_two_topics(tallies, group, other)
           and result[group[0]] == result[other[0]] {
-        naming.has_every_name_for(result.filter_map(name => name), sorts, group)
+        has_no_name_left(result.filter_map(name => name), sorts, group, struck)
       }
     }
   }
 
+  claim every group in groups {
+    if result[group[0]] is some(name) and struck.has(name) {
+      has_only_struck_names(sorts, group, struck)
+    }
+  }
+
   spellings = naming.spellings_in(sorts)
-  suggestions = groups.map(group => naming.suggest(sorts, spellings, group))
+  suggestions = groups.map(group => choices_for(sorts, spellings, group, struck))
   names = choose_names(tallies, groups, suggestions)
   var headings: List<Text?> = List.filled(card_count, none)
   for done, group in groups {
@@ -153,13 +176,26 @@ fn name_groups(
   spec in_use = headings.filter_map(name => name)
   prove every at, group in groups {
     if (every choice in suggestions[at] { names.has(some(choice.heading)) }) {
-      naming.has_every_name_for(in_use, sorts, group)
+      has_no_name_left(in_use, sorts, group, struck)
     }
-  } by {
-    naming.suggestions_have_every_name(in_use, suggestions[at], sorts, spellings, group)
   }
 
   headings
+}
+
+// The names that a group may have, with the best first. Struck ones are a last resort.
+fn choices_for(
+  sorts: [Sort],
+  spellings: naming.Spellings,
+  group: [Size],
+  struck: Set<Text>,
+) -> List<Suggestion> {
+  var choices = naming.suggest(sorts, spellings, group)
+  if choices.any(it => not struck.has(it.heading)) {
+    choices.retain(it => not struck.has(it.heading))
+  }
+
+  choices
 }
 
 // Each group gets its best name, unless that would put it in one section with a group that it

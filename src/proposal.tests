@@ -1,8 +1,13 @@
 import ../share/pair_tally
 import ./fixtures { Placing, Plan, cars_and_family, finished, sorts_from }
 
-fn headings_for(card_count: Size, plans: [Plan], agreement: Agreement = 50) -> List<Text> {
-  propose(card_count, plans.map(finished), agreement)?.headings else []
+fn headings_for(
+  card_count: Size,
+  plans: [Plan],
+  agreement: Agreement = 50,
+  struck: List<Text> = [],
+) -> List<Text> {
+  propose(card_count, plans.map(finished), agreement, Set.of(struck))?.headings else []
 }
 
 test "names that differ in case count together, and the commonest spelling is used" {
@@ -66,6 +71,16 @@ test "groups take turns from the worst fit, so one may give way to another that 
   ]
   expect headings_for(6, List.filled(3, heap) + others, 90)
     == ["Money", "Money", "Money", "Benefits", "Benefits", "Fines"]
+}
+
+test "a group doesn't give way to a struck name, unless all of its names are struck" {
+  heap: Plan = [("Money", [0, 1, 2, 3])]
+  plans = List.filled(5, heap) + [[("Tax", [0, 1]), ("Other", [2, 3])]]
+  expect headings_for(4, plans, 90) == ["Money", "Money", "Other", "Other"]
+  expect headings_for(4, plans, 90, ["Other"]) == ["Tax", "Tax", "Money", "Money"]
+  expect headings_for(4, plans, 90, ["Other", "Tax"]) == List.filled(4, Text("Money"))
+  expect headings_for(4, plans, 90, ["Other", "Money"]) == ["Tax", "Tax", "Money", "Money"]
+  expect headings_for(4, plans, 90, ["Other", "Money", "Tax"]) == headings_for(4, plans, 90)
 }
 
 test "groups with the same best name are one section, if they never met or one is a lone card" {

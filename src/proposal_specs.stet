@@ -20,8 +20,13 @@ spec fn is_under_own_name(headings: [Text], sorts: [Sort], group: [Size]) -> Boo
 }
 
 // Two groups of several cards that were tested against each other share a heading only if every
-// name that either was given is in the menu.
-spec fn keeps_groups_apart(headings: [Text], sorts: [Sort], groups: [List<Size>]) -> Bool {
+// name that either could use is in the menu.
+spec fn keeps_groups_apart(
+  headings: [Text],
+  sorts: [Sort],
+  groups: [List<Size>],
+  struck: Set<Text>,
+) -> Bool {
   every at, group in groups {
     every other_at, other in groups {
       if at != other_at
@@ -29,7 +34,39 @@ spec fn keeps_groups_apart(headings: [Text], sorts: [Sort], groups: [List<Size>]
           and other.size >= 2
           and similarity.were_tested(sorts, group, other)
           and headings.get(group[0]) == headings.get(other[0]) {
-        naming.has_every_name_for(headings, sorts, group)
+        has_no_name_left(headings, sorts, group, struck)
+      }
+    }
+  }
+}
+
+// Each of the group's names is in the menu, or is struck while the group has one that isn't.
+spec fn has_no_name_left(
+  headings: [Text],
+  sorts: [Sort],
+  group: [Size],
+  struck: Set<Text>,
+) -> Bool {
+  naming.has_every_name_for(headings + struck.keys(), sorts, group)
+    and (if has_only_struck_names(sorts, group, struck) {
+      naming.has_every_name_for(headings, sorts, group)
+    })
+}
+
+spec fn has_only_struck_names(sorts: [Sort], group: [Size], struck: Set<Text>) -> Bool {
+  naming.has_every_name_for(struck.keys(), sorts, group)
+}
+
+spec fn avoids_struck_names(
+  headings: [Text],
+  sorts: [Sort],
+  groups: [List<Size>],
+  struck: Set<Text>,
+) -> Bool {
+  every group in groups {
+    every card in group {
+      if was_sorted(sorts, card) and struck.has(headings[card]) {
+        has_only_struck_names(sorts, group, struck)
       }
     }
   }

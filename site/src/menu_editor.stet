@@ -42,6 +42,7 @@ pub view MenuEditor(study_id: Text, menu: ShownMenu, found: Similarities) {
       <div class="pile">
         <SectionTop
           section={section}
+          is_struck={menu.struck_headings.has(section.heading)}
           agreement={between(found.tallies, section.cards, section.cards).percent()}
           suggestions={menu.suggestions.get(section.heading) else []}
           on.choose={Server.menus.choose_heading(study_id, section.heading, value)}
@@ -105,11 +106,18 @@ view RegroupForm(study_id: Text, menu: ShownMenu) {
   </div>
 }
 
-view SectionTop(section: Section, agreement: Int?, suggestions: List<Suggestion>, on.choose: Text) {
+view SectionTop(
+  section: Section,
+  is_struck: Bool,
+  agreement: Int?,
+  suggestions: List<Suggestion>,
+  on.choose: Text,
+) {
   live others = suggestions.filter(it => it.heading != section.heading)
 
   <div class="pile-top">
     <h2>{section.heading}</h2>
+    if is_struck { <span class="badge warning">"Struck"</span> }
     if agreement is some(percent) {
       <span class="badge" class.success={percent >= 60}>"{percent}% alike"</span>
     }

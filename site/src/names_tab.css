@@ -4,3 +4,4 @@
 .name { display: flex; align-items: baseline; gap: 0.75rem; font-weight: 400; text-align: start; overflow-wrap: anywhere }
 .name input { flex: none; translate: 0 0.15em }
 .name-buttons { flex-wrap: nowrap; justify-content: end; gap: 0.5rem }
+.struck { color: var(--muted-foreground); text-decoration: line-through }

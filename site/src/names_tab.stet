@@ -31,7 +31,7 @@ pub view NamesTab(study_id: Text) {
   }
 
   <p class="muted">
-    "These are the pile names in the sorts that count. Tick those that mean the same, to merge them."
+    "These are the pile names in the sorts that count. Tick those that mean the same, to merge them. Strike one that shouldn't be a heading."
   </p>
   <div class="row name-tools">
     <data_table.Search table={@table} label="Search the names"/>
@@ -49,7 +49,11 @@ pub view NamesTab(study_id: Text) {
           is_picked={@picked.has(name.heading)}
           on.pick={set_picked(name.heading, value)}
         />
-        "actions" => <NameButtons study_id={study_id} name={name}/>
+        "actions" => <NameButtons
+          study_id={study_id}
+          name={name}
+          on.strike={set_picked(name.heading, false)}
+        />
         else => "{@table.cell_text(name, field)}"
       }
     }
@@ -63,10 +67,12 @@ view NameCell(name: ListedName, is_picked: Bool, on.pick: Bool) {
       type="checkbox"
       aria-label="Pick {name.heading}"
       checked={is_picked}
+      disabled={name.is_struck}
       on.change={on.pick(checked)}
     />
     <span>
-      <b>{name.heading}</b>
+      <b class.struck={name.is_struck}>{name.heading}</b>
+      if name.is_struck { " " <span class="badge warning">"Struck"</span> }
       if not name.members.is_empty() {
         " " <small class="muted">"merged with {name.members.join(" · ")}"</small>
       }
@@ -74,9 +80,11 @@ view NameCell(name: ListedName, is_picked: Bool, on.pick: Bool) {
   </label>
 }
 
-view NameButtons(study_id: Text, name: ListedName) {
+view NameButtons(study_id: Text, name: ListedName, on.strike) {
+  live verb = if name.is_struck { "Restore" } else { "Strike" }
+
   <div class="row name-buttons">
-    if not name.members.is_empty() {
+    if not name.members.is_empty() and not name.is_struck {
       <button
         class="small"
         aria-label="Separate {name.heading}"
@@ -85,6 +93,16 @@ view NameButtons(study_id: Text, name: ListedName) {
         "Separate"
       </button>
     }
+    <button
+      class="small"
+      aria-label="{@verb} {name.heading}"
+      on.click={
+        on.strike()
+        await Server.name_list.set_struck(study_id, name.heading, not name.is_struck)
+      }
+    >
+      {@verb}
+    </button>
   </div>
 }
 
