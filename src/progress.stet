@@ -11,6 +11,7 @@ import ./study { Study }
 pub data Progress {
   handed_in: Int,
   left_out: Int = 0,
+  recounts: Int = 0,  // This goes up whenever other sorts count.
   unfinished: Int,
   tested_pairs: Int,
   untested_pairs: Int,
@@ -30,13 +31,10 @@ export query so_far(user: User, db: State, study_id: Text) -> Progress {
   }
 
   study = access.own_study(db, user, study_id)
-  cleaning = if study.stage == :closed {
-    access.own_cleaning(db, user, study_id).current
-  } else {
-    Cleaning {}
-  }
-
-  Progress(study, access.hands(db, study_id), cleaning)
+  hands = access.hands(db, study_id)
+  if study.stage != :closed { return Progress(study, hands) }
+  saved = access.own_cleaning(db, user, study_id)
+  Progress { ..Progress(study, hands, saved.current), recounts: saved.recounts }
 }
 
 pub fn Progress.new(study: Study, hands: [Hand], cleaning: Cleaning = Cleaning {}) -> Progress {

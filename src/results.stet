@@ -29,10 +29,3 @@ export query similarities(user: User, db: State, study_id: Text) -> Similarities
     tallies: similarity.tally_pairs(study.cards.size, cleaning.counted(sorts)),
   }
 }
-
-// This goes up whenever other sorts count, so that the page knows when to fetch the table again.
-export query edition(user: User, db: State, study_id: Text) -> Int {
-  claim succeeds == access.may_see_results(db, user, study_id)
-
-  access.own_cleaning(db, user, study_id).recounts
-}

@@ -1,6 +1,7 @@
 // What a researcher sees once a study has closed.
 import widgets/tabs
 import ../../src/menus
+import ../../src/progress { Progress }
 import ../../src/results { Similarities }
 import ./downloads { DownloadMenu }
 import ./menu_editor { MenuEditor }
@@ -19,16 +20,21 @@ pub table ResultsTab | label: Str {
   names              | "Names"
 }
 
-pub view ResultsPanel(study_id: Text, titles: List<Text>, left_out: Int, edit shown: ResultsTab) {
+pub view ResultsPanel(
+  study_id: Text,
+  titles: List<Text>,
+  progress: Progress,
+  edit shown: ResultsTab,
+) {
   live saved_menu = Server.menus.one(study_id)
-  live edition = Server.results.edition(study_id)
+  live recounts = progress.recounts
   var found: Similarities? = none
   var has_failed = false
 
   // These are large, so they're only fetched again when other sorts count.
   task fetch {
-    run while not @has_failed and (@edition is not none or @edition.failure is not none)
-    restart on @edition
+    run while not @has_failed
+    restart on @recounts
 
     @found = none
     @found = await Server.results.similarities(study_id) catch _ {
@@ -53,7 +59,7 @@ pub view ResultsPanel(study_id: Text, titles: List<Text>, left_out: Int, edit sh
   </div>
   <tabs.Panel id="results" class="stack">
     if @shown is :sorts {
-      <SortsTab study_id={study_id} titles={titles} left_out={left_out}/>
+      <SortsTab study_id={study_id} titles={titles} left_out={progress.left_out}/>
     } else if @shown is :names {
       <NamesTab study_id={study_id}/>
     } else if @found is some(found) and @saved_menu is some(menu) {

@@ -33,7 +33,7 @@ view StudyScreen(id: Text, edit show: ResultsTab = :menu) at "/studies/{id}" in 
         <ResultsPanel
           study_id={id}
           titles={@study.cards.map(card => Text(card.wording.title))}
-          left_out={@so_far.left_out}
+          progress={@so_far}
           shown={edit @show}
         />
       }
