@@ -1,0 +1,206 @@
+// Cleans generated studies on the real server, and compares them with a plain model.
+import calls { ExportCall }
+import extra/data_table { Query }
+import server/scenarios { TestClient, kill, start }
+import ../share/pair_tally { Tally }
+import ./fixtures { Plan, closed_after, finished, money_cards, regrouped, researcher }
+import ./main { play }
+import ./menus
+import ./name_list
+import ./progress
+import ./proposal
+import ./results
+import ./sort_list { listed }
+
+with scenarios
+
+const words: List<Text> = ["Benefits", "Cash", "Money", "Tax"]
+const deck: List<Size> = [0, 1, 2, 3]
+
+type OneOfFour = Int where 0 <= it < 4
+
+// The word on the pile that each card is in.
+type Sorter = [OneOfFour; 4]
+type Sorters = List<Sorter> where 2 <= it.size <= 4
+
+type Deed =
+  | leave_out(sort: OneOfFour)
+  | leave_out_below(piles: OneOfFour)
+  | put_back(sort: OneOfFour)
+  | put_back_all
+  | merge(word: OneOfFour, into: OneOfFour)
+  | separate(word: OneOfFour)
+  | set_struck(word: OneOfFour, is_struck: Bool)
+  | regroup
+  | restart
+
+type Deeds = List<Deed> where it.size <= 12
+
+// `heads` has the word that each word is merged as, or else the word itself.
+data Model {
+  left_out: List<Bool>,
+  heads: List<Int> = [0, 1, 2, 3],
+  struck: List<Bool> = [false, false, false, false],
+}
+
+fn plan_of(sorter: Sorter, heads: [Int] = [0, 1, 2, 3]) -> Plan {
+  piles: Plan = deck.map(word => (words[heads[word]], deck.filter(card => sorter[card] == word)))
+  piles.filter(((_, held)) => not held.is_empty())
+}
+
+fn Model.counting(self, sorters: [Sorter]) -> List<Sorter> {
+  deck.filter(at => at < sorters.size and not @left_out[at]).map(at => sorters[at])
+}
+
+fn Model.writers(self, sorters: [Sorter], word: Int) -> Int {
+  @counting(sorters).count(sorter => sorter.any(written => @heads[written] == word))
+}
+
+// Returns none if the deed should be refused.
+fn Model.after(self, sorters: [Sorter], deed: Deed) -> Model? {
+  var next = copy self
+  match deed {
+    :leave_out(sort) | :put_back(sort) => {
+      if sort >= sorters.size { return none }
+      next.left_out[sort] = deed is :leave_out(_)
+    }
+    :leave_out_below(piles) => for at, sorter in sorters {
+      if Set.of(sorter).size < piles { next.left_out[at] = true }
+    }
+    :put_back_all => next.left_out.fill(false)
+    :merge(word, into) => {
+      if word == into or [word, into].any(it => @struck[it] or @writers(sorters, it) == 0) {
+        return none
+      }
+
+      next.heads = @heads.map(head => if head == word { Int(into) } else { head })
+    }
+    :separate(word) => {
+      if @struck[word] or @heads.count(head => head == word) < 2 { return none }
+      for at in deck {
+        if @heads[at] == word { next.heads[at] = at }
+      }
+    }
+    :set_struck(word, is_struck) => {
+      if @writers(sorters, word) == 0 { return none }
+      next.struck[word] = is_struck
+    }
+    :regroup | :restart => {}
+  }
+
+  if next.left_out.has(false) { next } else { none }
+}
+
+fn call_for(id: Str, deed: Deed) -> ExportCall<()>? {
+  match deed {
+    :leave_out(sort) => Server.sort_list.leave_out(id, sort + 1)
+    :leave_out_below(piles) => Server.sort_list.leave_out_below(id, piles)
+    :put_back(sort) => Server.sort_list.put_back(id, sort + 1)
+    :put_back_all => Server.sort_list.put_back_all(id)
+    :merge(word, into) => Server.name_list.merge(id, [words[word], words[into]], words[into])
+    :separate(word) => Server.name_list.separate(id, words[word])
+    :set_struck(word, is_struck) => Server.name_list.set_struck(id, words[word], is_struck)
+    :regroup | :restart => none
+  }
+}
+
+test "any cleaning gives the results that a plain model does, and can be undone" (
+  people: Sorters,
+  deeds: Deeds,
+) {
+  set_time_limit(2m)
+  play(() => {
+    rita = researcher()
+    id = closed_after(rita, money_cards, people.map(sorter => plan_of(sorter)))
+    (never_cleaned, as_written) = (rita.send(Server.menus.one(id)), listed(rita, id))
+    sorters = as_written.map(sorter_of)
+    expect sorters.map(it => "{it}").sorted() == people.map(it => "{it}").sorted()
+
+    var model = Model { left_out: List.filled(sorters.size, false) }
+    var proposed_with = copy model, headings = copy never_cleaned.headings
+    for deed in deeds {
+      if call_for(id, deed) is some(call) {
+        next = model.after(sorters, deed)
+        expect rita.post_call(call).status() == if next is none { 400 } else { 200 }
+        if next is some(cleaned) { model = cleaned }
+      } else if deed is :regroup {
+        (proposed_with, headings) = (copy model, regrouped(rita, id))
+        rewritten = model.counting(sorters).map(sorter => finished(plan_of(sorter, model.heads)))
+        struck = Set.of(deck.filter(word => model.struck[word]).map(word => words[word]))
+        expect proposal.propose(4, rewritten, 40, struck)?.headings == headings
+      } else {
+        kill()
+        start([])
+      }
+
+      menu = rita.send(Server.menus.one(id))
+      expect menu.headings == headings and menu.has_cleaning_changed == (model != proposed_with)
+      compare_menu(menu, model, sorters)
+      compare_figures(rita, id, model, sorters)
+      expect listed(rita, id).map(sorter_of) == sorters
+    }
+
+    undo_all(rita, id)
+    _ = regrouped(rita, id)
+    expect rita.send(Server.menus.one(id)) == never_cleaned and listed(rita, id) == as_written
+  })
+}
+
+fn word_for(name: Str) -> OneOfFour {
+  words.find_where(word => word == name) else panic("no such word")
+}
+
+fn sorter_of(sort: sort_list.ListedSort) -> Sorter {
+  var sorter: Sorter = [0; 4]
+  for pile in sort.piles {
+    for card in pile.cards { sorter[card] = word_for(pile.name) }
+  }
+
+  sorter
+}
+
+fn compare_menu(menu: menus.ShownMenu, model: Model, sorters: [Sorter]) {
+  for heading, suggestions in menu.suggestions {
+    expect menu.struck_headings.has(heading) == model.struck[model.heads[word_for(heading)]]
+    held = deck.filter(card => menu.headings[card] == heading)
+    taken = menu.headings.filter(it => it != heading).map(it => model.heads[word_for(it)])
+    for word, name in words {
+      people = model.counting(sorters).count(it => held.any(card => model.heads[it[card]] == word))
+      is_shown = name == heading or not (model.struck[word] or taken.has(word))
+      expect (suggestions.first_where(it => it.heading == name)?.people else 0)
+        == if is_shown { people } else { 0 }
+    }
+  }
+}
+
+fn compare_figures(owner: TestClient, id: Str, model: Model, sorters: [Sorter]) {
+  counting = model.counting(sorters)
+  counts = owner.send(Server.progress.so_far(id))
+  expect (counts.handed_in, counts.left_out) == (sorters.size, sorters.size - counting.size)
+  expect listed(owner, id).map(sort => sort.is_left_out) == model.left_out
+
+  tallies = owner.send(Server.results.similarities(id)).tallies
+  for a in deck {
+    for b in deck {
+      together = counting.count(sorter => sorter[a] == sorter[b])
+      expect tallies[a][b] == Tally { dealt: counting.size, together }
+    }
+  }
+
+  names = deck.map(word => (words[word], model.writers(sorters, word), model.struck[word]))
+  expect owner.send(Server.name_list.page(id, Query {})).rows
+      .map(it => (it.heading, it.people, it.is_struck))
+    == names.filter(name => name.1 > 0).sorted_by(name => -name.1)
+}
+
+// This uses only what the two tabs offer.
+fn undo_all(owner: TestClient, id: Str) {
+  owner.send(Server.sort_list.put_back_all(id))
+  for name in owner.send(Server.name_list.page(id, Query {})).rows {
+    if name.is_struck {
+      owner.send(Server.name_list.set_struck(id, name.heading, false))
+    }
+
+    if not name.members.is_empty() { owner.send(Server.name_list.separate(id, name.heading)) }
+  }
+}
