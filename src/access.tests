@@ -1,4 +1,6 @@
 import calls { Edit, Seen }
+import test_tabs
+import extra/data_table { Query }
 import server/access_test { Customer }
 import server/scenarios { TestClient, anonymous }
 import server/two_worlds
@@ -9,7 +11,9 @@ import ./fixtures {
 }
 import ./main { play }
 import ./menus
+import ./name_list
 import ./people { invited }
+import ./sort_list { number_of }
 import ./sorting
 import ./studies
 import ./study { Wording }
@@ -41,7 +45,7 @@ test "only staff can tell what a member's email address is" with scenarios {
 }
 
 test "while a study is open, nobody else can tell how Ann sorted" with scenarios {
-  set_time_limit(5m)
+  set_time_limit(20m)
   two_worlds.run(play, worlds => {
     rita = fixtures.researcher()
     id = open_study(rita)
@@ -56,7 +60,9 @@ test "while a study is open, nobody else can tell how Ann sorted" with scenarios
     guess_by_rewording(admin, "Cars")
 
     // Closing Ann's study would rightly show Rita the results, so they each close another.
-    for owner in [rita, admin] { close_and_adjust(owner, sorted_study(owner, bo, "bo"), "bo") }
+    for (owner, other) in [(rita, admin), (admin, rita)] {
+      close_and_adjust(owner, sorted_study(owner, [bo, other], "bo"), "bo")
+    }
   })
 }
 
@@ -140,10 +146,10 @@ fn set_up_users(name: Str) -> Customer {
   (researcher, _) = invited("researcher-{name}", :researcher)
   (leaver, leaver_id) = invited("left-{name}", :admin)
   reword_a_card(researcher, name)
-  close_and_adjust(researcher, sorted_study(researcher, user, name), name)
+  close_and_adjust(researcher, sorted_study(researcher, [user, joined("other-{name}")], name), name)
 
   // A study only closes once, so this one is left for the test to close.
-  _ = sorted_study(researcher, user, name)
+  _ = sorted_study(researcher, [user], name)
   Customer {
     people: [researcher, copy user],
     staff: [copy admin],
@@ -160,10 +166,13 @@ fn reword_a_card(owner: TestClient, name: Str) {
   _ = owner.send(Server.cards.reword(id, card.id, Edit.of(card.wording, reworded)))
 }
 
-fn sorted_study(owner: TestClient, participant: TestClient, name: Str) -> Text {
+fn sorted_study(owner: TestClient, participants: [TestClient], name: Str) -> Text {
   id = open_study(owner, "First of {name}\nSecond of {name}")
-  participant.send(Server.sorting.begin(id))
-  _ = finish(participant, id, [("Pile of {name}", [0]), ("Heap of {name}", [1])])
+  for participant in participants {
+    participant.send(Server.sorting.begin(id))
+    _ = finish(participant, id, [("Pile of {name}", [0]), ("Heap of {name}", [1])])
+  }
+
   id
 }
 
@@ -173,4 +182,72 @@ fn close_and_adjust(owner: TestClient, id: Str, name: Str) {
   owner.send(Server.menus.split_off(id, 1))
   owner.send(Server.menus.choose_heading(id, "Pile of {name}", "Pile of {name}"))
   owner.send(Server.menus.regroup(id, Seen.of(owner.send(Server.menus.one(id)).headings), 50))
+  clean(owner, id, name)
+}
+
+fn clean(owner: TestClient, id: Str, name: Str) {
+  names: List<Text> = ["Pile of {name}", "Heap of {name}"]
+  owner.send(Server.name_list.merge(id, names, names[0]))
+  for is_struck in [true, false] {
+    owner.send(Server.name_list.set_struck(id, names[0], is_struck))
+  }
+
+  owner.send(Server.name_list.separate(id, names[0]))
+  owner.send(Server.sort_list.leave_out(id, 1))
+}
+
+// Returns the status of every call that shows or changes a study's cleaning.
+fn try_cleaning(person: TestClient, id: Str) -> List<Int> {
+  changes = [
+    Server.sort_list.leave_out(id, 1),
+    Server.sort_list.put_back(id, 1),
+    Server.sort_list.leave_out_below(id, 2),
+    Server.sort_list.put_back_all(id),
+    Server.name_list.merge(id, ["Cars", "Family"], "Cars"),
+    Server.name_list.separate(id, "Cars"),
+    Server.name_list.set_struck(id, "Cars", true),
+    Server.name_list.set_struck(id, "Cars", false),
+  ]
+  replies = changes.map(call => person.post_call(call)) + [
+    person.post_call(Server.sort_list.page(id, Query {})),
+    person.post_call(Server.name_list.page(id, Query {})),
+  ]
+  Set.of(replies.map(reply => Int(reply.status()))).keys()
+}
+
+test "only its researcher sees a study's sorts and names or cleans it, and not before it closes"
+    with scenarios {
+  play(() => {
+    rita = fixtures.researcher()
+    id = open_study(rita)
+    ann = fixtures.take_part(id, "ann", cars_and_family)
+    fixtures.take_part(id, "bo", cars_and_family)
+    expect try_cleaning(rita, id) == [403]
+
+    rita.send(closing(rita, id))
+    others = [
+      (anonymous(), 401),
+      (ann, 403),
+      (fixtures.researcher("omar"), 404),
+      (signed_in("admin"), 404),
+    ]
+    for (other, refusal) in others { expect try_cleaning(other, id) == [refusal] }
+    expect try_cleaning(rita, id) == [200]
+  })
+}
+
+test "a participant sees just the same after their sort is left out" with scenarios, test_tabs {
+  play(() => {
+    rita = fixtures.researcher()
+    id = fixtures.closed_study(rita)
+    cy = signed_in("cy")
+    before = all_that_shows(cy, id)
+    rita.send(Server.sort_list.leave_out(id, number_of(rita, id, "Papers")))
+    expect all_that_shows(cy, id) == before
+  })
+}
+
+fn all_that_shows(person: TestClient, id: Str) -> (List<sorting.Offer>, sorting.Desk, List<Text>) {
+  screens = [person.open_tab("/").screen(), person.open_tab("/sort/{id}").screen()]
+  (person.send(Server.sorting.offers()), person.send(Server.sorting.desk(id)), screens)
 }
