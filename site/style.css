@@ -64,3 +64,9 @@ main.full-width { max-width: 100rem }
 .sign-in-again > .row { order: -1 }
 .sign-in-again::backdrop { background: var(--background) }
 fieldset[name=code] { display: contents }
+
+/* A phone is too narrow for all the tabs of a study's results, and gives no sign of those that scroll. */
+[role=tablist] { flex-wrap: wrap; row-gap: 0 }
+
+/* On a phone, where each row is a card, a sort's piles get its whole width. */
+td:has(.listed-piles) { flex-basis: 100% }

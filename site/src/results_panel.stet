@@ -55,6 +55,9 @@ pub view ResultsPanel(
     </tabs.Tabs>
     if @found is some(found) and @saved_menu is some(menu) {
       <DownloadMenu found={found} headings={menu.headings}/>
+    } else {
+      // This keeps its place during a recount, so that the rows below don't jump.
+      <button class="ghost end" disabled>"Download"</button>
     }
   </div>
   <tabs.Panel id="results" class="stack">

@@ -8,7 +8,7 @@ pub view SortsTab(study_id: Text, titles: List<Text>, left_out: Int) {
   live asked = Server.sort_list.page(study_id, @query)
   live found = calls.keep_previous(@asked)
   live columns = [
-    data_table.column("number", "Sort", width: 130),
+    data_table.column("number", "Number", width: 150),
     data_table.column("pile_count", "Piles", width: 110),
     data_table.column(
       "piles",
