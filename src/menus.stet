@@ -34,17 +34,18 @@ fn ShownMenu.new(menu: Menu, sorts: [Sort], saved: SavedCleaning) -> ShownMenu {
   Menu { agreement, headings, is_edited } = menu
   struck = saved.current.struck
   spellings = naming.spellings_in(sorts)
+  in_use = NamesInUse(headings, saved.current)
 
   var suggestions = Map<Text, List<Suggestion>>()
   for section in sections_of(headings) {
-    taken = names_in(headings.filter(other => other != section.heading), saved.current)
     var best = List<Suggestion>()
     for suggestion in naming.suggest(sorts, spellings, section.cards) {
       if best.size == suggestions_shown { break }
       name = key_of(suggestion.heading)
       if name == key_of(section.heading) {
         best.push(Suggestion { ..suggestion, heading: section.heading })
-      } else if not taken.has(name) and not struck.has(suggestion.heading) {
+      } else if not in_use.has(name, apart_from: section.heading)
+          and not struck.has(suggestion.heading) {
         best.push(suggestion)
       }
     }
@@ -94,7 +95,7 @@ export mutation choose_heading(
   }
 
   if key_of(heading) == key_of(current) { return }
-  if names_in(menu.headings.filter(other => other != current), cleaning).has(key_of(heading)) {
+  if NamesInUse(menu.headings, cleaning).has(key_of(heading), apart_from: current) {
     fail calls.invalid("Another section already has that heading.")
   }
 
@@ -132,9 +133,9 @@ export mutation split_off(user: User, edit db: State, study_id: Text, card: Size
   spellings = naming.spellings_in(sorts)
   suggestions = naming.suggest(sorts, spellings, [card])
   cleaning = access.own_cleaning(db, user, study_id).current
-  taken = names_in(menu.headings, cleaning)
+  in_use = NamesInUse(menu.headings, cleaning)
   best = suggestions.first_where(
-    it => not cleaning.struck.has(it.heading) and not taken.has(key_of(it.heading))
+    it => not cleaning.struck.has(it.heading) and not in_use.has(key_of(it.heading))
   ) else fail calls.invalid("Nobody gave this card a name that's left to use.")
   proof naming.spelling_keeps_the_name(sorts, spellings, best.heading, [card])
   db.menus.put(study_id, with_card_under(menu, card, best.heading))
@@ -159,7 +160,7 @@ export mutation regroup(
   }
 
   seen.check_unchanged(access.own_menu(db, user, study_id).headings)
-  access.Findings { study, sorts, cleaning } = access.findings(db, user, study_id)
+  access.Findings { study, sorts, cleaning } = take access.findings(db, user, study_id)
   menu = proposal.propose(study.cards.size, cleaning.applied_to(sorts), agreement, cleaning.struck)
     else panic("a closed study has a sort that counts")
   db.menus.put(study_id, menu)
@@ -172,9 +173,15 @@ fn cleaned_sorts(db: State, user: User, study_id: Str) -> List<Sort> {
 }
 
 // A heading stays as it was written, though its name may since have been merged, or have another
-// commonest spelling. So this gives each one's key, to compare by.
-fn names_in(headings: [Text], cleaning: Cleaning) -> Set<Text> {
-  Set.of(Set.of(headings).map(heading => cleaning.name_key(heading)))
+// commonest spelling. So this has each heading's key, to compare by.
+type NamesInUse { keys: Map<Text, Text> }
+
+fn NamesInUse.new(headings: [Text], cleaning: Cleaning) -> NamesInUse {
+  NamesInUse { keys: Map.of(headings, heading => (heading, cleaning.name_key(heading))) }
+}
+
+fn NamesInUse.has(self, key: Str, apart_from: Str? = none) -> Bool {
+  @keys.any((heading, its_key) => its_key == key and heading != apart_from)
 }
 
 spec fn headings_in(db: State, study_id: Str) -> [Text] { db.menus.row(study_id)?.headings else [] }

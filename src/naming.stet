@@ -89,7 +89,8 @@ pub fn suggest(sorts: [Sort], spellings: Spellings, cards: [Size]) -> List<Sugge
       if shared == 0 { continue }
       heading = spellings.get(pile.name) else panic("the spellings are of other sorts")
       edit suggestion = found.get_or_insert(heading, Suggestion { heading })
-      if not has_pile_for(sort.piles[..at], pile.name, wanted) { suggestion.people += 1 }
+      is_repeat = suggestion.people > 0 and has_pile_for(sort.piles[..at], pile.name, wanted)
+      if not is_repeat { suggestion.people += 1 }
       suggestion.score += pile_score(shared, pile.cards.size, dealt)
     }
   }

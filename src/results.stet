@@ -23,7 +23,7 @@ export query similarities(user: User, db: State, study_id: Text) -> Similarities
     }
   }
 
-  access.Findings { study, sorts, cleaning } = access.findings(db, user, study_id)
+  access.Findings { study, sorts, cleaning } = take access.findings(db, user, study_id)
   Similarities {
     titles: study.cards.map(card => card.wording.title),
     tallies: similarity.tally_pairs(study.cards.size, cleaning.counted(sorts)),
