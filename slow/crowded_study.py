@@ -1,11 +1,14 @@
 #!/usr/bin/env python3
-"""Has 5,000 people hand in the largest sorts there can be, and then uses all of the results.
+"""Has 5,000 people hand in the largest sorts there can be, and 500 more make just one pile.
+It then uses all of the results, and cleans them.
 
 It takes a few minutes, so the gate doesn't run it:  stet build && slow/crowded_study.py tmp/main
 """
-import http.client, json, multiprocessing, os, re, socket, subprocess, sys, tempfile, time
+import concurrent.futures, http.client, json, math, multiprocessing, os, re, socket, subprocess, sys, tempfile, time
 
-CARDS, HAND, PEOPLE = 150, 40, 5000
+CARDS, HAND, CAREFUL, CARELESS = 150, 40, 5000, 500
+PEOPLE = CAREFUL + CARELESS
+PAGE_SIZE = 1000
 PASSWORD = "a long test password"
 
 
@@ -37,11 +40,16 @@ def ask_for_code(port, number):
 
 
 def take_part(port, study_id, number, code):
-    """Puts each card in a pile of its own, with a name of the most bytes that nobody else uses."""
+    """Puts each card in a pile of its own, with a name of the most bytes that nobody else uses.
+
+    Those who are careless put them all in "stuff".
+    """
     person = join(port, number, code)
     person.call("sorting/begin", study_id=study_id)
     for card in person.call("sorting/desk", study_id=study_id)["sort"]["hand"]:
         pile, name = str(card).zfill(36), f"{number} {card} ".ljust(60, "\U00010400")
+        if number >= CAREFUL:
+            pile, name = "all", "stuff"
         for step in {"place": [card, pile, None]}, {"rename": [pile, name]}:
             person.call("sorting/arrange", study_id=study_id, step=step)
     seen = person.call("sorting/desk", study_id=study_id)["sort"]
@@ -81,6 +89,32 @@ def fill_study(port, log):
     return study_id
 
 
+def query(search="", sort="", page=1):
+    return dict(search=search, filter="", sort=sort, page=page, page_size=PAGE_SIZE)
+
+
+def every_row(admin, export, study_id, sort=""):
+    def fetch(page):
+        client = Client(admin.connection.port)
+        client.headers = admin.headers
+        return client.call(export, study_id=study_id, query=query(sort=sort, page=page))
+
+    pages = range(1, math.ceil(fetch(1)["total"] / PAGE_SIZE) + 1)
+    with concurrent.futures.ThreadPoolExecutor(4) as pool:
+        return [row for found in pool.map(fetch, pages) for row in found["rows"]]
+
+
+def leave_out_careless(admin, study_id):
+    admin.call("sort_list/leave_out_below", study_id=study_id, fewest_piles=2)
+    sorts = every_row(admin, "sort_list/page", study_id, sort="pile_count")
+    assert sorted(sort["number"] for sort in sorts) == list(range(1, PEOPLE + 1))
+    marks = [(sort["pile_count"], sort["is_left_out"]) for sort in sorts]
+    assert marks == [(1, True)] * CARELESS + [(HAND, False)] * CAREFUL
+    for step, left_out in ("put_back", CARELESS - 1), ("leave_out", CARELESS):
+        admin.call(f"sort_list/{step}", study_id=study_id, number=sorts[0]["number"])
+        assert admin.call("progress/so_far", study_id=study_id)["left_out"] == left_out
+
+
 def use_results(admin, study_id):
     """Makes each call by which a researcher reads all of a study's sorts."""
     assert admin.call("studies/mine")[0]["handed_in"] == PEOPLE
@@ -88,14 +122,23 @@ def use_results(admin, study_id):
     assert shown["handed_in"] == PEOPLE
     admin.call("studies/close", id=study_id, shown=shown)
 
-    tallies = admin.call("results/similarities", study_id=study_id)["tallies"]
-    assert sum(tally["dealt"] for row in tallies for tally in row) == PEOPLE * HAND * HAND
-    assert sum(tally["together"] for row in tallies for tally in row) == PEOPLE * HAND
+    def totals():
+        tallies = admin.call("results/similarities", study_id=study_id)["tallies"]
+        return [sum(tally[count] for row in tallies for tally in row) for count in ("dealt", "together")]
 
     def menu():
         return admin.call("menus/one", study_id=study_id)
 
-    proposed = menu()
+    def regrouped():
+        admin.call("menus/regroup", study_id=study_id, seen=menu()["headings"], agreement=40)
+        return menu()
+
+    never_cleaned = menu()
+    assert totals() == [PEOPLE * HAND * HAND, CAREFUL * HAND + CARELESS * HAND * HAND]
+    leave_out_careless(admin, study_id)
+    assert totals() == [CAREFUL * HAND * HAND, CAREFUL * HAND]
+
+    proposed = regrouped()
     first = proposed["headings"][0]
     assert len(set(proposed["headings"])) == CARDS
     admin.call("menus/move_card", study_id=study_id, card=1, heading=first)
@@ -104,6 +147,20 @@ def use_results(admin, study_id):
     admin.call("menus/choose_heading", study_id=study_id, current=first, chosen=other)
     admin.call("menus/regroup", study_id=study_id, seen=[other] + proposed["headings"][1:], agreement=40)
     assert menu() == proposed
+
+    names = [row["heading"] for row in every_row(admin, "name_list/page", study_id)]
+    assert len(names) == len(set(names)) == CAREFUL * HAND
+    merged = list({first, *names[:1000]})
+    admin.call("name_list/merge", study_id=study_id, names=merged, heading=first)
+    admin.call("name_list/set_struck", study_id=study_id, name=first, is_struck=True)
+    found = admin.call("name_list/page", study_id=study_id, query=query(search=first))["rows"][0]
+    assert found["is_struck"] and len(found["members"]) == len(merged) - 1
+    assert not set(regrouped()["headings"]) & set(merged)
+
+    admin.call("name_list/set_struck", study_id=study_id, name=first, is_struck=False)
+    admin.call("name_list/separate", study_id=study_id, name=first)
+    admin.call("sort_list/put_back_all", study_id=study_id)
+    assert regrouped() == never_cleaned
     admin.call("studies/delete", seen=admin.call("studies/one", id=study_id))
 
 

@@ -5,7 +5,7 @@ import ./fixtures { Plan, closing, dealt_in, handing_in, lay_out, open_study, re
 import ./main { play }
 import ./name_list { study_with_other, study_with_split_vote }
 import ./results_panel { download }
-import ./sort_list { number_of, study_with_stuff }
+import ./sort_list { number_of, study_with_stuff, twenty_sorts }
 
 with scenarios
 
@@ -155,5 +155,26 @@ test "the researcher strikes a name, which the menu marks, and restores it" with
     tab.click("Restore Other")
     tab.click("Menu")
     expect tab.screen().contains(notice) and tab.is_visible("Other headings for Benefits")
+  })
+}
+
+test "every sort and name can be reached, a page at a time" with test_tabs {
+  play(() => {
+    rita = researcher()
+    tab = rita.open_tab("/studies/{twenty_sorts(rita)}?show=sorts")
+    tab.type("Rows per page", "10")
+    tab.click("Next page")
+    tab.click("Leave out sort 20")
+    expect tab.texts(css("td:first-child"))
+      == List.filled_by(9, at => "{at + 11}") + ["Left out 20"]
+    tab.click("Put back sort 20")
+
+    tab.click("Names")
+    first_page = tab.texts(css("td b"))
+    tab.click("Next page")
+    expect first_page.size == 25 and Set.of(first_page + tab.texts(css("td b"))).size == 33
+    tab.type("Search the names", "01")
+    wait(1s)
+    expect tab.texts(css("td b")) == ["01", "01 too"]
   })
 }

@@ -39,7 +39,7 @@ test "only the sorts that are handed in are listed, as they were written" {
 }
 
 // Every third person makes one pile, and the rest make two.
-fn twenty_sorts(owner: TestClient) -> Text {
+pub fn twenty_sorts(owner: TestClient) -> Text {
   id = open_study(owner)
   for person in 0..20 {
     name = person.zero_pad(2)
