@@ -41,15 +41,44 @@ pub fn Cleaning.counted<T: Copy + Owned>(self, take handed_in: List<T>) -> List<
 
 // The sorts that count, as if everyone who wrote a merged name had written its heading.
 pub fn Cleaning.applied_to(self, take handed_in: List<Sort>) -> List<Sort> {
-  var sorts = @counted(handed_in)
-  for edit sort in sorts {
-    if sort.piles.any(pile => @merged.has(pile.name)) {
-      piles = sort.piles.map(pile => Pile { ..pile, name: @merged.get(pile.name) else pile.name })
-      sort = Sort { ..sort, piles }
+  spec counted = all_but(old handed_in, @left_out)
+  claim result.size == counted.size
+  claim every at, sort in result { @only_renames(counted[at], sort) }
+  claim every name: Text {
+    if naming.was_written(result, name) {
+      naming.was_written(old handed_in, name) or @is_chosen(name)
     }
   }
 
+  // So undoing all cleaning gives the sorts of a study that was never cleaned.
+  claim if @left_out.is_empty() and @merged.is_empty() { identical(result, old handed_in) }
+
+  var sorts = List<Sort>()
+  for sort in take @counted(handed_in) { sorts.push(@renamed(sort)) }
   sorts
+}
+
+fn Cleaning.renamed(self, take sort: Sort) -> Sort {
+  claim @only_renames(old sort, result)
+  claim if @merged.is_empty() { identical(result, old sort) }
+
+  if not sort.piles.any(pile => @merged.has(pile.name)) { return sort }
+  piles = sort.piles.map(pile => Pile { ..pile, name: @merged.get(pile.name) else pile.name })
+  Sort { ..sort, piles }
+}
+
+spec fn Cleaning.only_renames(self, was: Sort, now: Sort) -> Bool {
+  identical(now.hand, was.hand)
+    and now.is_handed_in == was.is_handed_in
+    and now.piles.size == was.piles.size
+    and every at, pile in was.piles {
+      now.piles[at].cards == pile.cards
+        and now.piles[at].name == (@merged.get(pile.name) else pile.name)
+    }
+}
+
+pub spec fn Cleaning.is_chosen(self, name: Str) -> Bool {
+  any _, heading in @merged { heading == name }
 }
 
 // Two spellings have the same key if they look alike, or are members of one merged name.
@@ -61,6 +90,24 @@ pub fn Cleaning.name_key(self, spelling: Str) -> Text {
 pub fn Cleaning.spellings_of(self, handed_in: [Sort], names: [Text]) -> List<Text> {
   wanted = Set.of(names.map(name => @name_key(name)))
   naming.commonest_first(handed_in).filter(spelling => wanted.has(@name_key(spelling)))
+}
+
+pub fn Cleaning.with_merged(take self, spellings: [Text], heading: PileName) -> Cleaning {
+  claim identical(result.left_out, old @left_out)
+  claim every _, chosen in result.merged { chosen == heading or (old self).is_chosen(chosen) }
+
+  for spelling in spellings { @merged[spelling] = heading }
+  self
+}
+
+pub fn Cleaning.with_separated(take self, heading: Str) -> Cleaning {
+  @merged.retain((_, chosen) => chosen != heading)
+  self
+}
+
+pub fn Cleaning.with_struck(take self, spellings: [Text], is_struck: Bool) -> Cleaning {
+  if is_struck { @struck.extend(spellings) } else { @struck.remove_all(Set.of(spellings)) }
+  self
 }
 
 // For each merged name's heading, one spelling of each of its other members.

@@ -41,11 +41,10 @@ fn ShownMenu.new(menu: Menu, sorts: [Sort], saved: SavedCleaning) -> ShownMenu {
     var best = List<Suggestion>()
     for suggestion in naming.suggest(sorts, spellings, section.cards) {
       if best.size == suggestions_shown { break }
-      name = key_of(suggestion.heading)
-      if name == key_of(section.heading) {
+      name = suggestion.heading
+      if key_of(name) == key_of(section.heading) {
         best.push(Suggestion { ..suggestion, heading: section.heading })
-      } else if not in_use.has(name, apart_from: section.heading)
-          and not struck.has(suggestion.heading) {
+      } else if not in_use.has(name, apart_from: section.heading) and not struck.has(name) {
         best.push(suggestion)
       }
     }
@@ -95,7 +94,7 @@ export mutation choose_heading(
   }
 
   if key_of(heading) == key_of(current) { return }
-  if NamesInUse(menu.headings, cleaning).has(key_of(heading), apart_from: current) {
+  if NamesInUse(menu.headings, cleaning).has(heading, apart_from: current) {
     fail calls.invalid("Another section already has that heading.")
   }
 
@@ -125,7 +124,7 @@ export mutation split_off(user: User, edit db: State, study_id: Text, card: Size
       and headings_in(db, study_id) == was.with_item_at(card, heading)
       and not was.has(heading)
       and not is_struck(db, study_id, heading)
-      and naming.was_given(db.cleaned(study_id), heading, card)
+      and naming.was_given((old db).cleaned(study_id), heading, card)
   }
 
   menu = access.own_menu(db, user, study_id)
@@ -135,8 +134,11 @@ export mutation split_off(user: User, edit db: State, study_id: Text, card: Size
   cleaning = access.own_cleaning(db, user, study_id).current
   in_use = NamesInUse(menu.headings, cleaning)
   best = suggestions.first_where(
-    it => not cleaning.struck.has(it.heading) and not in_use.has(key_of(it.heading))
-  ) else fail calls.invalid("Nobody gave this card a name that's left to use.")
+    it => not cleaning.struck.has(it.heading) and not in_use.has(it.heading)
+  )
+    else fail calls.invalid(
+      "Nobody gave this card a name that isn't already in the menu, struck or left out."
+    )
   proof naming.spelling_keeps_the_name(sorts, spellings, best.heading, [card])
   db.menus.put(study_id, with_card_under(menu, card, best.heading))
 }
@@ -160,14 +162,28 @@ export mutation regroup(
   }
 
   seen.check_unchanged(access.own_menu(db, user, study_id).headings)
-  access.Findings { study, sorts, cleaning } = take access.findings(db, user, study_id)
-  menu = proposal.propose(study.cards.size, cleaning.applied_to(sorts), agreement, cleaning.struck)
+  card_count = access.own_study(db, user, study_id).cards.size
+  cleaning = access.own_cleaning(db, user, study_id).current
+  menu = proposal.propose(card_count, cleaned_sorts(db, user, study_id), agreement, cleaning.struck)
     else panic("a closed study has a sort that counts")
   db.menus.put(study_id, menu)
   _ = db.cleanings.update(study_id, saved => { saved.proposed_with = cleaning })
 }
 
 fn cleaned_sorts(db: State, user: User, study_id: Str) -> List<Sort> {
+  claim succeeds == access.may_see_results(db, user, study_id)
+  claim if succeeds { db.handed_in(study_id).size <= Size.max_items() }
+  claim if succeeds { identical(result, db.cleaned(study_id)) }
+
+  // `State.rules` needs this for its proof about headings.
+  claim if succeeds {
+    every name: Text {
+      if naming.was_written(result, name) {
+        db.was_written(study_id, name) or db.cleaning_of(study_id).current.is_chosen(name)
+      }
+    }
+  }
+
   access.Findings { sorts, cleaning, .. } = take access.findings(db, user, study_id)
   cleaning.applied_to(sorts)
 }
@@ -177,10 +193,14 @@ fn cleaned_sorts(db: State, user: User, study_id: Str) -> List<Sort> {
 type NamesInUse { keys: Map<Text, Text> }
 
 fn NamesInUse.new(headings: [Text], cleaning: Cleaning) -> NamesInUse {
+  claim every heading in headings { result.keys.has(heading) }
+
   NamesInUse { keys: Map.of(headings, heading => (heading, cleaning.name_key(heading))) }
 }
 
-fn NamesInUse.has(self, key: Str, apart_from: Str? = none) -> Bool {
+fn NamesInUse.has(self, name: Str, apart_from: Str? = none) -> Bool {
+  if @keys.has(name) and name != apart_from { return true }
+  key = key_of(name)
   @keys.any((heading, its_key) => its_key == key and heading != apart_from)
 }
 

@@ -51,10 +51,12 @@ export mutation merge(
   names: List<Text>,
   heading: PileName,
 ) {
+  claim if succeeds { keeps_similarities(old db, db, user, study_id) }
+
   access.Findings { sorts, cleaning, .. } = take access.findings(db, user, study_id)
   spellings = cleaning.spellings_of(sorts, names)
   check_listed(sorts, cleaning, names)
-  for name in names { check_not_struck(cleaning, name) }
+  check_not_struck(cleaning, names)
   if not names.has(heading) {
     fail calls.invalid("Choose one of these names as the heading.")
   }
@@ -63,17 +65,16 @@ export mutation merge(
     fail calls.invalid("Choose two or more names to merge.")
   }
 
-  var next = cleaning
-  for spelling in spellings { next.merged[spelling] = heading }
-  save(edit db, user, study_id, next)
+  save(edit db, user, study_id, cleaning.with_merged(spellings, heading))
 }
 
 export mutation separate(user: User, edit db: State, study_id: Text, name: Text) {
-  var cleaning = access.own_cleaning(db, user, study_id).current
+  claim if succeeds { keeps_similarities(old db, db, user, study_id) }
+
+  cleaning = access.own_cleaning(db, user, study_id).current
   if cleaning.merged.get(name) != name { fail calls.invalid("That's no longer a merged name.") }
-  check_not_struck(cleaning, name)
-  cleaning.merged.retain((_, heading) => heading != name)
-  save(edit db, user, study_id, cleaning)
+  check_not_struck(cleaning, [name])
+  save(edit db, user, study_id, cleaning.with_separated(name))
 }
 
 export mutation set_struck(
@@ -83,26 +84,30 @@ export mutation set_struck(
   name: Text,
   is_struck: Bool,
 ) {
-  access.Findings { sorts, cleaning, .. } = take access.findings(db, user, study_id)
-  spellings = Set.of(cleaning.spellings_of(sorts, [name]))
-  check_listed(sorts, cleaning, [name])
+  claim if succeeds { keeps_similarities(old db, db, user, study_id) }
 
-  var next = cleaning
-  if is_struck { next.struck.add_all(spellings) } else { next.struck.remove_all(spellings) }
-  save(edit db, user, study_id, next)
+  access.Findings { sorts, cleaning, .. } = take access.findings(db, user, study_id)
+  spellings = cleaning.spellings_of(sorts, [name])
+  check_listed(sorts, cleaning, [name])
+  save(edit db, user, study_id, cleaning.with_struck(spellings, is_struck))
 }
 
-fn check_not_struck(cleaning: Cleaning, name: Str) {
-  if cleaning.struck.has(name) { fail calls.invalid("“{name}” is struck. Restore it first.") }
+fn check_not_struck(cleaning: Cleaning, names: [Text]) {
+  if names.first_where(name => cleaning.struck.has(name)) is some(name) {
+    fail calls.invalid("“{name}” is struck. Restore it first.")
+  }
 }
 
 fn check_listed(take handed_in: List<Sort>, cleaning: Cleaning, names: [Text]) {
-  var missing = Set.of(names)
-  for sort in cleaning.applied_to(handed_in) {
-    for pile in sort.piles { missing.swap_remove(pile.name) }
+  claim if succeeds {
+    every name in names {
+      naming.was_written(old handed_in, name) or cleaning.is_chosen(name)
+    }
   }
 
-  if missing.keys().first() is some(name) {
+  sorts = cleaning.applied_to(handed_in)
+  listed = Set.of(naming.commonest_first(sorts))
+  if names.first_where(name => not listed.has(name)) is some(name) {
     fail calls.invalid("“{name}” is no longer in the list.")
   }
 }
@@ -111,4 +116,10 @@ fn save(edit db: State, user: User, study_id: Str, take cleaning: Cleaning) {
   var saved = access.own_cleaning(db, user, study_id)
   saved.current = cleaning
   db.cleanings.put(study_id, saved)
+}
+
+// The table comes from the sorts that count, as they were written.
+spec fn keeps_similarities(before: State, after: State, user: User, study_id: Text) -> Bool {
+  access.may_see_results(before, user, study_id)
+    and identical(after.counted(study_id), before.counted(study_id))
 }

@@ -16,6 +16,9 @@ pub fn piles_of(sort: Sort) -> List<ShownPile> {
 
 // The sorts' positions, with number 1 first. Only sorts that look just the same can tie.
 pub fn in_order(sorts: [Sort]) -> List<Size> {
+  // Each sort has exactly one number.
+  claim is_permutation(result, range_list(0, sorts.size))
+
   digests = sorts.map(digest_of)
   positions: List<Size> = List.filled_by(sorts.size, at => at)
   positions.sorted_by(at => digests[at][..])

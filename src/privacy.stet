@@ -1,26 +1,37 @@
 // Proves that replies don't give away other people's sorts. Nothing calls this code. Each public
 // function makes a call on two states that differ only in a secret, and compares the replies or the
-// refusals. An export that reads sorts or menus needs a place here.
+// refusals. An export that reads sorts, menus or cleaning needs a place here.
 import calls { Seen }
+import extra/data_table { Query }
 import server/backend { Tx, User }
 import server/private_rows { Private }
-import ../share/card_sort { Sort, Step }
+import ../share/card_sort { PileName, Sort, Step }
 import ../share/site_menu { Agreement, Menu }
 import ./access
+import ./cleaning { SavedCleaning }
 import ./menus
+import ./name_list
 import ./progress
 import ./results
+import ./sort_list
 import ./sorting
 import ./state { State, opened }
 import ./studies
 
 // ## Nobody learns anything about someone else's sort
 
-// A sort to add, replace or remove, and a menu too, since its headings are participants' words.
-pub data Secret { study_id: Text, person_id: Text, sort: Private<Sort>?, menu: Menu? }
+// A sort to add, replace or remove. So too a menu, since its headings are participants' words, and
+// a study's cleaning, which says who is left out.
+pub data Secret {
+  study_id: Text,
+  person_id: Text,
+  sort: Private<Sort>?,
+  menu: Menu?,
+  cleaning: SavedCleaning?,
+}
 
 fn with_secret(db: State, secret: Secret) -> State {
-  Secret { study_id, person_id, sort, menu } = secret
+  Secret { study_id, person_id, sort, menu, cleaning } = secret
   var other = copy db
   match sort {
     some(stored) => other.sorts.put((study_id, person_id), stored)
@@ -30,6 +41,11 @@ fn with_secret(db: State, secret: Secret) -> State {
   match menu {
     some(saved) => other.menus.put(study_id, saved)
     none => other.menus.remove(study_id)
+  }
+
+  match cleaning {
+    some(saved) => other.cleanings.put(study_id, saved)
+    none => other.cleanings.remove(study_id)
   }
 
   other
@@ -117,8 +133,10 @@ pub fn table_hides_sorts(db: State, user: User, secret: Secret, id: Text) -> Pro
     fails nothing {
   claim result
 
+  other = with_secret(db, secret)
+  prove if id != secret.study_id { identical(db.handed_in(id), other.handed_in(id)) }
   before = outcome(() => results.similarities(user, db, id))
-  after = outcome(() => results.similarities(user, with_secret(db, secret), id))
+  after = outcome(() => results.similarities(user, other, id))
   proof_only(access.may_see_results(db, user, secret.study_id) or identical(before, after))
 }
 
@@ -171,6 +189,106 @@ pub fn adjusting_hides_sorts(
   proof_only(may_see or identical(before, after))
 }
 
+pub fn sort_list_hides_sorts(
+  db: State,
+  user: User,
+  secret: Secret,
+  id: Text,
+  query: Query,
+) -> ProofOnly<Bool> fails nothing {
+  claim result
+
+  other = with_secret(db, secret)
+  prove if id != secret.study_id { identical(db.handed_in(id), other.handed_in(id)) }
+  before = outcome(() => sort_list.page(user, db, id, query))
+  after = outcome(() => sort_list.page(user, other, id, query))
+  proof_only(access.may_see_results(db, user, secret.study_id) or identical(before, after))
+}
+
+pub fn name_list_hides_sorts(
+  db: State,
+  user: User,
+  secret: Secret,
+  id: Text,
+  query: Query,
+) -> ProofOnly<Bool> fails nothing {
+  claim result
+
+  other = with_secret(db, secret)
+  prove if id != secret.study_id { identical(db.handed_in(id), other.handed_in(id)) }
+  before = outcome(() => name_list.page(user, db, id, query))
+  after = outcome(() => name_list.page(user, other, id, query))
+  proof_only(access.may_see_results(db, user, secret.study_id) or identical(before, after))
+}
+
+pub type CountChange =
+  | leave_out(number: Int)
+  | leave_out_below(fewest_piles: Int)
+  | put_back(number: Int)
+  | put_back_all
+
+fn change_count(user: User, edit db: State, id: Text, change: CountChange) {
+  match change {
+    :leave_out(number) => sort_list.leave_out(user, edit db, id, number)
+    :leave_out_below(fewest_piles) => sort_list.leave_out_below(user, edit db, id, fewest_piles)
+    :put_back(number) => sort_list.put_back(user, edit db, id, number)
+    :put_back_all => sort_list.put_back_all(user, edit db, id)
+  }
+}
+
+// So nobody can test a guess at how many piles there are.
+pub fn leaving_out_hides_sorts(
+  edit db: State,
+  user: User,
+  secret: Secret,
+  id: Text,
+  change: CountChange,
+) -> ProofOnly<Bool> fails nothing {
+  claim result
+
+  spec may_see = access.may_see_results(db, user, secret.study_id)
+  var other = with_secret(db, secret)
+  prove if id != secret.study_id { identical(db.handed_in(id), other.handed_in(id)) }
+  before = outcome(() => change_count(user, edit db, id, change))
+
+  // allow(lost-edit): it's only made to be compared.
+  after = outcome(() => change_count(user, edit other, id, change))
+  proof_only(may_see or identical(before, after))
+}
+
+pub type NameChange =
+  | merge(names: List<Text>, heading: PileName)
+  | separate(name: Text)
+  | set_struck(name: Text, is_struck: Bool)
+
+fn change_name(user: User, edit db: State, id: Text, change: NameChange) {
+  match change {
+    :merge(names, heading) => name_list.merge(user, edit db, id, names, heading)
+    :separate(name) => name_list.separate(user, edit db, id, name)
+    :set_struck(name, is_struck) => name_list.set_struck(user, edit db, id, name, is_struck)
+  }
+}
+
+// So nobody can test a guess at a name.
+pub fn renaming_hides_sorts(
+  edit db: State,
+  user: User,
+  secret: Secret,
+  id: Text,
+  change: NameChange,
+) -> ProofOnly<Bool> fails nothing {
+  claim result
+
+  spec may_see = access.may_see_results(db, user, secret.study_id)
+  var other = with_secret(db, secret)
+  prove if id != secret.study_id { identical(db.handed_in(id), other.handed_in(id)) }
+  before = outcome(() => change_name(user, edit db, id, change))
+
+  // allow(lost-edit): it's only made to be compared.
+  after = outcome(() => change_name(user, edit other, id, change))
+  proof_only(may_see or identical(before, after))
+}
+
 // ## Dealing and counting use everyone's hands, but nobody's piles
 
 spec fn only_changes_piles(db: State, secret: Secret) -> Bool {
@@ -219,7 +337,11 @@ pub fn progress_hides_piles(db: State, user: User, secret: Secret, id: Text) -> 
   other = with_other_piles(db, secret)
   before = outcome(() => progress.so_far(user, db, id))
   after = outcome(() => progress.so_far(user, other, id))
-  proof_only(if only_changes_piles(db, secret) { identical(before, after) })
+
+  // The counts follow the cleaning, but only for a closed study's researcher.
+  spec is_recounted = access.may_see_results(db, user, secret.study_id)
+    and not identical(secret.cleaning, db.cleanings.row(secret.study_id))
+  proof_only(if only_changes_piles(db, secret) and not is_recounted { identical(before, after) })
 }
 
 pub fn list_of_studies_hides_piles(db: State, user: User, secret: Secret) -> ProofOnly<Bool>

@@ -99,8 +99,8 @@ pub fn propose(
   // Guesses take no name out of the menu.
   spec in_use = named.filter_map(name => name)
   prove every group in groups {
-    if has_no_name_left(in_use, sorts, group, struck) {
-      has_no_name_left(headings, sorts, group, struck)
+    if naming.has_every_name_for(in_use, set_aside(struck, named[group[0]]), sorts, group) {
+      naming.has_every_name_for(headings, set_aside(struck, named[group[0]]), sorts, group)
     }
   }
 
@@ -138,7 +138,12 @@ fn name_groups(
       if at != other_at
           and are_two_topics(tallies, group, other)
           and result[group[0]] == result[other[0]] {
-        has_no_name_left(result.filter_map(name => name), sorts, group, struck)
+        naming.has_every_name_for(
+          result.filter_map(name => name),
+          set_aside(struck, result[group[0]]),
+          sorts,
+          group,
+        )
       }
     }
   }
@@ -150,7 +155,8 @@ fn name_groups(
   }
 
   spellings = naming.spellings_in(sorts)
-  suggestions = groups.map(group => choices_for(sorts, spellings, group, struck))
+  given = groups.map(group => naming.suggest(sorts, spellings, group))
+  suggestions = given.map(all => usable(all, struck))
   names = choose_names(tallies, groups, suggestions)
   var headings: List<Text?> = List.filled(card_count, none)
   for done, group in groups {
@@ -174,28 +180,53 @@ fn name_groups(
 
   // A group whose suggestions are all taken has no other name, since none was left out.
   spec in_use = headings.filter_map(name => name)
+  prove every name in names {
+    if name is some(chosen) { in_use.has(chosen) }
+  }
+
+  prove every at, all in given {
+    every it in all {
+      suggestions[at].has(it) or set_aside(struck, names[at])?.has(it.heading) == true
+    }
+  }
+
   prove every at, group in groups {
     if (every choice in suggestions[at] { names.has(some(choice.heading)) }) {
-      has_no_name_left(in_use, sorts, group, struck)
+      naming.has_every_name_for(in_use, set_aside(struck, names[at]), sorts, group)
     }
+  } by {
+    naming.suggestions_have_every_name(
+      in_use,
+      set_aside(struck, names[at]),
+      given[at],
+      sorts,
+      spellings,
+      group,
+    )
+  }
+
+  prove every at, group in groups {
+    if names[at] is some(name) and struck.has(name) { has_only_struck_names(sorts, group, struck) }
+  } by {
+    naming.suggestions_have_every_name([], struck, given[at], sorts, spellings, group)
   }
 
   headings
 }
 
-// The names that a group may have, with the best first. Struck ones are a last resort.
-fn choices_for(
-  sorts: [Sort],
-  spellings: naming.Spellings,
-  group: [Size],
-  struck: Set<Text>,
-) -> List<Suggestion> {
-  var choices = naming.suggest(sorts, spellings, group)
-  if choices.any(it => not struck.has(it.heading)) {
-    choices.retain(it => not struck.has(it.heading))
+// Struck names are only for a group that has no others.
+fn usable(given: [Suggestion], struck: Set<Text>) -> List<Suggestion> {
+  claim result.is_empty() == given.is_empty()
+  claim every choice in result { given.has(choice) }
+  claim every it in given { result.has(it) or struck.has(it.heading) }
+  claim every choice in result {
+    if struck.has(choice.heading) {
+      every it in given { result.has(it) and struck.has(it.heading) }
+    }
   }
 
-  choices
+  unstruck = given.filter(it => not struck.has(it.heading))
+  if unstruck.is_empty() { given } else { unstruck }
 }
 
 // Each group gets its best name, unless that would put it in one section with a group that it

@@ -34,27 +34,19 @@ spec fn keeps_groups_apart(
           and other.size >= 2
           and similarity.were_tested(sorts, group, other)
           and headings.get(group[0]) == headings.get(other[0]) {
-        has_no_name_left(headings, sorts, group, struck)
+        naming.has_every_name_for(headings, set_aside(struck, headings.get(group[0])), sorts, group)
       }
     }
   }
 }
 
-// Each of the group's names is in the menu, or is struck while the group has one that isn't.
-spec fn has_no_name_left(
-  headings: [Text],
-  sorts: [Sort],
-  group: [Size],
-  struck: Set<Text>,
-) -> Bool {
-  naming.has_every_name_for(headings + struck.keys(), sorts, group)
-    and (if has_only_struck_names(sorts, group, struck) {
-      naming.has_every_name_for(headings, sorts, group)
-    })
+// Struck names are of no use to a group, unless it has had to take one.
+spec fn set_aside(struck: Set<Text>, heading: Text?) -> Set<Text>? {
+  if heading is some(name) and struck.has(name) { none } else { struck }
 }
 
 spec fn has_only_struck_names(sorts: [Sort], group: [Size], struck: Set<Text>) -> Bool {
-  naming.has_every_name_for(struck.keys(), sorts, group)
+  naming.has_every_name_for([], struck, sorts, group)
 }
 
 spec fn avoids_struck_names(

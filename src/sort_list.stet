@@ -44,12 +44,21 @@ export mutation leave_out(user: User, edit db: State, study_id: Text, number: In
 }
 
 export mutation leave_out_below(user: User, edit db: State, study_id: Text, fewest_piles: Int) {
-  access.Findings { sorts, cleaning, .. } = access.findings(db, user, study_id)
-  var left_out = cleaning.left_out
-  for at, sort in sorts {
-    if sort.piles.size < fewest_piles { left_out.add(at) }
+  spec handed_in = (old db).handed_in(study_id)
+  spec was = left_out_in(old db, study_id)
+
+  // It's refused just if no sort would count.
+  claim succeeds
+    == (access.may_see_results(old db, user, study_id)
+      and any at, sort in handed_in { not was.has(at) and sort.piles.size >= fewest_piles })
+  claim if succeeds {
+    every at, sort in handed_in {
+      left_out_in(db, study_id).has(at) == (was.has(at) or sort.piles.size < fewest_piles)
+    }
   }
 
+  access.Findings { sorts, cleaning, .. } = access.findings(db, user, study_id)
+  left_out = with_those_below(cleaning.left_out, sorts, fewest_piles)
   check_some_count(sorts, left_out)
   save_left_out(edit db, user, study_id, left_out)
 }
@@ -62,7 +71,26 @@ export mutation put_back(user: User, edit db: State, study_id: Text, number: Int
 }
 
 export mutation put_back_all(user: User, edit db: State, study_id: Text) {
+  claim succeeds == access.may_see_results(old db, user, study_id)
+  claim if succeeds { left_out_in(db, study_id).is_empty() }
+
   save_left_out(edit db, user, study_id, Set())
+}
+
+fn with_those_below(take left_out: Set<Size>, sorts: [Sort], fewest_piles: Int) -> Set<Size> {
+  claim every at, sort in sorts {
+    result.has(at) == ((old left_out).has(at) or sort.piles.size < fewest_piles)
+  }
+
+  for done, sort in sorts {
+    invariant every at, it in sorts {
+      left_out.has(at) == ((old left_out).has(at) or (at < done and it.piles.size < fewest_piles))
+    }
+
+    if sort.piles.size < fewest_piles { left_out.add(done) }
+  }
+
+  left_out
 }
 
 fn position_of(sorts: [Sort], number: Int) -> Size {
@@ -71,7 +99,7 @@ fn position_of(sorts: [Sort], number: Int) -> Size {
 }
 
 fn check_some_count(sorts: [Sort], left_out: Set<Size>) {
-  if left_out.count(at => at < sorts.size) == sorts.size {
+  if List.filled_by(sorts.size, at => left_out.has(at)).all(it => it) {
     fail calls.invalid("At least one sort has to count, so nothing more was left out.")
   }
 }
@@ -82,4 +110,8 @@ fn save_left_out(edit db: State, user: User, study_id: Str, take left_out: Set<S
   saved.current.left_out = left_out
   saved.recounts += 1
   db.cleanings.put(study_id, saved)
+}
+
+spec fn left_out_in(db: State, study_id: Str) -> Set<Size> {
+  db.cleaning_of(study_id).current.left_out
 }

@@ -3,7 +3,9 @@
 part of state
 
 spec fn State.has_valid_menus(self) -> Bool {
-  every id: Text { @menu_fits(id) and @has_written_headings(id) }
+  every id: Text {
+    @menu_fits(id) and @has_written_headings(id) and @has_written_merges(id)
+  }
 }
 
 spec fn State.has_valid_sorts(self) -> Bool {
@@ -25,6 +27,13 @@ spec fn State.sort_fits(self, key: (Text, Text)) -> Bool {
 spec fn State.has_written_headings(self, study_id: Text) -> Bool {
   menu = @menus.row(study_id) else return true
   every heading in menu.headings { @was_written(study_id, heading) }
+}
+
+// A merged name's heading may go in the menu, even once its writers are left out.
+spec fn State.has_written_merges(self, study_id: Text) -> Bool {
+  saved = @cleanings.row(study_id) else return true
+  @studies.row(study_id)?.stage == :closed
+    and every _, heading in saved.current.merged { @was_written(study_id, heading) }
 }
 
 // Someone has handed in a sort of this study that has a pile with just this name.
