@@ -8,7 +8,8 @@ import ./clustering
 import ./naming { Suggestion, is_name_for, was_given, was_sorted, was_written }
 import ./similarity
 
-// Groups that get the same heading are one section.
+// Groups that get the same heading are one section. `sorts` are those that count, with any merged
+// names already written as their headings.
 pub fn propose(
   card_count: Size,
   sorts: [Sort],
