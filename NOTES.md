@@ -13,7 +13,7 @@
 - No other participant ever sees my sort, and nobody but me can change it.
 - Once a study closes, its researcher may learn what my sort holds, but isn't given my name or email address. They might still guess whose it is.
 - Before I'm dealt my cards, the page tells me who may see my sort, as above, and to keep personal details out of pile names. It never promises that the researcher sees only combined results.
-- Only a study's researcher sees its results, and only after it has closed. Until then they see live counts, and nothing about anyone's piles. Participants see no results.
+- Only a study's researcher sees its results, and only after it has closed. Until then they see live counts, and nothing about anyone's piles. Those counts can show which cards a handed-in sort has set aside, and I'm told so before I'm dealt. Participants see no results.
 - Only a closed study's researcher sees its sorts or its cleaning, and nothing that they're sent says who made a sort or when.
 - I can't tell whether my sort was left out. After closing I'm told that it was handed in, and never that it counted.
 - A researcher never takes part in their own study.
@@ -25,18 +25,20 @@
 
 ### Sorts
 - I'm dealt one hand in a study, and it never changes.
-- My piles hold only cards that I was dealt, and no card is in two piles.
-- A sort that's handed in has every card in a pile, and a name on every pile.
+- Each card in my hand is still to sort, in one pile, or set aside, and never two of those. No other card is in my piles or set aside.
+- A sort that's handed in has every card in a pile or set aside, and a name on every pile.
 - No sort begins or changes unless its study is open.
 
 ### Results
 - A pair's similarity counts only people who were dealt both cards.
+- A card that I set aside counts as though I wasn't dealt it, in all the results and in the live counts. So it adds nothing to any similarity or name's score, and my other cards count as usual.
+- A study in which nobody sets a card aside gives exactly the results that it did before cards could be set aside.
 - Each sort that was handed in and isn't left out counts once, and only in its own study. No other sort adds to a similarity or a name's score, so a pair that was dealt only to people whose sorts don't count is untested.
 - Each account counts once, even if one person has several. Disabling an account doesn't remove its sorts.
 - A pair that was never dealt together is marked untested, and is never treated as 0%.
 - Every closed study has a menu, and every card has exactly one place in it.
 - Every heading in the menu is a name that a participant wrote on a pile that they handed in, even if that sort is now left out.
-- As a menu is proposed, someone whose sort counts gave each heading, or a name that's merged with it, to a card under it. A card in a sort that counts is never placed by a guess.
+- As a menu is proposed, someone whose sort counts gave each heading, or a name that's merged with it, to a card under it. A card that's in a pile of a sort that counts is never placed by a guess.
 - In a proposed menu, two groups of two or more cards that were tested against each other and weren't joined share a heading only if every name that either could use is already in the menu. A merged name is one name.
 
 ### Cleaning
@@ -52,7 +54,9 @@
 - A study has up to 150 cards, and no two have the same title. If one line of a pasted list is refused, none is added. The page won't open a study while cards are typed but not added.
 - A pile's name is saved when its field is left, or after a second's pause in the typing.
 - A pile goes, with its name, when its last card leaves it. A sort can't be handed in while two of its piles have the same name.
-- A hand has 2 to 40 cards. It favors the cards and pairs that have been dealt least, and an unfinished sort weighs a third as much as one that's handed in.
+- Each card in a hand has an "I don't know this" choice, which moves it to "Set aside". That isn't a pile and takes no name. The card counts as done, and can be brought back or put in a pile. A pile that's named "Don't know" is an ordinary pile.
+- A sort can be handed in with every card set aside. It counts, as a sort of no piles.
+- A hand has 2 to 40 cards. It favors the cards and pairs that have been dealt least, even if they were then set aside, and an unfinished sort weighs a third as much as one that's handed in.
 - A participant can take their sort back while the study is open. It then doesn't count until they hand it in again.
 - A study has no limit on participants.
 - A study can be deleted at any stage, and its sorts go with it.
@@ -60,15 +64,16 @@
 - Groups that weren't joined but have the same best name get different headings, if they have a tested pair between them and each has two or more cards. A group of one card shares the section, unless they were dealt together and never shared a pile. Groups with no tested pair between them share it too.
 - Where two groups need different headings, the one that the name fits less takes its best unused name, or else the other does. If neither has one, they share the section. In a tie, the one whose first card comes later gives way.
 - Groups take one turn each at giving way, from the worst fit to the best. One doesn't get a name back if the group that it gave way to then gives way too.
-- A card that's in no sort that counts goes in the largest section, and is marked as a guess. The researcher is warned before closing of cards that nobody sorted.
+- A card that's in no pile of a sort that counts goes in the largest section, and is marked as a guess. The researcher is warned before closing of cards that nobody sorted.
+- Menu says beside a card how many people didn't know it, if any did not, from the sorts that count.
 - A menu is proposed on closing, and a saved one is only worked out again when it's regrouped.
 - Names and titles that differ only in case, spacing or characters that don't show are the same, and one that has nothing else is blank. Pile names that are the same are one heading, written the way that's commonest in the sorts that count.
-- A study can't close until someone has handed in a sort, since there would be no headings, and one sort is enough. It doesn't close if it has fewer sorts, tested pairs or sorted cards than the researcher's warning gave.
+- A study can't close until someone has handed in a sort that has a pile, since there would be no headings, and one such sort is enough. It doesn't close if it has fewer sorts, tested pairs or sorted cards than the researcher's warning gave.
 - The researcher can move a card, choose another participant's name for a section, or regroup at another percentage. Regrouping throws away their other changes.
 - A similarity is rounded to a whole percent, but is 0 or 100 only if it's exactly that. One that comes from fewer than three people is flagged in the table.
 
 ### Cleaning
-- Sorts lists every sort that was handed in, numbered from 1, with its names as they were written. Its piles and cards are in the order of the study's cards, and not in the order that they were placed.
+- Sorts lists every sort that was handed in, numbered from 1, with its names as they were written. Its piles and cards are in the order of the study's cards, and not in the order that they were placed. Its set-aside cards come after its piles, in that order too, and add nothing to its count of piles or to Names.
 - The researcher can leave out one sort, or all with fewer piles than they say, which adds to those already left out. They can put back one or all. Left-out sorts stay listed and marked, and if there are any, their count is beside "Handed in", which still includes them.
 - Every other figure, the offered headings and the downloads follow the cleaning at once.
 - Names lists the names in the sorts that count, with the most writers first and then alphabetically. A search also finds a merged name by any of its members.
@@ -78,4 +83,4 @@
 - Proposing ignores struck names, even where a group has to give way, unless a group has no others. The Menu tab marks a heading that's struck, or is a member of a struck name.
 - Merges, chosen names and strikes stand when their writers are left out. A name that no counting sort has isn't listed, and can't be chosen, until one of its sorts is put back.
 - A section keeps its heading when that name is merged into another. The chosen name is then offered to that section, and counts as in use for the rest.
-- Menu and Preview say so while the cleaning differs from what the menu was proposed with. Regrouping, even at the same percentage, proposes from the cleaned results.
+- Menu and Preview say so while the cleaning differs from what the menu was proposed with. Regrouping, even at the same percentage, proposes from the cleaned results. It's refused, and the menu stays, while no sort that counts has a pile.
