@@ -12,10 +12,17 @@ pub type PileName = Text where it.char_count() <= 60, "Keep a pile's name to 60 
 
 pub data Pile { key id: PileId, name: PileName = "", cards: List<Size> }
 
-pub data Sort { hand: Set<Size>, piles: List<Pile> = [], is_handed_in: Bool = false }
+// `set_aside` has the cards that they don't know.
+pub data Sort {
+  hand: Set<Size>,
+  piles: List<Pile> = [],
+  set_aside: Set<Size> = Set(),
+  is_handed_in: Bool = false,
+}
   where hand.size <= max_hand_size
     and is_laid_out(hand, piles)
-    and (not is_handed_in or is_complete(hand, piles))
+    and set_aside.all(card => hand.has(card) and not is_piled(piles, card))
+    and (not is_handed_in or is_complete(hand, piles, set_aside))
 
 // All of a sort is sent to its participant.
 pub Sort is Json
@@ -27,9 +34,13 @@ pub proof fn keeps_its_rules(sort: Sort) {
   }
 
   claim every card in sort.hand { sort.piles.flat_map(pile => pile.cards).count_of(card) <= 1 }
+  claim every card in sort.set_aside {
+    sort.hand.has(card) and every pile in sort.piles { not pile.cards.has(card) }
+  }
+
   claim if sort.is_handed_in {
     (every card in sort.hand {
-      any pile in sort.piles { pile.cards.has(card) }
+      sort.set_aside.has(card) or any pile in sort.piles { pile.cards.has(card) }
     }) and every pile in sort.piles { pile.name != "" }
   }
 }
@@ -42,13 +53,19 @@ fn is_laid_out(hand: Set<Size>, piles: [Pile]) -> Bool {
     and piles.all(pile => not pile.cards.is_empty())
 }
 
-fn is_complete(hand: Set<Size>, piles: [Pile]) -> Bool {
-  hand.all(card => is_piled(piles, card)) and piles.all(pile => not pile.name.is_empty())
+fn is_complete(hand: Set<Size>, piles: [Pile], set_aside: Set<Size>) -> Bool {
+  hand.all(card => is_piled(piles, card) or set_aside.has(card))
+    and piles.all(pile => not pile.name.is_empty())
 }
 
 fn is_piled(piles: [Pile], card: Size) -> Bool { piles.any(pile => pile.cards.has(card)) }
 
-pub fn Sort.unsorted(self) -> List<Size> { @hand.keys().filter(card => not is_piled(@piles, card)) }
+// The results treat any other card as though it wasn't dealt.
+pub fn Sort.knows(self, card: Size) -> Bool { @hand.has(card) and not @set_aside.has(card) }
+
+pub fn Sort.unsorted(self) -> List<Size> {
+  @hand.keys().filter(card => @knows(card) and not is_piled(@piles, card))
+}
 
 // Says what has to be done before the sort can be handed in, if anything does.
 pub fn Sort.what_is_left(self) -> Text? {
@@ -98,7 +115,7 @@ pub fn Sort.after(self, step: Step) -> Sort? {
   }
 
   piles.retain(pile => not pile.cards.is_empty())
-  Sort { hand: @hand, piles }
+  Sort { ..self, piles }
 }
 
 fn take_out(edit piles: List<Pile>, card: Size) {

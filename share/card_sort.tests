@@ -52,6 +52,9 @@ test "a sort that breaks a rule can't be read from a request" {
     `{"hand":[0,1],"piles":[{"id":"a","cards":[0]},{"id":"b","cards":[0]}]}`,
     `{"hand":[0,1],"piles":[{"id":"a","name":"A","cards":[0]}],"is_handed_in":true}`,
     `{"hand":[0,1],"piles":[{"id":"a","cards":[0,1]}],"is_handed_in":true}`,
+    `{"hand":[0,1],"set_aside":[2]}`,
+    `{"hand":[0,1],"piles":[{"id":"a","cards":[0]}],"set_aside":[0]}`,
+    `{"hand":[0,1],"set_aside":[0],"is_handed_in":true}`,
   )
   expect json.try_decode<Sort>(broken) is none
 }

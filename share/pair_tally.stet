@@ -1,6 +1,6 @@
 // What's known about one pair of cards.
 
-// Of the `dealt` people who had both cards, `together` put them in one pile.
+// Of the `dealt` people who had both cards and set neither aside, `together` put them in one pile.
 pub data Tally { dealt: Int = 0, together: Int = 0 } where 0 <= together <= dealt
 
 // The pair's similarity, or none if it's untested. Rounding never turns "some" into "nobody" or

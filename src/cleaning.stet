@@ -69,6 +69,7 @@ fn Cleaning.renamed(self, take sort: Sort) -> Sort {
 
 spec fn Cleaning.only_renames(self, was: Sort, now: Sort) -> Bool {
   identical(now.hand, was.hand)
+    and identical(now.set_aside, was.set_aside)
     and now.is_handed_in == was.is_handed_in
     and now.piles.size == was.piles.size
     and every at, pile in was.piles {

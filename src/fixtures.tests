@@ -112,7 +112,14 @@ pub fn finished(plan: Plan) -> Sort {
   Sort { hand: Set.of(piles.flat_map(pile => pile.cards)), piles, is_handed_in: true }
 }
 
-type OneOfEight = Int where 0 <= it < 8
+// The same sort, if they had also been dealt these cards and had set aside any that it doesn't
+// have.
+pub fn also_dealt(sort: Sort, unknown: [Size]) -> Sort {
+  set_aside = Set.of(unknown).difference(sort.hand)
+  Sort { ..sort, hand: set_aside.union(sort.hand), set_aside }
+}
+
+pub type OneOfEight = Int where 0 <= it < 8
 type OneOfFour = Int where 0 <= it < 4
 
 // Generated tests make a sort of up to eight cards from a list of these.

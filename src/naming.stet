@@ -68,7 +68,7 @@ pub fn suggest(sorts: [Sort], spellings: Spellings, cards: [Size]) -> List<Sugge
     }
 
     proof card_sort.keeps_its_rules(sort)
-    dealt = cards.count(card => sort.hand.has(card))
+    dealt = cards.count(card => sort.knows(card))
     if dealt == 0 or not sort.is_handed_in { continue }
 
     for at, pile in sort.piles {
@@ -106,7 +106,7 @@ fn has_pile_for(piles: [Pile], name: Str, cards: Set<Size>) -> Bool {
 }
 
 // A pile scores for each of the cards that it has, scaled by how closely it matches those of them
-// that its maker was dealt. So a big pile called "Other" scores little.
+// that its maker was dealt and knew. So a big pile called "Other" scores little.
 fn pile_score(shared: Int, pile_size: Int, dealt: Int) -> Int {
   1000 * shared * shared / (pile_size + dealt - shared)
 }

@@ -1,5 +1,5 @@
 import ../share/pair_tally
-import ./fixtures { Placing, Plan, cars_and_family, finished, sorts_from }
+import ./fixtures { OneOfEight, Placing, Plan, also_dealt, cars_and_family, finished, sorts_from }
 
 fn headings_for(
   card_count: Size,
@@ -32,6 +32,33 @@ test "a pile isn't marked down for cards that its maker wasn't dealt" {
   sorts = [finished([("Cars", [0, 1])]), finished([("Autos", [0, 1]), ("Fines", [2])])]
   suggestions = naming.suggest(sorts, naming.spellings_in(sorts), [0, 1, 2])
   expect suggestions.map(suggestion => suggestion.heading) == ["Cars", "Autos", "Fines"]
+}
+
+test "a pile isn't marked down for cards that its maker set aside" {
+  sorts = [
+    also_dealt(finished([("Cars", [0, 1])]), [2]),
+    finished([("Autos", [0, 1]), ("Fines", [2])]),
+  ]
+  suggestions = naming.suggest(sorts, naming.spellings_in(sorts), [0, 1, 2])
+  expect suggestions.map(it => (it.heading, it.score))
+    == [("Cars", 2000), ("Autos", 1333), ("Fines", 333)]
+}
+
+test "cards that are set aside give the table, the scores and the menu of cards that weren't dealt" (
+  people: List<(List<Placing>, List<OneOfEight>)>,
+  section: List<OneOfEight>,
+  agreement: Agreement,
+) {
+  never_dealt = sorts_from(people.map(person => copy person.0))
+  sorts = people.map(((placings, unknown)) => {
+    also_dealt(sorts_from([placings]).first() else finished([]), unknown.map(card => Size(card)))
+  })
+
+  cards = Set.of(section.map(card => Size(card))).keys()
+  expect similarity.tally_pairs(8, sorts) == similarity.tally_pairs(8, never_dealt)
+  expect naming.suggest(sorts, naming.spellings_in(sorts), cards)
+    == naming.suggest(never_dealt, naming.spellings_in(never_dealt), cards)
+  expect propose(8, sorts, agreement) == propose(8, never_dealt, agreement)
 }
 
 test "piles that everyone kept apart stay apart, though one name was given to both" {

@@ -3,14 +3,18 @@ import ../share/card_sort { Sort }
 import ../share/pair_tally { Tally }
 
 spec fn counts_for(sort: Sort, a: Int, b: Int) -> Bool {
-  sort.is_handed_in and sort.hand.has(a) and sort.hand.has(b)
+  sort.is_handed_in
+    and sort.hand.has(a)
+    and sort.hand.has(b)
+    and not sort.set_aside.has(a)
+    and not sort.set_aside.has(b)
 }
 
 spec fn put_together(sort: Sort, a: Int, b: Int) -> Bool {
   counts_for(sort, a, b) and any pile in sort.piles { pile.cards.has(a) and pile.cards.has(b) }
 }
 
-// Someone handed in a card from each list.
+// Someone handed in a card from each list, and set neither aside.
 pub spec fn were_tested(sorts: [Sort], cards: [Size], others: [Size]) -> Bool {
   any a in cards {
     any b in others {
@@ -44,7 +48,7 @@ fn tally_row(card_count: Size, sorts: [Sort], card: Size) -> List<Tally> {
     invariant row.size == card_count
     invariant every other in 0..card_count { is_tally_of(row[other], sorts[..done], card, other) }
 
-    if sort.is_handed_in and sort.hand.has(card) { count_sort(edit row, sort, card) }
+    if sort.is_handed_in and sort.knows(card) { count_sort(edit row, sort, card) }
   }
 
   row
@@ -56,7 +60,7 @@ spec fn adds_sort(after: Tally, before: Tally, sort: Sort, a: Int, b: Int) -> Bo
 }
 
 fn count_sort(edit row: List<Tally>, sort: Sort, card: Size) {
-  proved require sort.is_handed_in and sort.hand.has(card)
+  proved require sort.is_handed_in and sort.knows(card)
   claim row.size == (old row).size
   claim every b in 0..row.size { adds_sort(row[b], (old row)[b], sort, card, b) }
 
@@ -70,6 +74,7 @@ fn count_sort(edit row: List<Tally>, sort: Sort, card: Size) {
       }
     }
 
+    if sort.set_aside.has(other) { continue }
     row[other].dealt += 1
     if sort.piles.any(pile => pile.cards.has(card) and pile.cards.has(other)) {
       row[other].together += 1

@@ -132,6 +132,7 @@ spec fn only_sets_handed_in(
     and after.sorts.differs_only_at(before.sorts, (study_id, user.id))
     and identical(now.hand, was.hand)
     and now.piles == was.piles
+    and identical(now.set_aside, was.set_aside)
     and now.is_handed_in == is_handed_in
 }
 
