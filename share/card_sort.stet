@@ -87,10 +87,11 @@ pub fn Sort.what_is_left(self) -> Text? {
 }
 
 // `place` starts the pile if there's none with that id. The card goes just before the card
-// `before`, or else last.
+// `before`, or else last. `pick_up` also brings back a card that's set aside.
 pub type Step =
   | place(card: Size, pile_id: PileId, before: Size?)
   | pick_up(card: Size)
+  | set_aside(card: Size)
   | rename(pile_id: PileId, name: PileName)
   | break_up(pile_id: PileId)
 
@@ -99,14 +100,19 @@ pub fn Sort.after(self, step: Step) -> Sort? {
   claim if result is some(next) { next.hand == @hand and not next.is_handed_in }
 
   if @is_handed_in { return none }
-  var piles = copy @piles
+  var piles = copy @piles, set_aside = copy @set_aside
   match step {
     :place(card, pile_id, before) => {
       if not @hand.has(card) { return none }
-      take_out(edit piles, card)
+      take_out(edit piles, edit set_aside, card)
       put_in(edit piles, card, pile_id, before)
     }
-    :pick_up(card) => take_out(edit piles, card)
+    :pick_up(card) => take_out(edit piles, edit set_aside, card)
+    :set_aside(card) => {
+      if not @hand.has(card) { return none }
+      take_out(edit piles, edit set_aside, card)
+      set_aside.add(card)
+    }
     :rename(pile_id, name) => {
       at = try piles.find_where(pile => pile.id == pile_id)
       piles[at].name = try PileName.of(tidy(name))
@@ -115,10 +121,11 @@ pub fn Sort.after(self, step: Step) -> Sort? {
   }
 
   piles.retain(pile => not pile.cards.is_empty())
-  Sort { ..self, piles }
+  Sort { hand: @hand, piles, set_aside }
 }
 
-fn take_out(edit piles: List<Pile>, card: Size) {
+fn take_out(edit piles: List<Pile>, edit set_aside: Set<Size>, card: Size) {
+  set_aside.swap_remove(card)
   for edit pile in piles { pile.cards.retain(other => other != card) }
 }
 

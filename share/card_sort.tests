@@ -23,6 +23,7 @@ test "cards that are picked up, or whose pile is broken up, are unsorted again" 
 
 test "a step needs a card that was dealt, and a pile that's there" {
   expect taking([]).after(:place(3, "a", none)) is none
+  expect taking([]).after(:set_aside(3)) is none
   expect taking([]).after(:rename("a", "Cars")) is none
 }
 
@@ -60,23 +61,34 @@ test "a sort that breaks a rule can't be read from a request" {
 }
 
 type Few = Int where 0 <= it < 4
+type Kind = Int where 0 <= it < 5
 
-// The model only remembers which pile each card was last put in.
-test "any steps leave each card where a simple model does" (moves: List<(Few, Few, Few)>) {
+const aside = -1
+
+// The model only remembers which pile each card was last put in, or that it was put `aside`.
+test "any steps leave each card where a simple model does" (moves: List<(Kind, Few, Few)>) {
   var sort = Sort { hand: Set.of([0, 1, 2, 3]) }, model = Map<Int, Int>()
   for (kind, card, pile) in moves {
     step: Step = match kind {
       0 => :pick_up(card)
       1 => :break_up("{pile}")
+      4 => :set_aside(card)
       else => :place(card, "{pile}", kind)
     }
 
     model.retain((other, its_pile) => if kind == 1 { its_pile != pile } else { other != card })
-    if kind > 1 { model[card] = pile }
+    if kind > 1 {
+      model[card] = if kind == 4 { aside } else { pile }
+    }
+
     sort = sort.after(step) else panic("the step was refused")
   }
 
   for card in 0..4 {
-    expect sort.piles.first_where(pile => pile.cards.has(card))?.id.to_int() == model.get(card)
+    place = model.get(card)
+    expect sort.piles.first_where(pile => pile.cards.has(card))?.id.to_int()
+      == if place == aside { none } else { place }
+    expect sort.set_aside.has(card) == (place == aside)
+    expect sort.unsorted().has(card) == (place is none)
   }
 }

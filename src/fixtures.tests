@@ -81,10 +81,11 @@ pub fn handing_in(person: TestClient, study_id: Str) -> ExportCall<()> {
   Server.sorting.hand_in(study_id, Seen.of(sort_of(person, study_id)))
 }
 
-// Has someone join, sort their cards and hand them in.
-pub fn take_part(study_id: Str, name: Str, plan: Plan) -> ignorable TestClient {
+// Has someone join, sort their cards, set aside the `unknown` ones and hand them in.
+pub fn take_part(study_id: Str, name: Str, plan: Plan, unknown: List<Size> = []) -> ignorable TestClient {
   person = dealt_in(study_id, name)
   lay_out(person, study_id, plan)
+  for card in unknown { person.send(Server.sorting.arrange(study_id, :set_aside(card))) }
   person.send(handing_in(person, study_id))
   person
 }

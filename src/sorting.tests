@@ -3,8 +3,8 @@ import tasks
 import server/scenarios { anonymous, kill, start }
 import ./account { joined }
 import ./fixtures {
-  cars_and_family, dealt_in, draft_study, handing_in, lay_out, open_study, researcher, seen_study,
-  sort_of, take_part,
+  cars_and_family, closing, dealt_in, draft_study, handing_in, lay_out, money_cards, open_study,
+  researcher, seen_study, sort_of, take_part,
 }
 import ./main { play }
 import ./studies
@@ -60,6 +60,76 @@ test "a sort is only handed in once it's finished, and as it was seen" {
     ann.send(handing_in(ann, id))
     expect ann.send(Server.sorting.arrange(id, :pick_up(0))) fails e
       and e.message.contains("Take it back")
+  })
+}
+
+test "a card that's set aside is done with, until it's brought back" {
+  again = each(Step.set_aside(3), Step.place(3, "1", none))
+  play(() => {
+    id = open_study(researcher(), money_cards)
+    ann = dealt_in(id, "ann")
+    lay_out(ann, id, [("Tax", [0, 1])])
+    ann.send(Server.sorting.arrange(id, :set_aside(3)))
+    expect ann.send(handing_in(ann, id)) fails e and e.message == "You still have 1 card to sort."
+    kill()
+    start([])
+    expect sort_of(ann, id).set_aside.keys() == [3]
+
+    lay_out(ann, id, [("Tax", [0, 1]), ("Benefits", [2])])
+    ann.send(handing_in(ann, id))
+    ann.send(Server.sorting.take_back(id))
+    expect sort_of(ann, id).set_aside.keys() == [3]
+    ann.send(Server.sorting.arrange(id, :pick_up(3)))
+    expect ann.send(handing_in(ann, id)) fails e and e.message == "You still have 1 card to sort."
+    ann.send(Server.sorting.arrange(id, again))
+    ann.send(handing_in(ann, id))
+  })
+}
+
+test "setting aside a pile's last card removes the pile, and the card can then go in another" {
+  play(() => {
+    id = open_study(researcher(), money_cards)
+    bo = dealt_in(id, "bo")
+    lay_out(bo, id, [("Tax", [0, 1]), ("Rent", [3])])
+    bo.send(Server.sorting.arrange(id, :set_aside(3)))
+    expect sort_of(bo, id).piles.map(pile => pile.name) == ["Tax"]
+    bo.send(Server.sorting.arrange(id, :place(3, "0", none)))
+    sort = sort_of(bo, id)
+    expect sort.piles.map(pile => pile.cards) == [[0, 1, 3]] and sort.set_aside.is_empty()
+  })
+}
+
+test "only a card of the hand is set aside or brought back, while the sort can be changed" {
+  step = each(Step.set_aside(0), Step.pick_up(3))
+  play(() => {
+    rita = researcher()
+    id = open_study(rita, money_cards)
+    ann = take_part(id, "ann", [("Tax", [0, 1])], unknown: [2, 3])
+    bo = take_part(id, "bo", [("Tax", [0, 1])], unknown: [2, 3])
+    expect ann.send(Server.sorting.arrange(id, step)) fails e and e.message.contains("Take it back")
+    bo.send(Server.sorting.take_back(id))
+    rita.send(closing(rita, id))
+    expect bo.send(Server.sorting.arrange(id, step)) fails e and e.message.contains("has closed")
+
+    small = open_study(rita, money_cards, hand_size: 3)
+    ann.send(Server.sorting.begin(small))
+    not_dealt = 6 - sort_of(ann, small).hand.keys().sum()
+    expect ann.send(Server.sorting.arrange(small, :set_aside(not_dealt))) fails e
+      and e.message == "That card or pile isn't in your sort."
+  })
+}
+
+test "moves that race leave each card in one place" {
+  steps: List<Step> = [:set_aside(0), :place(0, "a", none), :set_aside(1), :set_aside(2)]
+  play(() => {
+    id = open_study(researcher())
+    ann = dealt_in(id, "ann")
+    simulate(
+      only: [],
+      () => tasks.map_index(4, i => ann.send(Server.sorting.arrange(id, steps[i]))),
+    )
+    sort = sort_of(ann, id)
+    expect (sort.set_aside.keys() + sort.piles.flat_map(pile => pile.cards)).sorted() == [0, 1, 2]
   })
 }
 
