@@ -197,17 +197,21 @@ pub fn own_sort(db: State, user: User, study_id: Str) -> Sort? {
 }
 
 // This is for dealing and counting. It says nothing about anyone's piles.
-pub fn hands(db: State, study_id: Str) -> List<Hand> {
-  claim identical(result, db.all_sorts_in(study_id).map(hand_of))
+pub fn hands(db: State, study_id: Str, reading: Reading) -> List<Hand> {
+  claim identical(result, db.all_sorts_in(study_id).map(sort => hand_of(sort, reading)))
 
   db.sort_keys(study_id).map(key => {
     db.sorts.read(key, stored => {
-      sort = stored.read(private_rows.read_as(stored.owner)) else never
-      Hand { cards: sort.hand, is_handed_in: sort.is_handed_in }
+      hand_of(stored.read(private_rows.read_as(stored.owner)) else never, reading)
     }) else never
   })
 }
 
-pub spec fn hand_of(sort: Sort) -> Hand {
-  Hand { cards: sort.hand, is_handed_in: sort.is_handed_in }
+// Once a sort is handed in, its hand is counted without the cards that are set aside.
+pub type Reading = as_dealt | as_counted
+
+pub fn hand_of(sort: Sort, reading: Reading) -> Hand {
+  var cards = copy sort.hand
+  if reading is :as_counted and sort.is_handed_in { cards.remove_all(sort.set_aside) }
+  Hand { cards, is_handed_in: sort.is_handed_in }
 }

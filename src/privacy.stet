@@ -7,7 +7,7 @@ import server/backend { Tx, User }
 import server/private_rows { Private }
 import ../share/card_sort { PileName, Sort, Step }
 import ../share/site_menu { Agreement, Menu }
-import ./access
+import ./access { Reading }
 import ./cleaning { SavedCleaning }
 import ./menus
 import ./name_list
@@ -291,20 +291,27 @@ pub fn renaming_hides_sorts(
 
 // ## Dealing and counting use everyone's hands, but nobody's piles
 
-spec fn only_changes_piles(db: State, secret: Secret) -> Bool {
+// Which cards are set aside may change too, unless the sort is handed in and the hands are counted.
+spec fn only_changes_piles(db: State, secret: Secret, reading: Reading) -> Bool {
   db.sorts.row((secret.study_id, secret.person_id)) is some(was)
     and secret.sort is some(now)
     and identical(opened(was).hand, opened(now).hand)
     and opened(was).is_handed_in == opened(now).is_handed_in
+    and (reading is :as_dealt
+      or not opened(was).is_handed_in
+      or identical(opened(was).set_aside, opened(now).set_aside))
 }
 
-spec fn have_same_hands(db: State, other: State, id: Text) -> Bool {
-  identical(db.all_sorts_in(id).map(access.hand_of), other.all_sorts_in(id).map(access.hand_of))
+spec fn have_same_hands(db: State, other: State, id: Text, reading: Reading) -> Bool {
+  identical(
+    db.all_sorts_in(id).map(sort => access.hand_of(sort, reading)),
+    other.all_sorts_in(id).map(sort => access.hand_of(sort, reading)),
+  )
 }
 
-fn with_other_piles(db: State, secret: Secret) -> State {
-  claim if only_changes_piles(db, secret) {
-    every id: Text { have_same_hands(db, result, id) }
+fn with_other_piles(db: State, secret: Secret, reading: Reading) -> State {
+  claim if only_changes_piles(db, secret, reading) {
+    every id: Text { have_same_hands(db, result, id, reading) }
   }
 
   with_secret(db, secret)
@@ -320,8 +327,8 @@ pub fn dealing_hides_piles(
   claim result
 
   if secret.person_id == user.id { return proof_only(true) }
-  spec is_about_piles = only_changes_piles(db, secret)
-  var other = with_other_piles(db, secret)
+  spec is_about_piles = only_changes_piles(db, secret, :as_dealt)
+  var other = with_other_piles(db, secret, :as_dealt)
   _ = outcome(() => dealing.save(user, edit db, edit tx))
 
   // allow(lost-edit): it's only made to be compared.
@@ -334,24 +341,24 @@ pub fn progress_hides_piles(db: State, user: User, secret: Secret, id: Text) -> 
     fails nothing {
   claim result
 
-  other = with_other_piles(db, secret)
+  other = with_other_piles(db, secret, :as_counted)
   before = outcome(() => progress.so_far(user, db, id))
   after = outcome(() => progress.so_far(user, other, id))
 
   // The counts follow the cleaning, but only for a closed study's researcher.
   spec is_recounted = access.may_see_results(db, user, secret.study_id)
     and not identical(secret.cleaning, db.cleanings.row(secret.study_id))
-  proof_only(if only_changes_piles(db, secret) and not is_recounted { identical(before, after) })
+  proof_only(if only_changes_piles(db, secret, :as_counted) and not is_recounted { identical(before, after) })
 }
 
 pub fn list_of_studies_hides_piles(db: State, user: User, secret: Secret) -> ProofOnly<Bool>
     fails nothing {
   claim result
 
-  other = with_other_piles(db, secret)
+  other = with_other_piles(db, secret, :as_dealt)
   before = outcome(() => studies.mine(user, db))
   after = outcome(() => studies.mine(user, other))
-  proof_only(if only_changes_piles(db, secret) { identical(before, after) })
+  proof_only(if only_changes_piles(db, secret, :as_dealt) { identical(before, after) })
 }
 
 type Outcome<T, E> = sent(T) | refused(E)

@@ -1,4 +1,5 @@
 // How far a study has got. This is worked out from hands alone, so it says nothing about piles.
+// A card that was set aside counts as not dealt.
 import fields
 import server/backend { User }
 import ./access
@@ -31,7 +32,7 @@ export query so_far(user: User, db: State, study_id: Text) -> Progress {
   }
 
   study = access.own_study(db, user, study_id)
-  hands = access.hands(db, study_id)
+  hands = access.hands(db, study_id, :as_counted)
   if study.stage != :closed { return Progress(study, hands) }
   saved = access.own_cleaning(db, user, study_id)
   Progress { ..Progress(study, hands, saved.current), recounts: saved.recounts }

@@ -27,6 +27,23 @@ test "the researcher watches the counts change as people take part" with scenari
   })
 }
 
+test "the counts and the warning leave out cards that are set aside" with scenarios, test_tabs {
+  play(() => {
+    rita = researcher()
+    id = open_study(rita)
+    take_part(id, "ann", [("Cars", [0, 1])], unknown: [2, 3])
+    take_part(id, "bo", [("Papers", [0, 2])], unknown: [1, 3])
+    tab = rita.open_tab("/studies/{id}")
+    expect tab.texts(css(".stats dd")) == ["2", "0", "2", "4"]
+    expect tab.texts(css("tbody td")).chunks(3).map(row => row.join(","))
+      == ["Marriage,0,3", "Parking,1,2", "Birth,1,2", "License,2,1"]
+    tab.click("Close the study")
+    expect tab.is_visible(
+      "It can't be reopened. The results will come from 2 sorts. 4 pairs will be untested. 1 card that nobody sorted will be placed by a guess."
+    )
+  })
+}
+
 test "a study has fallen behind if it has fewer sorts, tested pairs or sorted cards" {
   unsorted = CardProgress { title: "Tax", sorted_by: 0, untested_pairs: 2 }
   shown = Progress { handed_in: 3, unfinished: 0, tested_pairs: 5, untested_pairs: 1, cards: [] }

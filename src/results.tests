@@ -154,6 +154,21 @@ test "a study isn't closed on fewer sorts than its researcher was promised" with
   })
 }
 
+test "a study isn't closed if a card has been set aside since the warning" {
+  play(() => {
+    rita = researcher()
+    id = open_study(rita)
+    ann = take_part(id, "ann", cars_and_family)
+    as_warned = closing(rita, id)
+    ann.send(Server.sorting.take_back(id))
+    ann.send(Server.sorting.arrange(id, :set_aside(3)))
+    ann.send(handing_in(ann, id))
+    expect rita.send(as_warned) fails e
+      and e.message.starts_with("Someone has taken their sort back.")
+    rita.send(closing(rita, id))
+  })
+}
+
 // Each number has a bit for each of three people, which is set if their sort is handed in.
 test "a study closes just if its results are as good as the warning said" with test_tabs {
   set_time_limit(3m)

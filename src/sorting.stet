@@ -69,7 +69,7 @@ pub Dealing is backend.Change {
 
     study = access.study_to_sort(db, user, @study_id)
     if db.sorts.has((@study_id, user.id)) { return }
-    earlier = access.hands(db, @study_id)
+    earlier = access.hands(db, @study_id, :as_dealt)
     hand = dealing.deal(study.cards.size, study.details.hand_size, earlier, @seed)
     save_sort(edit db, user, @study_id, Sort { hand })
   }

@@ -35,6 +35,21 @@ test "people who begin at the same time are dealt different cards" {
   })
 }
 
+test "cards that were set aside aren't dealt again any sooner" {
+  play(() => {
+    id = open_study(researcher(), hand_size: 2)
+    ann = dealt_in(id, "ann")
+    unknown = sort_of(ann, id).hand
+    for card in unknown { ann.send(Server.sorting.arrange(id, :set_aside(card))) }
+    ann.send(handing_in(ann, id))
+
+    // Bo's unfinished sort weighs less than Ann's, so Cy gets his cards too.
+    for name in ["bo", "cy"] {
+      expect not sort_of(dealt_in(id, name), id).hand.has_any(unknown)
+    }
+  })
+}
+
 test "nobody takes part in a draft, in their own study, or without an account" {
   play(() => {
     (rita, ann) = (researcher(), joined("ann"))

@@ -5,7 +5,6 @@ import ../share/card_sort { Sort }
 import ../share/lookalikes { looks_blank }
 import ../share/site_menu { usual_agreement }
 import ./access
-import ./dealing { Hand }
 import ./naming
 import ./progress { Progress }
 import ./proposal
@@ -26,7 +25,7 @@ export query mine(user: User, db: State) -> List<ListedStudy> {
     title: study.details.title,
     stage: study.stage,
     card_count: study.cards.size,
-    handed_in: access.hands(db, id).count(hand => hand.is_handed_in),
+    handed_in: access.hands(db, id, :as_dealt).count(hand => hand.is_handed_in),
   })
 }
 
@@ -105,7 +104,7 @@ export mutation close(user: User, edit db: State, id: Text, shown: Progress) {
 }
 
 fn progress_of(study: Study, handed_in: [Sort]) -> Progress {
-  Progress(study, handed_in.map(sort => Hand { cards: sort.hand, is_handed_in: true }))
+  Progress(study, handed_in.map(sort => access.hand_of(sort, :as_counted)))
 }
 
 export mutation delete(user: User, edit db: State, seen: Seen<OwnStudy>) {
