@@ -165,7 +165,7 @@ export mutation regroup(
   card_count = access.own_study(db, user, study_id).cards.size
   cleaning = access.own_cleaning(db, user, study_id).current
   menu = proposal.propose(card_count, cleaned_sorts(db, user, study_id), agreement, cleaning.struck)
-    else panic("a closed study has a sort that counts")
+    else fail calls.invalid("No sort that counts has a pile. Put one back before you regroup.")
   db.menus.put(study_id, menu)
   _ = db.cleanings.update(study_id, saved => { saved.proposed_with = cleaning })
 }

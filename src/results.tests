@@ -87,6 +87,24 @@ test "a study stays open until someone has handed in, and closes only once" {
   })
 }
 
+test "a sort with every card set aside is handed in, but isn't enough to close on" with test_tabs {
+  play(() => {
+    rita = researcher()
+    id = open_study(rita)
+    take_part(id, "ann", [], unknown: [0, 1, 2, 3])
+    office = rita.open_tab("/studies/{id}")
+    expect office.texts(css(".stats dd")) == ["1", "0", "0", "6"]
+    expect office.is_disabled("Close the study")
+    expect rita.send(closing(rita, id)) fails e and e.message.contains("a sort with a pile")
+
+    take_part(id, "bo", cars_and_family)
+    office.reload()
+    office.click("Close the study")
+    office.click("Close it")
+    expect office.texts(css(".pile h2")) == ["Cars", "Family"]
+  })
+}
+
 test "a sort that races the closing counts just if its participant was told so" {
   play(() => {
     rita = researcher()

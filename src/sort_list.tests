@@ -139,6 +139,24 @@ test "careless sorts stop counting at once, and the menu follows when it's regro
   })
 }
 
+test "regrouping is refused, and the menu stays, while no sort that counts has a pile" {
+  play(() => {
+    rita = researcher()
+    id = open_study(rita)
+    take_part(id, "ann", [], unknown: [0, 1, 2, 3])
+    take_part(id, "bo", cars_and_family)
+    rita.send(closing(rita, id))
+    rita.send(Server.sort_list.leave_out(id, number_of(rita, id, "Cars")))
+    expect regrouped(rita, id) fails e and e.message.starts_with("No sort that counts has a pile.")
+    expect saved_headings(rita, id) == two_sections("Cars", "Family")
+
+    rita.send(Server.sort_list.put_back_all(id))
+    rita.send(Server.sort_list.leave_out_below(id, 1))
+    expect listed(rita, id).filter(sort => sort.is_left_out).map(sort => sort.pile_count) == [0]
+    expect regrouped(rita, id) == two_sections("Cars", "Family")
+  })
+}
+
 test "the menu is out of date just while other sorts are left out than it was proposed with" {
   play(() => {
     rita = researcher()

@@ -15,13 +15,16 @@ const deck: List<Size> = [0, 1, 2, 3]
 
 type OneOfTwo = Int where 0 <= it < 2
 type OneOfThree = Int where 0 <= it < 3
+type Place = Int where 0 <= it <= aside
 
-// `piles` has the pile that each of the four cards goes in, if it's dealt.
-type Deed = sort(piles: [OneOfThree; 4], hands_in: Bool) | take_back | restart
+const aside = 3
+
+// `piles` has the pile that each of the four cards goes in if it's dealt, or else `aside`.
+type Deed = sort(piles: [Place; 4], hands_in: Bool) | take_back | restart
 data Turn { study: OneOfTwo, person: OneOfThree, deed: Deed }
 type Turns = List<Turn> where it.size <= 10
 
-// `piles` has none for a card that wasn't dealt.
+// `piles` has none for a card that wasn't dealt, or was set aside.
 data ModelSort { piles: List<Int?>, counts: Bool }
 
 test "two studies at once give the results that a plain model does" (turns: Turns) {
@@ -41,11 +44,14 @@ test "two studies at once give the results that a plain model does" (turns: Turn
             (pile_name(id, person, pile), deck.filter(card => piles[card] == pile))
           }))
 
+          hand = sort_of(client, id).hand
+          unknown = hand.filter(card => piles[card] == aside)
+          for card in unknown { client.send(Server.sorting.arrange(id, :set_aside(card))) }
           if hands_in { client.send(handing_in(client, id)) }
 
-          hand = sort_of(client, id).hand
+          known = hand.difference(unknown)
           dealt =
-            List.filled_by(4, card => if hand.has(card) { some(Int(piles[card])) } else { none })
+            List.filled_by(4, card => if known.has(card) { some(Int(piles[card])) } else { none })
           models[study][person] = ModelSort { piles: dealt, counts: hands_in }
         }
         :take_back => if edit models[study].get(person) is some(sort) {
@@ -72,7 +78,9 @@ fn close_and_compare(owner: TestClient, id: Str, model: Map<Int, ModelSort>) {
   counted = model.values().filter(sort => sort.counts)
   shown = owner.send(Server.progress.so_far(id))
   expect (shown.handed_in, shown.unfinished) == (counted.size, model.size - counted.size)
-  if counted.is_empty() {
+  sorted_by = deck.map(card => counted.count(sort => sort.piles[card] is not none))
+  expect shown.cards.map(card => card.sorted_by) == sorted_by
+  if sorted_by.sum() == 0 {
     expect owner.send(closing(owner, id)) fails e and e.message.starts_with("Nobody has")
     return
   }
