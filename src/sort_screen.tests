@@ -3,8 +3,8 @@ import test_tabs { BrowserTab, css, open_tab }
 import server/scenarios { wait }
 import ./account { join_by_form, joined }
 import ./fixtures {
-  cars_and_family, dealt_in, four_cards, lay_out, open_study, researcher, sample_details,
-  seen_study, sort_of, take_part,
+  cars_and_family, dealt_in, four_cards, lay_out, money_cards, open_study, researcher,
+  sample_details, seen_study, sort_of, take_part,
 }
 import ./main { play }
 import ./study { Details }
@@ -51,6 +51,7 @@ test "a citizen follows a link, joins, sorts the cards and hands them in" with t
 const who_sees_it: List<Text> = [
   "No other participant sees your sort.",
   "Once the study closes, the researcher may see your piles and what you called them, but isn't given your name or email address.",
+  "They may see which cards you set aside, even before it closes.",
   "The researcher might still guess whose sort it is, so keep personal details out of your pile names.",
 ]
 
@@ -101,6 +102,74 @@ test "a participant takes a sort back, and breaks up a pile" with test_tabs {
     tab.reload()
     expect tab.value("Name of pile 1") == "Family" and cards_in(tab, 1) == ["Marriage"]
     expect tab.is_visible("You still have 3 cards to sort.")
+  })
+}
+
+fn cards_aside(tab: BrowserTab) -> List<Text> { tab.texts(css(".set-aside .card-title")) }
+
+test "a card is set aside and brought back, on a phone and on a wide screen" with test_tabs {
+  (width, height) = each((390, 800), (1600, 900))
+  rent = "Get help with rent"
+  play(() => {
+    id = open_study(researcher(), money_cards)
+    ann = dealt_in(id, "ann")
+    lay_out(ann, id, [("Tax", [0, 1])])
+    tab = ann.open_tab("/sort/{id}")
+    tab.resize(width, height)
+    put_card(tab, rent, "I don't know this")
+    expect tab.is_visible("You still have 1 card to sort.") and tab.is_visible("3 of 4 sorted")
+    expect tab.count(css(".board input")) == 1 and not tab.overflows_horizontally(css("main"))
+    tab.click("Hand in my sort")
+    tab.reload()
+    expect cards_aside(tab) == [rent]
+      and tab.texts(css(".tray .card-title")) == ["Claim child benefit"]
+
+    put_card(tab, "Claim child benefit", "A new pile")
+    tab.type("Name of pile 2", "Benefits")
+    tab.click("Hand in my sort")
+    expect tab.texts(css(".pile h2")) == ["Tax", "Benefits"] and cards_aside(tab) == [rent]
+
+    tab.click("Take it back")
+    put_card(tab, rent, "Back with your cards")
+    expect cards_aside(tab).is_empty() and tab.is_visible("You still have 1 card to sort.")
+    put_card(tab, rent, "I don't know this")
+    put_card(tab, rent, "Tax")
+    expect cards_aside(tab).is_empty() and cards_in(tab, 1).has(rent)
+    tab.click("Hand in my sort")
+    expect tab.is_visible("Take it back") and not tab.is_visible("Set aside")
+  })
+}
+
+test "cards are dragged to be set aside, and from there to a pile" with test_tabs {
+  play(() => {
+    id = open_study(researcher())
+    ann = dealt_in(id, "ann")
+    lay_out(ann, id, [("Cars", [0, 1]), ("Family", [2])])
+    tab = ann.open_tab("/sort/{id}")
+    tab.resize(1600, 900)
+    for card in ["Birth", "Marriage"] {
+      tab.drag(css(".card-title", text: card), css(".set-aside ul"))
+      wait(1s)
+    }
+
+    tab.drag(css(".card-title", text: "Birth"), css(".card-title", text: "License"))
+    wait(1s)
+    sort = sort_of(ann, id)
+    expect sort.piles.map(pile => pile.cards.sorted()) == [[0, 1, 2]]
+      and sort.set_aside.keys() == [3]
+  })
+}
+
+test "setting a card aside shows at once, and goes back if it can't be saved" with test_tabs {
+  play(() => {
+    id = open_study(researcher())
+    tab = dealt_in(id, "ann").open_tab("/sort/{id}")
+    put_card(tab, "License", "A new pile")
+    tab.set_network(:offline)
+    put_card(tab, "License", "I don't know this")
+    expect cards_aside(tab) == ["License"] and cards_in(tab, 1).is_empty()
+    wait(1m)
+    expect cards_aside(tab).is_empty() and cards_in(tab, 1) == ["License"]
   })
 }
 

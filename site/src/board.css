@@ -22,6 +22,12 @@ input:placeholder-shown { border-style: dashed; background: none; font-weight: 4
 }
 .new-pile .card-list { position: relative; grid-area: 1 / 1; min-height: 8rem; padding: 0.75rem }
 
+/* It has an outline and no desk, so that it isn't taken for a pile. */
+.set-aside { display: grid; gap: 0.6rem; padding: 0.75rem; border: 1px solid var(--input); border-radius: 12px }
+.set-aside > * { margin: 0 }
+.set-aside > p { font-size: 0.9rem }
+.set-aside .card-list { min-height: 3rem }
+
 @media (width < 48rem) {
   .board { grid-template-columns: 1fr }
   .tray { position: static }

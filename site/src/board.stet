@@ -11,14 +11,16 @@ import ./card_face { CardFace }
 pub view Board(sort: Sort, cards: List<DealtCard>, on.step: Step) {
   live unsorted = look_up(cards, sort.unsorted())
 
-  // The unsorted cards come first, then each pile, and last an empty list that starts a new pile.
+  // The unsorted cards come first, then each pile, an empty list that starts a new pile, and last
+  // the cards that are set aside.
   live lists: List<List<DealtCard>> =
-    [@unsorted] + sort.piles.map(pile => look_up(cards, pile.cards)) + [[]]
+    [@unsorted] + sort.piles.map(pile => look_up(cards, pile.cards)) + [[], set_aside(sort, cards)]
   live board =
     sortable.board(@lists, card => card.number, card => card.wording.title, on.move: drop(value))
 
   fn drop(move: sortable.Move<Size>) {
     if move.to.list == 0 { return on.step(:pick_up(move.id)) }
+    if move.to.list == @lists.size - 1 { return on.step(:set_aside(move.id)) }
     pile_id = sort.piles.get(move.to.list - 1)?.id else new_pile_id()
     on.step(:place(move.id, pile_id, move.before))
   }
@@ -36,7 +38,7 @@ pub view Board(sort: Sort, cards: List<DealtCard>, on.step: Step) {
       ></progress>
       <sortable.Column board={@board} index={0} label="Unsorted cards" class="card-list">
         view row(card) {
-          <MovableCard card={card} piles={sort.piles} on.step={on.step(value)}/>
+          <MovableCard card={card} sort={sort} on.step={on.step(value)}/>
         }
       </sortable.Column>
     </div>
@@ -51,7 +53,7 @@ pub view Board(sort: Sort, cards: List<DealtCard>, on.step: Step) {
             class="card-list"
           >
             view row(card) {
-              <MovableCard card={card} piles={sort.piles} on.step={on.step(value)}/>
+              <MovableCard card={card} sort={sort} on.step={on.step(value)}/>
             }
           </sortable.Column>
         </div>
@@ -67,6 +69,22 @@ pub view Board(sort: Sort, cards: List<DealtCard>, on.step: Step) {
           class="card-list"
         >
           view row(card) { <CardFace wording={card.wording}/> }
+        </sortable.Column>
+      </div>
+      <div class="set-aside">
+        <h2>"Set aside"</h2>
+        <p class="muted">
+          "There's no need to guess. Drag a card here, or use its arrow and choose “I don't know this”."
+        </p>
+        <sortable.Column
+          board={@board}
+          index={@lists.size - 1}
+          label="Cards set aside"
+          class="card-list"
+        >
+          view row(card) {
+            <MovableCard card={card} sort={sort} on.step={on.step(value)}/>
+          }
         </sortable.Column>
       </div>
     </div>
@@ -115,11 +133,11 @@ view PileTop(pile: Pile, number: Int, on.step: Step) {
   </div>
 }
 
-view MovableCard(card: DealtCard, piles: List<Pile>, on.step: Step) {
+view MovableCard(card: DealtCard, sort: Sort, on.step: Step) {
   <CardFace wording={card.wording}/>
   <menus.Menu class="ghost icon" aria-label="Put {card.wording.title} in">
     view label() { <Icon name={icons.corner_down_right}/> }
-    for at, pile in piles if not pile.cards.has(card.number) {
+    for at, pile in sort.piles if not pile.cards.has(card.number) {
       <menus.MenuItem on.click={on.step(:place(card.number, pile.id, none))}>
         {pile_label(pile, at)}
       </menus.MenuItem>
@@ -127,7 +145,12 @@ view MovableCard(card: DealtCard, piles: List<Pile>, on.step: Step) {
     <menus.MenuItem on.click={on.step(:place(card.number, new_pile_id(), none))}>
       <Icon name={icons.plus}/>"A new pile"
     </menus.MenuItem>
-    if piles.any(pile => pile.cards.has(card.number)) {
+    if not sort.set_aside.has(card.number) {
+      <menus.MenuItem on.click={on.step(:set_aside(card.number))}>
+        <Icon name={icons.circle_help}/>"I don't know this"
+      </menus.MenuItem>
+    }
+    if not sort.unsorted().has(card.number) {
       <menus.MenuItem on.click={on.step(:pick_up(card.number))}>
         <Icon name={icons.undo_2}/>"Back with your cards"
       </menus.MenuItem>
@@ -146,7 +169,19 @@ pub view FinishedPiles(sort: Sort, cards: List<DealtCard>) {
         </ul>
       </div>
     }
+    if not sort.set_aside.is_empty() {
+      <div class="set-aside">
+        <h2>"Set aside"</h2>
+        <ul class="card-list">
+          for card in set_aside(sort, cards) { <li><CardFace wording={card.wording}/></li> }
+        </ul>
+      </div>
+    }
   </div>
+}
+
+fn set_aside(sort: Sort, cards: [DealtCard]) -> List<DealtCard> {
+  cards.filter(card => sort.set_aside.has(card.number))
 }
 
 fn look_up(cards: [DealtCard], numbers: [Size]) -> List<DealtCard> {

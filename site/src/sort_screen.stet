@@ -27,7 +27,7 @@ view Introduction(offer: Offer) {
     if not offer.instructions.is_empty() { <p class="instructions">{offer.instructions}</p> }
     <ol class="steps">
       <li><b>"You're dealt {offer.hand_size} cards."</b>" Each is a government service."</li>
-      <li><b>"Sort them into piles."</b>" Put together what you'd look for in the same place."</li>
+      <li><b>"Sort them into piles."</b>" Put together what you'd look for in the same place, and set aside any card that you don't know."</li>
       <li><b>"Name each pile."</b>" Your words may become a heading on the website."</li>
     </ol>
     <div class="who-sees">
@@ -36,6 +36,7 @@ view Introduction(offer: Offer) {
       <p>
         "Once the study closes, the researcher may see your piles and what you called them, but isn't given your name or email address."
       </p>
+      <p>"They may see which cards you set aside, even before it closes."</p>
       <p>
         "The researcher might still guess whose sort it is, so keep personal details out of your pile names."
       </p>
