@@ -98,6 +98,16 @@ pub fn closed_after(owner: TestClient, lines: Str, plans: [Plan]) -> Text {
   id
 }
 
+pub const exemption = "Claim a homestead exemption"
+
+// Two people put the exemption card in "Tax", and three set it aside. The study is left open.
+pub fn study_with_exemption(owner: TestClient) -> Text {
+  id = open_study(owner, "{money_cards}\n{exemption}", hand_size: 5)
+  for name in ["ann", "bo"] { take_part(id, name, [("Tax", [0, 1, 4]), ("Benefits", [2, 3])]) }
+  for name in ["cy", "di", "ed"] { take_part(id, name, two_piles("Tax", "Benefits"), unknown: [4]) }
+  id
+}
+
 pub fn saved_headings(owner: TestClient, id: Str) -> List<Text> {
   owner.send(Server.menus.one(id)).headings
 }

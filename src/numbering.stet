@@ -14,6 +14,8 @@ pub fn piles_of(sort: Sort) -> List<ShownPile> {
     .sorted_by(pile => pile.cards[0])
 }
 
+pub fn set_aside_of(sort: Sort) -> List<Size> { sort.set_aside.keys().sorted() }
+
 // The sorts' positions, with number 1 first. Only sorts that look just the same can tie.
 pub fn in_order(sorts: [Sort]) -> List<Size> {
   // Each sort has exactly one number.
@@ -33,5 +35,6 @@ fn digest_of(sort: Sort) -> [u8; 32] {
     text.add(";")
   }
 
+  for card in set_aside_of(sort) { text.add("?{card}") }
   sha256.sha256(text)
 }

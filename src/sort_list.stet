@@ -8,7 +8,13 @@ import ./access
 import ./numbering { ShownPile }
 import ./state { State }
 
-pub data ListedSort { number: Int, pile_count: Int, piles: List<ShownPile>, is_left_out: Bool }
+pub data ListedSort {
+  number: Int,
+  pile_count: Int,
+  piles: List<ShownPile>,
+  set_aside: List<Size>,
+  is_left_out: Bool,
+}
 
 pub ListedSort is fields.Fields
 
@@ -29,7 +35,13 @@ export query page(user: User, db: State, study_id: Text, query: Query) -> Server
   rows = shown.rows.map(number => {
     at = positions[number - 1]
     piles = numbering.piles_of(sorts[at])
-    ListedSort { number, pile_count: piles.size, piles, is_left_out: cleaning.left_out.has(at) }
+    ListedSort {
+      number,
+      pile_count: piles.size,
+      piles,
+      set_aside: numbering.set_aside_of(sorts[at]),
+      is_left_out: cleaning.left_out.has(at),
+    }
   })
 
   ServerPage { rows, total: shown.total, query: shown.query }

@@ -3,8 +3,9 @@ import test_tabs { css }
 import server/scenarios { TestClient, kill, start }
 import ../share/pair_tally { Tally }
 import ./fixtures {
-  Plan, cars_and_family, closed_after, closed_study, closing, dealt_in, lay_out, money_cards,
-  open_study, regrouped, researcher, saved_headings, seen_study, take_part, two_piles, two_sections,
+  Plan, cars_and_family, closed_after, closed_study, closing, dealt_in, exemption, lay_out,
+  money_cards, open_study, regrouped, researcher, saved_headings, seen_study, study_with_exemption,
+  take_part, two_piles, two_sections,
 }
 import ./main { play }
 import ./menus
@@ -34,7 +35,8 @@ test "only the sorts that are handed in are listed, as they were written" {
     lay_out(dealt_in(id, "cy"), id, cars_and_family)
     rita.send(closing(rita, id))
     piles = [ShownPile { name: "Cars", cards: [0, 1] }, ShownPile { name: "family", cards: [2, 3] }]
-    expect listed(rita, id) == [ListedSort { number: 1, pile_count: 2, piles, is_left_out: false }]
+    expect listed(rita, id)
+      == [ListedSort { number: 1, pile_count: 2, piles, set_aside: [], is_left_out: false }]
   })
 }
 
@@ -95,6 +97,33 @@ test "the page lists each sort's piles, and orders the sorts by how many they ha
     expect tab.texts(css("td:nth-child(2)")) == ["2", "3", "3"]
     expect tab.texts(css("tbody tr:first-child :is(dt, dd)"))
       == ["Papers", "License · Birth · Marriage", "Money", "Parking · Tax"]
+  })
+}
+
+test "cards that are set aside are listed after the piles, in the study's order" with test_tabs {
+  play(() => {
+    rita = researcher()
+    id = open_study(rita)
+    take_part(id, "ann", [("Family", [2])], unknown: [3, 0, 1])
+    rita.send(closing(rita, id))
+    expect rita.open_tab("/studies/{id}?show=sorts").texts(css("td :is(dt, dd, p)"))
+      == ["Family", "Birth", "Set aside: License · Parking · Marriage"]
+  })
+}
+
+test "cards that are set aside add nothing to a sort's count of piles, or to Names" with test_tabs {
+  play(() => {
+    rita = researcher()
+    id = study_with_exemption(rita)
+    rita.send(closing(rita, id))
+    tab = rita.open_tab("/studies/{id}?show=sorts")
+    expect tab.texts(css("td:nth-child(2)")) == List.filled(5, Text("2"))
+    expect tab.texts(css(".listed-aside")) == List.filled(3, "Set aside: {exemption}")
+    tab.type("Sorts with fewer piles than", "3")
+    tab.click("Leave them out")
+    expect tab.screen().contains("At least one sort has to count")
+    tab.click("Names")
+    expect tab.texts(css("tbody td:not(:last-child)")) == ["Benefits", "5", "Tax", "5"]
   })
 }
 

@@ -96,4 +96,9 @@ view Piles(sort: ListedSort, titles: List<Text>) {
       </div>
     }
   </dl>
+  if not sort.set_aside.is_empty() {
+    <p class="listed-aside muted">
+      <i>"Set aside: "</i>{sort.set_aside.map(card => titles[card]).join(" · ")}
+    </p>
+  }
 }
