@@ -6,5 +6,5 @@
 .piles { grid-template-columns: repeat(auto-fill, minmax(min(20rem, 100%), 1fr)); outline: none }
 h2 { font: 700 1.35rem / 1.2 var(--font-heading) }
 .suggestions { display: flex; align-items: center; justify-content: space-between; margin-top: -0.4rem }
-.card-title { flex: 1; line-height: 1.3; overflow-wrap: anywhere }
+.placed-card { display: grid; flex: 1; gap: 0.15rem; line-height: 1.3; overflow-wrap: anywhere }
 .fit { font-variant-numeric: tabular-nums }

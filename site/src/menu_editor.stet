@@ -140,9 +140,16 @@ view SectionTop(
 }
 
 view PlacedCard(card: Size, section: Section, found: Similarities) {
-  <span class="card-title">{found.titles[card]}</span>
+  <div class="placed-card">
+    <span class="card-title">{found.titles[card]}</span>
+    if found.set_aside_by[card] > 0 {
+      <small class="unknown warning">
+        "{found.set_aside_by[card].with_noun("person", "people")} didn't know it"
+      </small>
+    }
+  </div>
   if found.tallies[card][card].dealt == 0 {
-    <span class="fit badge warning" data-tip="No sort that counts has this card">"A guess"</span>
+    <span class="fit badge warning" data-tip="No sort that counts has this card in a pile">"A guess"</span>
   } else if between(found.tallies, [card], section.cards).percent() is some(percent) {
     <small class="fit muted">"{percent}%"</small>
   } else if section.cards.size > 1 {
