@@ -78,7 +78,10 @@ test "after it has closed, nobody but the researcher can tell anything of how An
       owner: ann,
       outsiders: outsiders,
       () => finish(ann, id, cars_and_family),
-      () => finish(ann, id, [("Papers", [0, 2, 3]), ("Fines", [1])]),
+      () => {
+        ann.send(Server.sorting.arrange(id, :set_aside(3)))
+        finish(ann, id, [("Papers", [0, 2]), ("Fines", [1])])
+      },
     )
     rita.send(closing(rita, id))
 

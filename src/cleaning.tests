@@ -3,7 +3,9 @@ import calls { ExportCall }
 import extra/data_table { Query }
 import server/scenarios { TestClient, kill, start }
 import ../share/pair_tally { Tally }
-import ./fixtures { Plan, closed_after, finished, money_cards, regrouped, researcher }
+import ./fixtures {
+  Plan, closing, finished, money_cards, open_study, regrouped, researcher, take_part,
+}
 import ./main { play }
 import ./menus
 import ./name_list
@@ -16,12 +18,17 @@ with scenarios
 
 const words: List<Text> = ["Benefits", "Cash", "Money", "Tax"]
 const deck: List<Size> = [0, 1, 2, 3]
+const aside = 4
 
 type OneOfFour = Int where 0 <= it < 4
 
-// The word on the pile that each card is in.
-type Sorter = [OneOfFour; 4]
-type Sorters = List<Sorter> where 2 <= it.size <= 4
+// The word on the pile that each card is in, or else `aside`.
+type Place = Int where 0 <= it <= aside
+type Sorter = [Place; 4]
+
+// By chance alone, hardly anyone would set every card aside.
+data Person { sorter: Sorter, luck: OneOfFour }
+type People = List<Person> where 2 <= it.size <= 4
 
 type Deed =
   | leave_out(sort: OneOfFour)
@@ -48,12 +55,17 @@ fn plan_of(sorter: Sorter, heads: [Int] = [0, 1, 2, 3]) -> Plan {
   piles.filter(((_, held)) => not held.is_empty())
 }
 
+// Whether they put the card in a pile that has this word, or one that's merged as it.
+fn Model.calls_it(self, sorter: Sorter, card: Size, word: Int) -> Bool {
+  sorter[card] != aside and @heads[sorter[card]] == word
+}
+
 fn Model.counting(self, sorters: [Sorter]) -> List<Sorter> {
   deck.filter(at => at < sorters.size and not @left_out[at]).map(at => sorters[at])
 }
 
 fn Model.writers(self, sorters: [Sorter], word: Int) -> Int {
-  @counting(sorters).count(sorter => sorter.any(written => @heads[written] == word))
+  @counting(sorters).count(sorter => deck.any(card => @calls_it(sorter, card, word)))
 }
 
 // Returns none if the deed should be refused.
@@ -65,7 +77,7 @@ fn Model.after(self, sorters: [Sorter], deed: Deed) -> Model? {
       next.left_out[sort] = deed is :leave_out(_)
     }
     :leave_out_below(piles) => for at, sorter in sorters {
-      if Set.of(sorter).size < piles { next.left_out[at] = true }
+      if deck.count(word => sorter.has(word)) < piles { next.left_out[at] = true }
     }
     :put_back_all => next.left_out.fill(false)
     :merge(word, into) => {
@@ -105,13 +117,29 @@ fn call_for(id: Str, deed: Deed) -> ExportCall<()>? {
 }
 
 test "any cleaning gives the results that a plain model does, and can be undone" (
-  people: Sorters,
+  drawn: People,
   deeds: Deeds,
 ) {
   set_time_limit(2m)
+  people: List<Sorter> = drawn.map(it => if it.luck == 2 { [aside; 4] } else { it.sorter })
   play(() => {
     rita = researcher()
-    id = closed_after(rita, money_cards, people.map(sorter => plan_of(sorter)))
+    id = open_study(rita, money_cards)
+    for at, sorter in people {
+      take_part(
+        id,
+        "person{at}",
+        plan_of(sorter),
+        unknown: deck.filter(card => sorter[card] == aside),
+      )
+    }
+
+    if people.all(sorter => plan_of(sorter).is_empty()) {
+      expect rita.post_call(closing(rita, id)).status() == 400
+      return
+    }
+
+    rita.send(closing(rita, id))
     (never_cleaned, as_written) = (rita.send(Server.menus.one(id)), listed(rita, id))
     sorters = as_written.map(sorter_of)
     expect sorters.map(it => "{it}").sorted() == people.map(it => "{it}").sorted()
@@ -123,6 +151,8 @@ test "any cleaning gives the results that a plain model does, and can be undone"
         next = model.after(sorters, deed)
         expect rita.post_call(call).status() == if next is none { 400 } else { 200 }
         if next is some(cleaned) { model = cleaned }
+      } else if deed is :regroup and deck.all(word => model.writers(sorters, word) == 0) {
+        expect regrouped(rita, id) fails e and e.kind is :invalid
       } else if deed is :regroup {
         (proposed_with, headings) = (copy model, regrouped(rita, id))
         rewritten = model.counting(sorters).map(sorter => finished(plan_of(sorter, model.heads)))
@@ -152,6 +182,7 @@ fn word_for(name: Str) -> OneOfFour {
 
 fn sorter_of(sort: sort_list.ListedSort) -> Sorter {
   var sorter: Sorter = [0; 4]
+  for card in sort.set_aside { sorter[card] = aside }
   for pile in sort.piles {
     for card in pile.cards { sorter[card] = word_for(pile.name) }
   }
@@ -165,7 +196,7 @@ fn compare_menu(menu: menus.ShownMenu, model: Model, sorters: [Sorter]) {
     held = deck.filter(card => menu.headings[card] == heading)
     taken = menu.headings.filter(it => it != heading).map(it => model.heads[word_for(it)])
     for word, name in words {
-      people = model.counting(sorters).count(it => held.any(card => model.heads[it[card]] == word))
+      people = model.counting(sorters).count(it => held.any(card => model.calls_it(it, card, word)))
       is_shown = name == heading or not (model.struck[word] or taken.has(word))
       expect (suggestions.first_where(it => it.heading == name)?.people else 0)
         == if is_shown { people } else { 0 }
@@ -179,11 +210,14 @@ fn compare_figures(owner: TestClient, id: Str, model: Model, sorters: [Sorter]) 
   expect (counts.handed_in, counts.left_out) == (sorters.size, sorters.size - counting.size)
   expect listed(owner, id).map(sort => sort.is_left_out) == model.left_out
 
-  tallies = owner.send(Server.results.similarities(id)).tallies
+  found = owner.send(Server.results.similarities(id))
   for a in deck {
+    expect found.set_aside_by[a] == counting.count(sorter => sorter[a] == aside)
+    expect counts.cards[a].sorted_by == counting.count(sorter => sorter[a] != aside)
     for b in deck {
-      together = counting.count(sorter => sorter[a] == sorter[b])
-      expect tallies[a][b] == Tally { dealt: counting.size, together }
+      knew_both = counting.filter(sorter => sorter[a] != aside and sorter[b] != aside)
+      together = knew_both.count(sorter => sorter[a] == sorter[b])
+      expect found.tallies[a][b] == Tally { dealt: knew_both.size, together }
     }
   }
 
