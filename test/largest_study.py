@@ -4,47 +4,10 @@
 Everyone sorts card N into the pile "Topic N mod 10", so the right answers are known. The
 last people set aside their odd cards instead.
 """
-import itertools, json, os, re, subprocess, time, urllib.error, urllib.request
+import itertools
+from support.server import join, running, signed_in
 
 CARDS, HAND, PEOPLE, UNSURE = 150, 40, 8, 2
-URL, PASSWORD = os.environ["URL"], "a long test password"
-
-
-class Client:
-    cookie = ""
-
-    def call(self, export, **arguments):
-        headers = {"content-type": "application/json", "origin": URL, "cookie": self.cookie}
-        request = urllib.request.Request(f"{URL}/_calls/{export}", json.dumps(arguments).encode(), headers)
-        try:
-            reply = urllib.request.urlopen(request, timeout=30)
-        except urllib.error.HTTPError as refusal:
-            raise SystemExit(f"{export} was refused: {refusal.read().decode()}")
-        self.cookie = reply.headers.get("set-cookie", self.cookie).split(";")[0]
-        return json.load(reply)
-
-
-def wait_for(attempt):
-    for _ in range(600):
-        try:
-            return attempt()
-        except (OSError, IndexError):
-            time.sleep(0.05)
-    return attempt()
-
-
-def mailed_codes():
-    with open("server.log") as log:
-        return re.findall(r"mail: +(\w{4}-\w{4}-\w{4})\n", log.read())
-
-
-def join(number):
-    person = Client()
-    account = dict(name=f"P{number}", email=f"p{number}@example.com", password=PASSWORD)
-    person.call("account/join", **account)
-    code = wait_for(lambda: mailed_codes()[number])
-    person.call("account/join", code=code, **account)
-    return person
 
 
 def take_part(number, study_id):
@@ -64,8 +27,7 @@ def take_part(number, study_id):
 
 
 def run_study():
-    admin = Client()
-    admin.call("account/sign_in", email="admin@example.com", password=PASSWORD)
+    admin = signed_in("admin")
     study_id = admin.call("studies/create", details=dict(title="Large", instructions="", hand_size=HAND))
     lines = [f"Card {card} ".ljust(80, "é") + "|" + "é" * 160 for card in range(CARDS)]
     admin.call("cards/add", study_id=study_id, lines="\n".join(lines))
@@ -83,12 +45,5 @@ def run_study():
     assert headings == [f"Topic {card % 10}" for card in range(CARDS)], headings
 
 
-settings = dict(os.environ, ADMIN_EMAIL="admin@example.com", ADMIN_PASSWORD=PASSWORD, SMTP="log")
-with open("server.log", "w") as log:
-    server = subprocess.Popen([os.environ["PROGRAM"]], env=settings, stdout=log, stderr=log)
-    try:
-        wait_for(lambda: urllib.request.urlopen(f"{URL}/healthz", timeout=5))
-        run_study()
-    finally:
-        server.terminate()
-        server.wait()
+with running():
+    run_study()
