@@ -82,10 +82,18 @@ pub fn handing_in(person: TestClient, study_id: Str) -> ExportCall<()> {
 }
 
 // Has someone join, sort their cards, set aside the `unknown` ones and hand them in.
-pub fn take_part(study_id: Str, name: Str, plan: Plan, unknown: List<Size> = []) -> ignorable TestClient {
+pub fn take_part(
+  study_id: Str,
+  name: Str,
+  plan: Plan,
+  unknown: List<Size> = [],
+) -> ignorable TestClient {
   person = dealt_in(study_id, name)
   lay_out(person, study_id, plan)
-  for card in unknown { person.send(Server.sorting.arrange(study_id, :set_aside(card))) }
+  for card in unknown {
+    person.send(Server.sorting.arrange(study_id, :set_aside(card)))
+  }
+
   person.send(handing_in(person, study_id))
   person
 }
@@ -103,8 +111,14 @@ pub const exemption = "Claim a homestead exemption"
 // Two people put the exemption card in "Tax", and three set it aside. The study is left open.
 pub fn study_with_exemption(owner: TestClient) -> Text {
   id = open_study(owner, "{money_cards}\n{exemption}", hand_size: 5)
-  for name in ["ann", "bo"] { take_part(id, name, [("Tax", [0, 1, 4]), ("Benefits", [2, 3])]) }
-  for name in ["cy", "di", "ed"] { take_part(id, name, two_piles("Tax", "Benefits"), unknown: [4]) }
+  for name in ["ann", "bo"] {
+    take_part(id, name, [("Tax", [0, 1, 4]), ("Benefits", [2, 3])])
+  }
+
+  for name in ["cy", "di", "ed"] {
+    take_part(id, name, two_piles("Tax", "Benefits"), unknown: [4])
+  }
+
   id
 }
 

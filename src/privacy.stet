@@ -348,7 +348,9 @@ pub fn progress_hides_piles(db: State, user: User, secret: Secret, id: Text) -> 
   // The counts follow the cleaning, but only for a closed study's researcher.
   spec is_recounted = access.may_see_results(db, user, secret.study_id)
     and not identical(secret.cleaning, db.cleanings.row(secret.study_id))
-  proof_only(if only_changes_piles(db, secret, :as_counted) and not is_recounted { identical(before, after) })
+  proof_only(
+    if only_changes_piles(db, secret, :as_counted) and not is_recounted { identical(before, after) }
+  )
 }
 
 pub fn list_of_studies_hides_piles(db: State, user: User, secret: Secret) -> ProofOnly<Bool>

@@ -25,10 +25,9 @@ export query similarities(user: User, db: State, study_id: Text) -> Similarities
   }
 
   claim if succeeds {
-    result.set_aside_by.size == result.titles.size
-      and every card, people in result.set_aside_by {
-        people == db.counted(study_id).count(sort => sort.set_aside.has(card))
-      }
+    result.set_aside_by.size == result.titles.size and every card, people in result.set_aside_by {
+      people == db.counted(study_id).count(sort => sort.set_aside.has(card))
+    }
   }
 
   access.Findings { study, sorts, cleaning } = take access.findings(db, user, study_id)
@@ -36,6 +35,9 @@ export query similarities(user: User, db: State, study_id: Text) -> Similarities
   Similarities {
     titles: study.cards.map(card => card.wording.title),
     tallies: similarity.tally_pairs(study.cards.size, counted),
-    set_aside_by: List.filled_by(study.cards.size, card => counted.count(sort => sort.set_aside.has(card))),
+    set_aside_by: List.filled_by(
+      study.cards.size,
+      card => counted.count(sort => sort.set_aside.has(card)),
+    ),
   }
 }

@@ -98,8 +98,9 @@ export mutation close(user: User, edit db: State, id: Text, shown: Progress) {
     )
   }
 
-  menu = proposal.propose(study.cards.size, sorts, usual_agreement)
-    else fail calls.invalid("Nobody has handed in a sort with a pile yet, so there would be no menu.")
+  menu = proposal.propose(study.cards.size, sorts, usual_agreement) else fail calls.invalid(
+    "Nobody has handed in a sort with a pile yet, so there would be no menu."
+  )
   db.menus.put(id, menu)
 }
 

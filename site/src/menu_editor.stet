@@ -149,7 +149,9 @@ view PlacedCard(card: Size, section: Section, found: Similarities) {
     }
   </div>
   if found.tallies[card][card].dealt == 0 {
-    <span class="fit badge warning" data-tip="No sort that counts has this card in a pile">"A guess"</span>
+    <span class="fit badge warning" data-tip="No sort that counts has this card in a pile">
+      "A guess"
+    </span>
   } else if between(found.tallies, [card], section.cards).percent() is some(percent) {
     <small class="fit muted">"{percent}%"</small>
   } else if section.cards.size > 1 {

@@ -72,7 +72,9 @@ pub view ResultsPanel(
         </p>
       }
       if @shown is :similarity | :pairs and found.set_aside_by.any(people => people > 0) {
-        <p class="muted">"Someone who set a card aside is counted as though they weren't dealt it."</p>
+        <p class="muted">
+          "Someone who set a card aside is counted as though they weren't dealt it."
+        </p>
       }
       match @shown {
         :menu => <MenuEditor study_id={study_id} menu={menu} found={found}/>

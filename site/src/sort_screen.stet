@@ -27,7 +27,10 @@ view Introduction(offer: Offer) {
     if not offer.instructions.is_empty() { <p class="instructions">{offer.instructions}</p> }
     <ol class="steps">
       <li><b>"You're dealt {offer.hand_size} cards."</b>" Each is a government service."</li>
-      <li><b>"Sort them into piles."</b>" Put together what you'd look for in the same place, and set aside any card that you don't know."</li>
+      <li>
+        <b>"Sort them into piles."</b>
+        " Put together what you'd look for in the same place, and set aside any card that you don't know."
+      </li>
       <li><b>"Name each pile."</b>" Your words may become a heading on the website."</li>
     </ol>
     <div class="who-sees">

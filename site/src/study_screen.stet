@@ -75,7 +75,11 @@ view CloseButton(study_id: Text, so_far: Progress) {
     }
   }
 
-  <button class="primary" disabled={so_far.cards.all(card => card.sorted_by == 0)} on.click={close()}>
+  <button
+    class="primary"
+    disabled={so_far.cards.all(card => card.sorted_by == 0)}
+    on.click={close()}
+  >
     "Close the study"
   </button>
 }
