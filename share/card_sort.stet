@@ -64,6 +64,14 @@ fn is_piled(piles: [Pile], card: Size) -> Bool { piles.any(pile => pile.cards.ha
 pub fn Sort.knows(self, card: Size) -> Bool { @hand.has(card) and not @set_aside.has(card) }
 
 pub fn Sort.unsorted(self) -> List<Size> {
+  // So each card of the hand is still to sort, in a pile or set aside, and never two of those.
+  claim every card in @hand {
+    Int(result.has(card))
+        + Int(any pile in @piles { pile.cards.has(card) })
+        + Int(@set_aside.has(card))
+      == 1
+  }
+
   @hand.keys().filter(card => @knows(card) and not is_piled(@piles, card))
 }
 
@@ -98,6 +106,20 @@ pub type Step =
 // Returns none if the sort has been handed in, or doesn't have the step's card or pile.
 pub fn Sort.after(self, step: Step) -> Sort? {
   claim if result is some(next) { next.hand == @hand and not next.is_handed_in }
+  claim if step is :set_aside(card) {
+    (result is not none) == (@hand.has(card) and not @is_handed_in)
+  }
+
+  // A card is set aside only by choice, and stays so until it's moved.
+  claim if result is some(next) {
+    every card in @hand {
+      next.set_aside.has(card) == match step {
+        :set_aside(moved) if moved == card => true
+        :place(moved, _, _) | :pick_up(moved) if moved == card => false
+        else => @set_aside.has(card)
+      }
+    }
+  }
 
   if @is_handed_in { return none }
   var piles = copy @piles, set_aside = copy @set_aside

@@ -211,6 +211,13 @@ pub fn hands(db: State, study_id: Str, reading: Reading) -> List<Hand> {
 pub type Reading = as_dealt | as_counted
 
 pub fn hand_of(sort: Sort, reading: Reading) -> Hand {
+  claim result.is_handed_in == sort.is_handed_in
+  claim every card: Int {
+    result.cards.has(card)
+      == (sort.hand.has(card)
+        and not (reading is :as_counted and sort.is_handed_in and sort.set_aside.has(card)))
+  }
+
   var cards = copy sort.hand
   if reading is :as_counted and sort.is_handed_in { cards.remove_all(sort.set_aside) }
   Hand { cards, is_handed_in: sort.is_handed_in }

@@ -31,6 +31,15 @@ export query so_far(user: User, db: State, study_id: Text) -> Progress {
       and result.unfinished == sorts.size - result.handed_in
   }
 
+  // While it's open, a card is "sorted by" those who handed it in on a pile.
+  claim if succeeds and db.studies.row(study_id)?.stage == :open {
+    every card, it in result.cards {
+      it.sorted_by == sorts.count(
+        sort => sort.is_handed_in and sort.hand.has(card) and not sort.set_aside.has(card)
+      )
+    }
+  }
+
   study = access.own_study(db, user, study_id)
   hands = access.hands(db, study_id, :as_counted)
   if study.stage != :closed { return Progress(study, hands) }
@@ -39,9 +48,18 @@ export query so_far(user: User, db: State, study_id: Text) -> Progress {
 }
 
 pub fn Progress.new(study: Study, hands: [Hand], cleaning: Cleaning = Cleaning {}) -> Progress {
+  claim result.handed_in == hands.count(hand => hand.is_handed_in)
+  claim result.unfinished == hands.size - result.handed_in
+  claim if cleaning.left_out.is_empty() {
+    every card, it in result.cards {
+      it.sorted_by == hands.count(hand => hand.is_handed_in and hand.cards.has(card))
+    }
+  }
+
   finished = hands.filter(hand => hand.is_handed_in)
   handed_in = finished.size
   counted = cleaning.counted(finished)
+  prove if cleaning.left_out.is_empty() { identical(counted, hands.filter(it => it.is_handed_in)) }
   card_count = study.cards.size
   dealt = dealing.times_dealt(card_count, counted)
 
