@@ -1,13 +1,13 @@
 #!/usr/bin/env python3
-"""Has 5,000 people hand in the largest sorts there can be, and 500 more make just one pile.
-It then uses all of the results, and cleans them.
+"""Has 5,000 people hand in the largest sorts there can be, 500 more make just one pile, and 500
+set every card aside. It then uses all of the results, and cleans them.
 
 It takes a few minutes, so the gate doesn't run it:  stet build && slow/crowded_study.py tmp/main
 """
 import concurrent.futures, http.client, json, math, multiprocessing, os, re, socket, subprocess, sys, tempfile, time
 
-CARDS, HAND, CAREFUL, CARELESS = 150, 40, 5000, 500
-PEOPLE = CAREFUL + CARELESS
+CARDS, HAND, CAREFUL, CARELESS, UNSURE = 150, 40, 5000, 500, 500
+PEOPLE = CAREFUL + CARELESS + UNSURE
 PAGE_SIZE = 1000
 PASSWORD = "a long test password"
 
@@ -42,7 +42,7 @@ def ask_for_code(port, number):
 def take_part(port, study_id, number, code):
     """Puts each card in a pile of its own, with a name of the most bytes that nobody else uses.
 
-    Those who are careless put them all in "stuff".
+    Those who are careless put them all in "stuff", and those who are unsure then set them aside.
     """
     person = join(port, number, code)
     person.call("sorting/begin", study_id=study_id)
@@ -52,6 +52,8 @@ def take_part(port, study_id, number, code):
             pile, name = "all", "stuff"
         for step in {"place": [card, pile, None]}, {"rename": [pile, name]}:
             person.call("sorting/arrange", study_id=study_id, step=step)
+        if number >= CAREFUL + CARELESS:
+            person.call("sorting/arrange", study_id=study_id, step={"set_aside": card})
     seen = person.call("sorting/desk", study_id=study_id)["sort"]
     person.call("sorting/hand_in", study_id=study_id, seen=seen)
 
@@ -108,9 +110,9 @@ def leave_out_careless(admin, study_id):
     admin.call("sort_list/leave_out_below", study_id=study_id, fewest_piles=2)
     sorts = every_row(admin, "sort_list/page", study_id, sort="pile_count")
     assert sorted(sort["number"] for sort in sorts) == list(range(1, PEOPLE + 1))
-    marks = [(sort["pile_count"], sort["is_left_out"]) for sort in sorts]
-    assert marks == [(1, True)] * CARELESS + [(HAND, False)] * CAREFUL
-    for step, left_out in ("put_back", CARELESS - 1), ("leave_out", CARELESS):
+    marks = [(sort["pile_count"], len(sort["set_aside"]), sort["is_left_out"]) for sort in sorts]
+    assert marks == [(0, HAND, True)] * UNSURE + [(1, 0, True)] * CARELESS + [(HAND, 0, False)] * CAREFUL
+    for step, left_out in ("put_back", UNSURE + CARELESS - 1), ("leave_out", UNSURE + CARELESS):
         admin.call(f"sort_list/{step}", study_id=study_id, number=sorts[0]["number"])
         assert admin.call("progress/so_far", study_id=study_id)["left_out"] == left_out
 
@@ -123,8 +125,9 @@ def use_results(admin, study_id):
     admin.call("studies/close", id=study_id, shown=shown)
 
     def totals():
-        tallies = admin.call("results/similarities", study_id=study_id)["tallies"]
-        return [sum(tally[count] for row in tallies for tally in row) for count in ("dealt", "together")]
+        found = admin.call("results/similarities", study_id=study_id)
+        pairs = [sum(tally[count] for row in found["tallies"] for tally in row) for count in ("dealt", "together")]
+        return pairs + [sum(found["set_aside_by"])]
 
     def menu():
         return admin.call("menus/one", study_id=study_id)
@@ -134,9 +137,9 @@ def use_results(admin, study_id):
         return menu()
 
     never_cleaned = menu()
-    assert totals() == [PEOPLE * HAND * HAND, CAREFUL * HAND + CARELESS * HAND * HAND]
+    assert totals() == [(CAREFUL + CARELESS) * HAND * HAND, CAREFUL * HAND + CARELESS * HAND * HAND, UNSURE * HAND]
     leave_out_careless(admin, study_id)
-    assert totals() == [CAREFUL * HAND * HAND, CAREFUL * HAND]
+    assert totals() == [CAREFUL * HAND * HAND, CAREFUL * HAND, 0]
 
     proposed = regrouped()
     first = proposed["headings"][0]
