@@ -65,7 +65,7 @@
 - Where two groups need different headings, the one that the name fits less takes its best unused name, or else the other does. If neither has one, they share the section. In a tie, the one whose first card comes later gives way.
 - Groups take one turn each at giving way, from the worst fit to the best. One doesn't get a name back if the group that it gave way to then gives way too.
 - A card that's in no pile of a sort that counts goes in the largest section, and is marked as a guess. The researcher is warned before closing of cards that nobody sorted.
-- Menu says beside a card how many people didn't know it, if any did not, from the sorts that count.
+- Menu says beside a card how many people didn't know it, if any, from the sorts that count.
 - A menu is proposed on closing, and a saved one is only worked out again when it's regrouped.
 - Names and titles that differ only in case, spacing or characters that don't show are the same, and one that has nothing else is blank. Pile names that are the same are one heading, written the way that's commonest in the sorts that count.
 - A study can't close until someone has handed in a sort that has a pile, since there would be no headings, and one such sort is enough. It doesn't close if it has fewer sorts, tested pairs or sorted cards than the researcher's warning gave.
