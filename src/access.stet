@@ -202,7 +202,7 @@ pub fn hands(db: State, study_id: Str, reading: Reading) -> List<Hand> {
 
   db.sort_keys(study_id).map(key => {
     db.sorts.read(key, stored => {
-      hand_of(stored.read(private_rows.read_as(stored.owner)) else never, reading)
+      read_hand(stored.read(private_rows.read_as(stored.owner)) else never, reading)
     }) else never
   })
 }
@@ -210,15 +210,19 @@ pub fn hands(db: State, study_id: Str, reading: Reading) -> List<Hand> {
 // Once a sort is handed in, its hand is counted without the cards that are set aside.
 pub type Reading = as_dealt | as_counted
 
-pub fn hand_of(sort: Sort, reading: Reading) -> Hand {
-  claim result.is_handed_in == sort.is_handed_in
-  claim every card: Int {
-    result.cards.has(card)
-      == (sort.hand.has(card)
-        and not (reading is :as_counted and sort.is_handed_in and sort.set_aside.has(card)))
+pub fn read_hand(sort: Sort, reading: Reading) -> Hand {
+  claim identical(result, hand_of(sort, reading))
+
+  is_counted = reading is :as_counted and sort.is_handed_in
+  if is_counted and not sort.set_aside.is_empty() {
+    return Hand { cards: sort.hand.difference(sort.set_aside), is_handed_in: true }
   }
 
-  var cards = copy sort.hand
-  if reading is :as_counted and sort.is_handed_in { cards.remove_all(sort.set_aside) }
+  Hand { cards: sort.hand, is_handed_in: sort.is_handed_in }
+}
+
+pub spec fn hand_of(sort: Sort, reading: Reading) -> Hand {
+  is_whole = reading is :as_dealt or not sort.is_handed_in or sort.set_aside.is_empty()
+  cards = if is_whole { sort.hand } else { sort.hand.difference(sort.set_aside) }
   Hand { cards, is_handed_in: sort.is_handed_in }
 }

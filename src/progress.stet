@@ -42,6 +42,15 @@ export query so_far(user: User, db: State, study_id: Text) -> Progress {
 
   study = access.own_study(db, user, study_id)
   hands = access.hands(db, study_id, :as_counted)
+  prove every sort in sorts {
+    every card: Int {
+      if sort.is_handed_in {
+        access.hand_of(sort, :as_counted).cards.has(card)
+          == (sort.hand.has(card) and not sort.set_aside.has(card))
+      }
+    }
+  }
+
   if study.stage != :closed { return Progress(study, hands) }
   saved = access.own_cleaning(db, user, study_id)
   Progress { ..Progress(study, hands, saved.current), recounts: saved.recounts }

@@ -105,7 +105,7 @@ export mutation close(user: User, edit db: State, id: Text, shown: Progress) {
 }
 
 fn progress_of(study: Study, handed_in: [Sort]) -> Progress {
-  Progress(study, handed_in.map(sort => access.hand_of(sort, :as_counted)))
+  Progress(study, handed_in.map(sort => access.read_hand(sort, :as_counted)))
 }
 
 export mutation delete(user: User, edit db: State, seen: Seen<OwnStudy>) {
