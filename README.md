@@ -21,23 +21,86 @@ Open http://127.0.0.1:8081, sign in, and start a study under "Your studies". You
 
 ## What's proved, and what's tested
 
-| Rule | Proved | Where the proof stops |
-|-|-|-|
-| Participants never see one another's sorts | Adding, changing or removing someone else's sort, a menu or a study's cleaning makes no difference to my list of studies or my desk, to whether I'm dealt in, or to what moving a card, handing in or taking back saves. Refusals are compared too. So none of those tells me whether I was left out. Only three functions in src/access.stet, and the store's rules, can look inside a saved sort. | It covers the calls in src/privacy.stet, and says nothing of timing. The other calls are only tested: Ann sorts in two different ways, and other people's replies are compared. |
-| Dealing and counting say nothing about piles | My hand, a study's progress and a researcher's list of studies are the same however someone else has piled and named their cards. My hand and that list are also the same whatever they've set aside, and so is the progress until they hand in. Only these and the results can get everyone's hands. The progress has the right numbers of finished and unfinished sorts. While the study is open, a card is "sorted by" just those who handed it in and didn't set it aside. | They do depend on which cards others were dealt, and on whether they've handed in. The progress follows what handed-in sorts have set aside, so a researcher who watches it may tell which cards those are. After closing it also follows which sorts are left out. That count, the tested pairs and a closed study's "sorted by" are only tested, and so is that a researcher can't tell who took part. |
-| Results are for the researcher, after closing | The queries for the table, the menu, the sorts and the names answer just a closed study's researcher, while they still have that role. Anyone else who asks for them, or tries to change the menu or the cleaning, gets a refusal that doesn't depend on the sorts, the headings or the cleaning. Only closing, those four queries, three changes to the menu and five kinds of cleaning can get everyone's whole sorts. | That no other call sends a saved menu, and that the list of sorts doesn't say who made one or when, are only tested, as are signing in and the order of the roles. No proof limits what the researcher can work out from the results, or stops an admin from demoting them and taking over. Both are allowed, and participants are warned of the first. |
-| A pair counts only people who were dealt both cards | Each count in the table that's sent is exact. It comes from each sort that was handed in to that study and isn't left out, once, and from no other. Someone who set either card aside adds nothing to the pair, and their other pairs count as usual. The percentage is within a point, and is missing just when nobody counts for the pair. The number who didn't know each card is exact, over the same sorts. | Drawing the table and those numbers, and showing "untested", are only tested. |
-| Every card has exactly one place in the menu | Clustering puts each card in exactly one group. A researcher can close their open study just when some card has been handed in on a pile and the study hasn't fallen behind the warning that they saw. It then has at least as many sorts as they were told. Closing saves the menu that's proposed from all of its handed-in sorts. There a sorted card stays with its group, and is never placed by a guess. Two groups of two or more cards that were tested against each other are proposed under one heading only if every name that either was given is in the menu. Regrouping proposes a menu in the same way, from the sorts that count, with merged names written as their headings. A struck name needn't be in the menu then, unless the shared heading is struck too. Every closed study's menu has one heading for each card. Gathering it into sections lists each card once, under its heading. | Which groups are joined, which of two gives up a name, that none does so without a reason, when a group of one card or an untested one shares a section, where an unsorted card goes, that the page sends the warning's counts, comparing pairs and cards with those, and drawing the menu are only tested. |
-| A participant wrote every heading | No mutation can break that. As a menu is proposed, each heading is also a name that someone gave to a card under it, or was chosen for such a name in a merge, apart from case, spacing and characters that don't show. Moving a card, splitting one off or renaming a section leaves all other cards' headings alone. | Which name is best, that set-aside cards add nothing to its score, which names count as the same, the names that are suggested, and that a fair renaming, splitting or regrouping is accepted, are only tested. |
-| Cleaning changes only what it should | No mutation lets anyone but a closed study's researcher clean it, changes the cleaning and the menu together, or leaves a deleted study's cleaning behind. Leaving out by piles takes just the sorts with too few, and is refused just if none would count. Putting all back leaves none out. Merging, separating and striking change no similarity. With nothing left out or merged, regrouping uses exactly the sorts that closing did. A struck name is never chosen or used to split a card off, and a sorted card is proposed under one only if its group has no other. | That some sort counts is checked on every save. Regrouping is refused while none that counts has a pile. Which sort a number stands for and that it stays so, leaving out or putting back one sort, which spellings a merge or a strike covers, that separating and restoring undo them, the two lists, the names that are offered and the menu's notice are only tested. |
-| Only I change my sort | That holds for every mutation. So do these: my hand has the right number of the study's cards and never changes, I only sort in an open study that isn't mine, and my sort goes when its study does. In such a study, I'm dealt in, and my valid steps, handing in a finished sort and taking it back are accepted. Until I hand in, I can set aside just the cards in my hand. A card is set aside only when I choose that, and stays so until I move it. | That each of my cards is still to sort, in one pile or set aside, that my sort has no others, and that one that's handed in is complete, is checked whenever a sort is made. Which other steps are valid, what each does to the piles, and what counts as finished, are only tested. |
-| Only its researcher changes a study or its menu | That holds for every mutation, except that an admin who didn't take part can take a study over. The call for that refuses unless its researcher has left. A study never goes back a stage, and isn't rewritten once it has opened. | Writing the cards and managing accounts are only tested. That only an admin sets someone else's name is checked on every save. |
+The proofs are about the server's calls, as long as they don't panic or run out of memory, and they take Stet's store on trust. Those about saved data start from an empty store, so they don't cover what a migration or an edit by hand leaves there.
 
-The proofs are about calls that don't panic or run out of memory, and take Stet's store on trust. Those about all the saved rows, such as the one about headings, start from an empty store and follow each change. Nothing checks the rows at a start, so they don't cover what a migration or an edit by hand leaves there.
+Everything on the page, including the downloads, is only tested. So are signing in, the order of the roles, and which names count as blank or as the same. The tests include generated studies and cleanings that are compared with a plain model, races, lost replies, crashes, a study of 150 cards, and data that was saved before cards could be set aside.
 
-How evenly hands are dealt, and everything on the page, are only tested. The tests include generated studies and cleanings that are compared with a plain model, races, lost replies, crashes, a study of 150 cards, and data that was saved before cards could be set aside.
+Below, a sort *counts* if it was handed in and the researcher hasn't left it out.
 
-Sorts are private, but not anonymous on the disk, so whoever runs the server could tie one to its account. The app can't tell that two accounts are one person, so someone can take part once for each email address, or alias of one, that they have.
+### Participants never see one another's sorts
+- Other people's sorts, the menu and the cleaning make no difference to my list of studies, to what I see of my own sort, or to whether I'm dealt in. Nor do they affect moving a card, handing in or taking back, even in a refusal. So none of these tells me whether I was left out.
+- Only three functions in src/access.stet, and the store's rules, can look inside a saved sort. Only the calls listed in src/main.stet can get everyone's hands or sorts.
+
+Only tested: that the calls which aren't in src/privacy.stet give nothing away. Nothing is proved about how long a call takes.
+
+### Dealing and the live counts say nothing about piles
+- My hand, a study's progress and a researcher's list of studies are the same however other people piled and named their cards. They do depend on which cards people were dealt, and on whether they've handed in.
+- Of those three, only the progress depends on what someone set aside, and only once they've handed in. A researcher who watches it may tell which cards those are.
+- The progress has the right numbers of finished and unfinished sorts. While the study is open, a card is "sorted by" just those who handed it in on a pile.
+
+Only tested: how evenly hands are dealt, the numbers of tested pairs and left-out sorts, and a closed study's "sorted by".
+
+### Results are for the researcher, after closing
+- Only a closed study's researcher gets its table, menu, sorts or names, and only while they still have that role.
+- Anyone else who asks for them, or tries to change the menu or the cleaning, gets a refusal that says nothing about them.
+
+Only tested: that no other call sends the menu, and that the list of sorts doesn't say who made one or when. See "What isn't promised" too.
+
+### A pair counts only people who were dealt both cards
+- Each count in the table is exact. It comes from each of that study's sorts that count, once, and from no other.
+- Someone who set either card aside adds nothing to the pair, and their other pairs count as usual.
+- The percentage is within a point, and is missing just when nobody counts for the pair.
+- The number of people who didn't know each card is exact, over the same sorts.
+
+### Every card has exactly one place in the menu
+- Every closed study has a menu, which lists each card once, under one heading.
+- A researcher can close their open study just when someone has handed in a pile, and the study hasn't fallen behind the warning that they saw. It then has at least as many sorts as they were told.
+- Closing proposes the menu from all the sorts that were handed in. Regrouping proposes it from those that count, using the heading that was chosen for each merged name.
+- Clustering puts each card in exactly one group. In a proposed menu, a card that someone put in a pile stays with its group, and is never placed by a guess.
+- If two groups each have several cards and were tested against each other, they're proposed under one heading only when neither has an unused name left. Struck names don't count, unless that heading is struck too.
+
+Only tested: which groups are joined, when a group gives up its best name or shares a section in other cases, and where an unsorted card goes. So is whether the tested pairs and sorted cards have fallen behind the warning.
+
+### A participant wrote every heading
+- No call can save a heading that isn't the name of a pile that was handed in to that study.
+- In a proposed menu, someone gave each heading, or a name that's merged with it, to a card under it. They may have spelled it with other capitals or spacing.
+- Moving a card, splitting one off or renaming a section leaves all other cards' headings alone.
+
+Only tested: which name is best, that set-aside cards add nothing to a name's score, and which names are suggested. So is that a fair renaming, splitting or regrouping is accepted.
+
+### Cleaning can't change a sort or the menu
+- Only a closed study's researcher can clean it. Cleaning never changes the menu by itself, and it goes when the study is deleted.
+- Leaving out by piles takes just the sorts with too few, and is refused just if none would count. Putting all back leaves none out.
+- Merging, separating and striking change no similarity.
+- With nothing left out or merged, regrouping uses exactly the sorts that closing did.
+- A struck name can't be chosen, or used to split a card off. A sorted card is proposed under one only if its group has no other name.
+
+Checked on every save: that some sort counts, though it may be one with every card set aside.
+
+Only tested: that merging, separating, striking and restoring take effect, on the right names and in all their spellings. So are the sorts' numbers, leaving out or putting back one sort, what Sorts and Names list, and the notice that the cleaning has changed.
+
+### Only I change my sort
+- No call lets anyone else change it, except that it goes when its study is deleted.
+- My hand has the right number of the study's cards, and never changes.
+- I can only sort in an open study that isn't mine. There I'm always dealt in, and can make any valid move, hand in a finished sort and take it back.
+- Until I hand in, I can set aside any card in my hand, and no other. No other move sets a card aside, and it stays there until I move it.
+
+Checked whenever a sort is made: that each of my cards is still to sort, in one pile or set aside, that my sort has no other cards, and that one that's handed in is complete.
+
+Only tested: that a new hand starts with every card still to sort, which other moves are valid, what each move does to the piles, and what counts as finished.
+
+### Only its researcher changes a study or its menu
+- No call lets anyone else change them, except that an admin who didn't take part can take a study over, once its researcher has been disabled or demoted.
+- A study never goes back a stage, and its cards and details don't change once it has opened.
+
+Checked on every save: that only an admin sets someone else's name.
+
+Only tested: writing the cards, and managing accounts.
+
+### What isn't promised
+- **Sorts are private, but not anonymous.** The researcher isn't told who took part, which is only tested, and participants are warned that they might guess. One who watches the live counts can often tell when each sort was handed in. If they're also an admin, who sees people join, they may tell whose it is. Whoever runs the server can tie any sort to its account.
+- **Admins are trusted.** One can get any study's results, by demoting its researcher and taking it over.
+- **One person can take part more than once,** with an account for each email address, or alias of one, that they have.
 
 ## Reading the code
 - src/state.stet and src/change_rules.stet have the saved data and its rules, and src/access.stet says who may do what.
