@@ -24,3 +24,28 @@ I found one small bug, and none in setting cards aside.
 4. **A study can outgrow the server with no warning.** At 200,000 sorts nobody new can be dealt in, which README.md and NOTES.md don't mention. At 300,000 closing is refused too, so there are no results.
 5. **Cleaning can leave no evidence at all.** A sort with every card set aside is enough for "at least one sort counts". I left out every other sort, and each pair became untested and each card "A guess". Regrouping was refused, and "Put all back" restored it.
 6. **A pasted list is split at tabs, though the page mentions only the bar.** A numbered list from a word processor, `1.<tab>Renew a license`, gives a card called "1." with the service as its hint. It shows in the draft, so it can be mended before opening.
+
+## 2027-01-08, at 637f0bc (a second look)
+
+I looked where the review above didn't, and found one more small bug. The code hasn't changed since that review, so its bug and its questions still stand.
+
+### What I tried
+- Accounts: invitations that were repeated, disabled or withdrawn, reset links used twice, odd addresses, and restarts with another ADMIN_EMAIL. Two admins demoted each other at once 150 times, and raced for a takeover 40 times. People loaded with 100,000 accounts.
+- A mail relay that refuses, defers, hangs, or is down across a `kill -9`. Every good address still got its mail.
+- A data file that was cut short, altered or missing, a folder reached through a link, and two servers on one folder. The server refused or warned each time that it should have.
+- Dealing, with eight sizes of study and hand. Every pair was tested in the end, after 32 people for 150 cards and hands of 40.
+- The page in Chromium: double clicks, an input method, dragging while typing, and going Back between studies or after signing out. Also a session that ends during a sort, two tabs editing one card, merging and regrouping from a stale tab, long and right-to-left text, large type, and plain HTTP at a name such as nas.lan.
+
+I didn't try a release build or its backups.
+
+### Bug
+1. **A pile's new name is lost if another device still has its cursor in that pile's name.**
+   - Input: Ann has finished two piles. On her laptop she types "Stuff" as the second one's name, and leaves the cursor there, with the window still in front. After a second it's saved. On her phone she renames that pile "Benefits", which is saved too. Back at the laptop she types nothing, and clicks "Hand in my sort".
+   - Right answer: the pile is still "Benefits", and handing in is refused with "Your sort has changed since you saw it". That's what happens if she had left the field before using her phone. "Benefits" is the last name that she gave, and the page says that each move is saved.
+   - What it did: the name went back to "Stuff" with no warning, and the sort was handed in with it. Clicking the page's title in place of the button loses the name too.
+
+### For the owner to decide
+1. **The order in which people were dealt can be worked out from Sorts alone, without watching the live counts.** Sorts shows each whole hand, and each hand depends on those before it. I had 12 people join and sort in turn, with 50 cards and hands of 20, and replayed the rule for dealing after closing. That fixed the turn of 6 sorts of the 12. People is sent to an admin in the order of joining, so I tied those 6 to their email addresses, all correctly. In six other studies of 26 to 36 cards, it fixed from 1 sort in 10 to 5 in 9. This widens the first question above, since README.md warns only of a researcher who watches. Is "might still guess" enough?
+2. **Names that a reader would call the same can split their vote.** Two people wrote "Driver's license", two wrote "Driver’s license" with the curly mark that phones type, and three wrote "Cars". The heading was "Cars". Names also lists "Health care" apart from "Healthcare", and the Turkish "IŞIK" apart from "Işık", though NOTES.md says that spacing and case make no difference. U+202E followed by "xaT" gave a menu with two sections that both read "Tax". The researcher can merge any of these, if they notice.
+3. **Menu offers only a section's six best names.** With nine names written for one section, three couldn't be chosen on the page, short of striking or merging others. NOTES.md says that the researcher can choose another participant's name, and gives no limit.
+4. **Cells that are pasted from a spreadsheet keep its quotation marks.** A cell with "A" and "B" on two lines gives the cards `"A` and `B"`. They show in the draft, so they can be mended before opening.
