@@ -27,6 +27,16 @@ test "the researcher watches the counts change as people take part" with scenari
   })
 }
 
+test "the researcher is told that they'll see each sort" with scenarios, test_tabs {
+  play(() => {
+    rita = researcher()
+    screen = rita.open_tab("/studies/{open_study(rita)}").screen()
+    expect screen.contains(
+      "After closing you'll see the combined results, and each sort without its maker's name."
+    )
+  })
+}
+
 test "the counts and the warning leave out cards that are set aside" with scenarios, test_tabs {
   play(() => {
     rita = researcher()

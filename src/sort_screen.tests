@@ -53,6 +53,7 @@ const who_sees_it: List<Text> = [
   "Once the study closes, the researcher may see your piles and what you called them, but isn't given your name or email address.",
   "They may see which cards you set aside, even before it closes.",
   "The researcher might still guess whose sort it is, so keep personal details out of your pile names.",
+  "The site's admins can get to see any study's sorts, and may work out whose each is, including yours.",
 ]
 
 test "a citizen is told who may see their sort, on a phone and on a wide screen" with test_tabs {
