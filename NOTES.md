@@ -5,16 +5,17 @@
 ### Who may see and do what
 - A **visitor** can only join, sign in or reset a password.
 - A **participant** is anyone with an account. They see the open studies, take part in each once, and see their own sorts.
-- A **researcher** also writes, opens, closes and deletes studies of their own, sees those studies' progress and results, and cleans the results. They never see who took part, or who has an account.
+- A **researcher** also writes, opens, closes and deletes studies of their own, sees those studies' progress and results, and cleans the results. They aren't told who took part, or who has an account.
 - An **admin** is a researcher who also sees the accounts, invites and disables people, and gives out roles. They can become the researcher of a study whose own has been disabled or demoted, unless they took part in it.
-- Admins are trusted. One can get any study's results, by demoting its researcher and taking it over, from a second account if they took part.
+- Admins are trusted. One can get any study's results, by demoting its researcher and taking it over, from a second account if they took part. They may work out whose each sort is.
 
 ### Privacy
-- No other participant ever sees my sort, and nobody but me can change it.
+- No other participant ever sees my sort, unless it's by an admin's powers, and nobody but me can change it.
 - Once a study closes, its researcher may learn what my sort holds, but isn't given my name or email address. They might still guess whose it is.
-- Before I'm dealt my cards, the page tells me who may see my sort, as above, and to keep personal details out of pile names. It never promises that the researcher sees only combined results.
+- Before I'm dealt my cards, the page tells me who may see my sort, as above, including that admins can and may work out that it's mine. It also tells me to keep personal details out of pile names.
+- The page and these notes promise no more privacy than I have. An open study's researcher is told that after closing they'll see each sort, without its maker's name.
 - Only a study's researcher sees its results, and only after it has closed. Until then they see live counts, and nothing about anyone's piles. Those counts can show which cards a handed-in sort has set aside, and I'm told so before I'm dealt. Participants see no results.
-- Only a closed study's researcher sees its sorts or its cleaning, and nothing that they're sent says who made a sort or when.
+- Only a closed study's researcher sees its sorts or its cleaning, and no sort is labeled with a person or a time.
 - I can't tell whether my sort was left out. After closing I'm told that it was handed in, and never that it counted.
 - A researcher never takes part in their own study.
 

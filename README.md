@@ -44,7 +44,7 @@ Only tested: how evenly hands are dealt, the numbers of tested pairs and left-ou
 - Only a closed study's researcher gets its table, menu, sorts or names, and only while they still have that role.
 - Anyone else who asks for them, or tries to change the menu or the cleaning, gets a refusal that says nothing about them.
 
-Only tested: that no other call sends the menu, and that the list of sorts doesn't say who made one or when. See "What isn't promised" too.
+Only tested: that no other call sends the menu, and that no sort in the list is labeled with a person or a time. See "What isn't promised" too.
 
 ### A pair counts only people who were dealt both cards
 - Each count in the table is exact. It comes from each of that study's sorts that count, once, and from no other.
@@ -98,8 +98,8 @@ Checked on every save: that only an admin sets someone else's name.
 Only tested: writing the cards, and managing accounts.
 
 ### What isn't promised
-- **Sorts are private, but not anonymous.** The researcher isn't told who took part, which is only tested, and participants are warned that they might guess. One who watches the live counts can often tell when each sort was handed in. If they're also an admin, who sees people join, they may tell whose it is. Whoever runs the server can tie any sort to its account.
-- **Admins are trusted.** One can get any study's results, by demoting its researcher and taking it over.
+- **Sorts are private, but not anonymous.** The researcher isn't told who took part, which is only tested, and participants are warned that they might guess. One who watches the live counts can often tell when each sort was handed in. Even without that, the hands alone can hint at the order of dealing, since each depends on those before it. An admin, who sees people join, may then tell whose each sort is. Whoever runs the server can tie any sort to its account.
+- **Admins are trusted.** One can get any study's results and sorts, by demoting its researcher and taking it over. Participants are warned of that.
 - **One person can take part more than once,** with an account for each email address, or alias of one, that they have.
 
 ## Reading the code

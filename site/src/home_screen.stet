@@ -17,7 +17,10 @@ view HomeScreen() at "/" in Shell {
     <ul class="tiles">
       for offer in @offers { <OfferTile offer={offer}/> }
     </ul>
-    <p class="hint"><Icon name={icons.lock}/>"No other participant ever sees your piles."</p>
+    <p class="hint">
+      <Icon name={icons.lock}/>
+      "No other participant sees your piles, but the researcher and the site's admins can."
+    </p>
   </main>
 }
 

@@ -22,7 +22,7 @@ pub view ProgressPanel(study_id: Text, progress: Progress) {
       </div>
       <p class="hint">
         <Icon name={icons.door_closed}/>
-        "Everyone's piles stay hidden, even from you. You'll see the combined results when you close the study, which needs at least one sort with a pile."
+        "Everyone's piles stay hidden, even from you, until you close the study, which needs at least one sort with a pile. After closing you'll see the combined results, and each sort without its maker's name."
       </p>
       <p class="hint">
         <Icon name={icons.shuffle}/>

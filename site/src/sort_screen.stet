@@ -43,6 +43,9 @@ view Introduction(offer: Offer) {
       <p>
         "The researcher might still guess whose sort it is, so keep personal details out of your pile names."
       </p>
+      <p>
+        "The site's admins can get to see any study's sorts, and may work out whose each is, including yours."
+      </p>
     </div>
     <div>
       <button class="primary" on.click={await Server.sorting.begin(offer.id)}>

@@ -31,7 +31,7 @@ pub view SortsTab(study_id: Text, titles: List<Text>, left_out: Int) {
   )
 
   <p class="muted">
-    "A sort that's left out adds nothing to the results, and its participant isn't told. Its number says nothing about who made it, or when."
+    "A sort that's left out adds nothing to the results, and its participant isn't told. No sort is labeled with who made it, or when."
   </p>
   <div class="row">
     <form class="threshold" on.submit={await Server.sort_list.leave_out_below(study_id, form)}>

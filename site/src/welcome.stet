@@ -15,7 +15,10 @@ pub view Welcome() {
         <span>"Pay a parking ticket"</span>
         <span>"Report a pothole"</span>
       </div>
-      <p class="hint"><Icon name={icons.lock}/>"No other participant ever sees your piles."</p>
+      <p class="hint">
+        <Icon name={icons.lock}/>
+        "No other participant sees your piles, but the researcher and the site's admins can."
+      </p>
     </div>
     <SignInForm/>
   </main>
