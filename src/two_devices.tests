@@ -50,3 +50,79 @@ test "leaving the field saves a name only if it was typed over" with test_tabs {
     expect saved_name(ann, id) == if is_typed_over { "Help" } else { "Benefits" }
   })
 }
+
+const names: List<Text> = ["Benefits", "Stuff", "Help with "]
+
+type Name = Int where 0 <= it < 3
+type Arrival = look | leave_the_field | press_enter | show_the_tab | hand_in
+
+// They come to the other device, and then type a name there.
+data Turn { arrival: Arrival, name: Name, leaves_the_field: Bool }
+type Turns = List<Turn> where 4 <= it.size <= 8
+
+test "whatever is done on two devices, a pile has the last name that was typed" (turns: Turns)
+    with test_tabs {
+  set_time_limit(3m)
+  play(() => {
+    id = open_study(researcher(), money_cards)
+    ann = dealt_in(id, "ann")
+    lay_out(ann, id, two_piles("Tax", "Benefits"))
+    tabs = ["laptop", "phone"].map(browser => ann.open_tab("/sort/{id}", browser))
+    var last = "Benefits"
+    for at, turn in turns {
+      tab = tabs[at % 2]
+      match turn.arrival {
+        :look => {}
+        :leave_the_field => tab.click(css("h1"))
+        :press_enter => tab.press_in(name_field, "enter")
+        :show_the_tab => {
+          tab.hide()
+          wait(1m)
+          tab.show()
+          wait(5s)
+          expect tab.value(name_field).trim() == last
+        }
+        :hand_in => {
+          tab.click("Hand in my sort")
+          if tab.is_visible("Take it back") { tab.click("Take it back") }
+        }
+      }
+
+      wait(5s)
+      expect saved_name(ann, id) == last
+
+      tab.type(name_field, names[turn.name])
+      if turn.leaves_the_field { tab.press("tab") }
+      last = names[turn.name].trim()
+      wait(5s)
+      expect saved_name(ann, id) == last
+    }
+  })
+}
+
+// The page has said that the name couldn't be saved, but it's still in the field.
+test "a name that an outage kept from being saved is saved on leaving, unless there's a later one"
+    with test_tabs {
+  is_renamed_since = each(true, false)
+  play(() => {
+    id = open_study(researcher(), money_cards)
+    ann = dealt_in(id, "ann")
+    lay_out(ann, id, two_piles("Tax", "Old"))
+    laptop = ann.open_tab("/sort/{id}")
+    laptop.set_network(:offline)
+    for name in ["Stu", "Stuff"] {
+      laptop.type(name_field, name)
+      wait(2s)
+    }
+
+    wait(2m)
+    expect laptop.value(name_field) == "Stuff" and laptop.is_visible(css("[role=alert]"))
+    if is_renamed_since { lay_out(ann, id, two_piles("Tax", "Benefits")) }
+    laptop.set_network(:ok)
+    wait(10s)
+    laptop.click(css("h1"))
+    wait(5s)
+    kept = if is_renamed_since { "Benefits" } else { "Stuff" }
+    expect saved_name(ann, id) == kept and laptop.value(name_field) == kept
+  })
+}
