@@ -28,6 +28,7 @@
 - I'm dealt one hand in a study, and it never changes.
 - Each card in my hand is still to sort, in one pile, or set aside, and never two of those. No other card is in my piles or set aside.
 - A sort that's handed in has every card in a pile or set aside, and a name on every pile.
+- A pile's name changes only when I edit it, and the last name that I gave is kept.
 - No sort begins or changes unless its study is open.
 
 ### Results
@@ -53,7 +54,7 @@
 
 ## Other rules
 - A study has up to 150 cards, and no two have the same title. If one line of a pasted list is refused, none is added. The page won't open a study while cards are typed but not added.
-- A pile's name is saved when its field is left, or after a second's pause in the typing.
+- A pile's name is saved when its field is left, or after a second's pause in the typing. If that couldn't be saved, leaving the field tries again, unless the pile has been renamed elsewhere since.
 - A pile goes, with its name, when its last card leaves it. A sort can't be handed in while two of its piles have the same name.
 - Each card in a hand has an "I don't know this" choice, which moves it to "Set aside". That isn't a pile and takes no name. The card counts as done, and can be brought back or put in a pile. A pile that's named "Don't know" is an ordinary pile.
 - A sort can be handed in with every card set aside. It counts, as a sort of no piles.

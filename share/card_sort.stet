@@ -95,12 +95,14 @@ pub fn Sort.what_is_left(self) -> Text? {
 }
 
 // `place` starts the pile if there's none with that id. The card goes just before the card
-// `before`, or else last. `pick_up` also brings back a card that's set aside.
+// `before`, or else last. `pick_up` also brings back a card that's set aside. `rename_from` is for
+// a name that's saved late, and does nothing if the pile has been given another since.
 pub type Step =
   | place(card: Size, pile_id: PileId, before: Size?)
   | pick_up(card: Size)
   | set_aside(card: Size)
   | rename(pile_id: PileId, name: PileName)
+  | rename_from(pile_id: PileId, was: PileName, name: PileName)
   | break_up(pile_id: PileId)
 
 // Returns none if the sort has been handed in, or doesn't have the step's card or pile.
@@ -139,6 +141,10 @@ pub fn Sort.after(self, step: Step) -> Sort? {
       at = try piles.find_where(pile => pile.id == pile_id)
       piles[at].name = try PileName.of(tidy(name))
     }
+    :rename_from(pile_id, was, name) => {
+      at = try piles.find_where(pile => pile.id == pile_id)
+      if piles[at].name == was { piles[at].name = try PileName.of(tidy(name)) }
+    }
     :break_up(pile_id) => piles.retain(pile => pile.id != pile_id)
   }
 
@@ -161,7 +167,7 @@ fn put_in(edit piles: List<Pile>, card: Size, pile_id: PileId, before: Size?) {
 }
 
 // Names that differ only in their spacing look the same on a page, so they're saved the same.
-fn tidy(name: Str) -> Text {
+pub fn tidy(name: Str) -> Text {
   var spaced = ""
   for char in unicode.trim(name).chars {
     if not char.is_space() {

@@ -1,4 +1,5 @@
 // One person names a pile on two devices.
+import test_server { NetworkMode }
 import test_tabs { BrowserTab, css }
 import server/scenarios { TestClient, wait }
 import ./fixtures { dealt_in, lay_out, money_cards, open_study, researcher, sort_of, two_piles }
@@ -124,5 +125,32 @@ test "a name that an outage kept from being saved is saved on leaving, unless th
     wait(5s)
     kept = if is_renamed_since { "Benefits" } else { "Stuff" }
     expect saved_name(ann, id) == kept and laptop.value(name_field) == kept
+  })
+}
+
+test "a slow network loses no typing" with test_tabs {
+  mode = each(NetworkMode.late_request(3s), NetworkMode.lost_reply(1))
+  follows_a_link = each(false, true)
+  play(() => {
+    id = open_study(researcher(), money_cards)
+    ann = dealt_in(id, "ann")
+    lay_out(ann, id, two_piles("Tax", "Old"))
+    tab = ann.open_tab("/sort/{id}")
+    tab.set_network(mode)
+    for name in ["Help ", "Help with "] {
+      tab.type(name_field, name)
+      for _ in 0..6 {
+        wait(200ms)
+        expect tab.value(name_field) == name
+      }
+    }
+
+    if follows_a_link { tab.click("Closed Door") }
+    for _ in 0..30 {
+      wait(1s)
+      expect follows_a_link or tab.value(name_field) == "Help with "
+    }
+
+    expect saved_name(ann, id) == "Help with"
   })
 }

@@ -82,7 +82,13 @@ view Sorting(offer: Offer, saved: Sort, cards: List<DealtCard>) {
       </button>
     </header>
     if not offer.instructions.is_empty() { <p class="instructions">{offer.instructions}</p> }
-    <Board sort={@sort} cards={cards} on.step={Server.sorting.arrange(offer.id, value)}/>
+    <Board
+      sort={@sort}
+      saved={saved}
+      cards={cards}
+      on.step={Server.sorting.arrange(offer.id, value)}
+      on.autosave={await Server.sorting.arrange(offer.id, value)}
+    />
     <p class="hint">
       <Icon name={icons.lock}/>"Each move is saved, so you can stop and come back later."
     </p>
