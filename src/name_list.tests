@@ -11,7 +11,7 @@ import ./sort_list { listed, number_of, study_with_stuff }
 with scenarios
 
 // Each listed name, and how many people wrote it.
-fn writers(owner: TestClient, id: Str, query: Query = Query {}) -> Text {
+pub fn writers(owner: TestClient, id: Str, query: Query = Query {}) -> Text {
   rows = owner.send(Server.name_list.page(id, query)).rows
   rows.map(name => "{name.heading} {name.people}").join(", ")
 }
@@ -49,7 +49,7 @@ test "only the sorts that count give names" {
 }
 
 // Each name that's offered for a section, and how many people wrote it.
-fn offered(owner: TestClient, id: Str, section: Str) -> Text {
+pub fn offered(owner: TestClient, id: Str, section: Str) -> Text {
   suggestions =
     owner.send(Server.menus.one(id)).suggestions.get(section) else panic("no such section")
   suggestions.map(it => "{it.heading} {it.people}").join(", ")

@@ -32,9 +32,9 @@ def mailed_codes():
         return re.findall(r"mail: +(\w{4}-\w{4}-\w{4})\n", log.read())
 
 
-def join(number):
+def join(number, name=None):
     person = Client()
-    account = dict(name=f"P{number}", email=f"p{number}@example.com", password=PASSWORD)
+    account = dict(name=name or f"P{number}", email=f"p{number}@example.com", password=PASSWORD)
     person.call("account/join", **account)
     code = wait_for(lambda: mailed_codes()[number])
     person.call("account/join", code=code, **account)
