@@ -2,6 +2,7 @@
 import calls { Edit }
 import json
 import server/scenarios { anonymous }
+import ../share/lookalikes
 import ./account { signed_in }
 import ./cards
 import ./fixtures {
@@ -18,11 +19,14 @@ with scenarios
 // A soft hyphen, zero-width characters, marks of direction and style, a filler and two controls.
 const unseen = characters("\u{ad}\u{200b}\u{200d}\u{2060}\u{200e}\u{fe0f}\u{3164}\u{1}\u{7f}")
 const spaces = characters(" \u{a0}\u{2003}")
+const apostrophes = characters("'‘’")
+const quote_marks = characters(`"“”`)
 
 fn characters(text: Str) -> List<Text> { text.chars.list().map(char => "{char}") }
 
 type OneUnseen = Int where 0 <= it < 9
 type OneSpace = Int where 0 <= it < 3
+type OneMark = Int where 0 <= it < 3
 
 data Gap { unseen: OneUnseen, space: OneSpace }
 type Gaps = List<Gap> where 1 <= it.size <= 4
@@ -60,10 +64,12 @@ test "nothing can be given a name that looks blank" (gaps: Gaps) {
   })
 }
 
-test "names that look the same are one name" (gaps: Gaps, inside: OneUnseen) {
+test "names that look the same are one name" (gaps: Gaps, inside: OneUnseen, marks: [OneMark; 3]) {
   set_time_limit(2m)
   play(() => {
-    (name, lookalike) = (Text("Pay tax"), "{blank(gaps)}Pa{unseen[inside]}y{blank(gaps)}tax")
+    name = Text(`Pay "driver's" tax`)
+    quoted = "{quote_marks[marks[0]]}driver{apostrophes[marks[1]]}s{quote_marks[marks[2]]}"
+    lookalike = "{blank(gaps)}Pa{unseen[inside]}y{blank(gaps)}{quoted} tax"
     rita = researcher()
     draft = draft_study(rita, "{name}\nVote")
     card = copy rita.send(Server.studies.one(draft)).cards[1]
@@ -85,4 +91,44 @@ test "names that look the same are one name" (gaps: Gaps, inside: OneUnseen) {
     menu = rita.send(Server.menus.one(id))
     expect menu.suggestions.values().map(best => best.map(it => it.people)) == [[2, 1]]
   })
+}
+
+// Each row has the ways to write what a reader takes for one thing. The last two rows only look
+// like the marks above them, and are left for a researcher to merge.
+const alphabet: List<List<Text>> = [
+  spaces,
+  apostrophes,
+  quote_marks,
+  ["a", "A"],
+  ["⠁"],
+  ["`"],
+  ["«"],
+]
+
+data Letter { row: u8, way: u8, hidden: OneUnseen? }
+
+fn written(letters: [Letter]) -> Text {
+  letters
+    .map(letter => {
+      ways = alphabet[letter.row % alphabet.size]
+      ways[letter.way % ways.size] + (letter.hidden.map(at => unseen[at]) else "")
+    })
+    .join("")
+}
+
+// A digit for each letter's row, in words.
+fn as_read(letters: [Letter]) -> List<Text> {
+  digits = letters.map(letter => "{letter.row % alphabet.size}").join("")
+  digits.split('0').list().filter(word => word != "").map(word => Text(word))
+}
+
+test "two names are the same just when they read the same" (letters: List<Letter>, other: Letter) {
+  name = written(letters)
+  expect lookalikes.looks_blank(name) == as_read(letters).is_empty()
+  for at in 0..letters.size {
+    var changed = copy letters
+    changed[at] = other
+    expect (lookalikes.key_of(written(changed)) == lookalikes.key_of(name))
+      == (as_read(changed) == as_read(letters))
+  }
 }
