@@ -34,11 +34,12 @@
 ### Results
 - A pair's similarity counts only people who were dealt both cards.
 - A card that I set aside counts as though I wasn't dealt it, in all the results and in the live counts. So it adds nothing to any similarity or name's score, and my other cards count as usual.
-- A study in which nobody sets a card aside gives exactly the results that it did before cards could be set aside.
+- A study in which nobody sets a card aside gives exactly the results that it did before cards could be set aside, except where more of its names now count as the same.
 - Each sort that was handed in and isn't left out counts once, and only in its own study. No other sort adds to a similarity or a name's score, so a pair that was dealt only to people whose sorts don't count is untested.
 - Each account counts once, even if one person has several. Disabling an account doesn't remove its sorts.
 - A pair that was never dealt together is marked untested, and is never treated as 0%.
 - Every closed study has a menu, and every card has exactly one place in it.
+- Everything that's already saved still loads, and a saved menu changes only when its researcher changes it.
 - Every heading in the menu is a name that a participant wrote on a pile that they handed in, even if that sort is now left out.
 - As a menu is proposed, someone whose sort counts gave each heading, or a name that's merged with it, to a card under it. A card that's in a pile of a sort that counts is never placed by a guess.
 - In a proposed menu, two groups of two or more cards that were tested against each other and weren't joined share a heading only if every name that either could use is already in the menu. A merged name is one name.
@@ -69,7 +70,9 @@
 - A card that's in no pile of a sort that counts goes in the largest section, and is marked as a guess. The researcher is warned before closing of cards that nobody sorted.
 - Menu says beside a card how many people didn't know it, if any, from the sorts that count.
 - A menu is proposed on closing, and a saved one is only worked out again when it's regrouped.
-- Names and titles that differ only in case, spacing or characters that don't show are the same, and one that has nothing else is blank. Pile names that are the same are one heading, written the way that's commonest in the sorts that count.
+- Names and titles that differ only in case, extra spacing or characters that don't show are the same, and one that has nothing else is blank. So "Health care" and "Healthcare" are different names.
+- Wherever names or titles are compared or searched, ‘ and ’ count as ', and “ and ” as ". They're still shown as they were written.
+- Pile names that are the same are one heading, written the way that's commonest in the sorts that count.
 - A study can't close until someone has handed in a sort that has a pile, since there would be no headings, and one such sort is enough. It doesn't close if it has fewer sorts, tested pairs or sorted cards than the researcher's warning gave.
 - The researcher can move a card, choose another participant's name for a section, or regroup at another percentage. Regrouping throws away their other changes.
 - A similarity is rounded to a whole percent, but is 0 or 100 only if it's exactly that. One that comes from fewer than three people is flagged in the table.

@@ -2,11 +2,12 @@
 // don't show. Those are kept in the name itself, since Persian and emoji, for example, need them.
 import unicode
 
-// Two names have the same key if they differ only in case, spacing or characters that don't show.
+// Two names have the same key if they differ only in case, extra spacing, the curl of their quote
+// marks or characters that don't show.
 pub fn key_of(name: Str) -> Text {
   var shown = ""
   for char in name.chars {
-    if not is_unseen(char) { shown.push_char(char) }
+    if not is_unseen(char) { shown.push_char(plain(char)) }
   }
 
   unicode.name_key(unicode.words(shown).join(" "))
@@ -18,6 +19,12 @@ pub fn looks_blank(name: Str) -> Bool {
   }
 
   true
+}
+
+table plain(char: Char) -> Char {
+  '‘' or '’' => '\''
+  '“' or '”' => '"'
+  else       => char
 }
 
 fn is_unseen(char: Char) -> Bool {

@@ -71,6 +71,8 @@ pub fn suggest(sorts: [Sort], spellings: Spellings, cards: [Size]) -> List<Sugge
     dealt = cards.count(card => sort.knows(card))
     if dealt == 0 or not sort.is_handed_in { continue }
 
+    // One person can have several piles with one name, as when names are merged.
+    var counted_for = List<Str>()
     for at, pile in sort.piles {
       invariant every _, it in found { spells_a_pile(sorts, spellings, it.heading, cards) }
       invariant (found.size > 0)
@@ -89,8 +91,11 @@ pub fn suggest(sorts: [Sort], spellings: Spellings, cards: [Size]) -> List<Sugge
       if shared == 0 { continue }
       heading = spellings.get(pile.name) else panic("the spellings are of other sorts")
       edit suggestion = found.get_or_insert(heading, Suggestion { heading })
-      is_repeat = suggestion.people > 0 and has_pile_for(sort.piles[..at], pile.name, wanted)
-      if not is_repeat { suggestion.people += 1 }
+      if not counted_for.has(heading) {
+        counted_for.push(heading)
+        suggestion.people += 1
+      }
+
       suggestion.score += pile_score(shared, pile.cards.size, dealt)
     }
   }
@@ -98,11 +103,6 @@ pub fn suggest(sorts: [Sort], spellings: Spellings, cards: [Size]) -> List<Sugge
   ranked = found.values().sorted_by(suggestion => (-suggestion.score, suggestion.heading[..]))
   prove every heading, _ in found { ranked.map(it => it.heading).has(heading) }
   ranked
-}
-
-// Once names are merged, one person can have several piles with the same name.
-fn has_pile_for(piles: [Pile], name: Str, cards: Set<Size>) -> Bool {
-  piles.any(pile => pile.name == name and pile.cards.any(card => cards.has(card)))
 }
 
 // A pile scores for each of the cards that it has, scaled by how closely it matches those of them
