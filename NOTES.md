@@ -87,5 +87,6 @@
 - A name, merged or not, can be struck and restored. It can't be merged or separated while it's struck.
 - Proposing ignores struck names, even where a group has to give way, unless a group has no others. The Menu tab marks a heading that's struck, or is a member of a struck name.
 - Merges, chosen names and strikes stand when their writers are left out. A name that no counting sort has isn't listed, and can't be chosen, until one of its sorts is put back.
+- Where saved cleaning treats two spellings of one name differently, what was done to either is done to both. So they're struck if either was, and merges that have the name in common are one merge, under whichever heading is first in Unicode's order. A merge of nothing but one name's spellings is no longer a merge.
 - A section keeps its heading when that name is merged into another. The chosen name is then offered to that section, and counts as in use for the rest.
 - Menu and Preview say so while the cleaning differs from what the menu was proposed with. Regrouping, even at the same percentage, proposes from the cleaned results. It's refused, and the menu stays, while no sort that counts has a pile.

@@ -5,7 +5,8 @@ import ../share/lookalikes { key_of }
 import ./naming
 
 // A name is recorded by every spelling that it has in a handed-in sort, even one that's left out.
-// So what's done to it stands, whichever sorts count.
+// So what's done to it stands, whichever sorts count. A saved one may be from when fewer spellings
+// were the same, so ask it about names only through `in_every_spelling`.
 pub data Cleaning {
   // Positions among the study's handed-in sorts. They follow the accounts, so they're never sent.
   left_out: Set<Size> = Set(),
@@ -122,4 +123,65 @@ pub fn Cleaning.other_members(self) -> Map<Text, List<Text>> {
   }
 
   members
+}
+
+// What was done to one spelling of a name is done to them all.
+pub fn Cleaning.in_every_spelling(take self, handed_in: [Sort]) -> Cleaning {
+  claim identical(result.left_out, old @left_out)
+  claim every _, heading in result.merged { (old self).is_chosen(heading) }
+  claim if (old @merged).is_empty() and (old @struck).is_empty() { identical(result, old self) }
+
+  if @merged.is_empty() and @struck.is_empty() { return self }
+  var spellings = Set.of(@merged.keys() + @struck.keys())
+  for sort in handed_in {
+    for pile in sort.piles { spellings.add(pile.name) }
+  }
+
+  decided = @decisions()
+  var merged = Map<Text, PileName>(), struck = Set<Text>()
+  for spelling in spellings {
+    key = key_of(spelling)
+    if decided.merged.get(key) is some(heading) { merged[spelling] = heading }
+    if decided.struck.has(key) { struck.add(spelling) }
+  }
+
+  Cleaning { ..self, merged, struck }
+}
+
+pub fn SavedCleaning.has_changed(self) -> Bool {
+  @current.left_out != @proposed_with.left_out or @current.decisions() != @proposed_with.decisions()
+}
+
+// What a cleaning has done to each name, by the name's key.
+data Decisions { merged: Map<Text, PileName>, struck: Set<Text> }
+
+fn Cleaning.decisions(self) -> Decisions {
+  claim every _, heading in result.merged { @is_chosen(heading) }
+
+  // Merged names that have a member in common become one.
+  var merged = Map<Text, PileName>()
+  for spelling, heading in @merged {
+    keys = [key_of(spelling), key_of(heading)]
+    earlier = keys.filter_map(key => merged.get(key))
+    chosen = min(heading, earlier.min() else heading)
+    if earlier.any(it => it != chosen) {
+      for _, edit other in merged {
+        if earlier.has(other) { other = chosen }
+      }
+    }
+
+    for key in keys { merged[key] = chosen }
+  }
+
+  // One with no other member couldn't be separated on the page.
+  with_members = Set.of(merged.filter((key, heading) => key != key_of(heading)).values())
+  merged.retain((_, heading) => with_members.has(heading))
+
+  var struck = Set.of(@struck.map(key_of))
+  struck_headings = Set.of(struck.keys().filter_map(key => merged.get(key)))
+  for key, heading in merged {
+    if struck_headings.has(heading) { struck.add(key) }
+  }
+
+  Decisions { merged, struck }
 }

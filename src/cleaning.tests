@@ -238,3 +238,47 @@ fn undo_all(owner: TestClient, id: Str) {
     if not name.members.is_empty() { owner.send(Server.name_list.separate(id, name.heading)) }
   }
 }
+
+// Four names, each in two spellings that were once different names.
+const spellings: List<Text> = ["A's", "A’s", "B's", "B’s", "C's", "C’s", "D's", "D’s"]
+
+type Spelling = Int where 0 <= it < 8
+type Merges = List<(Spelling, Spelling)> where it.size <= 5
+type Strikes = List<Spelling> where it.size <= 2
+
+test "what any saved cleaning did to one spelling of a name is done to both" (
+  merges: Merges,
+  strikes: Strikes,
+) {
+  // `heads` has what each spelling was merged as, and `joined` the same for each name.
+  var heads: List<Int> = List.filled_by(8, at => at), joined: List<Int> = [0, 1, 2, 3]
+  for (spelling, into) in merges {
+    heads = heads.map(head => if head == heads[spelling] { heads[into] } else { head })
+    joined = joined.map(head => if head == joined[spelling / 2] { joined[into / 2] } else { head })
+  }
+
+  var saved = Cleaning {}
+  for at, head in heads {
+    if heads.count(it => it == head) > 1 { saved.merged[spellings[at]] = spellings[head] }
+    if strikes.any(it => heads[it] == head) { saved.struck.add(spellings[at]) }
+  }
+
+  sorts = spellings.map(name => finished([(name, [0])]))
+  cleaning = saved.in_every_spelling(sorts)
+  for at, spelling in spellings {
+    group = joined[at / 2]
+    headings = heads.filter(head => joined[head / 2] == group and heads.count(it => it == head) > 1)
+    expect cleaning.merged.get(spelling)
+      == if joined.count(it => it == group) > 1 {
+        headings.map(it => spellings[it]).min()
+      } else {
+        none
+      }
+
+    expect cleaning.struck.has(spelling) == strikes.any(it => joined[it / 2] == group)
+  }
+
+  // Saving it that way is no change.
+  expect not SavedCleaning { current: cleaning, proposed_with: saved }.has_changed()
+  expect saved.in_every_spelling([]).in_every_spelling(sorts) == cleaning
+}

@@ -5,7 +5,7 @@ import ../share/card_sort { Sort }
 import ../share/lookalikes { key_of }
 import ../share/site_menu { Agreement, Menu, sections_of }
 import ./access
-import ./cleaning { Cleaning, SavedCleaning }
+import ./cleaning { Cleaning }
 import ./naming { Suggestion }
 import ./proposal
 import ./state { State }
@@ -27,14 +27,20 @@ export query one(user: User, db: State, study_id: Text) -> ShownMenu {
   claim if succeeds { db.menus.row(study_id)?.headings == result.headings }
 
   menu = access.own_menu(db, user, study_id)
-  ShownMenu(menu, cleaned_sorts(db, user, study_id), access.own_cleaning(db, user, study_id))
+  (sorts, cleaning) = cleaned_sorts(db, user, study_id)
+  ShownMenu(menu, sorts, cleaning, access.own_cleaning(db, user, study_id).has_changed())
 }
 
-fn ShownMenu.new(menu: Menu, sorts: [Sort], saved: SavedCleaning) -> ShownMenu {
+fn ShownMenu.new(
+  menu: Menu,
+  sorts: [Sort],
+  cleaning: Cleaning,
+  has_cleaning_changed: Bool,
+) -> ShownMenu {
   Menu { agreement, headings, is_edited } = menu
-  struck = saved.current.struck
+  struck = cleaning.struck
   spellings = naming.spellings_in(sorts)
-  in_use = NamesInUse(headings, saved.current)
+  in_use = NamesInUse(headings, cleaning)
 
   var suggestions = Map<Text, List<Suggestion>>()
   for section in sections_of(headings) {
@@ -52,7 +58,6 @@ fn ShownMenu.new(menu: Menu, sorts: [Sort], saved: SavedCleaning) -> ShownMenu {
     suggestions[section.heading] = best
   }
 
-  has_cleaning_changed = saved.current != saved.proposed_with
   struck_headings = suggestions.keys().filter(heading => struck.has(heading))
   ShownMenu { agreement, headings, is_edited, has_cleaning_changed, struck_headings, suggestions }
 }
@@ -84,11 +89,10 @@ export mutation choose_heading(
 
   menu = access.own_menu(db, user, study_id)
   check_has_section(menu, current)
-  cleaning = access.own_cleaning(db, user, study_id).current
-  heading = naming.spellings_in(cleaned_sorts(db, user, study_id)).get(chosen)
-    else fail calls.invalid(
-      "A heading has to be a name that a participant wrote, and that's listed under Names."
-    )
+  (sorts, cleaning) = cleaned_sorts(db, user, study_id)
+  heading = naming.spellings_in(sorts).get(chosen) else fail calls.invalid(
+    "A heading has to be a name that a participant wrote, and that's listed under Names."
+  )
   if cleaning.struck.has(heading) {
     fail calls.invalid("That name is struck, so it can't be chosen.")
   }
@@ -128,10 +132,9 @@ export mutation split_off(user: User, edit db: State, study_id: Text, card: Size
   }
 
   menu = access.own_menu(db, user, study_id)
-  sorts = cleaned_sorts(db, user, study_id)
+  (sorts, cleaning) = cleaned_sorts(db, user, study_id)
   spellings = naming.spellings_in(sorts)
   suggestions = naming.suggest(sorts, spellings, [card])
-  cleaning = access.own_cleaning(db, user, study_id).current
   in_use = NamesInUse(menu.headings, cleaning)
   best = suggestions.first_where(
     it => not cleaning.struck.has(it.heading) and not in_use.has(it.heading)
@@ -157,35 +160,37 @@ export mutation regroup(
         closed.cards.size,
         db.cleaned(study_id),
         agreement,
-        db.cleaning_of(study_id).current.struck,
+        db.full_cleaning_of(study_id).struck,
       )
   }
 
   seen.check_unchanged(access.own_menu(db, user, study_id).headings)
   card_count = access.own_study(db, user, study_id).cards.size
-  cleaning = access.own_cleaning(db, user, study_id).current
-  menu = proposal.propose(card_count, cleaned_sorts(db, user, study_id), agreement, cleaning.struck)
+  (sorts, cleaning) = cleaned_sorts(db, user, study_id)
+  menu = proposal.propose(card_count, sorts, agreement, cleaning.struck)
     else fail calls.invalid("No sort that counts has a pile. Put one back before you regroup.")
   db.menus.put(study_id, menu)
-  _ = db.cleanings.update(study_id, saved => { saved.proposed_with = cleaning })
+  _ = db.cleanings.update(study_id, saved => { saved.proposed_with = saved.current })
 }
 
-fn cleaned_sorts(db: State, user: User, study_id: Str) -> List<Sort> {
+// The sorts that count, and the cleaning that has been applied to them.
+fn cleaned_sorts(db: State, user: User, study_id: Str) -> (List<Sort>, Cleaning) {
   claim succeeds == access.may_see_results(db, user, study_id)
   claim if succeeds { db.handed_in(study_id).size <= Size.max_items() }
-  claim if succeeds { identical(result, db.cleaned(study_id)) }
+  claim if succeeds { identical(result.0, db.cleaned(study_id)) }
+  claim if succeeds { identical(result.1, db.full_cleaning_of(study_id)) }
 
   // `State.rules` needs this for its proof about headings.
   claim if succeeds {
     every name: Text {
-      if naming.was_written(result, name) {
+      if naming.was_written(result.0, name) {
         db.was_written(study_id, name) or db.cleaning_of(study_id).current.is_chosen(name)
       }
     }
   }
 
-  access.Findings { sorts, cleaning, .. } = take access.findings(db, user, study_id)
-  cleaning.applied_to(sorts)
+  access.Findings { sorts, cleaning, .. } = take access.findings_with_names(db, user, study_id)
+  (cleaning.applied_to(sorts), cleaning)
 }
 
 // A heading stays as it was written, though its name may since have been merged, or have another
@@ -207,7 +212,7 @@ fn NamesInUse.has(self, name: Str, apart_from: Str? = none) -> Bool {
 spec fn headings_in(db: State, study_id: Str) -> [Text] { db.menus.row(study_id)?.headings else [] }
 
 spec fn is_struck(db: State, study_id: Str, name: Str) -> Bool {
-  db.cleaning_of(study_id).current.struck.has(name)
+  db.full_cleaning_of(study_id).struck.has(name)
 }
 
 fn check_has_section(menu: Menu, heading: Str) {

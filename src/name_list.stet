@@ -19,7 +19,7 @@ pub ListedName is fields.Fields
 export query page(user: User, db: State, study_id: Text, query: Query) -> ServerPage<ListedName> {
   claim succeeds == access.may_see_results(db, user, study_id)
 
-  access.Findings { sorts, cleaning, .. } = take access.findings(db, user, study_id)
+  access.Findings { sorts, cleaning, .. } = take access.findings_with_names(db, user, study_id)
   members = cleaning.other_members()
   var names = naming.count_writers(cleaning.applied_to(sorts)).map((heading, people) => ListedName {
     heading,
@@ -53,7 +53,7 @@ export mutation merge(
 ) {
   claim if succeeds { keeps_similarities(old db, db, user, study_id) }
 
-  access.Findings { sorts, cleaning, .. } = take access.findings(db, user, study_id)
+  access.Findings { sorts, cleaning, .. } = take access.findings_with_names(db, user, study_id)
   spellings = cleaning.spellings_of(sorts, names)
   check_listed(sorts, cleaning, names)
   check_not_struck(cleaning, names)
@@ -71,7 +71,8 @@ export mutation merge(
 export mutation separate(user: User, edit db: State, study_id: Text, name: Text) {
   claim if succeeds { keeps_similarities(old db, db, user, study_id) }
 
-  cleaning = access.own_cleaning(db, user, study_id).current
+  // Separating takes nothing from the sorts, so it doesn't read them.
+  cleaning = access.own_cleaning(db, user, study_id).current.in_every_spelling([])
   if cleaning.merged.get(name) != name { fail calls.invalid("That's no longer a merged name.") }
   check_not_struck(cleaning, [name])
   save(edit db, user, study_id, cleaning.with_separated(name))
@@ -86,7 +87,7 @@ export mutation set_struck(
 ) {
   claim if succeeds { keeps_similarities(old db, db, user, study_id) }
 
-  access.Findings { sorts, cleaning, .. } = take access.findings(db, user, study_id)
+  access.Findings { sorts, cleaning, .. } = take access.findings_with_names(db, user, study_id)
   spellings = cleaning.spellings_of(sorts, [name])
   check_listed(sorts, cleaning, [name])
   save(edit db, user, study_id, cleaning.with_struck(spellings, is_struck))

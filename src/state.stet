@@ -10,7 +10,7 @@ import server/saved_state
 import server/store
 import ../share/card_sort { Sort }
 import ../share/site_menu { Menu }
-import ./cleaning { SavedCleaning }
+import ./cleaning { Cleaning, SavedCleaning }
 import ./roles { Role }
 import ./study { Stage, Study }
 
