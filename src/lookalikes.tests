@@ -7,7 +7,7 @@ import ./account { signed_in }
 import ./cards
 import ./fixtures {
   closing, dealt_in, draft_study, handing_in, lay_out, open_study, researcher, sample_details,
-  take_part,
+  take_part, two_piles, money_cards,
 }
 import ./main { play }
 import ./menus
@@ -131,4 +131,22 @@ test "two names are the same just when they read the same" (letters: List<Letter
     expect (lookalikes.key_of(written(changed)) == lookalikes.key_of(name))
       == (as_read(changed) == as_read(letters))
   }
+}
+
+test "a blank Braille cell is a space, and a placeholder doesn't show" {
+  play(() => {
+    rita = researcher()
+    id = open_study(rita, money_cards)
+    ann = dealt_in(id, "ann")
+    for name in ["\u{2800}", "\u{fffc}", "\u{fff9}\u{2800}"] {
+      lay_out(ann, id, two_piles(name, "Benefits"))
+      expect ann.send(handing_in(ann, id)) fails e and e.message == "Give every pile a name."
+    }
+
+    lay_out(ann, id, two_piles("Pay\u{2800}tax", "Pay tax"))
+    expect ann.send(handing_in(ann, id)) fails e and e.message.starts_with("Two piles")
+    take_part(id, "bo", two_piles("🚗", "⠞⠁⠭"))
+    expect rita.send(Server.cards.add(draft_study(rita, "Tax"), "Tax\u{2800}")) fails e
+      and e.message.starts_with("Two cards")
+  })
 }

@@ -3,12 +3,13 @@
 import test_tabs { css }
 import server/scenarios { TestClient, anonymous, checkpoint }
 import ./account { mailed_code, signed_in }
-import ./fixtures { regrouped, saved_headings, two_sections }
+import ./fixtures { regrouped, saved_headings, take_part, two_piles, two_sections }
 import ./main { play }
 import ./menus
 import ./name_list { offered, writers }
 import ./reset
 import ./studies
+import ./results
 
 with scenarios
 
@@ -69,5 +70,35 @@ test "what was done to one spelling is done to both, and can be undone" {
     admin.send(Server.name_list.set_struck(id, "Don’t know", false))
     expect writers(admin, id) == "Don’t know 3, Driver’s 3, Kids' help 2, Cars 1, Tax 1"
     expect regrouped(admin, id) == two_sections("Driver’s", "Don’t know")
+  })
+}
+
+test "names that are now blank or the same still load, and their sorts count" with test_tabs {
+  blank = "\u{2800}"
+  play_on_old_data(admin => {
+    for study in admin.send(Server.studies.mine()) {
+      tab = admin.open_tab("/studies")
+      tab.click(css(`a[href="/studies/` + study.id + `"]`))
+      expect tab.texts(css("h1")) == [study.title] and tab.is_visible("Handed in")
+    }
+
+    id = study_called(admin, blank)
+    (nameless, twins) = (returning("p0"), returning("p1"))
+    expect nameless.send(Server.account.my_name()) == blank
+    expect nameless.open_tab("/sort/{id}").texts(css(".pile h2")) == ["Pile 1", "Benefits"]
+    expect twins.open_tab("/sort/{id}").texts(css(".pile h2")) == ["Driver's", "Driver’s"]
+    take_part(id, "ann", two_piles("Tax", "Benefits"))
+
+    tab = admin.open_tab("/studies/{id}")
+    expect tab.texts(css("tbody td:nth-child(2)")) == ["3", "3", "3", "3"]
+    tab.click("Close the study")
+    tab.click("Close it")
+    tab.click("Regroup")
+    expect tab.texts(css(".pile h2")) == ["Driver's", "Benefits"]
+    expect admin.send(Server.results.similarities(id)).tallies[0][1].together == 3
+
+    expect offered(admin, id, "Driver's") == "Driver's 1, Tax 1, {blank} 1"
+    admin.send(Server.name_list.set_struck(id, blank, true))
+    expect offered(admin, id, "Driver's") == "Driver's 1, Tax 1"
   })
 }
