@@ -16,16 +16,20 @@ import ./study { Details, Wording }
 
 with scenarios
 
-// A soft hyphen, zero-width characters, marks of direction and style, a filler and two controls.
-const unseen = characters("\u{ad}\u{200b}\u{200d}\u{2060}\u{200e}\u{fe0f}\u{3164}\u{1}\u{7f}")
-const spaces = characters(" \u{a0}\u{2003}")
+// A soft hyphen, zero-width characters, marks of direction and style, a filler, two controls,
+// three marks of annotation and the placeholder for an object.
+const unseen = characters(
+  "\u{ad}\u{200b}\u{200d}\u{2060}\u{200e}\u{fe0f}\u{3164}\u{1}\u{7f}\u{fff9}\u{fffa}\u{fffb}\u{fffc}"
+)
+
+const spaces = characters(" \u{a0}\u{2003}\u{2800}")
 const apostrophes = characters("'‘’")
 const quote_marks = characters(`"“”`)
 
 fn characters(text: Str) -> List<Text> { text.chars.list().map(char => "{char}") }
 
-type OneUnseen = Int where 0 <= it < 9
-type OneSpace = Int where 0 <= it < 3
+type OneUnseen = Int where 0 <= it < 13
+type OneSpace = Int where 0 <= it < 4
 type OneMark = Int where 0 <= it < 3
 
 data Gap { unseen: OneUnseen, space: OneSpace }
