@@ -1,5 +1,8 @@
 # Notes
 
+## Open questions
+- Should a blank name, on a pile that was handed in before it was refused, be kept out of new menus? For now it's a name like any other, so it can still be proposed as a heading, and the researcher can strike it.
+
 ## Rules that must always hold
 
 ### Who may see and do what
@@ -71,6 +74,8 @@
 - Menu says beside a card how many people didn't know it, if any, from the sorts that count.
 - A menu is proposed on closing, and a saved one is only worked out again when it's regrouped.
 - Names and titles that differ only in case, extra spacing or characters that don't show are the same, and one that has nothing else is blank. So "Health care" and "Healthcare" are different names.
+- U+2800, the blank Braille cell, counts as a space, and U+FFF9 to U+FFFC as characters that don't show.
+- Names and titles that were accepted before they counted as blank or as the same stay as they are, and their sorts count. Someone who gave two piles what's now one name is one writer of it.
 - Wherever names or titles are compared or searched, ‘ and ’ count as ', and “ and ” as ". They're still shown as they were written.
 - Pile names that are the same are one heading, written the way that's commonest in the sorts that count.
 - A study can't close until someone has handed in a sort that has a pile, since there would be no headings, and one such sort is enough. It doesn't close if it has fewer sorts, tested pairs or sorted cards than the researcher's warning gave.

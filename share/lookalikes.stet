@@ -15,7 +15,7 @@ pub fn key_of(name: Str) -> Text {
 
 pub fn looks_blank(name: Str) -> Bool {
   for char in name.chars {
-    if not char.is_space() and not is_unseen(char) { return false }
+    if not plain(char).is_space() and not is_unseen(char) { return false }
   }
 
   true
@@ -24,14 +24,16 @@ pub fn looks_blank(name: Str) -> Bool {
 table plain(char: Char) -> Char {
   '‘' or '’' => '\''
   '“' or '”' => '"'
+  '\u{2800}' => ' '  // the blank Braille cell
   else       => char
 }
 
 fn is_unseen(char: Char) -> Bool {
   is_control = char is '\u{0}'..='\u{1f}' | '\u{7f}'..='\u{9f}'
-  (is_control and not char.is_space()) or unicode.is_default_ignorable(char)
+  is_placeholder = char is '\u{fff9}'..='\u{fffc}'  // for an annotation or an object
+  (is_control and not char.is_space()) or is_placeholder or unicode.is_default_ignorable(char)
 }
 
 expect key_of("Pay\ttax") == key_of("pay tax") and key_of("Pay tax") != key_of("Paytax")
 expect key_of("Résumé") != key_of("Resume")
-expect looks_blank("") and not looks_blank("\u{200b}税")
+expect looks_blank("") and not looks_blank("\u{200b}税") and not looks_blank("\u{fffd}")
