@@ -4,6 +4,7 @@ import server/scenarios { wait }
 import ./fixtures { closed_after, money_cards, researcher, saved_headings, two_piles, two_sections }
 import ./main { play }
 import ./name_list
+import ./menus
 
 with scenarios
 
@@ -79,5 +80,41 @@ test "the last of 200 names is chosen on a phone, by paging or by searching" wit
     tab.type("Search the headings", "199")
     wait(1s)
     expect names_in_dialog(tab) == ["Name 199"]
+  })
+}
+
+type OneOfNine = Int where 0 <= it < 9
+type Few = List<OneOfNine> where it.size <= 3
+
+// Each name has one writer, and one more for each time that it's in `again`. The benefit pile has
+// one of the same names, from everyone who hasn't used it for the tax pile.
+test "the page offers just the names that a section may take, best first" (
+  again: Few,
+  struck: Few,
+  rival: OneOfNine,
+  chosen: OneOfNine,
+) with test_tabs {
+  set_time_limit(3m)
+  written = nine_names + again.map(at => nine_names[at])
+  plans = written.map(
+    name => two_piles(name, if name == nine_names[rival] { "Benefits" } else { nine_names[rival] })
+  )
+  ranked = nine_names.sorted_by(name => -written.count(it => it == name))
+  play(() => {
+    rita = researcher()
+    id = closed_after(rita, money_cards, plans)
+    for at in struck {
+      rita.send(Server.name_list.set_struck(id, nine_names[at], true))
+    }
+
+    was = saved_headings(rita, id)
+    allowed = ranked.filter(name => name != was[2] and not struck.any(at => nine_names[at] == name))
+    heading = copy allowed[chosen % allowed.size]
+    rita.send(Server.menus.choose_heading(id, was[0], heading))
+
+    tab = rita.open_tab("/studies/{id}")
+    expect reachable(tab, heading) == allowed.filter(name => name != heading)
+    expect tab.texts(css(".pile:first-child .suggestions small"))
+      == ["Written by {written.count(it => it == heading).with_noun("person", "people")}"]
   })
 }
