@@ -79,6 +79,7 @@
 - Wherever names or titles are compared or searched, ‘ and ’ count as ', and “ and ” as ". They're still shown as they were written.
 - Pile names that are the same are one heading, written the way that's commonest in the sorts that count.
 - A study can't close until someone has handed in a sort that has a pile, since there would be no headings, and one such sort is enough. It doesn't close if it has fewer sorts, tested pairs or sorted cards than the researcher's warning gave.
+- A section is offered every name that a sort that counts gave to one of its cards, best first, unless it's struck or heads another section. Menu has the best six at hand, and the rest in a list that can be paged and searched.
 - The researcher can move a card, choose another participant's name for a section, or regroup at another percentage. Regrouping throws away their other changes.
 - A similarity is rounded to a whole percent, but is 0 or 100 only if it's exactly that. One that comes from fewer than three people is flagged in the table.
 

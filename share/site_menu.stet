@@ -5,6 +5,9 @@ pub type Agreement = Int where 1 <= it <= 100, "Choose from 1 to 100 percent."
 
 pub const usual_agreement = 40
 
+// How many other headings come with each section. The rest are fetched when they're wanted.
+pub const headings_at_hand = 6
+
 // `headings` has each card's heading, at the card's position, so no card can be in two places.
 pub data Menu { agreement: Agreement, headings: List<Text>, is_edited: Bool = false }
 

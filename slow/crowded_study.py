@@ -146,7 +146,9 @@ def use_results(admin, study_id):
     assert len(set(proposed["headings"])) == CARDS
     admin.call("menus/move_card", study_id=study_id, card=1, heading=first)
     admin.call("menus/split_off", study_id=study_id, card=1)
-    other = proposed["suggestions"][first][1]["heading"]
+    choices = admin.call("menus/choices", study_id=study_id, heading=first, query=query(page=PEOPLE))
+    assert choices["total"] == admin.call("results/similarities", study_id=study_id)["tallies"][0][0]["dealt"] - 1
+    other = choices["rows"][-1]["heading"]
     admin.call("menus/choose_heading", study_id=study_id, current=first, chosen=other)
     admin.call("menus/regroup", study_id=study_id, seen=[other] + proposed["headings"][1:], agreement=40)
     assert menu() == proposed

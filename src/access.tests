@@ -183,6 +183,7 @@ fn close_and_adjust(owner: TestClient, id: Str, name: Str) {
   owner.send(closing(owner, id))
   owner.send(Server.menus.move_card(id, 1, "Pile of {name}"))
   owner.send(Server.menus.split_off(id, 1))
+  _ = owner.send(Server.menus.choices(id, "Pile of {name}", Query {}))
   owner.send(Server.menus.choose_heading(id, "Pile of {name}", "Pile of {name}"))
   owner.send(Server.menus.regroup(id, Seen.of(owner.send(Server.menus.one(id)).headings), 50))
   clean(owner, id, name)
@@ -214,6 +215,7 @@ fn try_cleaning(person: TestClient, id: Str) -> List<Int> {
   replies = changes.map(call => person.post_call(call)) + [
     person.post_call(Server.sort_list.page(id, Query {})),
     person.post_call(Server.name_list.page(id, Query {})),
+    person.post_call(Server.menus.choices(id, "Cars", Query {})),
   ]
   Set.of(replies.map(reply => Int(reply.status()))).keys()
 }

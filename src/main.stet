@@ -41,6 +41,7 @@ claim never uses access.findings except [
   studies.close,
   results.similarities,
   menus.one,
+  menus.choices,
   menus.choose_heading,
   menus.split_off,
   menus.regroup,

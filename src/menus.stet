@@ -1,18 +1,18 @@
 // A closed study's menu. Its researcher can adjust it, but never writes a heading.
 import calls { Seen }
+import extra/data_table { Query, ServerPage }
 import server/backend { User }
 import ../share/card_sort { Sort }
 import ../share/lookalikes { key_of }
-import ../share/site_menu { Agreement, Menu, sections_of }
+import ../share/site_menu { Agreement, Menu, headings_at_hand, sections_of }
 import ./access
 import ./cleaning { Cleaning }
+import ./name_list { has_words }
 import ./naming { Suggestion }
 import ./proposal
 import ./state { State }
 
-const suggestions_shown = 6
-
-// `suggestions` has the best names for each section, by its heading.
+// `suggestions` has each section's own name and the best of its others, by its heading.
 pub data ShownMenu {
   agreement: Agreement,
   headings: List<Text>,
@@ -44,22 +44,59 @@ fn ShownMenu.new(
 
   var suggestions = Map<Text, List<Suggestion>>()
   for section in sections_of(headings) {
-    var best = List<Suggestion>()
-    for suggestion in naming.suggest(sorts, spellings, section.cards) {
-      if best.size == suggestions_shown { break }
-      name = suggestion.heading
-      if key_of(name) == key_of(section.heading) {
-        best.push(Suggestion { ..suggestion, heading: section.heading })
-      } else if not in_use.has(name, apart_from: section.heading) and not struck.has(name) {
-        best.push(suggestion)
-      }
-    }
-
-    suggestions[section.heading] = best
+    given = naming.suggest(sorts, spellings, section.cards)
+    suggestions[section.heading] = offered(section.heading, given, in_use, struck, headings_at_hand)
   }
 
   struck_headings = suggestions.keys().filter(heading => struck.has(heading))
   ShownMenu { agreement, headings, is_edited, has_cleaning_changed, struck_headings, suggestions }
+}
+
+// All the other names that a section may take, with the best first. There can be thousands.
+export query choices(
+  user: User,
+  db: State,
+  study_id: Text,
+  heading: Text,
+  query: Query,
+) -> ServerPage<Suggestion> {
+  claim succeeds
+    == (access.may_see_results(db, user, study_id) and headings_in(db, study_id).has(heading))
+
+  menu = access.own_menu(db, user, study_id)
+  check_has_section(menu, heading)
+  cards = sections_of(menu.headings).filter(it => it.heading == heading).flat_map(it => it.cards)
+  (sorts, cleaning) = cleaned_sorts(db, user, study_id)
+  words = query.search_words()
+  var given = naming.suggest(sorts, naming.spellings_in(sorts), cards)
+  given.retain(it => has_words(it.heading, words))
+  names = offered(heading, given, NamesInUse(menu.headings, cleaning), cleaning.struck, given.size)
+  query.page_of(names.filter(it => it.heading != heading))
+}
+
+// Of the names that a section's cards were given, keeps its own, spelled as its heading is, and the
+// first `most` of the others that it may take.
+fn offered(
+  heading: Str,
+  given: [Suggestion],
+  in_use: NamesInUse,
+  struck: Set<Text>,
+  most: Int,
+) -> List<Suggestion> {
+  own_key = key_of(heading)
+  var kept = List<Suggestion>(), others = 0
+  for suggestion in given {
+    if others == most and kept.size > others { break }
+    name = suggestion.heading
+    if key_of(name) == own_key {
+      kept.push(Suggestion { ..suggestion, heading })
+    } else if others < most and not in_use.has(name, apart_from: heading) and not struck.has(name) {
+      kept.push(suggestion)
+      others += 1
+    }
+  }
+
+  kept
 }
 
 export mutation choose_heading(

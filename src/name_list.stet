@@ -40,7 +40,7 @@ export query page(user: User, db: State, study_id: Text, query: Query) -> Server
   query.page_of(names)
 }
 
-fn has_words(name: Str, words: [Text]) -> Bool {
+pub fn has_words(name: Str, words: [Text]) -> Bool {
   words.all(word => text_search.contains(name, word))
 }
 

@@ -1,11 +1,14 @@
 // Finding a heading for some cards, among the names that participants gave their piles.
 part naming_specs
 
+import fields
 import ../share/card_sort { Pile, Sort }
 import ../share/lookalikes
 
 // `people` is how many gave this name to a pile that had some of the cards.
 pub data Suggestion { key heading: Text, people: Int = 0, score: Int = 0 }
+
+pub Suggestion is fields.Fields
 
 // For each name that was written, the commonest way of writing it, as "Taxes" may be for "taxes".
 pub type Spellings = Map<Text, Text>

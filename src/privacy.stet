@@ -151,6 +151,23 @@ pub fn menu_hides_sorts(db: State, user: User, secret: Secret, id: Text) -> Proo
   proof_only(access.may_see_results(db, user, secret.study_id) or identical(before, after))
 }
 
+pub fn choices_hide_sorts(
+  db: State,
+  user: User,
+  secret: Secret,
+  id: Text,
+  heading: Text,
+  query: Query,
+) -> ProofOnly<Bool> fails nothing {
+  claim result
+
+  other = with_secret(db, secret)
+  prove if id != secret.study_id { identical(db.handed_in(id), other.handed_in(id)) }
+  before = outcome(() => menus.choices(user, db, id, heading, query))
+  after = outcome(() => menus.choices(user, other, id, heading, query))
+  proof_only(access.may_see_results(db, user, secret.study_id) or identical(before, after))
+}
+
 pub type MenuChange =
   | choose_heading(current: Text, chosen: Text)
   | move_card(card: Size, heading: Text)

@@ -5,10 +5,11 @@ import extra/sortable
 import widgets/dialog
 import widgets/menus as popups { Menu, MenuItem }
 import ../../share/pair_tally { between }
-import ../../share/site_menu { Agreement, Section, sections_of }
+import ../../share/site_menu { Agreement, Section, headings_at_hand, sections_of }
 import ../../src/menus { ShownMenu }
 import ../../src/naming { Suggestion }
 import ../../src/results { Similarities }
+import ./heading_picker { HeadingPicker }
 
 pub view MenuEditor(study_id: Text, menu: ShownMenu, found: Similarities) {
   // A move shows at once, and goes back if it can't be saved.
@@ -41,6 +42,7 @@ pub view MenuEditor(study_id: Text, menu: ShownMenu, found: Similarities) {
     for at, section in @sections {
       <div class="pile">
         <SectionTop
+          study_id={study_id}
           section={section}
           is_struck={menu.struck_headings.has(section.heading)}
           agreement={between(found.tallies, section.cards, section.cards).percent()}
@@ -107,6 +109,7 @@ view RegroupForm(study_id: Text, menu: ShownMenu) {
 }
 
 view SectionTop(
+  study_id: Text,
   section: Section,
   is_struck: Bool,
   agreement: Int?,
@@ -114,6 +117,7 @@ view SectionTop(
   on.choose: Text,
 ) {
   live others = suggestions.filter(it => it.heading != section.heading)
+  var is_picking = false
 
   <div class="pile-top">
     <h2>{section.heading}</h2>
@@ -134,9 +138,20 @@ view SectionTop(
             "{other.heading} ({other.people.with_noun("person", "people")})"
           </MenuItem>
         }
+        if @others.size == headings_at_hand {
+          <MenuItem on.click={@is_picking = true}>"All other headings…"</MenuItem>
+        }
       </Menu>
     }
   </div>
+  if @is_picking {
+    <HeadingPicker
+      study_id={study_id}
+      heading={section.heading}
+      on.choose={on.choose(value)}
+      on.close={@is_picking = false}
+    />
+  }
 }
 
 view PlacedCard(card: Size, section: Section, found: Similarities) {
