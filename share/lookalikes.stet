@@ -21,6 +21,16 @@ pub fn looks_blank(name: Str) -> Bool {
   true
 }
 
+// Whether it has a character that keys were once made with as it stood. A saved cleaning can only
+// have told two lookalikes apart if one of them does.
+pub fn had_another_key(name: Str) -> Bool {
+  for char in name.chars {
+    if plain(char) != char or is_placeholder(char) { return true }
+  }
+
+  false
+}
+
 table plain(char: Char) -> Char {
   '‘' or '’' => '\''
   '“' or '”' => '"'
@@ -30,9 +40,11 @@ table plain(char: Char) -> Char {
 
 fn is_unseen(char: Char) -> Bool {
   is_control = char is '\u{0}'..='\u{1f}' | '\u{7f}'..='\u{9f}'
-  is_placeholder = char is '\u{fff9}'..='\u{fffc}'  // for an annotation or an object
-  (is_control and not char.is_space()) or is_placeholder or unicode.is_default_ignorable(char)
+  (is_control and not char.is_space()) or is_placeholder(char) or unicode.is_default_ignorable(char)
 }
+
+// These mark an annotation, or stand for an object.
+fn is_placeholder(char: Char) -> Bool { char is '\u{fff9}'..='\u{fffc}' }
 
 expect key_of("Pay\ttax") == key_of("pay tax") and key_of("Pay tax") != key_of("Paytax")
 expect key_of("Résumé") != key_of("Resume")

@@ -1,7 +1,7 @@
 // What a researcher has done to clean a closed study's results. The sorts themselves never change,
 // so the cleaning is applied to copies of them whenever results are worked out.
 import ../share/card_sort { Pile, PileName, Sort }
-import ../share/lookalikes { key_of }
+import ../share/lookalikes { had_another_key, key_of }
 import ./naming
 
 // A name is recorded by every spelling that it has in a handed-in sort, even one that's left out.
@@ -133,8 +133,13 @@ pub fn Cleaning.in_every_spelling(take self, handed_in: [Sort]) -> Cleaning {
 
   if @merged.is_empty() and @struck.is_empty() { return self }
   var spellings = Set.of(@merged.keys() + @struck.keys())
+
+  // Working out every name's key is slow, and seldom needed.
+  any_may_be_missing = spellings.any(had_another_key)
   for sort in handed_in {
-    for pile in sort.piles { spellings.add(pile.name) }
+    for pile in sort.piles {
+      if any_may_be_missing or had_another_key(pile.name) { spellings.add(pile.name) }
+    }
   }
 
   decided = @decisions()

@@ -240,7 +240,7 @@ fn undo_all(owner: TestClient, id: Str) {
 }
 
 // Four names, each in two spellings that were once different names.
-const spellings: List<Text> = ["A's", "A’s", "B's", "B’s", "C's", "C’s", "D's", "D’s"]
+const spellings: List<Text> = ["A's", "A’s", "“B”", `"B"`, "C c", "C\u{2800}c", "D\u{fffc}", "D"]
 
 type Spelling = Int where 0 <= it < 8
 type Merges = List<(Spelling, Spelling)> where it.size <= 5
