@@ -45,7 +45,8 @@ fn ShownMenu.new(
   var suggestions = Map<Text, List<Suggestion>>()
   for section in sections_of(headings) {
     given = naming.suggest(sorts, spellings, section.cards)
-    suggestions[section.heading] = offered(section.heading, given, in_use, struck, headings_at_hand)
+    suggestions[section.heading] =
+      offered(section.heading, given, spellings, in_use, struck, headings_at_hand)
   }
 
   struck_headings = suggestions.keys().filter(heading => struck.has(heading))
@@ -68,9 +69,11 @@ export query choices(
   cards = sections_of(menu.headings).filter(it => it.heading == heading).flat_map(it => it.cards)
   (sorts, cleaning) = cleaned_sorts(db, user, study_id)
   words = query.search_words()
-  var given = naming.suggest(sorts, naming.spellings_in(sorts), cards)
+  spellings = naming.spellings_in(sorts)
+  var given = naming.suggest(sorts, spellings, cards)
   given.retain(it => has_words(it.heading, words))
-  names = offered(heading, given, NamesInUse(menu.headings, cleaning), cleaning.struck, given.size)
+  in_use = NamesInUse(menu.headings, cleaning)
+  names = offered(heading, given, spellings, in_use, cleaning.struck, given.size)
   query.page_of(names.filter(it => it.heading != heading))
 }
 
@@ -79,18 +82,19 @@ export query choices(
 fn offered(
   heading: Str,
   given: [Suggestion],
+  spellings: naming.Spellings,
   in_use: NamesInUse,
   struck: Set<Text>,
   most: Int,
 ) -> List<Suggestion> {
-  own_key = key_of(heading)
+  (own_spelling, own_key) = (spellings.get(heading), key_of(heading))
   var kept = List<Suggestion>(), others = 0
   for suggestion in given {
-    if others == most and kept.size > others { break }
     name = suggestion.heading
+    if others == most and name != own_spelling { continue }  // Keys are slow to work out.
     if key_of(name) == own_key {
       kept.push(Suggestion { ..suggestion, heading })
-    } else if others < most and not in_use.has(name, apart_from: heading) and not struck.has(name) {
+    } else if not in_use.has(name, apart_from: heading) and not struck.has(name) {
       kept.push(suggestion)
       others += 1
     }

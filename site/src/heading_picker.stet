@@ -27,7 +27,7 @@ pub view HeadingPicker(study_id: Text, heading: Text, on.choose: Text, on.close)
     on.close()
   }
 
-  <dialog.Dialog aria-label="Choose a heading" on.close={on.close()}>
+  <dialog.Dialog class="picker" aria-label="Choose a heading" on.close={on.close()}>
     <div class="stack">
       <div class="row">
         <h2>"Other headings for {heading}"</h2>
