@@ -21,8 +21,8 @@ pub fn looks_blank(name: Str) -> Bool {
   true
 }
 
-// Whether it has a character that keys were once made with as it stood. A saved cleaning can only
-// have told two lookalikes apart if one of them does.
+// Whether an earlier release may have given this name another key. A saved cleaning can only have
+// told two lookalikes apart if that's true of one of them, so keep it up to date with `key_of`.
 pub fn had_another_key(name: Str) -> Bool {
   for char in name.chars {
     if plain(char) != char or is_placeholder(char) { return true }

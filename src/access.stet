@@ -100,9 +100,12 @@ pub fn findings_with_names(db: State, user: User, id: Str) -> Findings {
   claim succeeds == may_see_results(db, user, id)
   claim if succeeds { identical(result.sorts, db.handed_in(id)) }
   claim if succeeds { identical(result.cleaning, db.full_cleaning_of(id)) }
+
+  // `State.rules` needs this for its proof about headings.
   claim if succeeds {
     every name: Text {
-      if naming.was_written(result.sorts, name) { db.was_written(id, name) }
+      (if naming.was_written(result.sorts, name) { db.was_written(id, name) })
+        and (if result.cleaning.is_chosen(name) { db.cleaning_of(id).current.is_chosen(name) })
     }
   }
 

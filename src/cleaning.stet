@@ -129,6 +129,7 @@ pub fn Cleaning.other_members(self) -> Map<Text, List<Text>> {
 pub fn Cleaning.in_every_spelling(take self, handed_in: [Sort]) -> Cleaning {
   claim identical(result.left_out, old @left_out)
   claim every _, heading in result.merged { (old self).is_chosen(heading) }
+  claim every name in old @struck { result.struck.has(name) }
   claim if (old @merged).is_empty() and (old @struck).is_empty() { identical(result, old self) }
 
   if @merged.is_empty() and @struck.is_empty() { return self }
@@ -143,14 +144,14 @@ pub fn Cleaning.in_every_spelling(take self, handed_in: [Sort]) -> Cleaning {
   }
 
   decided = @decisions()
-  var merged = Map<Text, PileName>(), struck = Set<Text>()
+  @merged.clear()
   for spelling in spellings {
     key = key_of(spelling)
-    if decided.merged.get(key) is some(heading) { merged[spelling] = heading }
-    if decided.struck.has(key) { struck.add(spelling) }
+    if decided.merged.get(key) is some(heading) { @merged[spelling] = heading }
+    if decided.struck.has(key) { @struck.add(spelling) }
   }
 
-  Cleaning { ..self, merged, struck }
+  self
 }
 
 pub fn SavedCleaning.has_changed(self) -> Bool {
