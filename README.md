@@ -13,7 +13,7 @@ NOTES.md has the rules, including who may see and do what.
 
     ADMIN_EMAIL=you@example.com ADMIN_PASSWORD=a-long-password stet run --watch
 
-Open http://127.0.0.1:8081, sign in, and start a study under "Your studies". You can't take part in your own, so create a second account to sort it. The code to join with is printed, in place of a mail. Without those two settings the server still starts, but has no admin to appoint researchers.
+Open http://127.0.0.1:8081, sign in, and start a study under "Your studies". In a pasted list each line is one card, and a bar or a tab starts its hint. You can't take part in your own, so create a second account to sort it. The code to join with is printed, in place of a mail. Without those two settings the server still starts, but has no admin to appoint researchers.
 
     stet prove --thorough
     stet test --thorough --scripts    # needs Node 22.15 or later, Chromium and Python 3
@@ -23,7 +23,7 @@ Open http://127.0.0.1:8081, sign in, and start a study under "Your studies". You
 
 The proofs are about the server's calls, as long as they don't panic or run out of memory, and they take Stet's store on trust. Those about saved data start from an empty store, so they don't cover what a migration or an edit by hand leaves there.
 
-Everything on the page, including the downloads, is only tested. So are signing in, the order of the roles, and which names count as blank or as the same. The tests include generated studies and cleanings that are compared with a plain model, races, lost replies, crashes, a study of 150 cards, and data that was saved before cards could be set aside.
+Everything on the page, including the downloads, is only tested. So are signing in, the order of the roles, and which names count as blank or as the same. The tests include generated studies and cleanings that are compared with a plain model, races, lost replies, crashes, a study of 150 cards, one person on two devices, and data that earlier releases saved.
 
 Below, a sort *counts* if it was handed in and the researcher hasn't left it out.
 
@@ -63,10 +63,10 @@ Only tested: which groups are joined, when a group gives up its best name or sha
 
 ### A participant wrote every heading
 - No call can save a heading that isn't the name of a pile that was handed in to that study.
-- In a proposed menu, someone gave each heading, or a name that's merged with it, to a card under it. They may have spelled it with other capitals or spacing.
+- In a proposed menu, someone gave each heading, or a name that's merged with it, to a card under it. They may have spelled it with other capitals, extra spacing or other quote marks.
 - Moving a card, splitting one off or renaming a section leaves all other cards' headings alone.
 
-Only tested: which name is best, that set-aside cards add nothing to a name's score, and which names are suggested. So is that a fair renaming, splitting or regrouping is accepted.
+Only tested: which name is best, that set-aside cards add nothing to a name's score, and which names are offered. So is that a fair renaming, splitting or regrouping is accepted.
 
 ### Cleaning can't change a sort or the menu
 - Only a closed study's researcher can clean it. Cleaning never changes the menu by itself, and it goes when the study is deleted.
@@ -77,7 +77,7 @@ Only tested: which name is best, that set-aside cards add nothing to a name's sc
 
 Checked on every save: that some sort counts, though it may be one with every card set aside.
 
-Only tested: that merging, separating, striking and restoring take effect, on the right names and in all their spellings. So are the sorts' numbers, leaving out or putting back one sort, what Sorts and Names list, and the notice that the cleaning has changed.
+Only tested: that merging, separating, striking and restoring take effect, on the right names and in all their spellings, even those that were different names when the cleaning was saved. So are the sorts' numbers, leaving out or putting back one sort, what Sorts and Names list, and the notice that the cleaning has changed.
 
 ### Only I change my sort
 - No call lets anyone else change it, except that it goes when its study is deleted.
@@ -87,7 +87,7 @@ Only tested: that merging, separating, striking and restoring take effect, on th
 
 Checked whenever a sort is made: that each of my cards is still to sort, in one pile or set aside, that my sort has no other cards, and that one that's handed in is complete.
 
-Only tested: that a new hand starts with every card still to sort, which other moves are valid, what each move does to the piles, and what counts as finished.
+Only tested: that a new hand starts with every card still to sort, which other moves are valid, what each move does to the piles, that a pile keeps the last name that I gave it, and what counts as finished.
 
 ### Only its researcher changes a study or its menu
 - No call lets anyone else change them, except that an admin who didn't take part can take a study over, once its researcher has been disabled or demoted.
@@ -100,6 +100,7 @@ Only tested: writing the cards, and managing accounts.
 ### What isn't promised
 - **Sorts are private, but not anonymous.** The researcher isn't told who took part, which is only tested, and participants are warned that they might guess. One who watches the live counts can often tell when each sort was handed in. Even without that, the hands alone can hint at the order of dealing, since each depends on those before it. An admin, who sees people join, may then tell whose each sort is. Whoever runs the server can tie any sort to its account.
 - **Admins are trusted.** One can get any study's results and sorts, by demoting its researcher and taking it over. Participants are warned of that.
+- **Not every lookalike is one name.** NOTES.md says which are. Others, such as Turkish capitals, other dashes and reversed text, are for the researcher to merge or strike.
 - **One person can take part more than once,** with an account for each email address, or alias of one, that they have.
 
 ## Reading the code
@@ -109,12 +110,12 @@ Only tested: writing the cards, and managing accounts.
 - share/ has what both the server and the page use, such as the steps of a sort.
 - site/ is the page, which starts in site/src/app.stet. Its tests are in src/, since they run the server too.
 
-The page uses Stet's look, sortable lists, data tables and widgets, with three exceptions. The heat map isn't an extra/data_table, since its rows and columns have to stay in one shared order, in cells narrower than that allows. The menu isn't an extra/tree_view, since it has just two levels, and its sections are compared side by side. Names has its own tick boxes, since a data table's selection doesn't give the rows on a server's other pages.
+The page uses Stet's look, sortable lists, data tables and widgets, with four exceptions. The heat map isn't an extra/data_table, since its rows and columns have to stay in one shared order, in cells narrower than that allows. The menu isn't an extra/tree_view, since it has just two levels, and its sections are compared side by side. A section's other headings are a data table and not a combobox, so that they can all be paged through in order, and a phone's keyboard doesn't cover them. Names has its own tick boxes, since a data table's selection doesn't give the rows on a server's other pages.
 
 ## How large a study can be
-The results are worked out from all of a study's sorts at once, in up to 2 GiB and 60 seconds (src/routes.stet). Measured with 150 cards and hands of 40, that's enough for 100,000 ordinary sorts, or 20,000 in which every card has a pile and a name of the most bytes. Give the server about 10 KB of memory for each ordinary sort. Nothing stops a study from growing past those limits, and it then can't be closed. Closing and regrouping hold up everyone's saves, for 2 to 3 seconds for each 10,000 ordinary sorts.
+The results are worked out from all of a study's sorts at once, in up to 2 GiB and 60 seconds (src/routes.stet). Measured with 150 cards and hands of 40, that's enough for 100,000 ordinary sorts, or 20,000 in which every card has a pile and a name of the most bytes. Give the server about 10 KB of memory for each ordinary sort. Nothing stops a study from growing past those limits, and it then can't be closed. In one that's far too large, such as 200,000 sorts, dealing fails too. Closing and regrouping hold up everyone's saves, for 2 to 3 seconds for each 10,000 ordinary sorts.
 
-Cleaning was measured with 5,000 of those largest sorts, which have 200,000 names. A page of Sorts takes under a second there, and a page of Names about 2 seconds and 400 MB. Merging or striking holds up everyone's saves for up to 2 seconds.
+Cleaning was measured with 5,000 of those largest sorts, which have 200,000 names. A page of Sorts takes under a second there, and a page of Names, or of a section's other headings, about 2 seconds and 400 MB. Merging or striking holds up everyone's saves for up to 2 seconds.
 
 ## Putting it online
 Stet's pages are experimental, and `stet doc KNOWN.pages` lists their known bugs.
