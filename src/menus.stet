@@ -210,6 +210,12 @@ export mutation regroup(
   (sorts, cleaning) = cleaned_sorts(db, user, study_id)
   menu = proposal.propose(card_count, sorts, agreement, cleaning.struck)
     else fail calls.invalid("No sort that counts has a pile. Put one back before you regroup.")
+
+  // `State.rules` needs this for its proof about headings.
+  prove every heading in menu.headings {
+    db.was_written(study_id, heading) or db.cleaning_of(study_id).current.is_chosen(heading)
+  }
+
   db.menus.put(study_id, menu)
   _ = db.cleanings.update(study_id, saved => { saved.proposed_with = saved.current })
 }
