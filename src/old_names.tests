@@ -4,7 +4,7 @@ import test_tabs { css }
 import server/scenarios { TestClient, anonymous, checkpoint }
 import ./account { mailed_code, signed_in }
 import ./fixtures { regrouped, saved_headings, take_part, two_piles, two_sections }
-import ./main { play }
+import ./main { play_with_files }
 import ./menus
 import ./name_list { offered, writers }
 import ./reset
@@ -18,7 +18,10 @@ const journal: [u8] = embed "../test/old_names/state.1"
 
 // The scene is given the admin, who is every study's researcher.
 fn play_on_old_data(scene: fn(TestClient)) {
-  play([("data/state.0", snapshot), ("data/state.1", journal)], () => scene(returning("admin")))
+  play_with_files(
+    [("data/state.0", snapshot), ("data/state.1", journal)],
+    () => scene(returning("admin")),
+  )
 }
 
 // A scene can't check a password that a real server saved, so they choose another.
