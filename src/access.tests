@@ -7,13 +7,13 @@ import server/two_worlds
 import ./account { joined, signed_in }
 import ./cards
 import ./fixtures {
-  cars_and_family, closing, dealt_in, draft_study, handing_in, lay_out, open_study,
+  cars_and_family, closing, dealt_in, draft_study, handing_in, lay_out, number_of, open_study,
 }
 import ./main { play }
 import ./menus
 import ./name_list
 import ./people { invited }
-import ./sort_list { number_of }
+import ./sort_list
 import ./sorting
 import ./studies
 import ./study { Wording }

@@ -13,11 +13,11 @@ const tax_and_benefits = """
   Get help with rent
   """
 
-const all_money: Plan = [("Money", [0, 1, 2, 3, 4])]
-const one_section: List<Text> = List.filled(5, Text("Money"))
-const two_sections: List<Text> = ["Money", "Money", "Money", "Benefits", "Benefits"]
+const one_money_pile: Plan = [("Money", [0, 1, 2, 3, 4])]
+const only_money: List<Text> = List.filled(5, Text("Money"))
+const money_and_benefits: List<Text> = ["Money", "Money", "Money", "Benefits", "Benefits"]
 
-fn two_piles(tax: Str, benefits: Str) -> Plan { [(tax, [0, 1, 2]), (benefits, [3, 4])] }
+fn split_as(tax: Str, benefits: Str) -> Plan { [(tax, [0, 1, 2]), (benefits, [3, 4])] }
 
 test "topics that are 38% alike close as two sections, though one name fits both best" {
   play(() => {
@@ -25,16 +25,16 @@ test "topics that are 38% alike close as two sections, though one name fits both
     id = closed_after(
       rita,
       tax_and_benefits,
-      List.filled(3, all_money) + [
-        two_piles("Tax", "Benefits"),
-        two_piles("Taxes", "Support"),
-        two_piles("My taxes", "Welfare"),
-        two_piles("Taxation", "Help"),
-        two_piles("Revenue", "Relief"),
+      List.filled(3, one_money_pile) + [
+        split_as("Tax", "Benefits"),
+        split_as("Taxes", "Support"),
+        split_as("My taxes", "Welfare"),
+        split_as("Taxation", "Help"),
+        split_as("Revenue", "Relief"),
       ],
     )
-    expect saved_headings(rita, id) == two_sections
-    expect regrouped(rita, id, 35) == one_section
+    expect saved_headings(rita, id) == money_and_benefits
+    expect regrouped(rita, id, 35) == only_money
   })
 }
 
@@ -44,17 +44,17 @@ test "topics that are 60% alike are parted by regrouping above that" {
     id = closed_after(
       rita,
       tax_and_benefits,
-      List.filled(6, all_money) + [
-        two_piles("Tax", "Benefits"),
-        two_piles("Tax", "Benefits"),
-        two_piles("Taxes", "Support"),
-        two_piles("Revenue", "Welfare"),
+      List.filled(6, one_money_pile) + [
+        split_as("Tax", "Benefits"),
+        split_as("Tax", "Benefits"),
+        split_as("Taxes", "Support"),
+        split_as("Revenue", "Welfare"),
       ],
     )
-    expect saved_headings(rita, id) == one_section
-    expect regrouped(rita, id, 60) == one_section
-    expect regrouped(rita, id, 65) == two_sections
-    expect regrouped(rita, id, 100) == two_sections
+    expect saved_headings(rita, id) == only_money
+    expect regrouped(rita, id, 60) == only_money
+    expect regrouped(rita, id, 65) == money_and_benefits
+    expect regrouped(rita, id, 100) == money_and_benefits
   })
 }
 

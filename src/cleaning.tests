@@ -4,7 +4,8 @@ import extra/data_table { Query }
 import server/scenarios { TestClient, kill, start }
 import ../share/pair_tally { Tally }
 import ./fixtures {
-  Plan, closing, finished, money_cards, open_study, regrouped, researcher, take_part,
+  Plan, closing, finished, listed, money_cards, open_study, regrouped, researcher, take_part,
+  writers,
 }
 import ./main { play }
 import ./menus
@@ -12,7 +13,7 @@ import ./name_list
 import ./progress
 import ./proposal
 import ./results
-import ./sort_list { listed }
+import ./sort_list
 
 with scenarios
 

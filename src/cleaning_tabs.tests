@@ -1,17 +1,16 @@
 // These clean a study on the page, and read back what it then shows.
 import test_tabs { BrowserTab, css }
 import server/scenarios { wait }
-import ./fixtures { Plan, closing, dealt_in, handing_in, lay_out, open_study, researcher, sort_of }
+import ./fixtures {
+  closing, dealt_in, download, handing_in, lay_out, number_of, open_study, outline, researcher,
+  sort_of, study_with_other, study_with_split_vote, study_with_stuff, twenty_sorts,
+}
 import ./main { play }
-import ./name_list { study_with_other, study_with_split_vote }
-import ./results_panel { download }
-import ./sort_list { number_of, study_with_stuff, twenty_sorts }
+import ./sort_list
 
 with scenarios
 
 const notice = "The cleaning has changed since this menu was proposed."
-
-fn outline(tab: BrowserTab) -> Text { tab.texts(css(".pile h2, .card-title")).join(" ") }
 
 fn names_shown(tab: BrowserTab) -> List<Text> { tab.texts(css("tbody td:not(:last-child)")) }
 
@@ -87,7 +86,8 @@ test "leaving out a sort can make a pair untested, and a card a guess" with test
     tab.click("Leave out sort {work}")
     tab.click("Menu")
     tab.click("Regroup")
-    expect outline(tab) == "Home A B C" and tab.texts(css(".fit")) == ["A guess", "100%", "100%"]
+    expect outline(tab).join(" ") == "Home A B C"
+      and tab.texts(css(".fit")) == ["A guess", "100%", "100%"]
     expect download(tab, "The menu, as CSV") == ["Home,A,0", "Home,B,1", "Home,C,1"]
 
     tab.click("Sorts")

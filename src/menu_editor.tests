@@ -2,7 +2,7 @@
 import test_tabs { BrowserTab, css }
 import server/scenarios { wait }
 import ./fixtures {
-  Plan, closed_study, closing, open_study, researcher, sort_of, take_part, thin_study,
+  Plan, closed_study, closing, open_study, outline, researcher, sort_of, take_part, thin_study,
 }
 import ./main { play }
 import ./menus
@@ -14,12 +14,10 @@ fn open_menu() -> BrowserTab {
   rita.open_tab("/studies/{closed_study(rita)}")
 }
 
-fn outline(tab: BrowserTab) -> Text { tab.texts(css(".pile h2, .card-title")).join(" ") }
-
 test "the menu shows each card once, with the evidence for its place" with test_tabs {
   play(() => {
     tab = open_menu()
-    expect outline(tab) == "Cars License Parking Family Birth Marriage Money Tax"
+    expect outline(tab).join(" ") == "Cars License Parking Family Birth Marriage Money Tax"
     expect tab.is_visible("3 sections.")
     expect tab.texts(css(".pile-top .badge")) == ["67% alike", "100% alike"]
     expect tab.texts(css(".fit")) == ["67%", "67%", "100%", "100%"]
@@ -35,7 +33,7 @@ test "the researcher chooses a heading and moves cards, and the figures follow" 
     tab.click("Papers (1 person)")
     tab.click("Put License under")
     tab.click(css("[role=menuitem]", text: "Papers"))
-    expect outline(tab) == "Papers License Birth Marriage Cars Parking Money Tax"
+    expect outline(tab).join(" ") == "Papers License Birth Marriage Cars Parking Money Tax"
     expect tab.texts(css(".pile-top .badge, .fit")) == ["56% alike", "33%", "67%", "67%"]
 
     tab.click("Put Marriage under")
@@ -45,7 +43,7 @@ test "the researcher chooses a heading and moves cards, and the figures follow" 
     tab.drag(css(".card-title", text: "Tax"), css(".card-title", text: "Parking"))
     wait(1s)
     tab.reload()
-    expect outline(tab) == "Papers License Birth Cars Parking Tax Family Marriage"
+    expect outline(tab).join(" ") == "Papers License Birth Cars Parking Tax Family Marriage"
   })
 }
 
@@ -56,14 +54,14 @@ test "regrouping at a lower similarity joins sections, and asks before undoing e
     tab = open_menu()
     tab.type("Similarity needed", "15")
     tab.click("Regroup")
-    expect outline(tab) == "Papers License Birth Parking Marriage Money Tax"
+    expect outline(tab).join(" ") == "Papers License Birth Parking Marriage Money Tax"
 
     tab.click("Other headings for Money")
     tab.click("Bills (1 person)")
     tab.type("Similarity needed", "40")
     tab.click("Regroup")
     tab.click("Regroup them")
-    expect outline(tab) == "Cars License Parking Family Birth Marriage Money Tax"
+    expect outline(tab).join(" ") == "Cars License Parking Family Birth Marriage Money Tax"
   })
 }
 
@@ -72,7 +70,7 @@ test "a card that nobody sorted is in the menu, marked as a guess" with test_tab
     rita = researcher()
     (id, left_out) = thin_study(rita)
     tab = rita.open_tab("/studies/{id}")
-    expect outline(tab) == "Papers License Birth Tax"
+    expect outline(tab).join(" ") == "Papers License Birth Tax"
     marks = tab.texts(css(".card-title"))
       .map(title => Text(if title == left_out { "A guess" } else { "100%" }))
     expect tab.texts(css(".fit")) == marks

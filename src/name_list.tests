@@ -1,20 +1,15 @@
 import server/scenarios { TestClient, kill, start }
 import ./fixtures {
-  Plan, closed_after, closed_study, money_cards, regrouped, researcher, saved_headings, two_piles,
-  two_sections,
+  Plan, closed_after, closed_study, listed, money_cards, number_of, offered, regrouped, researcher,
+  saved_headings, study_with_other, study_with_split_vote, study_with_stuff, two_piles,
+  two_sections, writers,
 }
 import ./main { play }
 import ./menus
 import ./results
-import ./sort_list { listed, number_of, study_with_stuff }
+import ./sort_list
 
 with scenarios
-
-// Each listed name, and how many people wrote it.
-pub fn writers(owner: TestClient, id: Str, query: Query = Query {}) -> Text {
-  rows = owner.send(Server.name_list.page(id, query)).rows
-  rows.map(name => "{name.heading} {name.people}").join(", ")
-}
 
 test "names are listed with the most writers first, and then alphabetically" {
   plans: List<Plan> = [
@@ -46,18 +41,6 @@ test "only the sorts that count give names" {
     rita.send(Server.sort_list.leave_out_below(id, 2))
     expect writers(rita, id) == "Benefits 2, Tax 2"
   })
-}
-
-// Each name that's offered for a section, and how many people wrote it.
-pub fn offered(owner: TestClient, id: Str, section: Str) -> Text {
-  suggestions =
-    owner.send(Server.menus.one(id)).suggestions.get(section) else panic("no such section")
-  suggestions.map(it => "{it.heading} {it.people}").join(", ")
-}
-
-pub fn study_with_split_vote(owner: TestClient) -> Text {
-  names: List<Text> = ["Money", "Money", "Money", "Tax", "Tax", "Taxes", "Taxes"]
-  closed_after(owner, money_cards, names.map(name => two_piles(name, "Benefits")))
 }
 
 test "merged names win the vote that they split, until they're separated" {
@@ -155,11 +138,6 @@ test "a merge brings every member and spelling, even of sorts that are left out"
     expect writers(rita, id) == "Help 6, Tax 3, Duty 1, Revenue 1, Taxes 1"
     expect not rita.send(Server.menus.one(id)).has_cleaning_changed
   })
-}
-
-pub fn study_with_other(owner: TestClient) -> Text {
-  names: List<Text> = ["Other", "Other", "Other", "Benefits", "Benefits"]
-  closed_after(owner, money_cards, names.map(name => two_piles("Tax", name)))
 }
 
 test "a struck name isn't used, unless a group has no other" {

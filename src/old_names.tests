@@ -3,10 +3,12 @@
 import test_tabs { css }
 import server/scenarios { TestClient, anonymous, checkpoint }
 import ./account { mailed_code, signed_in }
-import ./fixtures { regrouped, saved_headings, take_part, two_piles, two_sections }
+import ./fixtures {
+  offered, regrouped, saved_headings, take_part, two_piles, two_sections, writers,
+}
 import ./main { play_with_files }
 import ./menus
-import ./name_list { offered, writers }
+import ./name_list
 import ./reset
 import ./studies
 import ./results

@@ -5,13 +5,12 @@ import server/scenarios { wait }
 import ./account { signed_in }
 import ./cards
 import ./fixtures {
-  closed_after, dealt_in, draft_study, handing_in, lay_out, money_cards, open_study, regrouped,
-  researcher, two_piles, two_sections,
+  closed_after, dealt_in, draft_study, handing_in, lay_out, listed, money_cards, open_study,
+  regrouped, researcher, two_piles, two_sections, writers,
 }
 import ./main { play }
-import ./name_list { writers }
+import ./name_list
 import ./people
-import ./sort_list { listed }
 
 with scenarios
 

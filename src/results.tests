@@ -3,13 +3,13 @@ import test_tabs { css }
 import server/scenarios { TestClient, wait }
 import ./account { joined, signed_in }
 import ./fixtures {
-  cars_and_family, closing, dealt_in, handing_in, lay_out, open_study, researcher, take_part,
+  cars_and_family, closing, dealt_in, handing_in, lay_out, open_study, put_card, researcher,
+  take_part,
 }
 import ./main { play }
 import ./menus
 import ./people { invited }
 import ./progress
-import ./sort_screen { put_card }
 import ./sorting
 import ./studies
 

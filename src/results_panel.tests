@@ -1,7 +1,7 @@
 // These read the similarities back from the page. `closed_study` has the answers, worked by hand.
 import test_tabs { BrowserTab, css }
 import server/scenarios
-import ./fixtures { closed_study, researcher, thin_study }
+import ./fixtures { closed_study, download, researcher, thin_study }
 import ./main { play }
 
 with scenarios
@@ -71,13 +71,4 @@ test "results that didn't arrive can be asked for again" with test_tabs {
     tab.click("Load them again")
     expect tab.is_visible("3 sections.")
   })
-}
-
-// Returns the file's rows, without its header.
-pub fn download(tab: BrowserTab, choice: Str) -> List<Text> {
-  tab.click("Download")
-  tab.click(choice)
-  files = tab.downloads()
-  text = files[files.size - 1].text()
-  text.lines()[1..].map(line => Text(line))
 }

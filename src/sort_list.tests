@@ -3,9 +3,9 @@ import test_tabs { css }
 import server/scenarios { TestClient, kill, start }
 import ../share/pair_tally { Tally }
 import ./fixtures {
-  Plan, cars_and_family, closed_after, closed_study, closing, dealt_in, exemption, lay_out,
-  money_cards, open_study, regrouped, researcher, saved_headings, seen_study, study_with_exemption,
-  take_part, two_piles, two_sections,
+  Plan, cars_and_family, closed_after, closed_study, closing, dealt_in, exemption, lay_out, listed,
+  money_cards, number_of, open_study, regrouped, researcher, saved_headings, seen_study,
+  study_with_exemption, study_with_stuff, take_part, twenty_sorts, two_piles, two_sections,
 }
 import ./main { play }
 import ./menus
@@ -15,16 +15,6 @@ import ./sorting
 import ./studies
 
 with scenarios
-
-pub fn listed(owner: TestClient, id: Str, query: Query = Query {}) -> List<ListedSort> {
-  owner.send(Server.sort_list.page(id, query)).rows
-}
-
-// The number of the first sort that has a pile with this name.
-pub fn number_of(owner: TestClient, id: Str, name: Str) -> Int {
-  listed(owner, id).first_where(sort => sort.piles.any(pile => pile.name == name))?.number
-    else panic("nobody wrote that")
-}
 
 test "only the sorts that are handed in are listed, as they were written" {
   play(() => {
@@ -38,26 +28,6 @@ test "only the sorts that are handed in are listed, as they were written" {
     expect listed(rita, id)
       == [ListedSort { number: 1, pile_count: 2, piles, set_aside: [], is_left_out: false }]
   })
-}
-
-// Every third person makes one pile, and the rest make two.
-pub fn twenty_sorts(owner: TestClient) -> Text {
-  id = open_study(owner)
-  for person in 0..20 {
-    name = person.zero_pad(2)
-    take_part(
-      id,
-      "person{name}",
-      if person % 3 == 0 {
-        [(name, [0, 1, 2, 3])]
-      } else {
-        [(name, [0, 1]), ("{name} too", [2, 3])]
-      },
-    )
-  }
-
-  owner.send(closing(owner, id))
-  id
 }
 
 test "sorts are numbered in no order that people came in, and keep their numbers" {
@@ -125,11 +95,6 @@ test "cards that are set aside add nothing to a sort's count of piles, or to Nam
     tab.click("Names")
     expect tab.texts(css("tbody td:not(:last-child)")) == ["Benefits", "5", "Tax", "5"]
   })
-}
-
-pub fn study_with_stuff(owner: TestClient) -> Text {
-  stuff: Plan = [("stuff", [0, 1, 2, 3])]
-  closed_after(owner, money_cards, List.filled(3, two_piles("Tax", "Benefits")) + [stuff, stuff])
 }
 
 test "careless sorts stop counting at once, and the menu follows when it's regrouped" {

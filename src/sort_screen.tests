@@ -3,7 +3,7 @@ import test_tabs { BrowserTab, css, open_tab }
 import server/scenarios { wait }
 import ./account { join_by_form, joined }
 import ./fixtures {
-  cars_and_family, dealt_in, four_cards, lay_out, money_cards, open_study, researcher,
+  cars_and_family, dealt_in, four_cards, lay_out, money_cards, open_study, put_card, researcher,
   sample_details, seen_study, sort_of, take_part,
 }
 import ./main { play }
@@ -13,11 +13,6 @@ import ./cards
 import ./sorting
 
 with scenarios
-
-pub fn put_card(tab: BrowserTab, card: Str, pile: Str) {
-  tab.click("Put {card} in")
-  tab.click(css("[role=menuitem]", text: pile))
-}
 
 fn cards_in(tab: BrowserTab, pile: Int) -> List<Text> {
   tab.texts(css(".piles > .pile:nth-child({pile}) .card-title"))

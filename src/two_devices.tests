@@ -11,11 +11,17 @@ const name_field = "Name of pile 2"
 
 fn saved_name(person: TestClient, id: Str) -> Text { sort_of(person, id).piles[1].name }
 
-// The laptop's cursor is still in "Stuff", which the phone has renamed "Benefits".
-fn stale_laptop() -> (TestClient, Text, BrowserTab) {
+// Ann has sorted every card, and given her second pile this name. Returns her and the study's id.
+fn ann_with_pile(name: Str) -> (TestClient, Text) {
   id = open_study(researcher(), money_cards)
   ann = dealt_in(id, "ann")
-  lay_out(ann, id, two_piles("Tax", ""))
+  lay_out(ann, id, two_piles("Tax", name))
+  (ann, id)
+}
+
+// The laptop's cursor is still in "Stuff", which the phone has renamed "Benefits".
+fn stale_laptop() -> (TestClient, Text, BrowserTab) {
+  (ann, id) = ann_with_pile("")
   laptop = ann.open_tab("/sort/{id}")
   laptop.type(name_field, "Stuff")
   wait(5s)
@@ -65,9 +71,7 @@ test "whatever is done on two devices, a pile has the last name that was typed" 
     with test_tabs {
   set_time_limit(3m)
   play(() => {
-    id = open_study(researcher(), money_cards)
-    ann = dealt_in(id, "ann")
-    lay_out(ann, id, two_piles("Tax", "Benefits"))
+    (ann, id) = ann_with_pile("Benefits")
     tabs = ["laptop", "phone"].map(browser => ann.open_tab("/sort/{id}", browser))
     var last = "Benefits"
     for at, turn in turns {
@@ -106,9 +110,7 @@ test "a name that an outage kept from being saved is saved on leaving, unless th
     with test_tabs {
   is_renamed_since = each(true, false)
   play(() => {
-    id = open_study(researcher(), money_cards)
-    ann = dealt_in(id, "ann")
-    lay_out(ann, id, two_piles("Tax", "Old"))
+    (ann, id) = ann_with_pile("Old")
     laptop = ann.open_tab("/sort/{id}")
     laptop.set_network(:offline)
     for name in ["Stu", "Stuff"] {
@@ -132,9 +134,7 @@ test "a slow network loses no typing" with test_tabs {
   mode = each(NetworkMode.late_request(3s), NetworkMode.lost_reply(1))
   follows_a_link = each(false, true)
   play(() => {
-    id = open_study(researcher(), money_cards)
-    ann = dealt_in(id, "ann")
-    lay_out(ann, id, two_piles("Tax", "Old"))
+    (ann, id) = ann_with_pile("Old")
     tab = ann.open_tab("/sort/{id}")
     tab.set_network(mode)
     for name in ["Help ", "Help with "] {

@@ -2,20 +2,15 @@
 import test_tabs { BrowserTab, css }
 import server/scenarios { TestClient }
 import ./fixtures {
-  Plan, closing, exemption, money_cards, open_study, researcher, study_with_exemption, take_part,
-  two_piles,
+  Plan, closing, download, exemption, listed, money_cards, open_study, outline, researcher,
+  study_with_exemption, take_part, two_piles,
 }
 import ./main { play }
-import ./results_panel { download }
-import ./sort_list { listed }
 import ./sorting
 
 with scenarios
 
 const heating = "Apply for LIHEAP"
-
-// Each heading and title, and what's said of how many didn't know the card.
-fn outline(tab: BrowserTab) -> List<Text> { tab.texts(css(".pile h2, .card-title, .unknown")) }
 
 fn tax_section(rest: [Text]) -> List<Text> { ["Tax", "Pay income tax", "Pay property tax"] + rest }
 
