@@ -16,6 +16,14 @@ const show_all = "All other headings…"
 
 fn names_in_dialog(tab: BrowserTab) -> List<Text> { tab.texts(css("dialog td:first-child")) }
 
+// What a section's "Other headings" has.
+fn at_hand(tab: BrowserTab, section: Str) -> List<Text> {
+  tab.click("Other headings for {section}")
+  items = tab.texts(css("[role=menuitem]"))
+  tab.press("escape")
+  items
+}
+
 // Every other heading that the page offers for a section, in order.
 fn reachable(tab: BrowserTab, section: Str) -> List<Text> {
   if not tab.is_visible("Other headings for {section}") { return [] }
@@ -52,6 +60,74 @@ test "the researcher chooses the ninth of nine names" with test_tabs {
     tab.click("Preview")
     expect tab.texts(css(".site-menu h2, .site-menu li"))[..3]
       == ["Tax", "Pay income tax", "Pay property tax"]
+  })
+}
+
+test "the whole list is offered just while six other names are at hand" with test_tabs {
+  others = nine_names[1..7].map(name => "{name} (1 person)")
+  play(() => {
+    rita = researcher()
+    id = closed_after(rita, money_cards, nine_names[..7].map(name => two_piles(name, "Benefits")))
+    tab = rita.open_tab("/studies/{id}")
+    expect at_hand(tab, "Bills") == others + [Text(show_all)]
+
+    tab.click("Names")
+    tab.click("Strike Dues")
+    tab.click("Menu")
+    expect at_hand(tab, "Bills") == others.filter(it => it != "Dues (1 person)")
+  })
+}
+
+test "the whole list follows a merge, and no search finds the section's own name" with test_tabs {
+  play(() => {
+    rita = researcher()
+    id = closed_after(rita, money_cards, nine_names.map(name => two_piles(name, "Benefits")))
+    rita.send(Server.name_list.merge(id, ["Rates", "Tax"], "Rates"))
+    tab = rita.open_tab("/studies/{id}")
+    tab.click("Other headings for Bills")
+    tab.click(show_all)
+    expect tab.texts(css("dialog td")).join(" ")
+      == "Rates 2 Charges 1 Dues 1 Fees 1 Levies 1 Money 1 Payments 1"
+
+    tab.type("Search the headings", "ES")
+    wait(1s)
+    expect names_in_dialog(tab) == ["Rates", "Charges", "Dues", "Fees", "Levies"]
+    tab.type("Search the headings", "bills")
+    wait(1s)
+    expect tab.count(css("dialog .choice")) == 0
+  })
+}
+
+test "splitting off and offering both pass over names that are struck or in use" with test_tabs {
+  names: List<Text> = ["Tax", "Tax", "Bills", "Dues"]
+  play(() => {
+    rita = researcher()
+    id = closed_after(rita, money_cards, names.map(name => two_piles(name, "Benefits")))
+    rita.send(Server.name_list.set_struck(id, "Bills", true))
+    tab = rita.open_tab("/studies/{id}")
+    tab.click("Put Pay property tax under")
+    tab.click("A section of its own")
+    expect tab.texts(css(".pile h2")) == ["Tax", "Dues", "Benefits"]
+    expect reachable(tab, "Tax").is_empty() and reachable(tab, "Dues").is_empty()
+
+    tab.click("Names")
+    tab.click("Restore Bills")
+    tab.click("Menu")
+    for section in ["Tax", "Dues"] { expect at_hand(tab, section) == ["Bills (1 person)"] }
+  })
+}
+
+test "choosing a section's own name changes nothing, and is refused if it's struck" {
+  play(() => {
+    rita = researcher()
+    id = closed_after(rita, money_cards, [two_piles("Tax", "Help"), two_piles("tax", "Help")])
+    proposed = rita.send(Server.menus.one(id))
+    rita.send(Server.menus.choose_heading(id, "Tax", "tax"))
+    expect rita.send(Server.menus.one(id)) == proposed
+
+    rita.send(Server.name_list.set_struck(id, "Tax", true))
+    expect rita.send(Server.menus.choose_heading(id, "Tax", "tax")) fails e
+      and e.message.contains("is struck")
   })
 }
 

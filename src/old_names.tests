@@ -4,7 +4,7 @@ import test_tabs { css }
 import server/scenarios { TestClient, anonymous, checkpoint }
 import ./account { mailed_code, signed_in }
 import ./fixtures {
-  offered, regrouped, saved_headings, take_part, two_piles, two_sections, writers,
+  closing, offered, regrouped, saved_headings, take_part, two_piles, two_sections, writers,
 }
 import ./main { play_with_files }
 import ./menus
@@ -105,5 +105,20 @@ test "names that are now blank or the same still load, and their sorts count" wi
     expect offered(admin, id, "Driver's") == "Driver's 1, Tax 1, {blank} 1"
     admin.send(Server.name_list.set_struck(id, blank, true))
     expect offered(admin, id, "Driver's") == "Driver's 1, Tax 1"
+  })
+}
+
+test "an old blank name can be proposed as a heading, and struck like any other" with test_tabs {
+  blank = Text("\u{2800}")
+  play_on_old_data(admin => {
+    id = study_called(admin, blank)
+    admin.send(closing(admin, id))
+    expect saved_headings(admin, id) == two_sections("Driver's", "Benefits")
+    admin.send(Server.name_list.set_struck(id, "Driver's", true))
+    expect regrouped(admin, id) == two_sections(blank, "Benefits")
+    admin.send(Server.name_list.set_struck(id, blank, true))
+    expect regrouped(admin, id) == two_sections("Driver's", "Benefits")
+    expect admin.open_tab("/studies/{id}").texts(css(".pile h2, .pile-top .warning"))
+      == ["Driver's", "Struck", "Benefits"]
   })
 }

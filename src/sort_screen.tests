@@ -4,7 +4,7 @@ import server/scenarios { wait }
 import ./account { join_by_form, joined }
 import ./fixtures {
   cars_and_family, dealt_in, four_cards, lay_out, money_cards, open_study, put_card, researcher,
-  sample_details, seen_study, sort_of, take_part,
+  sample_details, seen_study, sort_of, take_part, two_piles,
 }
 import ./main { play }
 import ./study { Details }
@@ -101,6 +101,25 @@ test "a participant takes a sort back, and breaks up a pile" with test_tabs {
   })
 }
 
+test "a pile is broken up while its new name is still being typed" with test_tabs {
+  play(() => {
+    id = open_study(researcher(), money_cards)
+    ann = dealt_in(id, "ann")
+    lay_out(ann, id, two_piles("Tax", "Benefits"))
+    tab = ann.open_tab("/sort/{id}")
+    tab.type("Name of pile 1", "Bills")
+    tab.click("Break up pile 1")
+    wait(5s)
+    for is_reloaded in [false, true] {
+      if is_reloaded { tab.reload() }
+      expect not tab.is_visible(css("[role=alert]"))
+      expect tab.count(css(".piles > .pile")) == 1 and tab.value("Name of pile 1") == "Benefits"
+      expect cards_in(tab, 1) == ["Claim child benefit", "Get help with rent"]
+      expect tab.is_visible("You still have 2 cards to sort.")
+    }
+  })
+}
+
 fn cards_aside(tab: BrowserTab) -> List<Text> { tab.texts(css(".set-aside .card-title")) }
 
 test "a card is set aside and brought back, on a phone and on a wide screen" with test_tabs {
@@ -153,6 +172,25 @@ test "cards are dragged to be set aside, and from there to a pile" with test_tab
     sort = sort_of(ann, id)
     expect sort.piles.map(pile => pile.cards.sorted()) == [[0, 1, 2]]
       and sort.set_aside.keys() == [3]
+  })
+}
+
+test "cards that are set aside are dragged to a new pile, and back to be sorted" with test_tabs {
+  play(() => {
+    id = open_study(researcher(), money_cards)
+    ann = dealt_in(id, "ann")
+    lay_out(ann, id, [("Tax", [0, 1])])
+    for card in [2, 3] { ann.send(Server.sorting.arrange(id, :set_aside(card))) }
+    tab = ann.open_tab("/sort/{id}")
+    tab.resize(1600, 900)
+    tab.drag(css(".card-title", text: "Claim child benefit"), css(".new-pile ul"))
+    wait(1s)
+    tab.drag(css(".card-title", text: "Get help with rent"), css(".tray ul"))
+    wait(1s)
+    expect sort_of(ann, id).piles.map(pile => (pile.name, pile.cards))
+      == [("Tax", [0, 1]), ("", [2])]
+    expect cards_in(tab, 2) == ["Claim child benefit"] and cards_aside(tab).is_empty()
+    expect tab.is_visible("3 of 4 sorted") and tab.is_visible("You still have 1 card to sort.")
   })
 }
 
