@@ -95,25 +95,6 @@ pub fn findings(db: State, user: User, id: Str) -> Findings {
   Findings { study, sorts, cleaning: own_cleaning(db, user, id).current }
 }
 
-// The same, for a call that goes by which names are merged or struck.
-pub fn findings_with_names(db: State, user: User, id: Str) -> Findings {
-  claim succeeds == may_see_results(db, user, id)
-  claim if succeeds { identical(result.sorts, db.handed_in(id)) }
-  claim if succeeds { identical(result.cleaning, db.full_cleaning_of(id)) }
-
-  // `State.rules` needs this for its proof about headings.
-  claim if succeeds {
-    every name: Text {
-      (if naming.was_written(result.sorts, name) { db.was_written(id, name) })
-        and (if result.cleaning.is_chosen(name) { db.cleaning_of(id).current.is_chosen(name) })
-    }
-  }
-
-  var found = findings(db, user, id)
-  found.cleaning = found.cleaning.in_every_spelling(found.sorts)
-  found
-}
-
 pub fn own_cleaning(db: State, user: User, id: Str) -> SavedCleaning {
   claim succeeds == may_see_results(db, user, id)
   claim if succeeds { identical(result, db.cleaning_of(id)) }

@@ -265,21 +265,24 @@ test "what any saved cleaning did to one spelling of a name is done to both" (
   }
 
   sorts = spellings.map(name => finished([(name, [0])]))
-  cleaning = saved.in_every_spelling(sorts)
+  names = saved.applied_to(sorts).names
   for at, spelling in spellings {
     group = joined[at / 2]
     headings = heads.filter(head => joined[head / 2] == group and heads.count(it => it == head) > 1)
-    expect cleaning.merged.get(spelling)
+    expect names.merged.get(spelling)
       == if joined.count(it => it == group) > 1 {
         headings.map(it => spellings[it]).min()
       } else {
         none
       }
 
-    expect cleaning.struck.has(spelling) == strikes.any(it => joined[it / 2] == group)
+    expect names.struck.has(spelling) == strikes.any(it => joined[it / 2] == group)
   }
 
   // Saving it that way is no change.
-  expect not SavedCleaning { current: cleaning, proposed_with: saved }.has_changed()
-  expect saved.in_every_spelling([]).in_every_spelling(sorts) == cleaning
+  expect not SavedCleaning { current: saved.with_names(names), proposed_with: saved }.has_changed()
+
+  // Separating saves it with no spellings added, and that loses none.
+  resaved = saved.with_names(saved.names_among(saved.saved_spellings()))
+  expect resaved.applied_to(sorts).names == names
 }

@@ -6,7 +6,7 @@ import ../share/card_sort { Sort }
 import ../share/lookalikes { key_of }
 import ../share/site_menu { Agreement, Menu, headings_at_hand, sections_of }
 import ./access
-import ./cleaning { Cleaning }
+import ./cleaning { Cleaned, CleanedNames }
 import ./name_list { has_words }
 import ./naming { Suggestion }
 import ./proposal
@@ -27,20 +27,20 @@ export query one(user: User, db: State, study_id: Text) -> ShownMenu {
   claim if succeeds { db.menus.row(study_id)?.headings == result.headings }
 
   menu = access.own_menu(db, user, study_id)
-  (sorts, cleaning) = cleaned_sorts(db, user, study_id)
-  ShownMenu(menu, sorts, cleaning, access.own_cleaning(db, user, study_id).has_changed())
+  Cleaned { sorts, names } = take cleaned(db, user, study_id)
+  ShownMenu(menu, sorts, names, access.own_cleaning(db, user, study_id).has_changed())
 }
 
 fn ShownMenu.new(
   menu: Menu,
   sorts: [Sort],
-  cleaning: Cleaning,
+  names: CleanedNames,
   has_cleaning_changed: Bool,
 ) -> ShownMenu {
   Menu { agreement, headings, is_edited } = menu
-  struck = cleaning.struck
+  struck = names.struck
   spellings = naming.spellings_in(sorts)
-  in_use = NamesInUse(headings, cleaning)
+  in_use = NamesInUse(headings, names)
 
   var suggestions = Map<Text, List<Suggestion>>()
   for section in sections_of(headings) {
@@ -67,14 +67,14 @@ export query choices(
   menu = access.own_menu(db, user, study_id)
   check_has_section(menu, heading)
   cards = sections_of(menu.headings).filter(it => it.heading == heading).flat_map(it => it.cards)
-  (sorts, cleaning) = cleaned_sorts(db, user, study_id)
+  Cleaned { sorts, names } = take cleaned(db, user, study_id)
   words = query.search_words()
   spellings = naming.spellings_in(sorts)
   var given = naming.suggest(sorts, spellings, cards)
   given.retain(it => has_words(it.heading, words))
-  in_use = NamesInUse(menu.headings, cleaning)
-  names = offered(heading, given, spellings, in_use, cleaning.struck, given.size)
-  query.page_of(names.filter(it => it.heading != heading))
+  in_use = NamesInUse(menu.headings, names)
+  all = offered(heading, given, spellings, in_use, names.struck, given.size)
+  query.page_of(all.filter(it => it.heading != heading))
 }
 
 // Of the names that a section's cards were given, keeps its own, spelled as its heading is, and the
@@ -130,16 +130,16 @@ export mutation choose_heading(
 
   menu = access.own_menu(db, user, study_id)
   check_has_section(menu, current)
-  (sorts, cleaning) = cleaned_sorts(db, user, study_id)
+  Cleaned { sorts, names } = take cleaned(db, user, study_id)
   heading = naming.spellings_in(sorts).get(chosen) else fail calls.invalid(
     "A heading has to be a name that a participant wrote, and that's listed under Names."
   )
-  if cleaning.struck.has(heading) {
+  if names.struck.has(heading) {
     fail calls.invalid("That name is struck, so it can't be chosen.")
   }
 
   if key_of(heading) == key_of(current) { return }
-  if NamesInUse(menu.headings, cleaning).has(heading, apart_from: current) {
+  if NamesInUse(menu.headings, names).has(heading, apart_from: current) {
     fail calls.invalid("Another section already has that heading.")
   }
 
@@ -169,16 +169,16 @@ export mutation split_off(user: User, edit db: State, study_id: Text, card: Size
       and headings_in(db, study_id) == was.with_item_at(card, heading)
       and not was.has(heading)
       and not is_struck(db, study_id, heading)
-      and naming.was_given((old db).cleaned(study_id), heading, card)
+      and naming.was_given((old db).cleaned(study_id).sorts, heading, card)
   }
 
   menu = access.own_menu(db, user, study_id)
-  (sorts, cleaning) = cleaned_sorts(db, user, study_id)
+  Cleaned { sorts, names } = take cleaned(db, user, study_id)
   spellings = naming.spellings_in(sorts)
   suggestions = naming.suggest(sorts, spellings, [card])
-  in_use = NamesInUse(menu.headings, cleaning)
+  in_use = NamesInUse(menu.headings, names)
   best = suggestions.first_where(
-    it => not cleaning.struck.has(it.heading) and not in_use.has(it.heading)
+    it => not names.struck.has(it.heading) and not in_use.has(it.heading)
   )
     else fail calls.invalid(
       "Nobody gave this card a name that isn't already in the menu, struck or left out."
@@ -199,16 +199,16 @@ export mutation regroup(
     db.studies.row(study_id) is some(closed)
       and db.menus.row(study_id) == proposal.propose(
         closed.cards.size,
-        db.cleaned(study_id),
+        db.cleaned(study_id).sorts,
         agreement,
-        db.full_cleaning_of(study_id).struck,
+        db.cleaned(study_id).names.struck,
       )
   }
 
   seen.check_unchanged(access.own_menu(db, user, study_id).headings)
   card_count = access.own_study(db, user, study_id).cards.size
-  (sorts, cleaning) = cleaned_sorts(db, user, study_id)
-  menu = proposal.propose(card_count, sorts, agreement, cleaning.struck)
+  Cleaned { sorts, names } = take cleaned(db, user, study_id)
+  menu = proposal.propose(card_count, sorts, agreement, names.struck)
     else fail calls.invalid("No sort that counts has a pile. Put one back before you regroup.")
 
   // `State.rules` needs this for its proof about headings.
@@ -220,34 +220,32 @@ export mutation regroup(
   _ = db.cleanings.update(study_id, saved => { saved.proposed_with = saved.current })
 }
 
-// The sorts that count, and the cleaning that has been applied to them.
-fn cleaned_sorts(db: State, user: User, study_id: Str) -> (List<Sort>, Cleaning) {
+fn cleaned(db: State, user: User, study_id: Str) -> Cleaned {
   claim succeeds == access.may_see_results(db, user, study_id)
   claim if succeeds { db.handed_in(study_id).size <= Size.max_items() }
-  claim if succeeds { identical(result.0, db.cleaned(study_id)) }
-  claim if succeeds { identical(result.1, db.full_cleaning_of(study_id)) }
+  claim if succeeds { identical(result, db.cleaned(study_id)) }
 
   // `State.rules` needs this for its proof about headings.
   claim if succeeds {
     every name: Text {
-      if naming.was_written(result.0, name) {
+      if naming.was_written(result.sorts, name) {
         db.was_written(study_id, name) or db.cleaning_of(study_id).current.is_chosen(name)
       }
     }
   }
 
-  access.Findings { sorts, cleaning, .. } = take access.findings_with_names(db, user, study_id)
-  (cleaning.applied_to(sorts), cleaning)
+  access.Findings { sorts, cleaning, .. } = take access.findings(db, user, study_id)
+  cleaning.applied_to(sorts)
 }
 
 // A heading stays as it was written, though its name may since have been merged, or have another
 // commonest spelling. So this has each heading's key, to compare by.
 type NamesInUse { keys: Map<Text, Text> }
 
-fn NamesInUse.new(headings: [Text], cleaning: Cleaning) -> NamesInUse {
+fn NamesInUse.new(headings: [Text], names: CleanedNames) -> NamesInUse {
   claim every heading in headings { result.keys.has(heading) }
 
-  NamesInUse { keys: Map.of(headings, heading => (heading, cleaning.name_key(heading))) }
+  NamesInUse { keys: Map.of(headings, heading => (heading, names.name_key(heading))) }
 }
 
 fn NamesInUse.has(self, name: Str, apart_from: Str? = none) -> Bool {
@@ -259,7 +257,7 @@ fn NamesInUse.has(self, name: Str, apart_from: Str? = none) -> Bool {
 spec fn headings_in(db: State, study_id: Str) -> [Text] { db.menus.row(study_id)?.headings else [] }
 
 spec fn is_struck(db: State, study_id: Str, name: Str) -> Bool {
-  db.full_cleaning_of(study_id).struck.has(name)
+  db.cleaned(study_id).names.struck.has(name)
 }
 
 fn check_has_section(menu: Menu, heading: Str) {

@@ -5,9 +5,9 @@ import text_search
 import extra/data_table { Query, ServerPage }
 import extra/text_order
 import server/backend { User }
-import ../share/card_sort { PileName, Sort }
+import ../share/card_sort { PileName }
 import ./access
-import ./cleaning { Cleaning }
+import ./cleaning { CleanedNames }
 import ./naming
 import ./state { State }
 
@@ -19,13 +19,14 @@ pub ListedName is fields.Fields
 export query page(user: User, db: State, study_id: Text, query: Query) -> ServerPage<ListedName> {
   claim succeeds == access.may_see_results(db, user, study_id)
 
-  access.Findings { sorts, cleaning, .. } = take access.findings_with_names(db, user, study_id)
-  members = cleaning.other_members()
-  var names = naming.count_writers(cleaning.applied_to(sorts)).map((heading, people) => ListedName {
+  access.Findings { sorts, cleaning, .. } = take access.findings(db, user, study_id)
+  cleaned = cleaning.applied_to(sorts)
+  members = cleaned.names.other_members()
+  var names = naming.count_writers(cleaned.sorts).map((heading, people) => ListedName {
     heading,
     people,
     members: members.get(heading) else [],
-    is_struck: cleaning.struck.has(heading),
+    is_struck: cleaned.names.struck.has(heading),
   })
 
   words = query.search_words()
@@ -53,29 +54,31 @@ export mutation merge(
 ) {
   claim if succeeds { keeps_similarities(old db, db, user, study_id) }
 
-  access.Findings { sorts, cleaning, .. } = take access.findings_with_names(db, user, study_id)
-  spellings = cleaning.spellings_of(sorts, names)
-  check_listed(sorts, cleaning, names)
-  check_not_struck(cleaning, names)
+  (cleaned, spellings) = look_up_listed(db, user, study_id, names)
+  if names.first_where(name => cleaned.struck.has(name)) is some(name) { fail struck_error(name) }
   if not names.has(heading) {
     fail calls.invalid("Choose one of these names as the heading.")
   }
 
-  if names.all(name => cleaning.name_key(name) == cleaning.name_key(heading)) {
+  if names.all(name => cleaned.name_key(name) == cleaned.name_key(heading)) {
     fail calls.invalid("Choose two or more names to merge.")
   }
 
-  save(edit db, user, study_id, cleaning.with_merged(spellings, heading))
+  save_names(edit db, user, study_id, cleaned.with_merged(spellings, heading))
 }
 
 export mutation separate(user: User, edit db: State, study_id: Text, name: Text) {
   claim if succeeds { keeps_similarities(old db, db, user, study_id) }
 
-  // Separating takes nothing from the sorts, so it doesn't read them.
-  cleaning = access.own_cleaning(db, user, study_id).current.in_every_spelling([])
-  if cleaning.merged.get(name) != name { fail calls.invalid("That's no longer a merged name.") }
-  check_not_struck(cleaning, [name])
-  save(edit db, user, study_id, cleaning.with_separated(name))
+  var saved = access.own_cleaning(db, user, study_id)
+  saved.current = saved.current.with_separated(name) catch refusal {
+    fail match refusal {
+      :not_merged => calls.invalid("That's no longer a merged name.")
+      :struck => struck_error(name)
+    }
+  }
+
+  db.cleanings.put(study_id, saved)
 }
 
 export mutation set_struck(
@@ -87,35 +90,50 @@ export mutation set_struck(
 ) {
   claim if succeeds { keeps_similarities(old db, db, user, study_id) }
 
-  access.Findings { sorts, cleaning, .. } = take access.findings_with_names(db, user, study_id)
-  spellings = cleaning.spellings_of(sorts, [name])
-  check_listed(sorts, cleaning, [name])
-  save(edit db, user, study_id, cleaning.with_struck(spellings, is_struck))
+  (cleaned, spellings) = look_up_listed(db, user, study_id, [name])
+  save_names(edit db, user, study_id, cleaned.with_struck(spellings, is_struck))
 }
 
-fn check_not_struck(cleaning: Cleaning, names: [Text]) {
-  if names.first_where(name => cleaning.struck.has(name)) is some(name) {
-    fail calls.invalid("“{name}” is struck. Restore it first.")
-  }
-}
+// Refuses a name that isn't listed. Returns the study's cleaned names, and every way that anyone
+// wrote these ones or their members, with the commonest first.
+fn look_up_listed(
+  db: State,
+  user: User,
+  study_id: Str,
+  names: [Text],
+) -> (CleanedNames, List<Text>) {
+  claim if succeeds { access.may_see_results(db, user, study_id) }
 
-fn check_listed(take handed_in: List<Sort>, cleaning: Cleaning, names: [Text]) {
+  // `State.rules` needs these for its proof about headings.
+  spec saved = db.cleaning_of(study_id).current
   claim if succeeds {
-    every name in names {
-      naming.was_written(old handed_in, name) or cleaning.is_chosen(name)
+    every name in names { db.was_written(study_id, name) or saved.is_chosen(name) }
+  }
+
+  claim if succeeds {
+    every name: Text {
+      if result.0.is_chosen(name) { saved.is_chosen(name) }
     }
   }
 
-  sorts = cleaning.applied_to(handed_in)
-  listed = Set.of(naming.commonest_first(sorts))
+  access.Findings { sorts, cleaning, .. } = take access.findings(db, user, study_id)
+  written = naming.commonest_first(sorts)
+  cleaned = cleaning.applied_to(sorts)
+  listed = Set.of(naming.commonest_first(cleaned.sorts))
   if names.first_where(name => not listed.has(name)) is some(name) {
     fail calls.invalid("“{name}” is no longer in the list.")
   }
+
+  (cleaned.names, cleaned.names.spellings_of(names, written))
 }
 
-fn save(edit db: State, user: User, study_id: Str, take cleaning: Cleaning) {
+fn struck_error(name: Str) -> calls.CallError {
+  calls.invalid("“{name}” is struck. Restore it first.")
+}
+
+fn save_names(edit db: State, user: User, study_id: Str, take names: CleanedNames) {
   var saved = access.own_cleaning(db, user, study_id)
-  saved.current = cleaning
+  saved.current = saved.current.with_names(names)
   db.cleanings.put(study_id, saved)
 }
 

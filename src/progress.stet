@@ -56,7 +56,7 @@ export query so_far(user: User, db: State, study_id: Text) -> Progress {
   Progress { ..Progress(study, hands, saved.current), recounts: saved.recounts }
 }
 
-pub fn Progress.new(study: Study, hands: [Hand], cleaning: Cleaning = Cleaning {}) -> Progress {
+pub fn Progress.new(study: Study, hands: [Hand], cleaning: Cleaning = Cleaning()) -> Progress {
   claim result.handed_in == hands.count(hand => hand.is_handed_in)
   claim result.unfinished == hands.size - result.handed_in
   claim if cleaning.left_out.is_empty() {

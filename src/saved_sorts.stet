@@ -37,16 +37,12 @@ pub spec fn State.cleaning_of(self, study_id: Str) -> SavedCleaning {
   @cleanings.row(study_id) else SavedCleaning {}
 }
 
-pub spec fn State.full_cleaning_of(self, study_id: Str) -> Cleaning {
-  @cleaning_of(study_id).current.in_every_spelling(@handed_in(study_id))
-}
-
 // The sorts that count.
 pub spec fn State.counted(self, study_id: Str) -> [Sort] {
   cleaning.all_but(@handed_in(study_id), @cleaning_of(study_id).current.left_out)
 }
 
-// The same, with each merged name written as its heading.
-pub spec fn State.cleaned(self, study_id: Str) -> [Sort] {
-  @full_cleaning_of(study_id).applied_to(@handed_in(study_id))
+// The same with each merged name written as its heading, and which names are merged or struck.
+pub spec fn State.cleaned(self, study_id: Str) -> cleaning.Cleaned {
+  @cleaning_of(study_id).current.applied_to(@handed_in(study_id))
 }

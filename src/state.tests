@@ -132,7 +132,7 @@ test "a participant wrote every heading, in a sort that they handed in to that s
 }
 
 fn leaving_out(positions: [Size]) -> SavedCleaning {
-  SavedCleaning { current: cleaning.Cleaning { left_out: Set.of(positions) } }
+  SavedCleaning { current: Cleaning(left_out: Set.of(positions)) }
 }
 
 // Ann and Cy have handed in their sorts, and Bo hasn't.

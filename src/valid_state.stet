@@ -32,8 +32,9 @@ spec fn State.has_written_headings(self, study_id: Text) -> Bool {
 // A merged name's heading may go in the menu, even once its writers are left out.
 spec fn State.has_written_merges(self, study_id: Text) -> Bool {
   saved = @cleanings.row(study_id) else return true
-  @studies.row(study_id)?.stage == :closed
-    and every _, heading in saved.current.merged { @was_written(study_id, heading) }
+  @studies.row(study_id)?.stage == :closed and every name: Text {
+    if saved.current.is_chosen(name) { @was_written(study_id, name) }
+  }
 }
 
 // Someone has handed in a sort of this study that has a pile with just this name.
