@@ -7,7 +7,7 @@ import unicode
 pub fn key_of(name: Str) -> Text {
   var shown = ""
   for char in name.chars {
-    if not is_unseen(char) { shown.push_char(plain(char)) }
+    if equated(char) is some(plain) and not is_unseen(plain) { shown.push_char(plain) }
   }
 
   unicode.name_key(unicode.words(shown).join(" "))
@@ -15,36 +15,37 @@ pub fn key_of(name: Str) -> Text {
 
 pub fn looks_blank(name: Str) -> Bool {
   for char in name.chars {
-    if not plain(char).is_space() and not is_unseen(char) { return false }
+    if equated(char) is some(plain) and not plain.is_space() and not is_unseen(plain) {
+      return false
+    }
   }
 
   true
 }
 
-// Whether an earlier release may have given this name another key. A saved cleaning can only have
-// told two lookalikes apart if that's true of one of them, so keep it up to date with `key_of`.
+// Whether an earlier release may have given this name another key. It's much quicker than `key_of`.
 pub fn had_another_key(name: Str) -> Bool {
   for char in name.chars {
-    if plain(char) != char or is_placeholder(char) { return true }
+    if equated(char) != char { return true }
   }
 
   false
 }
 
-table plain(char: Char) -> Char {
-  '‘' or '’' => '\''
-  '“' or '”' => '"'
-  '\u{2800}' => ' '  // the blank Braille cell
-  else       => char
+// All that has changed in the keys since the first release, which a test checks. A character counts
+// as another, or as none if it doesn't show. To make more names the same, add a row.
+table equated(char: Char) -> Char? {
+  '‘' or '’'              => '\''
+  '“' or '”'              => '"'
+  '\u{2800}'              => ' '   // the blank Braille cell
+  '\u{fff9}'..='\u{fffc}' => none  // These mark an annotation, or stand for an object.
+  else                    => char
 }
 
 fn is_unseen(char: Char) -> Bool {
   is_control = char is '\u{0}'..='\u{1f}' | '\u{7f}'..='\u{9f}'
-  (is_control and not char.is_space()) or is_placeholder(char) or unicode.is_default_ignorable(char)
+  (is_control and not char.is_space()) or unicode.is_default_ignorable(char)
 }
-
-// These mark an annotation, or stand for an object.
-fn is_placeholder(char: Char) -> Bool { char is '\u{fff9}'..='\u{fffc}' }
 
 expect key_of("Pay\ttax") == key_of("pay tax") and key_of("Pay tax") != key_of("Paytax")
 expect key_of("Résumé") != key_of("Resume")
