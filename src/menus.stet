@@ -2,11 +2,10 @@
 import calls { Seen }
 import extra/data_table { Query, ServerPage }
 import server/backend { User }
-import ../share/card_sort { Sort }
-import ../share/lookalikes { key_of }
-import ../share/site_menu { Agreement, Menu, headings_at_hand, sections_of }
+import ../share/site_menu { Agreement, Menu, sections_of }
 import ./access
-import ./cleaning { Cleaned, CleanedNames }
+import ./cleaning { Cleaned }
+import ./heading_choices { HeadingChoices }
 import ./name_list { has_words }
 import ./naming { Suggestion }
 import ./proposal
@@ -26,30 +25,13 @@ export query one(user: User, db: State, study_id: Text) -> ShownMenu {
   claim succeeds == access.may_see_results(db, user, study_id)
   claim if succeeds { db.menus.row(study_id)?.headings == result.headings }
 
-  menu = access.own_menu(db, user, study_id)
-  Cleaned { sorts, names } = take cleaned(db, user, study_id)
-  ShownMenu(menu, sorts, names, access.own_cleaning(db, user, study_id).has_changed())
-}
-
-fn ShownMenu.new(
-  menu: Menu,
-  sorts: [Sort],
-  names: CleanedNames,
-  has_cleaning_changed: Bool,
-) -> ShownMenu {
-  Menu { agreement, headings, is_edited } = menu
-  struck = names.struck
-  spellings = naming.spellings_in(sorts)
-  in_use = NamesInUse(headings, names)
-
-  var suggestions = Map<Text, List<Suggestion>>()
-  for section in sections_of(headings) {
-    given = naming.suggest(sorts, spellings, section.cards)
-    suggestions[section.heading] =
-      offered(section.heading, given, spellings, in_use, struck, headings_at_hand)
-  }
-
-  struck_headings = suggestions.keys().filter(heading => struck.has(heading))
+  Menu { agreement, headings, is_edited } = access.own_menu(db, user, study_id)
+  has_cleaning_changed = access.own_cleaning(db, user, study_id).has_changed()
+  results = cleaned(db, user, study_id)
+  sections = sections_of(headings)
+  struck_headings = sections.map(it => it.heading).filter(it => results.names.struck.has(it))
+  options = HeadingChoices(headings, results)
+  suggestions = Map.of(sections, section => (section.heading, options.at_hand(section)))
   ShownMenu { agreement, headings, is_edited, has_cleaning_changed, struck_headings, suggestions }
 }
 
@@ -67,40 +49,11 @@ export query choices(
   menu = access.own_menu(db, user, study_id)
   check_has_section(menu, heading)
   cards = sections_of(menu.headings).filter(it => it.heading == heading).flat_map(it => it.cards)
-  Cleaned { sorts, names } = take cleaned(db, user, study_id)
+  options = HeadingChoices(menu.headings, cleaned(db, user, study_id))
   words = query.search_words()
-  spellings = naming.spellings_in(sorts)
-  var given = naming.suggest(sorts, spellings, cards)
-  given.retain(it => has_words(it.heading, words))
-  in_use = NamesInUse(menu.headings, names)
-  all = offered(heading, given, spellings, in_use, names.struck, given.size)
-  query.page_of(all.filter(it => it.heading != heading))
-}
-
-// Of the names that a section's cards were given, keeps its own, spelled as its heading is, and the
-// first `most` of the others that it may take.
-fn offered(
-  heading: Str,
-  given: [Suggestion],
-  spellings: naming.Spellings,
-  in_use: NamesInUse,
-  struck: Set<Text>,
-  most: Int,
-) -> List<Suggestion> {
-  (own_spelling, own_key) = (spellings.get(heading), key_of(heading))
-  var kept = List<Suggestion>(), others = 0
-  for suggestion in given {
-    name = suggestion.heading
-    if others == most and name != own_spelling { continue }  // Keys are slow to work out.
-    if key_of(name) == own_key {
-      kept.push(Suggestion { ..suggestion, heading })
-    } else if not in_use.has(name, apart_from: heading) and not struck.has(name) {
-      kept.push(suggestion)
-      others += 1
-    }
-  }
-
-  kept
+  var names = options.given_to(cards)
+  names.retain(it => has_words(it.heading, words) and options.verdict(it.heading, heading) is :free)
+  query.page_of(names)
 }
 
 export mutation choose_heading(
@@ -130,17 +83,15 @@ export mutation choose_heading(
 
   menu = access.own_menu(db, user, study_id)
   check_has_section(menu, current)
-  Cleaned { sorts, names } = take cleaned(db, user, study_id)
-  heading = naming.spellings_in(sorts).get(chosen) else fail calls.invalid(
+  options = HeadingChoices(menu.headings, cleaned(db, user, study_id))
+  heading = options.usual_spelling(chosen) else fail calls.invalid(
     "A heading has to be a name that a participant wrote, and that's listed under Names."
   )
-  if names.struck.has(heading) {
-    fail calls.invalid("That name is struck, so it can't be chosen.")
-  }
-
-  if key_of(heading) == key_of(current) { return }
-  if NamesInUse(menu.headings, names).has(heading, apart_from: current) {
-    fail calls.invalid("Another section already has that heading.")
+  match options.verdict(heading, current) {
+    :struck | :own(true) => fail calls.invalid("That name is struck, so it can't be chosen.")
+    :taken => fail calls.invalid("Another section already has that heading.")
+    :own(false) => return
+    :free => {}
   }
 
   headings = menu.headings.map(other => if other == current { heading } else { other })
@@ -173,17 +124,11 @@ export mutation split_off(user: User, edit db: State, study_id: Text, card: Size
   }
 
   menu = access.own_menu(db, user, study_id)
-  Cleaned { sorts, names } = take cleaned(db, user, study_id)
-  spellings = naming.spellings_in(sorts)
-  suggestions = naming.suggest(sorts, spellings, [card])
-  in_use = NamesInUse(menu.headings, names)
-  best = suggestions.first_where(
-    it => not names.struck.has(it.heading) and not in_use.has(it.heading)
+  options = HeadingChoices(menu.headings, cleaned(db, user, study_id))
+  given = options.given_to([card])
+  best = given.first_where(it => options.verdict(it.heading) is :free) else fail calls.invalid(
+    "Nobody gave this card a name that isn't already in the menu, struck or left out."
   )
-    else fail calls.invalid(
-      "Nobody gave this card a name that isn't already in the menu, struck or left out."
-    )
-  proof naming.spelling_keeps_the_name(sorts, spellings, best.heading, [card])
   db.menus.put(study_id, with_card_under(menu, card, best.heading))
 }
 
@@ -236,22 +181,6 @@ fn cleaned(db: State, user: User, study_id: Str) -> Cleaned {
 
   access.Findings { sorts, cleaning, .. } = take access.findings(db, user, study_id)
   cleaning.applied_to(sorts)
-}
-
-// A heading stays as it was written, though its name may since have been merged, or have another
-// commonest spelling. So this has each heading's key, to compare by.
-type NamesInUse { keys: Map<Text, Text> }
-
-fn NamesInUse.new(headings: [Text], names: CleanedNames) -> NamesInUse {
-  claim every heading in headings { result.keys.has(heading) }
-
-  NamesInUse { keys: Map.of(headings, heading => (heading, names.name_key(heading))) }
-}
-
-fn NamesInUse.has(self, name: Str, apart_from: Str? = none) -> Bool {
-  if @keys.has(name) and name != apart_from { return true }
-  key = key_of(name)
-  @keys.any((heading, its_key) => its_key == key and heading != apart_from)
 }
 
 spec fn headings_in(db: State, study_id: Str) -> [Text] { db.menus.row(study_id)?.headings else [] }

@@ -28,7 +28,7 @@ pub spec fn is_same_name(a: Str, b: Str) -> Bool {
   lookalikes.key_of(a) returns _ and has_key(b, lookalikes.key_of(a))
 }
 
-spec fn has_key(name: Str, key: Str) -> Bool {
+pub spec fn has_key(name: Str, key: Str) -> Bool {
   lookalikes.key_of(name) returns _ and lookalikes.key_of(name) == key
 }
 
