@@ -7,7 +7,7 @@ import server/private_rows
 import ../share/card_sort { Sort }
 import ../share/site_menu { Menu }
 import ./cleaning { Cleaning, SavedCleaning }
-import ./dealing { Hand }
+import ./dealing { HandSummary }
 import ./naming
 import ./roles { Role }
 import ./state { State }
@@ -197,7 +197,7 @@ pub fn own_sort(db: State, user: User, study_id: Str) -> Sort? {
 }
 
 // This is for dealing and counting. It says nothing about anyone's piles.
-pub fn hands(db: State, study_id: Str, reading: Reading) -> List<Hand> {
+pub fn hands(db: State, study_id: Str, reading: Reading) -> List<HandSummary> {
   claim identical(result, db.all_sorts_in(study_id).map(sort => hand_of(sort, reading)))
 
   db.sort_keys(study_id).map(key => {
@@ -210,19 +210,19 @@ pub fn hands(db: State, study_id: Str, reading: Reading) -> List<Hand> {
 // Once a sort is handed in, its hand is counted without the cards that are set aside.
 pub type Reading = as_dealt | as_counted
 
-pub fn read_hand(sort: Sort, reading: Reading) -> Hand {
+pub fn read_hand(sort: Sort, reading: Reading) -> HandSummary {
   claim identical(result, hand_of(sort, reading))
 
   is_counted = reading is :as_counted and sort.is_handed_in
   if is_counted and not sort.set_aside.is_empty() {
-    return Hand { cards: sort.hand.difference(sort.set_aside), is_handed_in: true }
+    return HandSummary { cards: sort.hand.difference(sort.set_aside), is_handed_in: true }
   }
 
-  Hand { cards: sort.hand, is_handed_in: sort.is_handed_in }
+  HandSummary { cards: sort.hand, is_handed_in: sort.is_handed_in }
 }
 
-pub spec fn hand_of(sort: Sort, reading: Reading) -> Hand {
+pub spec fn hand_of(sort: Sort, reading: Reading) -> HandSummary {
   is_whole = reading is :as_dealt or not sort.is_handed_in or sort.set_aside.is_empty()
   cards = if is_whole { sort.hand } else { sort.hand.difference(sort.set_aside) }
-  Hand { cards, is_handed_in: sort.is_handed_in }
+  HandSummary { cards, is_handed_in: sort.is_handed_in }
 }

@@ -7,7 +7,8 @@ import ./account_mail
 import ./roles { Role }
 import ./state { database, State }
 
-pub type UserName = state.UserName
+// A name that someone gives now. A form shows the message that follows the `where`.
+pub type UserName = state.SavedUserName
   where not looks_blank(it), "Enter a name of up to 100 characters."
 
 pub fn name_of(db: State, user_id: Str) -> Text { db.names.get(user_id) else "" }

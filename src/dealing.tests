@@ -1,8 +1,8 @@
-fn deal_to(people: Int, card_count: Size, hand_size: Size, seed: u32) -> List<Hand> {
-  var hands = List<Hand>()
+fn deal_to(people: Int, card_count: Size, hand_size: Size, seed: u32) -> List<HandSummary> {
+  var hands = List<HandSummary>()
   for person in 0..people {
     cards = deal(card_count, hand_size, hands, Int(seed) + person)
-    hands.push(Hand { cards })
+    hands.push(HandSummary { cards })
   }
 
   hands
@@ -23,13 +23,13 @@ test "no card is dealt twice more than another" (
 
 // Random hands would leave 24 of the 190 pairs untested, on average.
 test "eight hands of half the cards leave few pairs untested" {
-  dealt = times_dealt(20, deal_to(8, 20, 10, u32(each(0..20))))
-  expect dealt.sum(row => row.count(times => times == 0)) / 2 <= 8
+  weights = pair_weights(20, deal_to(8, 20, 10, u32(each(0..20))))
+  expect weights.sum(row => row.count(weight => weight == 0)) / 2 <= 8
 }
 
 test "cards that were dealt and never sorted are dealt again first" {
-  abandoned = Hand { cards: Set.of([0, 1]) }
-  finished = Hand { cards: Set.of([2, 3]), is_handed_in: true }
+  abandoned = HandSummary { cards: Set.of([0, 1]) }
+  finished = HandSummary { cards: Set.of([2, 3]), is_handed_in: true }
   expect deal(4, 2, [abandoned, finished], each(0..8)).keys().sorted() == [0, 1]
 }
 

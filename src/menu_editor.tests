@@ -68,11 +68,11 @@ test "regrouping at a lower similarity joins sections, and asks before undoing e
 test "a card that nobody sorted is in the menu, marked as a guess" with test_tabs {
   play(() => {
     rita = researcher()
-    (id, left_out) = thin_study(rita)
+    (id, never_sorted) = thin_study(rita)
     tab = rita.open_tab("/studies/{id}")
     expect outline(tab).join(" ") == "Papers License Birth Tax"
     marks = tab.texts(css(".card-title"))
-      .map(title => Text(if title == left_out { "A guess" } else { "100%" }))
+      .map(title => Text(if title == never_sorted { "A guess" } else { "100%" }))
     expect tab.texts(css(".fit")) == marks
   })
 }

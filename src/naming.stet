@@ -71,8 +71,8 @@ pub fn suggest(sorts: [Sort], spellings: Spellings, cards: [Size]) -> List<Sugge
     }
 
     proof card_sort.keeps_its_rules(sort)
-    dealt = cards.count(card => sort.knows(card))
-    if dealt == 0 or not sort.is_handed_in { continue }
+    known = cards.count(card => sort.knows(card))
+    if known == 0 or not sort.is_handed_in { continue }
 
     // One person can have several piles with one name, as when names are merged.
     var counted_for = List<Str>()
@@ -99,7 +99,7 @@ pub fn suggest(sorts: [Sort], spellings: Spellings, cards: [Size]) -> List<Sugge
         suggestion.people += 1
       }
 
-      suggestion.score += pile_score(shared, pile.cards.size, dealt)
+      suggestion.score += pile_score(shared, pile.cards.size, known)
     }
   }
 
@@ -110,6 +110,6 @@ pub fn suggest(sorts: [Sort], spellings: Spellings, cards: [Size]) -> List<Sugge
 
 // A pile scores for each of the cards that it has, scaled by how closely it matches those of them
 // that its maker was dealt and knew. So a big pile called "Other" scores little.
-fn pile_score(shared: Int, pile_size: Int, dealt: Int) -> Int {
-  1000 * shared * shared / (pile_size + dealt - shared)
+fn pile_score(shared: Int, pile_size: Int, known: Int) -> Int {
+  1000 * shared * shared / (pile_size + known - shared)
 }

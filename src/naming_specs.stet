@@ -36,11 +36,11 @@ pub spec fn is_name_for(sorts: [Sort], name: Str, cards: [Size]) -> Bool {
   was_written(sorts, name) and any card in cards { was_given(sorts, name, card) }
 }
 
-// Whatever name anyone gave to one of the cards, it or a lookalike is among the headings, or is set
-// aside.
+// Whatever name anyone gave to one of the cards, it or a lookalike is among the headings, or is
+// ruled out.
 pub spec fn has_every_name_for(
   headings: [Text],
-  set_aside: Set<Text>?,
+  ruled_out: Set<Text>?,
   sorts: [Sort],
   cards: [Size],
 ) -> Bool {
@@ -50,7 +50,7 @@ pub spec fn has_every_name_for(
     every pile in sort.piles {
       if sort.is_handed_in and any card in cards { pile.cards.has(card) } {
         (any heading in headings { is_same_name(pile.name, heading) })
-          or (set_aside is some(names) and any name in names { is_same_name(pile.name, name) })
+          or (ruled_out is some(names) and any name in names { is_same_name(pile.name, name) })
       }
     }
   }
@@ -81,7 +81,7 @@ pub proof fn spelling_keeps_the_name(
 
 pub proof fn suggestions_have_every_name(
   headings: [Text],
-  set_aside: Set<Text>?,
+  ruled_out: Set<Text>?,
   suggestions: [Suggestion],
   sorts: [Sort],
   spellings: Spellings,
@@ -90,16 +90,16 @@ pub proof fn suggestions_have_every_name(
   require every written, usual in spellings { is_same_name(written, usual) }
   require leaves_no_name_out(suggestions, sorts, spellings, cards)
   require every suggestion in suggestions {
-    headings.has(suggestion.heading) or set_aside?.has(suggestion.heading) == true
+    headings.has(suggestion.heading) or ruled_out?.has(suggestion.heading) == true
   }
 
-  claim has_every_name_for(headings, set_aside, sorts, cards)
+  claim has_every_name_for(headings, ruled_out, sorts, cards)
 
   prove every sort in sorts {
     every pile in sort.piles {
       if sort.is_handed_in and any card in cards { pile.cards.has(card) } {
         spellings.get(pile.name) is some(usual)
-          and (headings.has(usual) or set_aside?.has(usual) == true)
+          and (headings.has(usual) or ruled_out?.has(usual) == true)
           and is_same_name(pile.name, usual)
       }
     }

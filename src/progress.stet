@@ -4,7 +4,7 @@ import fields
 import server/backend { User }
 import ./access
 import ./cleaning { Cleaning }
-import ./dealing { Hand }
+import ./dealing { HandSummary }
 import ./state { State }
 import ./study { Study }
 
@@ -56,7 +56,11 @@ export query so_far(user: User, db: State, study_id: Text) -> Progress {
   Progress { ..Progress(study, hands, saved.current), recounts: saved.recounts }
 }
 
-pub fn Progress.new(study: Study, hands: [Hand], cleaning: Cleaning = Cleaning()) -> Progress {
+pub fn Progress.new(
+  study: Study,
+  hands: [HandSummary],
+  cleaning: Cleaning = Cleaning(),
+) -> Progress {
   claim result.handed_in == hands.count(hand => hand.is_handed_in)
   claim result.unfinished == hands.size - result.handed_in
   claim if cleaning.left_out.is_empty() {
@@ -70,12 +74,12 @@ pub fn Progress.new(study: Study, hands: [Hand], cleaning: Cleaning = Cleaning()
   counted = cleaning.counted(finished)
   prove if cleaning.left_out.is_empty() { identical(counted, hands.filter(it => it.is_handed_in)) }
   card_count = study.cards.size
-  dealt = dealing.times_dealt(card_count, counted)
+  weights = dealing.pair_weights(card_count, counted)
 
   cards = List.filled_by(card_count, card => CardProgress {
     title: study.cards[card].wording.title,
     sorted_by: counted.count(hand => hand.cards.has(card)),
-    untested_pairs: count_strangers(dealt[card], card),
+    untested_pairs: count_strangers(weights[card], card),
   })
 
   // Each pair is counted by both of its cards.
@@ -100,10 +104,10 @@ pub fn Progress.is_behind(self, other: Progress) -> Bool {
 fn Progress.unsorted_cards(self) -> Int { @cards.count(card => card.sorted_by == 0) }
 
 // How many other cards this one has never been dealt with.
-fn count_strangers(meetings: [Int], card: Size) -> Int {
+fn count_strangers(weights: [Int], card: Size) -> Int {
   var count = 0
-  for other, times in meetings {
-    if other != card and times == 0 { count += 1 }
+  for other, weight in weights {
+    if other != card and weight == 0 { count += 1 }
   }
 
   count

@@ -100,8 +100,8 @@ pub fn propose(
   // Guesses take no name out of the menu.
   spec in_use = named.filter_map(name => name)
   prove every group in groups {
-    if naming.has_every_name_for(in_use, set_aside(struck, named[group[0]]), sorts, group) {
-      naming.has_every_name_for(headings, set_aside(struck, named[group[0]]), sorts, group)
+    if naming.has_every_name_for(in_use, ruled_out(struck, named[group[0]]), sorts, group) {
+      naming.has_every_name_for(headings, ruled_out(struck, named[group[0]]), sorts, group)
     }
   }
 
@@ -141,7 +141,7 @@ fn name_groups(
           and result[group[0]] == result[other[0]] {
         naming.has_every_name_for(
           result.filter_map(name => name),
-          set_aside(struck, result[group[0]]),
+          ruled_out(struck, result[group[0]]),
           sorts,
           group,
         )
@@ -187,18 +187,18 @@ fn name_groups(
 
   prove every at, all in given {
     every it in all {
-      suggestions[at].has(it) or set_aside(struck, names[at])?.has(it.heading) == true
+      suggestions[at].has(it) or ruled_out(struck, names[at])?.has(it.heading) == true
     }
   }
 
   prove every at, group in groups {
     if (every choice in suggestions[at] { names.has(some(choice.heading)) }) {
-      naming.has_every_name_for(in_use, set_aside(struck, names[at]), sorts, group)
+      naming.has_every_name_for(in_use, ruled_out(struck, names[at]), sorts, group)
     }
   } by {
     naming.suggestions_have_every_name(
       in_use,
-      set_aside(struck, names[at]),
+      ruled_out(struck, names[at]),
       given[at],
       sorts,
       spellings,

@@ -34,14 +34,14 @@ spec fn keeps_groups_apart(
           and other.size >= 2
           and similarity.were_tested(sorts, group, other)
           and headings.get(group[0]) == headings.get(other[0]) {
-        naming.has_every_name_for(headings, set_aside(struck, headings.get(group[0])), sorts, group)
+        naming.has_every_name_for(headings, ruled_out(struck, headings.get(group[0])), sorts, group)
       }
     }
   }
 }
 
 // Struck names are of no use to a group, unless it has had to take one.
-spec fn set_aside(struck: Set<Text>, heading: Text?) -> Set<Text>? {
+spec fn ruled_out(struck: Set<Text>, heading: Text?) -> Set<Text>? {
   if heading is some(name) and struck.has(name) { none } else { struck }
 }
 

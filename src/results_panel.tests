@@ -35,13 +35,13 @@ test "the table has each pair's similarity, in the menu's order" with test_tabs 
 test "pairs that were never dealt together are marked untested" with test_tabs {
   play(() => {
     rita = researcher()
-    (id, left_out) = thin_study(rita)
+    (id, never_sorted) = thin_study(rita)
     tab = rita.open_tab("/studies/{id}?show=similarity")
     expect tab.count(css("td.untested")) == 4 and tab.texts(css("td.tested")) == ["100", "100"]
     expect tab.count(css("td.thin")) == 2
     tab.click("Pairs")
     expect tab.texts(css("td:last-child")) == ["100%", "Untested", "Untested"]
-    expect tab.texts(css("tbody tr")).map(row => row.contains(left_out)) == [false, true, true]
+    expect tab.texts(css("tbody tr")).map(row => row.contains(never_sorted)) == [false, true, true]
     expect download(tab, "Every pair, as CSV").count(row => row.ends_with(",0,0,untested")) == 2
   })
 }

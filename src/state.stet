@@ -14,13 +14,14 @@ import ./cleaning { Cleaning, SavedCleaning }
 import ./roles { Role }
 import ./study { Stage, Study }
 
-// A form shows the message that follows each `where`.
-pub type UserName = Text
+// This allows names that only look blank, since some were saved. A new one is an
+// `account.UserName`, which doesn't.
+pub type SavedUserName = Text
   where not it.is_blank() and it.char_count() <= 100, "Enter a name of up to 100 characters."
 
 // access.stet says who may see which rows.
 pub type State {
-  pub names: store.Table<Text, UserName> = store.Table(),  // by user id
+  pub names: store.Table<Text, SavedUserName> = store.Table(),  // by user id
   pub studies: store.Table<Text, Study> = store.Table(),   // by id
 
   // By study and participant. Each is private to its participant.
