@@ -149,6 +149,8 @@ fn Cleaning.headings_by_key(self) -> Map<Text, PileName> {
   // Merged names that have a member in common become one.
   var headings = Map<Text, PileName>()
   for spelling, heading in @merged {
+    invariant every _, it in headings { @is_chosen(it) }
+
     keys = [key_of(spelling), key_of(heading)]
     earlier = keys.filter_map(key => headings.get(key))
     chosen = min(heading, earlier.min() else heading)
