@@ -4,8 +4,6 @@
 .tray progress { width: 100% }
 .tray .card-list { min-height: 3.5rem; max-height: max(12rem, 100dvh - 20rem); overflow-y: auto }
 
-input { font-weight: 600 }
-input:placeholder-shown { border-style: dashed; background: none; font-weight: 400 }
 
 /* The list lies over the words, so that the whole box takes a drop. */
 .new-pile { display: grid; border: 2px dashed var(--input); border-radius: 12px }

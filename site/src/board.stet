@@ -3,14 +3,13 @@ import icons { Icon }
 import page
 import extra/sortable
 import widgets/menus
-import ../../share/card_sort { Pile, PileId, PileName, Sort, Step, tidy }
+import ../../share/card_sort { Pile, PileId, Sort, Step }
 import ../../share/lookalikes { looks_blank }
 import ../../src/sorting { DealtCard }
 import ./card_face { CardFace }
 
-// `sort` is the `saved` one after the steps that are on their way. `on.autosave` is a step that's
-// waited for, and fails if it can't be saved.
-pub view Board(sort: Sort, saved: Sort, cards: List<DealtCard>, on.step: Step, on.autosave: Step) {
+// `name_field` is given each pile and its number.
+pub view Board(sort: Sort, cards: List<DealtCard>, name_field: view(Pile, Int), on.step: Step) {
   live unsorted = look_up(cards, sort.unsorted())
 
   // The unsorted cards come first, then each pile, an empty list that starts a new pile, and last
@@ -47,13 +46,17 @@ pub view Board(sort: Sort, saved: Sort, cards: List<DealtCard>, on.step: Step, o
     <div class="piles">
       for at, pile in sort.piles {
         <div class="pile">
-          <PileTop
-            pile={pile}
-            saved_name={saved.piles.first_where(it => it.id == pile.id)?.name else ""}
-            number={at + 1}
-            on.step={on.step(value)}
-            on.autosave={await on.autosave(value)}
-          />
+          <div class="pile-top">
+            name_field(pile, at + 1)
+            <button
+              class="ghost icon"
+              aria-label="Break up pile {at + 1}"
+              data-tip="Put its cards back"
+              on.click={on.step(:break_up(pile.id))}
+            >
+              <Icon name={icons.undo_2}/>
+            </button>
+          </div>
           <sortable.Column
             board={@board}
             index={at + 1}
@@ -96,70 +99,6 @@ pub view Board(sort: Sort, saved: Sort, cards: List<DealtCard>, on.step: Step, o
         </sortable.Column>
       </div>
     </div>
-  </div>
-}
-
-view PileTop(pile: Pile, saved_name: PileName, number: Int, on.step: Step, on.autosave: Step) {
-  var typed: PileName? = none
-
-  // What leaving the field still has to save. Saving a name twice could undo another device's.
-  var unsaved: Step? = none
-
-  // Saving trims a name that may be half typed, so the field shows the typing until it's left or
-  // the pile is renamed elsewhere.
-  live shown = if @typed is some(name) and (@unsaved is not none or tidy(name) == pile.name) {
-    name
-  } else {
-    pile.name
-  }
-
-  action save_at_a_pause(name: PileName) {
-    restart if running
-
-    @unsaved = :rename(pile.id, name)
-    await sleep(1s)
-    save(name)
-  }
-
-  action save(name: PileName) {
-    overlap if running
-
-    @unsaved = none
-    await on.autosave(:rename(pile.id, name)) catch failure {
-      if @typed == name { @unsaved = :rename_from(pile.id, saved_name, name) }
-      fail failure
-    }
-  }
-
-  fn finish_naming() {
-    save_at_a_pause.stop()
-    @typed = none
-    if @unsaved.take() is some(step) { on.step(step) }
-  }
-
-  <div class="pile-top">
-    <input
-      aria-label="Name of pile {number}"
-      placeholder="Name pile {number}"
-      maxlength="60"
-      autocomplete="off"
-      data-never-store=""
-      value={@shown}
-      on.input={
-        @typed = value
-        save_at_a_pause(value)
-      }
-      on.change={finish_naming()}
-      on.blur={finish_naming()}
-    />
-    <button
-      class="ghost icon"
-      aria-label="Break up pile {number}"
-      data-tip="Put its cards back"
-      on.click={on.step(:break_up(pile.id))}
-    >
-      <Icon name={icons.undo_2}/>
-    </button>
   </div>
 }
 

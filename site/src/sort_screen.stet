@@ -5,6 +5,7 @@ import ../../share/card_sort { Sort, Step }
 import ../../src/sorting { DealtCard, Offer }
 import ./board { Board, FinishedPiles }
 import ./layout { Shell }
+import ./pile_name { PileNameField }
 
 view SortScreen(id: Text) at "/sort/{id}" in Shell {
   live desk = await Server.sorting.desk(id)
@@ -82,13 +83,11 @@ view Sorting(offer: Offer, saved: Sort, cards: List<DealtCard>) {
       </button>
     </header>
     if not offer.instructions.is_empty() { <p class="instructions">{offer.instructions}</p> }
-    <Board
-      sort={@sort}
-      saved={saved}
-      cards={cards}
-      on.step={Server.sorting.arrange(offer.id, value)}
-      on.autosave={await Server.sorting.arrange(offer.id, value)}
-    />
+    <Board sort={@sort} cards={cards} on.step={Server.sorting.arrange(offer.id, value)}>
+      view name_field(pile, number) {
+        <PileNameField study_id={offer.id} saved={saved} pile={pile} number={number}/>
+      }
+    </Board>
     <p class="hint">
       <Icon name={icons.lock}/>"Each move is saved, so you can stop and come back later."
     </p>
