@@ -22,7 +22,7 @@ pub type SavedUserName = Text
 // access.stet says who may see which rows.
 pub type State {
   pub names: store.Table<Text, SavedUserName> = store.Table(),  // by user id
-  pub studies: store.Table<Text, Study> = store.Table(),   // by id
+  pub studies: store.Table<Text, Study> = store.Table(),        // by id
 
   // By study and participant. Each is private to its participant.
   pub sorts: store.Table<(Text, Text), Private<Sort>> = store.Table(),

@@ -8,36 +8,45 @@ import ../../share/lookalikes { looks_blank }
 import ../../src/sorting { DealtCard }
 import ./card_face { CardFace }
 
+// Where a card can be dropped. `new_pile` is always empty, since a card dropped there starts a
+// pile.
+type Area = unsorted | pile(Pile) | new_pile | set_aside
+
 // `name_field` is given each pile and its number.
 pub view Board(sort: Sort, cards: List<DealtCard>, name_field: view(Pile, Int), on.step: Step) {
-  live unsorted = look_up(cards, sort.unsorted())
+  live sorted_count = cards.size - cards_in(:unsorted, sort, cards).size
 
-  // The unsorted cards come first, then each pile, an empty list that starts a new pile, and last
-  // the cards that are set aside.
-  live lists: List<List<DealtCard>> =
-    [@unsorted] + sort.piles.map(pile => look_up(cards, pile.cards)) + [[], set_aside(sort, cards)]
+  // The sortable board knows each area by its position here, which is also the order for the keys.
+  live areas: List<Area> =
+    [Area.unsorted] + sort.piles.map(pile => Area.pile(pile)) + [Area.new_pile, Area.set_aside]
+  live lists = @areas.map(area => cards_in(area, sort, cards))
   live board =
     sortable.board(@lists, card => card.number, card => card.wording.title, on.move: drop(value))
 
+  fn index_of(area: Area) -> Size { @areas.find(area) else panic("the board has every area") }
+
   fn drop(move: sortable.Move<Size>) {
-    if move.to.list == 0 { return on.step(:pick_up(move.id)) }
-    if move.to.list == @lists.size - 1 { return on.step(:set_aside(move.id)) }
-    pile_id = sort.piles.get(move.to.list - 1)?.id else new_pile_id()
-    on.step(:place(move.id, pile_id, move.before))
+    on.step(match @areas[move.to.list] {
+      :unsorted => :pick_up(move.id)
+      :pile(pile) => :place(move.id, pile.id, move.before)
+      :new_pile => :place(move.id, new_pile_id(), move.before)
+      :set_aside => :set_aside(move.id)
+    })
   }
 
   <div class="board" tabindex="-1">
     <div class="pile tray">
       <div class="pile-top">
         <h2>"Your cards"</h2>
-        <small class="muted">"{cards.size - @unsorted.size} of {cards.size} sorted"</small>
+        <small class="muted">"{@sorted_count} of {cards.size} sorted"</small>
       </div>
-      <progress
-        aria-label="Cards sorted"
-        max={cards.size}
-        value={cards.size - @unsorted.size}
-      ></progress>
-      <sortable.Column board={@board} index={0} label="Unsorted cards" class="card-list">
+      <progress aria-label="Cards sorted" max={cards.size} value={@sorted_count}></progress>
+      <sortable.Column
+        board={@board}
+        index={index_of(:unsorted)}
+        label="Unsorted cards"
+        class="card-list"
+      >
         view row(card) {
           <MovableCard card={card} sort={sort} on.step={on.step(value)}/>
         }
@@ -59,7 +68,7 @@ pub view Board(sort: Sort, cards: List<DealtCard>, name_field: view(Pile, Int), 
           </div>
           <sortable.Column
             board={@board}
-            index={at + 1}
+            index={index_of(:pile(pile))}
             label="Cards in {pile_label(pile, at)}"
             class="card-list"
           >
@@ -75,7 +84,7 @@ pub view Board(sort: Sort, cards: List<DealtCard>, name_field: view(Pile, Int), 
         </p>
         <sortable.Column
           board={@board}
-          index={sort.piles.size + 1}
+          index={index_of(:new_pile)}
           label="Start a pile"
           class="card-list"
         >
@@ -89,7 +98,7 @@ pub view Board(sort: Sort, cards: List<DealtCard>, name_field: view(Pile, Int), 
         </p>
         <sortable.Column
           board={@board}
-          index={@lists.size - 1}
+          index={index_of(:set_aside)}
           label="Cards set aside"
           class="card-list"
         >
@@ -134,7 +143,9 @@ pub view FinishedPiles(sort: Sort, cards: List<DealtCard>) {
       <div class="pile">
         <div class="pile-top"><h2>{pile_label(pile, at)}</h2></div>
         <ul class="card-list">
-          for card in look_up(cards, pile.cards) { <li><CardFace wording={card.wording}/></li> }
+          for card in cards_in(:pile(pile), sort, cards) {
+            <li><CardFace wording={card.wording}/></li>
+          }
         </ul>
       </div>
     }
@@ -142,15 +153,22 @@ pub view FinishedPiles(sort: Sort, cards: List<DealtCard>) {
       <div class="set-aside">
         <h2>"Set aside"</h2>
         <ul class="card-list">
-          for card in set_aside(sort, cards) { <li><CardFace wording={card.wording}/></li> }
+          for card in cards_in(:set_aside, sort, cards) {
+            <li><CardFace wording={card.wording}/></li>
+          }
         </ul>
       </div>
     }
   </div>
 }
 
-fn set_aside(sort: Sort, cards: [DealtCard]) -> List<DealtCard> {
-  cards.filter(card => sort.set_aside.has(card.number))
+fn cards_in(area: Area, sort: Sort, cards: [DealtCard]) -> List<DealtCard> {
+  match area {
+    :unsorted => look_up(cards, sort.unsorted())
+    :pile(pile) => look_up(cards, pile.cards)
+    :new_pile => []
+    :set_aside => cards.filter(card => sort.set_aside.has(card.number))
+  }
 }
 
 fn look_up(cards: [DealtCard], numbers: [Size]) -> List<DealtCard> {

@@ -5,7 +5,11 @@ import ../../src/sorting
 
 // What has become of the name that was last typed, until the field is left. `was` is the name that
 // the server had when the save failed.
-type Typing = idle | unsent(name: PileName) | sent(name: PileName) | failed(name: PileName, was: PileName)
+type Typing =
+  | idle
+  | unsent(name: PileName)
+  | sent(name: PileName)
+  | failed(name: PileName, was: PileName)
 
 // `saved` is the sort without the steps that are on their way to the server.
 pub view PileNameField(study_id: Text, saved: Sort, pile: Pile, number: Int) {
