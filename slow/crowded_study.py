@@ -4,101 +4,57 @@ set every card aside. It then uses all of the results, and cleans them.
 
 It takes a few minutes, so the gate doesn't run it:  stet build && slow/crowded_study.py tmp/main
 """
-import concurrent.futures, http.client, json, math, multiprocessing, os, re, socket, subprocess, sys, tempfile, time
+import concurrent.futures, math, multiprocessing, os, pathlib, socket, sys, tempfile
+
+sys.path.append(str(pathlib.Path(__file__).resolve().parent.parent / "test"))
+from support.server import Client, running
+from support.studies import close_study, deal, hand_in, lay_out, open_study, regroup, table_query
 
 CARDS, HAND, CAREFUL, CARELESS, UNSURE = 150, 40, 5000, 500, 500
 PEOPLE = CAREFUL + CARELESS + UNSURE
 PAGE_SIZE = 1000
-PASSWORD = "a long test password"
 
 
-class Client:
-    def __init__(self, port, number=0):
-        # One address may only sign up so many people in an hour.
-        source = (f"127.0.1.{number % 200 + 1}", 0)
-        self.connection = http.client.HTTPConnection("127.0.0.1", port, 90, source)
-        self.headers = {"content-type": "application/json", "origin": f"http://127.0.0.1:{port}"}
-
-    def call(self, export, **arguments):
-        self.connection.request("POST", f"/_calls/{export}", json.dumps(arguments), self.headers)
-        reply = self.connection.getresponse()
-        body = reply.read().decode()
-        assert reply.status == 200, f"{export} got {reply.status}: {body}"
-        if cookie := reply.getheader("set-cookie"):
-            self.headers["cookie"] = cookie.split(";")[0]
-        return json.loads(body)
+def address_of(number):
+    """One address may only sign up so many people in an hour."""
+    return f"127.0.1.{number % 200 + 1}"
 
 
-def join(port, number, code=None):
-    person = Client(port, number)
-    person.call("account/join", name="P", email=f"p{number}@example.com", password=PASSWORD, code=code)
-    return person
+def ask_for_code(server, number):
+    server.ask_to_join(number, address=address_of(number))
 
 
-def ask_for_code(port, number):
-    join(port, number)
-
-
-def take_part(port, study_id, number, code):
+def take_part(server, study_id, number, code):
     """Puts each card in a pile of its own, with a name of the most bytes that nobody else uses.
 
     Those who are careless put them all in "stuff", and those who are unsure then set them aside.
     """
-    person = join(port, number, code)
-    person.call("sorting/begin", study_id=study_id)
-    for card in person.call("sorting/desk", study_id=study_id)["sort"]["hand"]:
-        pile, name = str(card).zfill(36), f"{number} {card} ".ljust(60, "\U00010400")
-        if number >= CAREFUL:
-            pile, name = "all", "stuff"
-        for step in {"place": [card, pile, None]}, {"rename": [pile, name]}:
-            person.call("sorting/arrange", study_id=study_id, step=step)
-        if number >= CAREFUL + CARELESS:
-            person.call("sorting/arrange", study_id=study_id, step={"set_aside": card})
-    seen = person.call("sorting/desk", study_id=study_id)["sort"]
-    person.call("sorting/hand_in", study_id=study_id, seen=seen)
+    person = server.ask_to_join(number, code, address=address_of(number))
+    hand = deal(person, study_id)
+    if number < CAREFUL:
+        piles = {card: (str(card).zfill(36), f"{number} {card} ".ljust(60, "\U00010400")) for card in hand}
+    else:
+        piles = {card: ("all", "stuff") for card in hand}
+    lay_out(person, study_id, piles, unknown=hand if number >= CAREFUL + CARELESS else [])
+    hand_in(person, study_id)
 
 
-def wait_for(attempt):
-    for _ in range(120):
-        if found := attempt():
-            return found
-        time.sleep(1)
-    raise SystemExit("gave up waiting for the server")
-
-
-def all_codes(log):
-    log.seek(0)
-    mail = "".join(line for line in log if " mail: " in line)
-    codes = re.findall(r'to "p(\d+)@.*\n.*mail: +(\S+)\n', mail)
-    return codes if len(codes) == PEOPLE else None
-
-
-def signed_in_admin(port):
-    admin = Client(port)
-    admin.call("account/sign_in", email="admin@example.com", password=PASSWORD)
-    return admin
-
-
-def fill_study(port, log):
-    admin = signed_in_admin(port)
-    study_id = admin.call("studies/create", details=dict(title="Crowded", instructions="", hand_size=HAND))
-    admin.call("cards/add", study_id=study_id, lines="\n".join(f"Card {card}" for card in range(CARDS)))
-    admin.call("studies/open", seen=admin.call("studies/one", id=study_id))
+def fill_study(server):
+    study_id = open_study(server.signed_in("admin"), "Crowded", [f"Card {card}" for card in range(CARDS)], HAND)
     with multiprocessing.Pool(8) as pool:
-        pool.starmap(ask_for_code, [(port, number) for number in range(PEOPLE)])
-        codes = wait_for(lambda: all_codes(log))
-        pool.starmap(take_part, [(port, study_id, int(number), code) for number, code in codes])
+        pool.starmap(ask_for_code, [(server, number) for number in range(PEOPLE)])
+        codes = server.mailed_codes(range(PEOPLE))
+        pool.starmap(take_part, [(server, study_id, number, code) for number, code in enumerate(codes)])
     return study_id
 
 
-def query(search="", sort="", page=1):
-    return dict(search=search, filter="", sort=sort, page=page, page_size=PAGE_SIZE)
+def query(**choices):
+    return table_query(page_size=PAGE_SIZE, **choices)
 
 
 def every_row(admin, export, study_id, sort=""):
     def fetch(page):
-        client = Client(admin.connection.port)
-        client.headers = admin.headers
+        client = Client(admin.server, cookie=admin.cookie)
         return client.call(export, study_id=study_id, query=query(sort=sort, page=page))
 
     pages = range(1, math.ceil(fetch(1)["total"] / PAGE_SIZE) + 1)
@@ -120,9 +76,8 @@ def leave_out_careless(admin, study_id):
 def use_results(admin, study_id):
     """Makes each call by which a researcher reads all of a study's sorts."""
     assert admin.call("studies/mine")[0]["handed_in"] == PEOPLE
-    shown = admin.call("progress/so_far", study_id=study_id)
-    assert shown["handed_in"] == PEOPLE
-    admin.call("studies/close", id=study_id, shown=shown)
+    assert admin.call("progress/so_far", study_id=study_id)["handed_in"] == PEOPLE
+    close_study(admin, study_id)
 
     def totals():
         found = admin.call("results/similarities", study_id=study_id)
@@ -133,7 +88,7 @@ def use_results(admin, study_id):
         return admin.call("menus/one", study_id=study_id)
 
     def regrouped():
-        admin.call("menus/regroup", study_id=study_id, seen=menu()["headings"], agreement=40)
+        regroup(admin, study_id)
         return menu()
 
     never_cleaned = menu()
@@ -169,23 +124,17 @@ def use_results(admin, study_id):
     admin.call("studies/delete", seen=admin.call("studies/one", id=study_id))
 
 
-def main(program, folder):
+def main(program):
     with socket.create_server(("127.0.0.1", 0)) as spare:
         port = spare.getsockname()[1]
-    settings = dict(PORT=str(port), DATA=f"{folder}/data", SMTP="log")
-    settings |= dict(ADMIN_EMAIL="admin@example.com", ADMIN_PASSWORD=PASSWORD)
-    with open(f"{folder}/log", "w") as errors, open(f"{folder}/log") as log:
-        server = subprocess.Popen([program], env=os.environ | settings, stdout=subprocess.PIPE, stderr=errors)
-        try:
-            assert server.stdout.readline().startswith(b"ready")
-            study_id = fill_study(port, log)
-            use_results(signed_in_admin(port), study_id)
-        finally:
-            server.terminate()
-            server.wait()
+    with running(program, port, timeout=90) as server:
+        study_id = fill_study(server)
+        use_results(server.signed_in("admin"), study_id)
 
 
 if __name__ == "__main__":
+    program = os.path.abspath(sys.argv[1])
     with tempfile.TemporaryDirectory() as folder:
-        main(sys.argv[1], folder)
+        os.chdir(folder)
+        main(program)
     print("passed")
