@@ -299,6 +299,7 @@ pub fn renaming_hides_sorts(
   spec may_see = access.may_see_results(db, user, secret.study_id)
   var other = with_secret(db, secret)
   prove if id != secret.study_id { identical(db.handed_in(id), other.handed_in(id)) }
+  prove if id != secret.study_id { identical(db.cleaning_of(id), other.cleaning_of(id)) }
   before = outcome(() => change_name(user, edit db, id, change))
 
   // allow(lost-edit): it's only made to be compared.
